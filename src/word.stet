@@ -1,0 +1,92 @@
+// Compass steps, and operations on a whole word of them at once.
+//
+// A word holds 32 steps in two-bit lanes, with the first step in the lowest lane.
+
+// The steps are numbered clockwise, so adding one to a step turns it to the right. As on a page,
+// x grows to the east and y to the south.
+pub type Step = Int where 0 <= it < 4
+
+pub const east = 0
+pub const south = 1
+pub const west = 2
+pub const north = 3
+
+// A number of clockwise quarter turns.
+pub type Turns = Int where 0 <= it < 4
+
+pub const lanes = 32
+
+const low_bits: u64 = 0x5555_5555_5555_5555
+const high_bits: u64 = 0xaaaa_aaaa_aaaa_aaaa
+
+pub fn turned_step(step: Step, turns: Turns) -> Step { (step + turns) % 4 }
+
+pub fn opposite(step: Step) -> Step { turned_step(step, 2) }
+
+// Returns how far `from` has to turn to point the same way as `to`.
+pub fn turns_between(from: Step, to: Step) -> Turns {
+  claim turned_step(from, result) == to
+
+  (to - from + 4) % 4
+}
+
+pub fn step_at(word: u64, lane: Int) -> Step {
+  require 0 <= lane < lanes
+
+  Int((word >> (2 * lane)) & 3)
+}
+
+// Returns a word with this step in every lane.
+pub fn repeated(step: Step) -> u64 {
+  claim every lane in 0..32 { step_at(result, lane) == step } by bits
+
+  low_bits * u64(step)
+}
+
+// Keeps the first `count` steps, and clears the other lanes.
+pub fn first_steps(word: u64, count: Int) -> u64 {
+  require 1 <= count <= lanes
+  claim every lane in 0..32 {
+    step_at(result, lane) == if lane < count { step_at(word, lane) } else { 0 }
+  } by bits
+
+  word & (u64.max_value() >> (64 - 2 * count))
+}
+
+// Returns the 32 steps that begin `skipped` lanes into `first` and run on into `second`.
+pub fn spanning(first: u64, second: u64, skipped: Int) -> u64 {
+  require 0 <= skipped < lanes
+  claim every lane in 0..32 {
+    step_at(result, lane)
+      == if lane + skipped < lanes {
+        step_at(first, lane + skipped)
+      } else {
+        step_at(second, lane + skipped - lanes)
+      }
+  } by bits
+
+  // `second` is shifted in two parts, since one shift can't move it by all 64 bits.
+  (first >> (2 * skipped)) | ((second <<% 2) <<% (62 - 2 * skipped))
+}
+
+// Turns all 32 steps.
+pub fn turned(word: u64, turns: Turns) -> u64 {
+  claim every lane in 0..32 {
+    step_at(result, lane) == turned_step(step_at(word, lane), turns)
+  } by bits
+
+  // This is a two-bit addition in each lane, with no carry from one lane to the next.
+  addend = repeated(turns)
+  carries = (word & addend & low_bits) << 1
+  word ^ addend ^ carries
+}
+
+// Reverses the 32 steps and gives each a half turn, which walks the same path from its other end.
+pub fn backwards(word: u64) -> u64 {
+  claim every lane in 0..32 { step_at(result, lane) == opposite(step_at(word, 31 - lane)) } by bits
+
+  bytes = word.swap_bytes()
+  nibbles = ((bytes >> 4) & 0x0f0f_0f0f_0f0f_0f0f) | ((bytes & 0x0f0f_0f0f_0f0f_0f0f) << 4)
+  steps = ((nibbles >> 2) & 0x3333_3333_3333_3333) | ((nibbles & 0x3333_3333_3333_3333) << 2)
+  steps ^ high_bits
+}
