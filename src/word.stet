@@ -69,6 +69,17 @@ pub fn spanning(first: u64, second: u64, skipped: Int) -> u64 {
   (first >> (2 * skipped)) | ((second <<% 2) <<% (62 - 2 * skipped))
 }
 
+// Returns the first `count` steps of `first`, followed by as many of `second` as fit.
+pub fn spliced(first: u64, count: Int, second: u64) -> u64 {
+  require 1 <= count < lanes
+  claim every lane in 0..32 {
+    step_at(result, lane)
+      == if lane < count { step_at(first, lane) } else { step_at(second, lane - count) }
+  } by bits
+
+  first_steps(first, count) | (second <<% (2 * count))
+}
+
 // Turns all 32 steps.
 pub fn turned(word: u64, turns: Turns) -> u64 {
   claim every lane in 0..32 {

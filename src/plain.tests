@@ -1,0 +1,35 @@
+// Plain versions of the packed operations, which walk a list of steps one by one.
+import random
+import ./chain { Chain }
+import ./word { Step }
+
+// Reads steps that are written as letters, such as "ESWN".
+pub fn steps_of(letters: Str) -> List<Step> {
+  letters.bytes.map(letter => Step("ESWN".find(letter) else panic("not a compass letter")))
+}
+
+pub fn random_steps(count: Size, seed: Int) -> List<Step> {
+  var rng = random.new(seed), steps = List<Step>()
+  for _ in 0..count { steps.push(rng.below(4)) }
+  steps
+}
+
+pub fn pack(steps: [Step]) -> Chain {
+  var words = List<u64>()
+  for at, step in steps {
+    if at % 32 == 0 { words.push(0) }
+    words[at / 32] += u64(step) << (2 * (at % 32))
+  }
+
+  Chain.packed(words, steps.size)
+}
+
+pub fn unpack(chain: Chain) -> List<Step> { List.filled_by(chain.size, at => chain.step(at)) }
+
+pub fn chain_of(letters: Str) -> Chain { pack(steps_of(letters)) }
+
+pub fn turned(steps: [Step], turns: Int) -> List<Step> {
+  steps.map(step => Step((step + turns) % 4))
+}
+
+pub fn backwards(steps: [Step]) -> List<Step> { turned(steps.reversed(), 2) }
