@@ -10,7 +10,7 @@ pub Chain is Equal
 
 pub fn words_for(steps: Size) -> Size { (steps + lanes - 1) / lanes }
 
-fn step_in(words: [u64], at: Int) -> Step {
+pub fn step_in(words: [u64], at: Int) -> Step {
   require 0 <= at < words.size * lanes
 
   word.step_at(words[at / lanes], at % lanes)
@@ -57,7 +57,9 @@ pub fn Chain.window(self, start: Int) -> u64 {
   prove every lane in 0..lanes {
     word.step_at(steps, lane)
       == if start + lane < @words.size * lanes { step_in(@words, start + lane) } else { 0 }
-  } by { cases lane + start % lanes < lanes }
+  } by {
+    cases lane + start % lanes < lanes
+  }
 
   steps
 }

@@ -33,3 +33,25 @@ pub fn turned(steps: [Step], turns: Int) -> List<Step> {
 }
 
 pub fn backwards(steps: [Step]) -> List<Step> { turned(steps.reversed(), 2) }
+
+// Returns every point on the path from `start`, including both ends.
+pub fn points(steps: [Step], start: (Int, Int) = (0, 0)) -> List<(Int, Int)> {
+  var visited: List<(Int, Int)> = [start]
+  for at, step in steps {
+    (x, y) = visited[at]
+    visited.push([(x + 1, y), (x, y + 1), (x - 1, y), (x, y - 1)][step])
+  }
+
+  visited
+}
+
+// Finds the area inside a closed path by the shoelace formula.
+pub fn area(steps: [Step]) -> Int {
+  path = points(steps)
+  var doubled = 0
+  for at in 1..path.size {
+    doubled += path[at - 1].0 * path[at].1 - path[at].0 * path[at - 1].1
+  }
+
+  doubled / 2
+}

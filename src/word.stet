@@ -36,6 +36,14 @@ pub fn step_at(word: u64, lane: Int) -> Step {
   Int((word >> (2 * lane)) & 3)
 }
 
+// Returns the four steps in one of a word's bytes.
+pub fn byte_at(word: u64, byte: Int) -> u8 {
+  require 0 <= byte < 8
+  claim every lane in 0..4 { step_at(result, lane) == step_at(word, 4 * byte + lane) } by bits
+
+  u8.wrap(word >> (8 * byte))
+}
+
 // Returns a word with this step in every lane.
 pub fn repeated(step: Step) -> u64 {
   claim every lane in 0..32 { step_at(result, lane) == step } by bits

@@ -1,0 +1,91 @@
+// Where a chain ends, and how much area it encloses.
+import ./chain { Chain }
+import ./word { Step, east, lanes, north, south, west }
+
+part proofs/walk
+
+pub data Point { x: Int, y: Int }
+
+pub const origin = Point { x: 0, y: 0 }
+
+pub fn Point.plus(self, offset: Point) -> Point { Point { x: @x + offset.x, y: @y + offset.y } }
+
+pub fn x_change(step: Step) -> Int { Int(step == east) - Int(step == west) }
+
+pub fn y_change(step: Step) -> Int { Int(step == south) - Int(step == north) }
+
+pub fn Point.after(self, step: Step) -> Point {
+  Point { x: @x + x_change(step), y: @y + y_change(step) }
+}
+
+// The outcome of walking from the origin. Each step south adds its x to `area`, and each step north
+// subtracts it. For a closed clockwise outline, that leaves the area inside (Green's theorem).
+pub data Walk { end: Point, area: Int }
+
+// The walk of the four steps in one byte.
+data Group { x: i8, y: i8, area: i8 }
+
+fn walk_group(steps: u8) -> Group {
+  var x = 0, y = 0, area = 0
+  for lane in 0..4 {
+    step = word.step_at(steps, lane)
+    area += x * y_change(step)
+    x += x_change(step)
+    y += y_change(step)
+  }
+
+  Group { x: i8(x), y: i8(y), area: i8(area) }
+}
+
+const groups: List<Group> = List.filled_by(256, steps => walk_group(u8(steps)))
+
+// Walks a chain four steps at a time.
+pub fn measure(chain: Chain) -> Walk {
+  claim result.end.x == x_after(chain.words, chain.size)
+  claim result.end.y == y_after(chain.words, chain.size)
+  claim result.area == area_after(chain.words, chain.size)
+
+  var x = 0, y = 0, area = 0
+  for index, steps in chain.words {
+    invariant x == x_after(chain.words, index * lanes)
+    invariant y == y_after(chain.words, index * lanes)
+    invariant area == area_after(chain.words, index * lanes)
+
+    for byte in 0..8 {
+      invariant x == x_after(chain.words, index * lanes + byte * 4)
+      invariant y == y_after(chain.words, index * lanes + byte * 4)
+      invariant area == area_after(chain.words, index * lanes + byte * 4)
+
+      group = groups[word.byte_at(steps, byte)]
+      proof group_walks_on(chain.words, index, byte)
+      area += x * group.y + group.area
+      x += group.x
+      y += group.y
+    }
+  }
+
+  // The last word's spare lanes were walked as steps east, which add no area.
+  spare_lanes = chain.words.size * lanes - chain.size
+  proof spare_lanes_go_east(chain, chain.words.size * lanes)
+  Walk { end: Point { x: x - spare_lanes, y }, area }
+}
+
+// These three say what walking the first `count` steps one by one comes to.
+pub spec fn x_after(words: [u64], count: Int) -> Int {
+  if count <= 0 or count > words.size * lanes { return 0 }
+  step = chain.step_in(words, count - 1)
+  x_after(words, count - 1) + if step == east { 1 } else if step == west { -1 } else { 0 }
+}
+
+pub spec fn y_after(words: [u64], count: Int) -> Int {
+  if count <= 0 or count > words.size * lanes { return 0 }
+  step = chain.step_in(words, count - 1)
+  y_after(words, count - 1) + if step == south { 1 } else if step == north { -1 } else { 0 }
+}
+
+pub spec fn area_after(words: [u64], count: Int) -> Int {
+  if count <= 0 or count > words.size * lanes { return 0 }
+  step = chain.step_in(words, count - 1)
+  x = x_after(words, count - 1)
+  area_after(words, count - 1) + if step == south { x } else if step == north { -x } else { 0 }
+}
