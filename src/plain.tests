@@ -55,3 +55,16 @@ pub fn area(steps: [Step]) -> Int {
 
   doubled / 2
 }
+
+pub fn meets_itself(steps: [Step]) -> Bool { Set.of(points(steps)[..steps.size]).size < steps.size }
+
+pub fn corners(steps: [Step]) -> List<Int> {
+  var found = List<Int>()
+  for at in 4..=steps.size - 4 {
+    is_corner = steps[at - 4..at].all(step => (step + 1) % 4 == steps[at])
+      and steps[at..at + 4].all(step => step == steps[at])
+    if is_corner { found.push(at) }
+  }
+
+  found
+}

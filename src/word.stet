@@ -109,3 +109,32 @@ pub fn backwards(word: u64) -> u64 {
   steps = ((nibbles >> 2) & 0x3333_3333_3333_3333) | ((nibbles & 0x3333_3333_3333_3333) << 2)
   steps ^ high_bits
 }
+
+// A corner is this many steps in one direction, a right turn, and as many in the new direction.
+pub const shoulder = 4
+
+// A word has room for a whole corner that begins in any of its first 25 lanes.
+pub const corner_lanes = lanes - 2 * shoulder + 1
+
+// Returns a word that has 1 in each lane where a corner begins, and 0 in the others.
+pub fn corner_starts(word: u64) -> u64 {
+  claim every lane in 0..32 { step_at(result, lane) == Int(begins_corner(word, lane)) } by bits
+
+  following = word >> 2
+  straight = equal_lanes(word, following)
+  shoulders = straight & (straight >> 2) & (straight >> 4)
+  right_turns = equal_lanes(turned(word, 1), following)
+  first_steps(shoulders & (right_turns >> 6) & (shoulders >> 8), corner_lanes)
+}
+
+spec fn begins_corner(word: u64, lane: Int) -> Bool {
+  0 <= lane < corner_lanes and every k in 0..8 {
+    step_at(word, lane + k) == turned_step(step_at(word, lane), if k < shoulder { 0 } else { 1 })
+  }
+}
+
+// Returns a word that has 1 in each lane where the two words have the same step.
+fn equal_lanes(first: u64, second: u64) -> u64 {
+  differences = first ^ second
+  ~(differences | (differences >> 1)) & low_bits
+}
