@@ -1,6 +1,6 @@
 // Where a chain ends, and how much area it encloses.
 import ./chain { Chain }
-import ./word { Step, east, lanes, north, south, west }
+import ./word { Step, Turns, east, lanes, north, south, west }
 
 part proofs/walk
 
@@ -9,6 +9,18 @@ pub data Point { x: Int, y: Int }
 pub const origin = Point { x: 0, y: 0 }
 
 pub fn Point.plus(self, offset: Point) -> Point { Point { x: @x + offset.x, y: @y + offset.y } }
+
+pub fn Point.minus(self, offset: Point) -> Point { Point { x: @x - offset.x, y: @y - offset.y } }
+
+// Turns the point clockwise around the origin.
+pub fn Point.turned(self, turns: Turns) -> Point {
+  match turns {
+    0 => self
+    1 => Point { x: -@y, y: @x }
+    2 => Point { x: -@x, y: -@y }
+    else => Point { x: @y, y: -@x }
+  }
+}
 
 pub fn x_change(step: Step) -> Int { Int(step == east) - Int(step == west) }
 

@@ -18,3 +18,8 @@ test "a closed chain's area agrees with the shoelace formula" (size: u8, seed: I
   steps = outward + plain.turned(outward, 2)
   expect measure(pack(steps)) == Walk { end: origin, area: plain.area(steps) }
 }
+
+test "turning a chain turns its end point" (size: u8, seed: Int, turns: Turns) {
+  chain = pack(random_steps(size, seed))
+  expect measure(chain.turned(turns)).end == measure(chain).end.turned(turns)
+}
