@@ -31,6 +31,12 @@ pub fn Chain.packed(take words: List<u64>, size: Size) -> Chain {
   Chain { words, size }
 }
 
+pub fn Chain.of(steps: [Step]) -> Chain {
+  var words = List.filled(words_for(steps.size), u64(0))
+  for at, step in steps { words[at / lanes] |= u64(step) << (2 * (at % lanes)) }
+  Chain.packed(words, steps.size)
+}
+
 pub fn Chain.straight(step: Step, size: Size) -> Chain {
   claim result.size == size
   claim every at in 0..size { result.step(at) == step }

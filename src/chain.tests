@@ -14,6 +14,7 @@ test "whole chains agree with plain lists, at every size up to four words" {
   for size in 0..=128 {
     steps = random_steps(size, size)
     chain = pack(steps)
+    expect Chain.of(steps) == chain
     expect unpack(chain) == steps
     expect chain.backwards() == pack(plain.backwards(steps))
     for turns in 0..4 {
