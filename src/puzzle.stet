@@ -1,0 +1,87 @@
+// A puzzle, and the text that it's saved as:
+//
+//     jigsaw/1 WIDTH HEIGHT
+//     STEPS WORD WORD ...
+//
+// Each line after the first is one outline: its number of steps, and then its words, each as 16
+// hex digits.
+import parallel
+import ./chain { Chain }
+import ./shape
+
+// A board's width or height, in steps. The limit lets its area fit in an Int.
+pub type Extent = Int where 1 <= it < 1 << 31
+
+pub data Board { width: Extent, height: Extent }
+
+pub fn Board.area(self) -> Int { @width * @height }
+
+pub data Puzzle { board: Board, outlines: List<Chain> }
+
+const format_name = "jigsaw/1"
+const digits_per_word = 16
+
+pub fn encode(puzzle: Puzzle) -> Text {
+  var text = "{format_name} {puzzle.board.width} {puzzle.board.height}\n"
+  for outline in puzzle.outlines {
+    text.add_int(outline.size)
+    for steps in outline.words { text.add(" {steps.hex(digits_per_word)}") }
+    text.push('\n')
+  }
+
+  text
+}
+
+pub table Mistake | message: Str {
+  bad_header      | "expected jigsaw/1, and then the board's width and height"
+  bad_step_count  | "expected a number of steps that's below 2^31"
+  bad_word        | "expected words of 16 hex digits"
+  bad_word_count  | "expected a word for every 32 steps"
+  spare_steps     | "the last word has more steps than the line says"
+}
+
+pub data FormatError { line: Int, mistake: Mistake }
+
+pub fn decode(text: Str) -> Puzzle {
+  lines = text.lines()
+  header = lines.first() else fail FormatError { line: 1, mistake: :bad_header }
+  board = decode_board(header) else fail FormatError { line: 1, mistake: :bad_header }
+  outlines = parallel.filled_by(lines.size - 1, index => {
+    decode_outline(lines[index + 1]) catch mistake { fail FormatError { line: index + 2, mistake } }
+  })
+
+  Puzzle { board, outlines }
+}
+
+fn decode_board(line: Str) -> Board? {
+  fields = line.words().list()
+  [name, width, height] = fields else return none
+  if name != format_name { return none }
+  Board {
+    width: try Extent.of(try width.parse_digits(10)),
+    height: try Extent.of(try height.parse_digits(10)),
+  }
+}
+
+fn decode_outline(line: Str) -> Chain {
+  fields = line.words().list()
+  count = fields.first() else fail Mistake.bad_step_count
+  size = count.parse_digits(10) else fail Mistake.bad_step_count
+  if size > shape.max_steps { fail Mistake.bad_step_count }
+  if fields.size - 1 != chain.words_for(size) { fail Mistake.bad_word_count }
+
+  var words = List<u64>()
+  for digits in fields[1..] { words.push(decode_word(digits) else fail Mistake.bad_word) }
+
+  outline = Chain.packed(words, size)
+  if outline.words != words { fail Mistake.spare_steps }
+  outline
+}
+
+// A word is read in halves, since it may not fit in an Int.
+fn decode_word(digits: [u8]) -> u64? {
+  if digits.size != digits_per_word { return none }
+  high = try digits[..8].parse_digits(16)
+  low = try digits[8..].parse_digits(16)
+  (u64(high) << 32) | u64(low)
+}

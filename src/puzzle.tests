@@ -1,0 +1,42 @@
+import ./plain { chain_of, pack, random_steps }
+
+const sample = "jigsaw/1 4 5\n4 00000000000000e4\n33 ffffffffffffffff 0000000000000001\n"
+
+test "a puzzle is a header, and a line for each outline" {
+  outlines: List<Chain> = [chain_of("ESWN"), chain_of("N".repeat(32) + "S")]
+  puzzle = Puzzle { board: Board { width: 4, height: 5 }, outlines }
+  expect encode(puzzle) == sample
+  expect decode(sample) == puzzle
+  expect decode(sample.replace("\n", "\r\n")) == puzzle
+}
+
+test "a saved puzzle reads back the same" (board: Board, sizes: List<u8>, seed: Int) {
+  puzzle = Puzzle { board, outlines: sizes.map(size => pack(random_steps(size, seed))) }
+  expect decode(encode(puzzle)) == puzzle
+}
+
+test "a bad header is refused" {
+  header = each("", "jigsaw/2 4 5", "jigsaw/1 4", "jigsaw/1 0 5", "jigsaw/1 4 2147483648")
+  expect decode(header) fails FormatError { line: 1, mistake: :bad_header }
+}
+
+fn mistake_in(line: Str) -> Mistake? {
+  _ = decode("{sample}{line}\n") catch e {
+    expect e.line == 4
+    return e.mistake
+  }
+
+  none
+}
+
+test mistake_in {
+  "3 0000000000000024"                  => none
+  ""                                    => :bad_step_count
+  "-1"                                  => :bad_step_count
+  "2147483648"                          => :bad_step_count
+  "2147483647 0000000000000000"         => :bad_word_count
+  "4 00000000000000e4 0000000000000000" => :bad_word_count
+  "4 e4"                                => :bad_word
+  "4 00000000000000g4"                  => :bad_word
+  "3 00000000000000e4"                  => :spare_steps
+}
