@@ -123,3 +123,11 @@ pub fn Chain.backwards(self) -> Chain {
 
   Chain.packed(words, @size)
 }
+
+// Returns the chain turned to start east, which is the same however its piece has been turned.
+pub fn Chain.key(self) -> Chain {
+  if @size == 0 { self } else { @turned(word.turns_between(@step(0), word.east)) }
+}
+
+// Returns the key of the edge that fits against this one.
+pub fn Chain.mate_key(self) -> Chain { @backwards().key() }

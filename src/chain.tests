@@ -30,3 +30,14 @@ test "slicing and joining agree with plain lists" (before: u8, size: u8, after: 
   expect pack(steps).slice(before, end) == pack(steps[before..end])
   expect pack(steps[..before]).joined(pack(steps[before..])) == pack(steps)
 }
+
+test "an edge and its mate find each other, however they're turned" (
+  size: u8,
+  seed: Int,
+  turns: Turns,
+) {
+  steps = random_steps(size, seed)
+  mate = pack(plain.turned(plain.backwards(steps), turns))
+  expect pack(steps).mate_key() == mate.key()
+  expect mate.mate_key() == pack(steps).key()
+}

@@ -68,3 +68,31 @@ pub fn corners(steps: [Step]) -> List<Int> {
 
   found
 }
+
+// An outline, and the point on a board where it starts.
+pub data Laid { start: (Int, Int), steps: List<Step> }
+
+// Returns true if the outlines cover each square of a board once, and nothing outside it. Unlike
+// the program, this paints the squares.
+pub fn covers_board(width: Int, height: Int, outlines: [Laid]) -> Bool {
+  var coats = List.filled(width * height, 0)
+  for outline in outlines {
+    path = points(outline.steps, outline.start)
+    if path.any(((x, y)) => x < 0 or x > width or y < 0 or y > height) { return false }
+
+    // Along each row of squares, the outline's crossings go in and out by turns.
+    var crossings = List<(Int, Int)>()
+    for at in 1..path.size {
+      (x, y) = path[at]
+      if y != path[at - 1].1 { crossings.push((min(y, path[at - 1].1), x)) }
+    }
+
+    crossings.sort()
+    for at in 0..crossings.size by 2 {
+      (y, left) = crossings[at]
+      for x in left..crossings[at + 1].1 { coats[y * width + x] += 1 }
+    }
+  }
+
+  coats.all(count => count == 1)
+}
