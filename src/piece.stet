@@ -7,7 +7,7 @@ import ./word { Step, Turns, shoulder }
 pub const edges_per_piece = 4
 
 // A part of an outline, from one corner to the next.
-pub data Edge { start: Point, end: Point, chain: Chain }
+pub data Edge { start: Point, end: Point, chain: Chain } where chain.size > 0
 
 pub fn Edge.heading(self) -> Step { @chain.step(0) }
 
