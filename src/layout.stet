@@ -83,8 +83,7 @@ fn find_misfit(board: Board, edges: [Edge]) -> Int? {
     }
 
     if is_on_rim(board, edge) { continue }
-    way_back = (edge.end, word.opposite(edge.chain.step(edge.chain.size - 1)))
-    other = by_departure.get(way_back) else return index
+    other = by_departure.get((edge.end, edge.heading_back())) else return index
     if not lies_against(edge, edges[other]) { return index }
   }
 
