@@ -1,13 +1,17 @@
 // The command line of jigsaw.
 import cli
 import io
+import system
 import ./cutter { Grid }
 import ./knob { Span }
 import ./puzzle { Extent }
+import ./report
+import ./solver
 
-// Cuts jigsaw puzzles.
+// Cuts, scrambles and solves jigsaw puzzles.
 type Command =
-  | cut(Cut)  // cut a board into pieces, and save them shuffled and turned
+  | cut(Cut)      // cut a board into pieces, and save them shuffled and turned
+  | solve(Solve)  // put the pieces back together, and exit with 1 if they don't fit
 
 data Cut {
   columns: Extent,
@@ -19,30 +23,60 @@ data Cut {
   where columns * size < 1 << 31 and rows * size < 1 << 31,
     "the board's sides must be below 2^31 steps"
 
+data Solve {
+  file: cli.File,
+  places: Bool,  // list where each piece goes
+}
+
 Command is cli.Cli
 Cut is cli.Cli { columns as "COLUMNS", rows as "ROWS", file as "FILE" }
+Solve is cli.Cli { file as "FILE" }
 
+const exit_ok = 0
+const exit_unsolved = 1
 const exit_trouble = 2
+
+// Unlike io.write_stdout, this ends the program quietly if a reader such as `head` goes away.
+fn print(text: Str) { io.with_stdout(add => add(text)) }
 
 fn cut(options: Cut) -> u8 {
   seed = options.seed else Random.below(1_000_000_000)
   made = cutter.cut(Grid { columns: options.columns, rows: options.rows, span: options.size }, seed)
   io.save(options.file.path(), puzzle.encode(made))
+  print(report.cut(made, seed))
+  exit_ok
+}
 
-  pieces = made.outlines.size
-  steps = made.outlines.sum(outline => outline.size)
-  Console.print(
-    "cut: {pieces.with_noun("piece", "pieces")} from a board of {made.board.width} by {made.board.height}, with seed {seed}"
-  )
-  Console.print("outlines: {steps} steps, about {steps / pieces} each")
-  0
+fn solve(options: Solve) -> u8 {
+  claim if succeeds and result == exit_ok { solver.solve returned _ }
+
+  scrambled = puzzle.decode(io.read_text(options.file.path()))
+  solution = solver.solve(scrambled) catch unsolved {
+    print(report.unsolved(scrambled.board, unsolved.faults))
+    return exit_unsolved
+  }
+
+  print(report.solved(solution))
+  if options.places { print(report.places(solution)) }
+  exit_ok
+}
+
+fn run(command: Command) -> u8 {
+  match command {
+    :cut(options) => cut(options)
+    :solve(options) => solve(options)
+  }
 }
 
 fn main() -> u8 {
   command = cli.read<Command>("jigsaw") catch e { return cli.report(e) }
-  match command {
-    :cut(options) => cut(options)
-  } catch e {
-    io.report(exit_trouble, "jigsaw: {e}")
+  run(command) catch e {
+    match e {
+      io.Error(error) => io.report(exit_trouble, "jigsaw: {error}")
+      puzzle.FormatError(error) => io.report(
+        exit_trouble,
+        "jigsaw: line {error.line}: {system.unquoted_line(error.mistake.message)}",
+      )
+    }
   }
 }

@@ -1,5 +1,7 @@
 // These tests run the real main on a simulated machine.
-import server/scenarios { CommandResult, check_all_or_nothing, read_file, run_command }
+import server/scenarios {
+  CommandResult, check_all_or_nothing, read_file, run_command, start_command, write_file,
+}
 
 fn with_tool(scene: fn()) {
   scenarios.run(main, autostart: false, files: [("old", "old\n")], scene)
@@ -10,7 +12,7 @@ fn saved(name: Str) -> Text { read_file(name) else panic("the file wasn't saved"
 test "a single piece is the whole board" with scenarios {
   with_tool(() => {
     expect run_command("cut 1 1 one --size 32 --seed 5") == CommandResult {
-      stdout: "cut: 1 piece from a board of 32 by 32, with seed 5\noutlines: 128 steps, about 128 each\n",
+      stdout: "cut: 1 piece from a board of 32 by 32, with seed 5\noutlines: about 128 steps each\n",
     }
 
     expect saved("one").starts_with("jigsaw/1 32 32\n128 ")
@@ -50,4 +52,66 @@ test "a cut that can't be saved isn't reported" with scenarios {
 
 test "whatever fails, a file holds what it had or the whole puzzle" with scenarios {
   with_tool(() => check_all_or_nothing("cut 2 1 old --seed 1"))
+}
+
+// A board of 20 by 10 in two pieces, with a knob of one square between them. The second is upside
+// down.
+const first_piece = "42 aaaaa55645500000 00000000000fffff\n"
+const second_piece = "42 500000fffffaaaaa 0000000000055195\n"
+
+fn solve_text(text: Str, flags: Str = "") -> CommandResult {
+  write_file("in", text)
+  run_command("solve in {flags}")
+}
+
+test "a solved puzzle says where its pieces go" with scenarios {
+  with_tool(() => {
+    expect solve_text("jigsaw/1 20 10\n{first_piece}{second_piece}", "--places") == CommandResult {
+      stdout: """
+        solved: 2 pieces on a board of 20 by 10
+        areas: 99 to 101, and 200 in all
+        piece 1: turn 0, start at 0,0
+        piece 2: turn 180, start at 10,0
+
+        """,
+    }
+  })
+}
+
+test "a puzzle with a missing piece exits with 1" with scenarios {
+  with_tool(() => {
+    expect solve_text("jigsaw/1 20 10\n{first_piece}", "--places") == CommandResult {
+      exit_code: 1,
+      stdout: """
+        not solved
+        the pieces' areas add up to 101, but the board's is 200
+        piece 1: an edge has no mate
+
+        """,
+    }
+  })
+}
+
+test "a file that can't be read exits with 2" with scenarios {
+  with_tool(() => {
+    expect solve_text("jigsaw/1 20 10\n{first_piece[..25]}")
+      == CommandResult { exit_code: 2, stderr: "jigsaw: line 2: expected words of 16 hex digits\n" }
+    expect run_command("solve x")
+      == CommandResult { exit_code: 2, stderr: "jigsaw: \"x\": no such file or folder\n" }
+  })
+}
+
+test "what's cut is solved" with scenarios {
+  with_tool(() => {
+    expect run_command("cut 3 2 out --seed 1").exit_code == 0
+    expect run_command("solve out").stdout.starts_with("solved: 6 pieces on a board of 144 by 96\n")
+  })
+}
+
+test "a reader that goes away ends the tool with 141" with scenarios {
+  with_tool(() => {
+    process = start_command("cut 1 1 out")
+    process.close_output()
+    expect process.wait_for_exit(1m) == 141
+  })
 }

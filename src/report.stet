@@ -1,0 +1,56 @@
+// What the commands print. Pieces are numbered from 1, in the order of their file.
+import ./layout { Solution }
+import ./puzzle { Board, Puzzle }
+import ./solver { Fault }
+
+pub fn cut(made: Puzzle, seed: Int) -> Text {
+  steps = made.outlines.sum(outline => outline.size)
+  """
+    cut: {pieces(made.outlines.size)} from a board of {dimensions(made.board)}, with seed {seed}
+    outlines: about {steps / made.outlines.size} steps each
+
+    """
+}
+
+pub fn solved(solution: Solution) -> Text {
+  areas = solution.pieces.map(piece => piece.area)
+  smallest = areas.min() else panic("a solution has a piece")
+  largest = areas.max() else panic("a solution has a piece")
+  """
+    solved: {pieces(areas.size)} on a board of {dimensions(solution.board)}
+    areas: {smallest} to {largest}, and {areas.sum()} in all
+
+    """
+}
+
+pub fn places(solution: Solution) -> Text {
+  var text = ""
+  for index, placement in solution.placements {
+    start = placement.start
+    text.add("piece {index + 1}: turn {placement.turns * 90}, start at {start.x},{start.y}\n")
+  }
+
+  text
+}
+
+pub fn unsolved(board: Board, faults: [Fault]) -> Text {
+  var text = "not solved\n"
+  for fault in faults { text.add("{describe(board, fault)}\n") }
+  text
+}
+
+fn describe(board: Board, fault: Fault) -> Text {
+  match fault {
+    :flawed(index, flaw) => "piece {index + 1}: its outline {flaw.message}"
+    :wrong_area(covered) =>
+      "the pieces' areas add up to {covered}, but the board's is {board.area()}"
+    :twin_edges(index, twin) => "piece {index + 1}: an edge is the same as one on piece {twin + 1}"
+    :no_mate(index) => "piece {index + 1}: an edge has no mate"
+    :detached(index) => "piece {index + 1}: nothing joins it to piece 1"
+    :misfit(index) => "piece {index + 1}: it doesn't fit where its mates put it"
+  }
+}
+
+fn pieces(count: Int) -> Text { count.with_noun("piece", "pieces") }
+
+fn dimensions(board: Board) -> Text { "{board.width} by {board.height}" }
