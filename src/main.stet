@@ -7,6 +7,7 @@ import ./knob { Span }
 import ./puzzle { Extent }
 import ./report
 import ./solver
+import ./svg
 
 // Cuts, scrambles and solves jigsaw puzzles.
 type Command =
@@ -25,7 +26,8 @@ data Cut {
 
 data Solve {
   file: cli.File,
-  places: Bool,  // list where each piece goes
+  places: Bool,    // list where each piece goes
+  svg: cli.File?,  // save a drawing of the solved puzzle
 }
 
 Command is cli.Cli
@@ -50,12 +52,17 @@ fn cut(options: Cut) -> u8 {
 fn solve(options: Solve) -> u8 {
   claim if succeeds and result == exit_ok { solver.solve returned _ }
 
+  if options.svg is some(drawing) and io.is_same_file(drawing.path(), options.file.path()) {
+    return io.report(exit_trouble, "jigsaw: --svg would overwrite the puzzle")
+  }
+
   scrambled = puzzle.decode(io.read_text(options.file.path()))
   solution = solver.solve(scrambled) catch unsolved {
     print(report.unsolved(scrambled.board, unsolved.faults))
     return exit_unsolved
   }
 
+  if options.svg is some(drawing) { io.save(drawing.path(), svg.draw(solution)) }
   print(report.solved(solution))
   if options.places { print(report.places(solution)) }
   exit_ok

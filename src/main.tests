@@ -92,6 +92,31 @@ test "a puzzle with a missing piece exits with 1" with scenarios {
   })
 }
 
+test "a solved puzzle is drawn with a path for each piece" with scenarios {
+  with_tool(() => {
+    expect solve_text("jigsaw/1 20 10\n{first_piece}{second_piece}", "--svg out").exit_code == 0
+    expect saved("out") == """
+      <svg xmlns='http://www.w3.org/2000/svg' viewBox='-1 -1 22 12' stroke='#332b25' stroke-width='1' stroke-linejoin='round'>
+      <path fill='#f2c48d' d='M0 0h10v4h1v1h-1v5h-10v-10z'><title>piece 1</title></path>
+      <path fill='#e8998d' d='M10 0h10v10h-10v-5h1v-1h-1v-4z'><title>piece 2</title></path>
+      </svg>
+
+      """
+  })
+}
+
+test "nothing is drawn of an unsolved puzzle, or over the puzzle's own file" with scenarios {
+  with_tool(() => {
+    text = "jigsaw/1 20 10\n{first_piece}"
+    expect solve_text(text, "--svg out").exit_code == 1
+    expect read_file("out") is none
+
+    expect solve_text(text + second_piece, "--svg ./in")
+      == CommandResult { exit_code: 2, stderr: "jigsaw: --svg would overwrite the puzzle\n" }
+    expect saved("in") == text + second_piece
+  })
+}
+
 test "a file that can't be read exits with 2" with scenarios {
   with_tool(() => {
     expect solve_text("jigsaw/1 20 10\n{first_piece[..25]}")
