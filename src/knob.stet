@@ -27,12 +27,13 @@ pub fn is_usable(edge: Chain, span: Span) -> Bool {
     and shape.corners(edge.backwards()).is_empty()
 }
 
-// An edge's diamond joins its two ends to the centers of the pieces on either side. No two diamonds
-// overlap, so edges that stay strictly inside their own only meet at their ends.
+// An edge's diamond reaches from its two ends toward the centers of the pieces on either side. No
+// two diamonds overlap, so edges that stay inside their own only meet at their ends. A diamond
+// stops a sixth short of those centers, so that two sockets leave more than a sliver between them.
 fn stays_in_diamond(edge: Chain, span: Span) -> Bool {
   var point = origin
   for at in 0..edge.size {
-    if at > 0 and point.y.abs() >= min(point.x, span - point.x) { return false }
+    if at > 0 and 6 * point.y.abs() >= 5 * min(point.x, span - point.x) { return false }
     point = point.after(edge.step(at))
   }
 

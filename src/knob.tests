@@ -27,7 +27,7 @@ test "an edge that could spoil a piece isn't usable" {
   expect is_usable(edge_with(15, "NNEESS", 15), 32)
 
   expect not is_usable(edge_with(15, "NNEESS", 14), 32)  // It stops short.
-  expect not is_usable(edge_with(4, "NENNENNNEESESSESSS", 22), 32)  // It touches its diamond.
+  expect not is_usable(edge_with(4, "NENNENNEESESSESS", 22), 32)  // It touches its diamond.
   expect not is_usable(edge_with(3, "NES", 28), 32)  // Its first shoulder is too short.
   expect not is_usable(edge_with(28, "NES", 3), 32)  // So is its last.
   expect not is_usable(edge_with(16, "NWSSEEN", 15), 32)  // It crosses itself.
