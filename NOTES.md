@@ -13,3 +13,17 @@
 5. A puzzle with a missing, extra or misfitting piece is never reported as solved.
 6. Whatever is cut goes back together, however its pieces are shuffled and turned.
 7. Fifty thousand pieces are cut and solved in seconds, with no bitmap at any stage.
+
+## Other rules
+- Pieces are numbered from 1 in the order of their file, so piece N is on line N + 1.
+- Outlines don't say which way is up, so a solution may be the cut board turned by a half turn, or by
+  any quarter turn if it's square.
+- A piece may be turned but not flipped over, and must have exactly four corners.
+- A straight edge is taken to belong on the rim, and is never used to join two pieces.
+- A puzzle in which two edges that aren't straight are alike isn't solved, even if it could be.
+- `solve` lists the faults from the first stage that finds any: outlines, then areas and mates, then
+  the layout. For the layout it names only the first piece at fault.
+- `cut` and `--svg` replace a file that exists, all at once or not at all. `--svg` refuses to replace
+  the puzzle, and writes nothing if the puzzle isn't solved.
+- A board's sides and an outline's length are below 2^31 steps, so that an area fits in 64 bits.
+  Otherwise only memory limits a puzzle's size.
