@@ -63,8 +63,6 @@ pub fn Chain.window(self, start: Int) -> u64 {
   prove every lane in 0..lanes {
     word.step_at(steps, lane)
       == if start + lane < @words.size * lanes { step_in(@words, start + lane) } else { 0 }
-  } by {
-    cases lane + start % lanes < lanes
   }
 
   steps

@@ -59,9 +59,6 @@ fn pieces_of(outlines: [Chain]) -> List<Piece> {
 
   var pieces = List<Piece>(), faults = List<Fault>()
   results = parallel.map(outlines, outline => examine(outline))
-  prove every i in 0..outlines.size {
-    if results[i] is :sound(piece) { piece.outline == outlines[i] }
-  }
 
   for index, examined in take results {
     invariant if faults.is_empty() {

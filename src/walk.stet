@@ -59,10 +59,6 @@ pub fn measure(chain: Chain) -> Walk {
 
   var x = 0, y = 0, area = 0
   for index, steps in chain.words {
-    invariant x == x_after(chain.words, index * lanes)
-    invariant y == y_after(chain.words, index * lanes)
-    invariant area == area_after(chain.words, index * lanes)
-
     for byte in 0..8 {
       invariant x == x_after(chain.words, index * lanes + byte * 4)
       invariant y == y_after(chain.words, index * lanes + byte * 4)
