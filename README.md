@@ -41,8 +41,8 @@ side, a shape that the cutter keeps out of its edges.
 - The end point and area that are added up four steps at a time are those of a step-by-step walk.
 - No two of the interior edges that the cutter draws are alike, from either side, when they're turned
   to start the same way. Building the outlines from those edges is only tested.
-- `solve` only succeeds if it has used each of the puzzle's outlines once, each closes, their areas
-  add up to the board's, and they've passed the checks below.
+- `solve` only succeeds if it has used each of the puzzle's outlines once, each closes, and their
+  areas add up to the board's.
 
 ## What's checked on every run
 - Before a cut is saved: every outline closes, doesn't cross or touch itself and has four corners,

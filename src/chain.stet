@@ -124,8 +124,18 @@ pub fn Chain.backwards(self) -> Chain {
 
 // Returns the chain turned to start east, which is the same however its piece has been turned.
 pub fn Chain.key(self) -> Chain {
+  claim result.size == @size
+  claim every at in 0..@size { result.step(at) == (@step(at) - @step(0) + 4) % 4 }
+
   if @size == 0 { self } else { @turned(word.turns_between(@step(0), word.east)) }
 }
 
 // Returns the key of the edge that fits against this one.
-pub fn Chain.mate_key(self) -> Chain { @backwards().key() }
+pub fn Chain.mate_key(self) -> Chain {
+  claim result.size == @size
+  claim every at in 0..@size {
+    result.step(at) == (@step(@size - 1 - at) - @step(@size - 1) + 4) % 4
+  }
+
+  @backwards().key()
+}
