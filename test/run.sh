@@ -32,9 +32,25 @@ expect_exit 1 solve missing.jigsaw
 expect_line 'not solved'
 expect_line 'piece [0-9]*: an edge has no mate'
 
-# The smallest pieces have the fewest different edges to choose from.
-expect_exit 0 cut 500 500 small.jigsaw --size 32 --seed 1
-expect_exit 0 solve small.jigsaw
+# A seed gives the same puzzle in every version, and a puzzle the same solution. This takes a cut's
+# columns, rows, size and seed, and then the checksums of its file and of its places.
+expect_same_as_ever() {
+  expect_exit 0 cut "$1" "$2" same.jigsaw --size "$3" --seed="$4"
+  expect_exit 0 solve same.jigsaw --places
+  sums="$(cksum < same.jigsaw | cut -d' ' -f1) $(cksum < out | cut -d' ' -f1)"
+  [ "$sums" = "$5 $6" ] || { echo "$*: the checksums are now $sums"; exit 1; }
+}
 
-expect_exit 0 cut 2 1 large.jigsaw --size 1000000 --seed 1
-expect_exit 0 solve large.jigsaw
+expect_same_as_ever 250 200 48 1 1398302853 2954252014
+expect_same_as_ever 90 70 64 -5 2789167561 1381793264
+expect_same_as_ever 40 30 250 2 1952906166 438283935
+expect_same_as_ever 20 10 251 2 3839599743 2106612290
+expect_same_as_ever 2 1 1000000 1 2074754768 2531328374
+
+# The smallest pieces have the fewest different edges to choose from, so some are redrawn.
+expect_same_as_ever 500 500 32 1 2741105616 2695835728
+
+# A puzzle can be thrown away, or go through a pipe.
+expect_exit 0 cut 3 2 /dev/null
+"$PROGRAM" cut 40 30 /dev/stdout | head -n 1201 | expect_exit 0 solve /dev/stdin
+expect_line 'solved: 1,200 pieces on a board of 1920 by 1440'
