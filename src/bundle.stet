@@ -1,0 +1,177 @@
+// Up to 32 short chains side by side, so that vector instructions can work on all of them at once.
+//
+// Each chain has a track. A row holds one value for each track, and a loop over a row becomes a few
+// vector instructions.
+import ./chain { Chain }
+import ./word { Turns, lanes }
+
+pub const tracks = 32
+
+// A bundle is as long as its longest chain, so far longer chains than this are better off alone.
+pub const max_steps = 4000
+
+// A number of steps for each track.
+pub type Counts = [i16; tracks]
+
+pub type Words = [u64; tracks]
+
+pub const no_words: Words = [0; tracks]
+
+// Row n has each chain's nth word. As in a Chain, the lanes after the last step are zero. A track
+// that isn't in use has an empty chain.
+pub type Bundle { pub readonly rows: List<Words>, pub readonly sizes: Counts }
+
+pub Bundle is Equal
+
+pub inline fn longest(sizes: Counts) -> Int {
+  var most: i16 = 0
+  for track in 0..tracks { most = max(most, sizes[track]) }
+  most
+}
+
+// Makes a bundle of the first `sizes[track]` steps in each track of `rows`.
+pub simd fn Bundle.packed(take rows: List<Words>, sizes: Counts) -> Bundle {
+  rows.truncate(chain.words_for(longest(sizes)))
+  for index, edit row in rows {
+    for track in 0..tracks {
+      row[track] = kept(row[track], Int(sizes[track]) - index * lanes)
+    }
+  }
+
+  Bundle { rows, sizes }
+}
+
+// Like word.first_steps, for any count.
+inline fn kept(steps: u64, count: Int) -> u64 {
+  if count >= lanes { steps } else if count <= 0 { 0 } else { word.first_steps(steps, count) }
+}
+
+pub fn Bundle.of(chains: [Chain]) -> Bundle {
+  require chains.size <= tracks
+
+  var rows = List<Words>(), sizes: Counts = [0; tracks]
+  for track, chain in chains {
+    sizes[track] = i16(chain.size)
+    rows.grow_to(chain.words.size, no_words)
+    for index, steps in chain.words { rows[index][track] = steps }
+  }
+
+  Bundle { rows, sizes }
+}
+
+pub fn Bundle.chain(self, track: Int) -> Chain {
+  size = @sizes[track]
+  Chain.packed(List.filled_by(chain.words_for(size), index => @rows[index][track]), size)
+}
+
+// Returns `count` rows of the steps from `starts[track]` on. A start may be negative, and there are
+// zeros before and after each chain.
+simd fn rows_from(rows: [Words], starts: Counts, count: Int) -> List<Words> {
+  var skipped_rows = [0; tracks], skipped_lanes = [0; tracks]
+  var fewest = Int.max_value(), most = Int.min_value()
+  for track in 0..tracks {
+    skipped_rows[track] = Int(starts[track]) >> 5
+    skipped_lanes[track] = Int(starts[track]) & 31
+    fewest = min(fewest, skipped_rows[track])
+    most = max(most, skipped_rows[track])
+  }
+
+  var shifted = List<Words>(), previous = no_words
+  shifted.reserve(count + 1)
+  for index in 0..=count {
+    // Each track picks its word from the few rows that any of them needs.
+    var picked = no_words
+    for skip in max(fewest, -index)..min(most + 1, rows.size - index) {
+      row = rows[index + skip]
+      for track in 0..tracks {
+        picked[track] = if skipped_rows[track] == skip { row[track] } else { picked[track] }
+      }
+    }
+
+    if index > 0 {
+      var row = no_words
+      for track in 0..tracks {
+        row[track] = word.spanning(previous[track], picked[track], skipped_lanes[track] & 31)
+      }
+
+      shifted.push(row)
+    }
+
+    previous = picked
+  }
+
+  shifted
+}
+
+pub inline fn plus(first: Counts, second: Counts) -> Counts {
+  var sums = first
+  for track in 0..tracks { sums[track] += second[track] }
+  sums
+}
+
+pub inline fn minus(first: Counts, second: Counts) -> Counts {
+  var differences = first
+  for track in 0..tracks { differences[track] -= second[track] }
+  differences
+}
+
+pub const zeros: Counts = [0; tracks]
+
+pub simd fn Bundle.slice(self, starts: Counts, ends: Counts) -> Bundle {
+  sizes = minus(ends, starts)
+  Bundle.packed(rows_from(@rows, starts, chain.words_for(longest(sizes))), sizes)
+}
+
+pub simd fn Bundle.joined(self, other: Bundle) -> Bundle {
+  sizes = plus(@sizes, other.sizes)
+  var rows = rows_from(other.rows, minus(zeros, @sizes), chain.words_for(longest(sizes)))
+  for index, own in @rows {
+    edit row = rows[index]
+    for track in 0..tracks { row[track] |= own[track] }
+  }
+
+  Bundle { rows, sizes }
+}
+
+// Returns each closed chain, starting `starts[track]` steps further round.
+pub simd fn Bundle.restarted(self, starts: Counts) -> Bundle {
+  var rows = rows_from(@rows, starts, @rows.size)
+  for index, wrapped in rows_from(@rows, minus(starts, @sizes), @rows.size) {
+    edit row = rows[index]
+    for track in 0..tracks { row[track] |= wrapped[track] }
+  }
+
+  Bundle.packed(rows, @sizes)
+}
+
+pub simd fn Bundle.turned(take self, turns: [Turns; tracks]) -> Bundle {
+  var rows = take @rows
+  for edit row in rows {
+    for track in 0..tracks { row[track] = word.turned(row[track], turns[track]) }
+  }
+
+  Bundle.packed(rows, @sizes)
+}
+
+pub simd fn Bundle.backwards(self) -> Bundle {
+  var rows = @rows.reversed()
+  for edit row in rows {
+    for track in 0..tracks { row[track] = word.backwards(row[track]) }
+  }
+
+  // The spare lanes are now at the start.
+  spare_lanes = minus([i16(rows.size * lanes); tracks], @sizes)
+  Bundle { rows: rows_from(rows, spare_lanes, rows.size), sizes: @sizes }
+}
+
+pub simd fn Bundle.key(take self) -> Bundle {
+  first_row = @rows.first() else no_words
+  var turns: [Turns; tracks] = [0; tracks]
+  for track in 0..tracks {
+    turns[track] = word.turns_between(word.step_at(first_row[track], 0), word.east)
+  }
+
+  @turned(turns)
+}
+
+pub fn Bundle.mate_key(self) -> Bundle { @backwards().key() }
