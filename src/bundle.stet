@@ -15,6 +15,15 @@ pub type Counts = [i16; tracks]
 
 pub type Words = [u64; tracks]
 
+// A bit for each track.
+pub type TrackSet = u32
+
+pub inline fn has(set: TrackSet, track: Int) -> Bool {
+  require 0 <= track < tracks
+
+  (set >> track) & 1 == 1
+}
+
 pub const no_words: Words = [0; tracks]
 
 // Row n has each chain's nth word. As in a Chain, the lanes after the last step are zero. A track
