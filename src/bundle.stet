@@ -2,6 +2,7 @@
 //
 // Each chain has a track. A row holds one value for each track, and a loop over a row becomes a few
 // vector instructions.
+import masks
 import ./chain { Chain }
 import ./word { Turns, lanes }
 
@@ -22,6 +23,18 @@ pub inline fn has(set: TrackSet, track: Int) -> Bool {
   require 0 <= track < tracks
 
   (set >> track) & 1 == 1
+}
+
+pub inline fn tracks_where(is_chosen: fn(Int) -> Bool) -> TrackSet {
+  masks.bitmask_x32(track => is_chosen(track))
+}
+
+pub inline fn each_track(set: TrackSet, visit: fn(Int)) {
+  var left = set
+  while left != 0 {
+    visit(left.trailing_zeros())
+    left &= left - 1
+  }
 }
 
 pub const no_words: Words = [0; tracks]
@@ -174,7 +187,7 @@ pub simd fn Bundle.backwards(self) -> Bundle {
 }
 
 pub simd fn Bundle.key(take self) -> Bundle {
-  first_row = @rows.first() else no_words
+  first_row = row_at(@rows, 0)
   var turns: [Turns; tracks] = [0; tracks]
   for track in 0..tracks {
     turns[track] = word.turns_between(word.step_at(first_row[track], 0), word.east)
@@ -184,3 +197,39 @@ pub simd fn Bundle.key(take self) -> Bundle {
 }
 
 pub fn Bundle.mate_key(self) -> Bundle { @backwards().key() }
+
+// Returns a row, or zeros if it's past the end.
+pub inline fn row_at(rows: [Words], index: Int) -> Words {
+  if index < rows.size { rows[index] } else { no_words }
+}
+
+// Takes out each step that's followed by its opposite, along with that one, until there are none.
+// Every chain has to end with a step east that stays.
+pub simd fn Bundle.without_spurs(take self) -> Bundle {
+  var rows = take @rows, sizes = copy @sizes
+  loop {
+    // Each pass takes out one spur from each track. This has the lanes that are after it.
+    var moved = no_words
+    for index in 0..rows.size {
+      next_row = row_at(rows, index + 1)
+      edit row = rows[index]
+      for track in 0..tracks {
+        (steps, next) = (row[track], next_row[track])
+        spurs = word.equal_lanes(word.turned(steps, 2), word.spanning(steps, next, 1))
+        moved[track] = if moved[track] != 0 { u64.max_value() } else { spurs | (0 -% spurs) }
+        row[track] = (steps & ~moved[track]) | (word.spanning(steps, next, 2) & moved[track])
+      }
+    }
+
+    var any_moved: u64 = 0
+    for track in 0..tracks {
+      any_moved |= moved[track]
+      sizes[track] -= if moved[track] != 0 { 2 } else { 0 }
+    }
+
+    if any_moved == 0 { break }
+  }
+
+  rows.truncate(chain.words_for(longest(sizes)))
+  Bundle { rows, sizes }
+}

@@ -54,3 +54,16 @@ test "slicing and joining agree with single chains" (count: u8, longest: u8, see
     chain.slice(starts[track], chain.size).joined(chain.slice(0, starts[track]))
   })
 }
+
+test "spurs come out as they would from a stack of steps" (count: u8, longest: u8, seed: Int) {
+  ending = Chain.straight(word.east, 70)
+  chains = random_chains(count, longest % 70, seed).map(chain => chain.joined(ending))
+  expect_tracks(Bundle.of(chains).without_spurs(), track => {
+    var kept_steps = List<word.Step>()
+    for step in plain.unpack(chains[track]) {
+      if kept_steps.last() == (step + 2) % 4 { _ = kept_steps.pop() } else { kept_steps.push(step) }
+    }
+
+    pack(kept_steps)
+  })
+}

@@ -2,6 +2,7 @@
 import parallel
 import random { Rng }
 import ./chain { Chain }
+import ./drafts
 import ./knob { Span }
 import ./piece { Piece }
 import ./puzzle { Board, Extent, Puzzle }
@@ -39,17 +40,18 @@ fn has_sound_pieces(board: Board, outlines: [Chain]) -> Bool {
 
 fn draw_edges(grid: Grid, edit rng: Rng) -> List<Chain> {
   seed = rng.next()
-  drafts = parallel.filled_by(grid.horizontal_edges() + grid.vertical_edges(), index => {
-    var own_rng = random.stream(seed, index)
-    knob.draw(edit own_rng, grid.span)
+  count = grid.horizontal_edges() + grid.vertical_edges()
+  at_once = max(200_000 / grid.span, 1)
+  batches = parallel.filled_by(count.ceil_div(at_once), batch => {
+    drafts.draw(seed, batch * at_once, min(at_once, count - batch * at_once), grid.span)
   })
 
-  without_repeats(drafts, grid.span, edit rng)
+  without_repeats(batches.flatten(), grid.span, edit rng)
 }
 
 // Redraws each edge that looks like an earlier one from either side, or the same from both sides.
-fn without_repeats(drafts: [Chain], span: Span, edit rng: Rng) -> List<Chain> {
-  claim result.size == drafts.size
+fn without_repeats(drawn: [Chain], span: Span, edit rng: Rng) -> List<Chain> {
+  claim result.size == drawn.size
 
   // No edge could stand in for another.
   claim every i in 0..result.size {
@@ -64,7 +66,7 @@ fn without_repeats(drafts: [Chain], span: Span, edit rng: Rng) -> List<Chain> {
   }
 
   var edges = List<Chain>(), used = Set<Chain>()
-  for index, draft in drafts {
+  for index, draft in drawn {
     invariant edges.size == index
     invariant every i in 0..index { used.has(edges[i].key()) and used.has(edges[i].mate_key()) }
     invariant every i in 0..index {

@@ -41,8 +41,8 @@ test "the final check refuses a bad outline, and a wrong total" {
 test "an edge that would have a second mate is redrawn" {
   var rng = random.new(1)
   first = knob.draw(edit rng, 32)
-  drafts: List<Chain> = [first, first, first.mate_key(), Chain.straight(east, 32)]
-  edges = without_repeats(drafts, 32, edit rng)
+  drawn: List<Chain> = [first, first, first.mate_key(), Chain.straight(east, 32)]
+  edges = without_repeats(drawn, 32, edit rng)
   expect edges[0] == first
   expect Set.of(edges + edges.map(edge => edge.mate_key())).size == 8
 }

@@ -12,9 +12,17 @@ pub type Span = Int where 32 <= it <= 1_000_000
 // Returns an edge that starts and ends heading east, and ends `span` steps east of its start.
 pub fn draw(edit rng: Rng, span: Span) -> Chain {
   loop {
-    edge = Chain.of(trace_curve(control_points(edit rng), span))
+    edge = draft(edit rng, span)
     if is_usable(edge, span) { return edge }
   }
+}
+
+// Returns an edge that may not be usable.
+pub fn draft(edit rng: Rng, span: Span) -> Chain {
+  var chances = [0.0; chances_per_edge]
+  for edit chance in chances { chance = rng.float() }
+  controls = List.filled_by(controls_per_edge, at => control_point(at, n => chances[n]))
+  Chain.of(trace_curve(controls, span))
 }
 
 // Any edges that pass this test can be put together into pieces.
@@ -52,7 +60,7 @@ fn every_step_is_east(edge: Chain, start: Int) -> Bool {
 }
 
 // A point of a curve, in fractions of the span.
-data Control { along: F64, out: F64 }
+pub data Control { along: F64, out: F64 }
 
 // One side of a knob, from the plain part of the edge to the top of the head. `along` is measured
 // back from the knob's middle.
@@ -63,82 +71,104 @@ const half_knob = [
   Control { along: 0.1, out: 0.265 },
 ]
 
-// Returns the points that pull the curve into shape between the edge's shoulders.
-fn control_points(edit rng: Rng) -> List<Control> {
-  facing = if rng.chance(0.5) { 1.0 } else { -1.0 }
-  middle = 0.5 + jitter(edit rng, 0.06)
-  lift = jitter(edit rng, 0.045)
-  lean = jitter(edit rng, 0.25)
-  scale = 1.0 + jitter(edit rng, 0.12)
+pub const controls_per_edge = 12
+pub const chances_per_edge = 25
 
-  var points = List<Control>()
-  points.push(Control { along: 0.18, out: jitter(edit rng, 0.05) })
-  points.push(Control { along: 0.28, out: jitter(edit rng, 0.08) })
-  for at in 0..2 * half_knob.size {
-    is_rising = at < half_knob.size
-    model = half_knob[if is_rising { at } else { 2 * half_knob.size - 1 - at }]
-    along = (if is_rising { -model.along } else { model.along }) + lean * model.out
-    points.push(Control {
-      along: middle + scale * along + jitter(edit rng, 0.012),
-      out: facing * (lift + scale * model.out + jitter(edit rng, 0.012)),
-    })
+// Returns one of the points that pull the curve into shape between the edge's shoulders. `chance`
+// gives the edge's random numbers, which are from 0 to 1.
+pub inline fn control_point(at: Int, chance: fn(Int) -> F64) -> Control {
+  match at {
+    0 => Control { along: 0.18, out: jitter(chance(5), 0.05) }
+    1 => Control { along: 0.28, out: jitter(chance(6), 0.08) }
+    10 => Control { along: 0.72, out: jitter(chance(23), 0.08) }
+    11 => Control { along: 0.82, out: jitter(chance(24), 0.05) }
+    else => knob_point(at - 2, chance)
   }
-
-  points.push(Control { along: 0.72, out: jitter(edit rng, 0.08) })
-  points.push(Control { along: 0.82, out: jitter(edit rng, 0.05) })
-  points
 }
 
-fn jitter(edit rng: Rng, most: F64) -> F64 { most * (2.0 * rng.float() - 1.0) }
+inline fn knob_point(at: Int, chance: fn(Int) -> F64) -> Control {
+  facing = if chance(0) < 0.5 { 1.0 } else { -1.0 }
+  middle = 0.5 + jitter(chance(1), 0.06)
+  lift = jitter(chance(2), 0.045)
+  lean = jitter(chance(3), 0.25)
+  scale = 1.0 + jitter(chance(4), 0.12)
 
-fn Control.toward(self, other: Control, part: F64) -> Control {
-  Control { along: @along + (other.along - @along) * part, out: @out + (other.out - @out) * part }
+  is_rising = at < half_knob.size
+  model = half_knob[if is_rising { at } else { 2 * half_knob.size - 1 - at }]
+  along = (if is_rising { -model.along } else { model.along }) + lean * model.out
+  Control {
+    along: middle + scale * along + jitter(chance(7 + 2 * at), 0.012),
+    out: facing * (lift + scale * model.out + jitter(chance(8 + 2 * at), 0.012)),
+  }
 }
 
-// Follows a quadratic B-spline from shoulder to shoulder, by the nearest grid points.
+fn jitter(chance: F64, most: F64) -> F64 { most * (2.0 * chance - 1.0) }
+
+// The curve is a quadratic B-spline from shoulder to shoulder, with an arc for each control point.
+// This is one coordinate of an arc.
+pub data Arc { start: F64, control: F64, end: F64 }
+
+// Returns one coordinate of the arc around control point `at`. The curve runs from `first` to
+// `last`.
+pub inline fn Arc.of(at: Int, first: F64, last: F64, control: fn(Int) -> F64) -> Arc {
+  before = toward(control(max(at - 1, 0)), control(at), 0.5)
+  after = toward(control(at), control(min(at + 1, controls_per_edge - 1)), 0.5)
+  Arc {
+    start: if at == 0 { first } else { before },
+    control: control(at),
+    end: if at == controls_per_edge - 1 { last } else { after },
+  }
+}
+
+// Returns the coordinate of the grid point that's nearest to a sample of the arc.
+pub inline fn Arc.nearest_step(self, sample: Int, span: Span) -> F64 {
+  part = F64(sample) / F64(samples_per_arc(span))
+  (toward(toward(@start, @control, part), toward(@control, @end, part), part) * F64(span)).round()
+}
+
+fn toward(from: F64, to: F64, part: F64) -> F64 { from + (to - from) * part }
+
+// This is about one for each step of the longest arc.
+pub fn samples_per_arc(span: Span) -> Int { span / 4 }
+
+// How far along the edge its curve starts, as a fraction of the span.
+pub fn margin(span: Span) -> F64 { F64(shoulder) / F64(span) }
+
+// Follows the curve by the nearest grid points.
 fn trace_curve(controls: [Control], span: Span) -> List<Step> {
-  margin = F64(shoulder) / F64(span)
-  samples = span / 4  // This is about one for each step of the longest arc.
-
-  var pen = Pen {}, start = Control { along: margin, out: 0.0 }
+  var pen = Pen {}
   pen.move_to(Point { x: shoulder, y: 0 })
-  for at, control in controls {
-    end = if at + 1 < controls.size {
-      control.toward(controls[at + 1], 0.5)
-    } else {
-      Control { along: 1.0 - margin, out: 0.0 }
+  for at in 0..controls_per_edge {
+    along = Arc.of(at, margin(span), 1.0 - margin(span), n => controls[n].along)
+    out = Arc.of(at, 0.0, 0.0, n => controls[n].out)
+    for sample in 1..=samples_per_arc(span) {
+      (x, y) = (along.nearest_step(sample, span), out.nearest_step(sample, span))
+      pen.move_to(Point { x: whole(x), y: whole(y) })
     }
-
-    for sample in 1..=samples {
-      part = F64(sample) / F64(samples)
-      spot = start.toward(control, part).toward(control.toward(end, part), part)
-      pen.move_to(Point { x: nearest_step(spot.along, span), y: nearest_step(spot.out, span) })
-    }
-
-    start = end
   }
 
   pen.move_to(Point { x: span, y: 0 })
   take pen.steps
 }
 
-fn nearest_step(fraction: F64, span: Span) -> Int {
-  (fraction * F64(span)).round().to_int() else panic("a curve stays near its edge")
-}
+fn whole(steps: F64) -> Int { steps.to_int() else panic("a curve stays near its edge") }
 
 type Pen { at: Point = origin, steps: List<Step> = [] }
 
 fn Pen.move_to(edit self, target: Point) {
   while @at != target {
-    gap = target.minus(@at)
-    step = if gap.x.abs() >= gap.y.abs() {
-      if gap.x > 0 { east } else { west }
-    } else {
-      if gap.y > 0 { south } else { north }
-    }
+    step = step_toward(target.minus(@at))
 
     // Where the curve only grazes a grid point, the pen comes straight back, and leaves no spur.
     if @steps.last() == word.opposite(step) { _ = @steps.pop() } else { @steps.push(step) }
     @at = @at.after(step)
+  }
+}
+
+pub fn step_toward(gap: Point) -> Step {
+  if gap.x.abs() >= gap.y.abs() {
+    if gap.x > 0 { east } else { west }
+  } else {
+    if gap.y > 0 { south } else { north }
   }
 }

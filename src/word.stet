@@ -120,11 +120,24 @@ pub const corner_lanes = lanes - 2 * shoulder + 1
 pub fn corner_starts(word: u64) -> u64 {
   claim every lane in 0..32 { step_at(result, lane) == Int(begins_corner(word, lane)) } by bits
 
-  following = word >> 2
-  straight = equal_lanes(word, following)
+  between_shoulders(word, equal_lanes(turned(word, 1), word >> 2))
+}
+
+// Like `corner_starts`, for corners that turn either way.
+pub fn bend_starts(word: u64) -> u64 {
+  claim result == corner_starts(word) | corner_starts(mirrored(word)) by bits
+
+  between_shoulders(word, (word ^ (word >> 2)) & low_bits)
+}
+
+// Swaps north and south.
+spec fn mirrored(word: u64) -> u64 { word ^ ((word & low_bits) << 1) }
+
+// `turns` has 1 in each lane whose step is followed by the right kind of turn.
+fn between_shoulders(word: u64, turns: u64) -> u64 {
+  straight = equal_lanes(word, word >> 2)
   shoulders = straight & (straight >> 2) & (straight >> 4)
-  right_turns = equal_lanes(turned(word, 1), following)
-  first_steps(shoulders & (right_turns >> 6) & (shoulders >> 8), corner_lanes)
+  first_steps(shoulders & (turns >> 6) & (shoulders >> 8), corner_lanes)
 }
 
 spec fn begins_corner(word: u64, lane: Int) -> Bool {
@@ -134,7 +147,7 @@ spec fn begins_corner(word: u64, lane: Int) -> Bool {
 }
 
 // Returns a word that has 1 in each lane where the two words have the same step.
-fn equal_lanes(first: u64, second: u64) -> u64 {
+pub fn equal_lanes(first: u64, second: u64) -> u64 {
   differences = first ^ second
   ~(differences | (differences >> 1)) & low_bits
 }
