@@ -81,6 +81,8 @@ pub fn Bundle.of(chains: [Chain]) -> Bundle {
   Bundle { rows, sizes }
 }
 
+pub fn Bundle.into_rows(take self) -> List<Words> { take @rows }
+
 pub fn Bundle.chain(self, track: Int) -> Chain {
   size = @sizes[track]
   Chain.packed(List.filled_by(chain.words_for(size), index => @rows[index][track]), size)

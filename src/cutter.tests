@@ -6,10 +6,10 @@ type SmallSpan = Int where 32 <= it <= 50
 test "the pieces cover the board" (columns: Few, rows: Few, span: SmallSpan, seed: Int) {
   grid = Grid { columns, rows, span }
   var rng = random.new(seed), laid = List<Laid>()
-  edges = draw_edges(grid, edit rng)
+  drawn = draw_edges(grid, edit rng)
   for row in 0..rows {
     for column in 0..columns {
-      steps = unpack(outline_at(grid, edges, column, row))
+      steps = unpack(outline_at(grid, drawn, column, row))
       laid.push(Laid { start: (column * span, row * span), steps })
     }
   }
@@ -36,15 +36,6 @@ test "the final check refuses a bad outline, and a wrong total" {
   expect has_sound_pieces(board, [square, square])
   expect not has_sound_pieces(board, [square])
   expect not has_sound_pieces(board, [square, square.joined(chain_of("EW"))])
-}
-
-test "an edge that would have a second mate is redrawn" {
-  var rng = random.new(1)
-  first = knob.draw(edit rng, 32)
-  drawn: List<Chain> = [first, first, first.mate_key(), Chain.straight(east, 32)]
-  edges = without_repeats(drawn, 32, edit rng)
-  expect edges[0] == first
-  expect Set.of(edges + edges.map(edge => edge.mate_key())).size == 8
 }
 
 test "a seed repeats its puzzle, and another seed doesn't" {

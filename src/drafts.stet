@@ -3,16 +3,18 @@ import random
 import ./bundle { Bundle, TrackSet, no_words, tracks }
 import ./chain { Chain }
 import ./knob { Span, chances_per_edge }
+import ./seal
+import ./shelf { Shelf }
 import ./streams { Streams }
 import ./survey
 import ./tracer
 import ./word { shoulder }
 
 // Returns what `knob.draw` would for each of `count` streams of the seed, from `first` on.
-pub fn draw(seed: u64, first: Size, count: Size, span: Span) -> List<Chain> {
-  var edges = List.filled(count, Chain.new())
+pub fn draw(seed: u64, first: Size, count: Size, span: Span) -> Shelf {
+  var edges = Shelf.new(count)
   if span > survey.max_span {
-    for at in 0..count { edges[at] = draw_alone(seed, first + at, span) }
+    for at in 0..count { edges.put(at, draw_alone(seed, first + at, span)) }
     return edges
   }
 
@@ -31,12 +33,14 @@ pub fn draw(seed: u64, first: Size, count: Size, span: Span) -> List<Chain> {
     if busy == 0 { return edges }
     traced = trace_next(edit streams, starting, seed, indexes, span)
     verdict = judge(traced, span)
+    sizes = copy traced.sizes
+    rows = seal.sealed_rows(traced)
     bundle.each_track(busy & verdict.usable, track => {
-      edges[Int(indexes[track]) - first] = traced.chain(track)
+      edges.put_track(Int(indexes[track]) - first, rows, track, sizes[track])
     })
 
     bundle.each_track(busy & ~(verdict.usable | verdict.unusable), track => {
-      edges[Int(indexes[track]) - first] = draw_alone(seed, Int(indexes[track]), span)
+      edges.put(Int(indexes[track]) - first, draw_alone(seed, Int(indexes[track]), span))
     })
 
     busy &= verdict.unusable

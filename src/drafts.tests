@@ -7,14 +7,17 @@ test "each edge is the one that its own stream draws" (
   extra: u8,
 ) {
   span = 32 + Int(extra) % 20
-  for at, edge in draw(seed, first, count % 80, span) {
-    expect edge == draw_alone(seed, Int(first) + at, span)
+  edges = draw(seed, first, count % 80, span)
+  expect edges.size == count % 80
+  for at in 0..edges.size {
+    expect edges.chain(at) == draw_alone(seed, Int(first) + at, span)
   }
 }
 
 test "so it is on either side of the widest span that's bundled" {
   span = each(survey.max_span, survey.max_span + 1)
-  expect draw(1, 5, 3, span) == List.filled_by(3, at => draw_alone(1, 5 + at, span))
+  edges = draw(1, 5, 3, span)
+  for at in 0..3 { expect edges.chain(at) == draw_alone(1, 5 + at, span) }
 }
 
 fn edge_with(before: Int, middle: Str, after: Int) -> Chain {

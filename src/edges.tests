@@ -1,0 +1,30 @@
+import ./plain_cutter
+import ./word { east }
+
+fn Edges.list(self) -> List<Chain> { List.filled_by(@size, number => @chain(number)) }
+
+test "the edges are the plain cutter's" (count: u8, extra: u8, seed: Int) {
+  span = 32 + Int(extra) % 20
+  var rng = random.new(seed), plain_rng = random.new(seed)
+  expect draw(count % 20, span, edit rng).list()
+    == plain_cutter.draw_edges(count % 20, span, edit plain_rng)
+  expect rng.next() == plain_rng.next()
+}
+
+test "an edge that would have a second mate is redrawn" {
+  span = each(32, survey.max_span + 1)
+  var rng = random.new(1)
+  first = knob.draw(edit rng, span)
+
+  // The first to be redrawn comes out as the last draft, which then has to be redrawn too.
+  var ahead = copy rng
+  next = knob.draw(edit ahead, span)
+  drawn: List<Chain> = [first, first, first.mate_key(), Chain.straight(east, span), next]
+
+  var sieve = Sieve { edges: Edges { shelf_bits: 1 }, used: Index.new(5), span, rng }
+  for pair in drawn.chunks(2) { sieve.add(Drawn.of(Shelf.of(pair), span)) }
+  edges = sieve.edges.list()
+  expect edges[..2] == [first, next]
+  expect Set.of(edges + edges.map(edge => edge.mate_key())).size == 10
+  expect edges == plain_cutter.without_repeats(drawn, span, edit rng)
+}
