@@ -64,7 +64,7 @@ pub simd fn Bundle.packed(take rows: List<Words>, sizes: Counts) -> Bundle {
 }
 
 // Like word.first_steps, for any count.
-inline fn kept(steps: u64, count: Int) -> u64 {
+pub inline fn kept(steps: u64, count: Int) -> u64 {
   if count >= lanes { steps } else if count <= 0 { 0 } else { word.first_steps(steps, count) }
 }
 
