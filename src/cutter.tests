@@ -1,18 +1,17 @@
 import ./plain { Laid, chain_of, unpack }
+import ./plain_cutter
+import ./whole { cut_whole }
 
 type Few = Int where 1 <= it <= 4
 type SmallSpan = Int where 32 <= it <= 50
 
 test "the pieces cover the board" (columns: Few, rows: Few, span: SmallSpan, seed: Int) {
   grid = Grid { columns, rows, span }
-  var rng = random.new(seed), laid = List<Laid>()
-  drawn = draw_edges(grid, edit rng)
-  for row in 0..rows {
-    for column in 0..columns {
-      steps = unpack(outline_at(grid, drawn, column, row))
-      laid.push(Laid { start: (column * span, row * span), steps })
-    }
-  }
+  made = cut(grid, seed)
+  laid = made.deals.map(deal => Laid {
+    start: (Int(deal.column) * span, Int(deal.row) * span),
+    steps: unpack(made.outline(Deal { ..deal, twist: 0 })),
+  })
 
   expect plain.covers_board(columns * span, rows * span, laid)
 }
@@ -23,11 +22,28 @@ test "outlines close, don't cross, and add up to the board" (
   span: SmallSpan,
   seed: Int,
 ) {
-  outlines = cut(Grid { columns, rows, span }, seed).outlines.map(outline => unpack(outline))
+  outlines = cut_whole(Grid { columns, rows, span }, seed).outlines.map(outline => unpack(outline))
   expect outlines.size == columns * rows
   expect outlines.all(steps => plain.points(steps)[steps.size] == (0, 0))
   expect outlines.all(steps => not plain.meets_itself(steps))
   expect outlines.sum(steps => plain.area(steps)) == columns * rows * span * span
+}
+
+test "a cut is the plain cutter's" (columns: Few, rows: Few, span: SmallSpan, seed: Int) {
+  grid = Grid { columns, rows, span }
+  expect cut_whole(grid, seed) == plain_cutter.cut(grid, seed)
+}
+
+test "so is one of several bundles, or several batches, or of pieces too large to bundle" {
+  (columns, rows, span) = each((9, 8, 48), (2, 2, survey.max_span), (3, 2, 2000))
+  grid = Grid { columns, rows, span }
+  expect cut_whole(grid, 1) == plain_cutter.cut(grid, 1)
+}
+
+fn has_sound_pieces(board: Board, outlines: [Chain]) -> Bool {
+  is_sound = add_up(outlines.map(outline => plus_area(0, :single(outline))), board)
+  expect add_up([plus_area(0, :bundled(Bundle.of(outlines), outlines.size))], board) == is_sound
+  is_sound
 }
 
 test "the final check refuses a bad outline, and a wrong total" {
@@ -36,22 +52,23 @@ test "the final check refuses a bad outline, and a wrong total" {
   expect has_sound_pieces(board, [square, square])
   expect not has_sound_pieces(board, [square])
   expect not has_sound_pieces(board, [square, square.joined(chain_of("EW"))])
+  expect not has_sound_pieces(board, [square, square, chain_of("EW")])
 }
 
 test "a seed repeats its puzzle, and another seed doesn't" {
   grid = Grid { columns: 3, rows: 2, span: 32 }
-  expect cut(grid, 1) == cut(grid, 1)
-  expect cut(grid, 1) != cut(grid, 2)
+  expect cut_whole(grid, 1) == cut_whole(grid, 1)
+  expect cut_whole(grid, 1) != cut_whole(grid, 2)
 }
 
 test "scrambling changes the order, the heading and the start" {
-  // Each has its own length, and one step that shows where it started and which way it faced.
-  var outlines = List.filled_by(40, extra => chain_of("S" + "E".repeat(10 + extra)))
+  var deals = List.filled_by(40, at => Deal { column: u32(at), row: 0, twist: 100 })
   var rng = random.new(1)
-  scramble(edit outlines, edit rng)
+  expect scramble(edit deals, edit rng) == 4000
 
-  sizes = outlines.map(outline => outline.size)
-  expect not sizes.is_sorted() and sizes.sorted() == List.filled_by(40, extra => 11 + extra)
-  expect Set.of(outlines.map(outline => unpack(outline).sorted()[5])).size == 4
-  expect outlines.count(outline => outline.step(0) == outline.step(1)) > 20
+  columns = deals.map(deal => Int(deal.column))
+  expect not columns.is_sorted() and columns.sorted() == List.filled_by(40, at => at)
+  expect Set.of(deals.map(deal => deal.turns())).size == 4
+  expect Set.of(deals.map(deal => deal.start())).size > 20
+  expect deals.all(deal => deal.start() < 100)
 }

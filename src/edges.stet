@@ -1,4 +1,5 @@
-// A board's interior edges, each drawn heading east, and no two alike.
+// A board's interior edges, no two of them alike, and then one straight edge for its rim. They're
+// all drawn heading east.
 import cores
 import random { Rng }
 import ./bundle { tracks }
@@ -9,9 +10,15 @@ import ./knob { Span }
 import ./pattern
 import ./shelf { Shelf }
 import ./survey
+import ./word
 
 // Each shelf but the last has 2^shelf_bits edges, and is drawn by one core.
-pub type Edges { shelf_bits: ShelfBits, shelves: List<Shelf> = [], pub readonly size: Size = 0 }
+pub type Edges {
+  shelf_bits: ShelfBits,
+  shelves: List<Shelf> = [],
+  pub readonly size: Size = 0,    // This leaves out the rim's.
+  pub readonly stride: Size = 0,  // No sealed edge has more words than this.
+}
 
 type ShelfBits = Int where 0 <= it <= 12
 
@@ -50,16 +57,23 @@ pub fn draw(count: Size, span: Span, edit rng: Rng) -> Edges {
   edges = Edges { shelf_bits: max(shelf_bits, 0) }
   per_shelf = 1 << edges.shelf_bits
   firsts = List.filled_by(count.ceil_div(per_shelf), at => at * per_shelf)
-  Sieve { edges: sifted, rng: last_rng, .. } = cores.fold(
+  var sieve = cores.fold(
     firsts,
     :in_order,
     Sieve { edges, used: Index.new(count), span, rng },
     first => Drawn.of(drafts.draw(seed, first, min(per_shelf, count - first), span), span),
-    (edit sieve, take drawn) => sieve.add(drawn),
+    (edit so_far, take drawn) => so_far.add(drawn),
   )
 
-  rng = last_rng
-  sifted
+  rng = sieve.rng
+  sieve.edges.add_rim(span)
+  take sieve.edges
+}
+
+fn Edges.add_rim(edit self, span: Span) {
+  if @place(@size) == 0 { @shelves.push(Shelf.new(0)) }
+  @shelves[@size >> @shelf_bits].push(Chain.straight(word.east, span))
+  for shelf in @shelves { @stride = max(@stride, shelf.stride) }
 }
 
 // Some drafts, and the hash of each one's pattern. There's none for one that fits itself.

@@ -22,7 +22,12 @@ test "an edge that would have a second mate is redrawn" {
   drawn: List<Chain> = [first, first, first.mate_key(), Chain.straight(east, span), next]
 
   var sieve = Sieve { edges: Edges { shelf_bits: 1 }, used: Index.new(5), span, rng }
-  for pair in drawn.chunks(2) { sieve.add(Drawn.of(Shelf.of(pair), span)) }
+  for pair in drawn.chunks(2) {
+    var shelf = Shelf.new(0)
+    for edge in pair { shelf.push(edge) }
+    sieve.add(Drawn.of(shelf, span))
+  }
+
   edges = sieve.edges.list()
   expect edges[..2] == [first, next]
   expect Set.of(edges + edges.map(edge => edge.mate_key())).size == 10

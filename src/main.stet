@@ -7,6 +7,7 @@ import ./knob { Span }
 import ./puzzle { Extent }
 import ./report
 import ./solver
+import ./storage
 import ./svg
 
 // Cuts, scrambles and solves jigsaw puzzles.
@@ -44,7 +45,7 @@ fn print(text: Str) { io.with_stdout(add => add(text)) }
 fn cut(options: Cut) -> u8 {
   seed = options.seed else Random.below(1_000_000_000)
   made = cutter.cut(Grid { columns: options.columns, rows: options.rows, span: options.size }, seed)
-  io.save(options.file.path(), puzzle.encode(made))
+  storage.save(options.file.path(), made)
   print(report.cut(made, seed))
   exit_ok
 }

@@ -1,7 +1,23 @@
 // A plain cutter, which works on one chain at a time. The tests compare the real one with it.
 import random { Rng }
 import ./chain { Chain }
+import ./cutter { Grid }
 import ./knob { Span }
+import ./puzzle { Puzzle }
+import ./word { east, south }
+
+pub fn cut(grid: Grid, seed: Int) -> Puzzle {
+  var rng = random.new(seed)
+  edges = draw_edges(horizontal_edges(grid) + (grid.columns - 1) * grid.rows, grid.span, edit rng)
+  var outlines = List.filled_by(grid.columns * grid.rows, index => {
+    outline_at(grid, edges, index % grid.columns, index / grid.columns)
+  })
+
+  scramble(edit outlines, edit rng)
+  Puzzle { board: grid.board(), outlines }
+}
+
+fn horizontal_edges(grid: Grid) -> Int { grid.columns * (grid.rows - 1) }
 
 pub fn draw_edges(count: Size, span: Span, edit rng: Rng) -> List<Chain> {
   seed = rng.next()
@@ -34,4 +50,37 @@ fn first_unused(edit used: Set<Chain>, draft: Chain, span: Span, edit rng: Rng) 
 
     edge = knob.draw(edit rng, span)
   }
+}
+
+// Returns a piece's outline, clockwise from its top left corner.
+fn outline_at(grid: Grid, edges: [Chain], column: Int, row: Int) -> Chain {
+  top = edge_above(grid, edges, column, row)
+  right = edge_left_of(grid, edges, column + 1, row)
+  bottom = edge_above(grid, edges, column, row + 1)
+  left = edge_left_of(grid, edges, column, row)
+  top.joined(right).joined(bottom.backwards().joined(left.backwards()))
+}
+
+// Returns an edge that heads east.
+fn edge_above(grid: Grid, edges: [Chain], column: Int, row: Int) -> Chain {
+  if row == 0 or row == grid.rows { return Chain.straight(east, grid.span) }
+  edges[(row - 1) * grid.columns + column]
+}
+
+// Returns an edge that heads south.
+fn edge_left_of(grid: Grid, edges: [Chain], column: Int, row: Int) -> Chain {
+  if column == 0 or column == grid.columns { return Chain.straight(south, grid.span) }
+  edges[horizontal_edges(grid) + row * (grid.columns - 1) + column - 1].turned(1)
+}
+
+// Leaves no clue to where a piece came from: not its order, its heading or where its outline
+// starts.
+fn scramble(edit outlines: [Chain], edit rng: Rng) {
+  for edit outline in outlines {
+    start = rng.below(outline.size)
+    restarted = outline.slice(start, outline.size).joined(outline.slice(0, start))
+    outline = restarted.turned(rng.below(4))
+  }
+
+  rng.shuffle(edit outlines)
 }

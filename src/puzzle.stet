@@ -6,7 +6,9 @@
 // Each line after the first is one outline: its number of steps, and then its words, each as 16
 // hex digits.
 import parallel
+import ./bundle { Bundle, Words, no_words, tracks }
 import ./chain { Chain }
+import ./hex
 import ./shape
 
 // A board's width or height, in steps. The limit lets its area fit in an Int.
@@ -18,18 +20,53 @@ pub fn Board.area(self) -> Int { @width * @height }
 
 pub data Puzzle { board: Board, outlines: List<Chain> }
 
+// Some outlines that follow each other in a puzzle.
+pub type Outlines = bundled(Bundle, count: Int) | single(Chain)
+
 const format_name = "jigsaw/1"
 const digits_per_word = 16
+const bytes_per_word = 1 + digits_per_word
 
-pub fn encode(puzzle: Puzzle) -> Text {
-  var text = "{format_name} {puzzle.board.width} {puzzle.board.height}\n"
-  for outline in puzzle.outlines {
-    text.add_int(outline.size)
-    for steps in outline.words { text.add(" {steps.hex(digits_per_word)}") }
-    text.push('\n')
+pub fn encode_board(board: Board) -> Text { "{format_name} {board.width} {board.height}\n" }
+
+pub fn encode(outlines: Outlines, edit text: List<u8>) {
+  match outlines {
+    :bundled(chains, count) => encode_bundle(chains, count, edit text)
+    :single(chain) => encode_line(chain.size, edit text, index => hex.digits(chain.words[index]))
+  }
+}
+
+simd fn encode_bundle(chains: Bundle, count: Int, edit text: List<u8>) {
+  var rows = List<[Words; 2]>.filled(chains.rows.size, [no_words; 2])
+  for index, row in chains.rows {
+    var firsts = no_words, seconds = no_words
+    for track in 0..tracks { (firsts[track], seconds[track]) = hex.digits(row[track]) }
+    rows[index] = [firsts, seconds]
   }
 
-  text
+  for track in 0..count {
+    encode_line(
+      chains.sizes[track],
+      edit text,
+      index => (rows[index][0][track], rows[index][1][track]),
+    )
+  }
+}
+
+inline fn encode_line(size: Size, edit text: List<u8>, digits: fn(Int) -> (u64, u64)) {
+  text.extend_number(size, 10)
+  start = text.size
+  count = chain.words_for(size)
+  text.grow_by(count * bytes_per_word + 1, ' ')
+  edit line = text[start..]
+  for index in 0..count {
+    (first, second) = digits(index)
+    edit field = line.chunk(index, bytes_per_word)
+    field.store_be64(1, first)
+    field.store_be64(9, second)
+  }
+
+  line[line.size - 1] = '\n'
 }
 
 pub table Mistake | message: Str {

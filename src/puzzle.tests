@@ -2,17 +2,29 @@ import ./plain { chain_of, pack, random_steps }
 
 const sample = "jigsaw/1 4 5\n4 00000000000000e4\n33 ffffffffffffffff 0000000000000001\n"
 
+// Encodes the outlines one at a time and in bundles, which has to come to the same.
+fn encode_whole(puzzle: Puzzle) -> Text {
+  var singly = List<u8>(), bundled = List<u8>()
+  for outline in puzzle.outlines { encode(:single(outline), edit singly) }
+  for outlines in puzzle.outlines.chunks(tracks) {
+    encode(:bundled(Bundle.of(outlines), outlines.size), edit bundled)
+  }
+
+  expect singly == bundled
+  encode_board(puzzle.board) + singly.utf8_lossy()
+}
+
 test "a puzzle is a header, and a line for each outline" {
   outlines: List<Chain> = [chain_of("ESWN"), chain_of("N".repeat(32) + "S")]
   puzzle = Puzzle { board: Board { width: 4, height: 5 }, outlines }
-  expect encode(puzzle) == sample
+  expect encode_whole(puzzle) == sample
   expect decode(sample) == puzzle
   expect decode(sample.replace("\n", "\r\n")) == puzzle
 }
 
 test "a saved puzzle reads back the same" (board: Board, sizes: List<u8>, seed: Int) {
   puzzle = Puzzle { board, outlines: sizes.map(size => pack(random_steps(size, seed))) }
-  expect decode(encode(puzzle)) == puzzle
+  expect decode(encode_whole(puzzle)) == puzzle
 }
 
 test "a bad header is refused" {

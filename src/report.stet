@@ -1,13 +1,13 @@
 // What the commands print. Pieces are numbered from 1, in the order of their file.
+import ./cutter { Cut }
 import ./layout { Solution }
-import ./puzzle { Board, Puzzle }
+import ./puzzle { Board }
 import ./solver { Fault }
 
-pub fn cut(made: Puzzle, seed: Int) -> Text {
-  steps = made.outlines.sum(outline => outline.size)
+pub fn cut(made: Cut, seed: Int) -> Text {
   """
-    cut: {pieces(made.outlines.size)} from a board of {dimensions(made.board)}, with seed {seed}
-    outlines: about {steps / made.outlines.size} steps each
+    cut: {pieces(made.piece_count())} from a board of {dimensions(made.grid.board())}, with seed {seed}
+    outlines: about {made.steps / made.piece_count()} steps each
 
     """
 }

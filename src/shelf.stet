@@ -8,12 +8,6 @@ pub type Shelf { pub readonly size: Size, pub readonly stride: Size = 0, words: 
 // Every place has to be filled before it's read.
 pub fn Shelf.new(size: Size) -> Shelf { Shelf { size } }
 
-pub fn Shelf.of(chains: [Chain]) -> Shelf {
-  var shelf = Shelf.new(chains.size)
-  for at, chain in chains { shelf.put(at, chain) }
-  shelf
-}
-
 pub inline fn Shelf.sealed(self, at: Int) -> [u64] { @words.chunk(at, @stride) }
 
 pub inline fn Shelf.prefetch(self, at: Int) {
@@ -29,6 +23,12 @@ pub fn Shelf.put(edit self, at: Int, chain: Chain) {
   edit place = @words.chunk(at, @stride)
   place.fill(0)
   place[..words.size].copy_from(words)
+}
+
+pub fn Shelf.push(edit self, chain: Chain) {
+  @words.grow_by(@stride, 0)
+  @size += 1
+  @put(@size - 1, chain)
 }
 
 // Fills an empty place with the chain of `size` steps in one track of some sealed rows.

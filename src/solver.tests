@@ -1,10 +1,11 @@
 import ./cutter { Grid }
 import ./plain { Laid, chain_of, pack, unpack }
+import ./whole { cut_whole }
 
 type Few = Int where 1 <= it <= 4
 
 fn small_puzzle(columns: Few, rows: Few, seed: Int) -> Puzzle {
-  cutter.cut(Grid { columns, rows, span: 32 }, seed)
+  cut_whole(Grid { columns, rows, span: 32 }, seed)
 }
 
 fn faults_of(puzzle: Puzzle) -> List<Fault> {
@@ -41,15 +42,15 @@ test "a puzzle with a missing, extra or misfitting piece isn't solved" (
   victim: u8,
   position: u16,
 ) {
-  whole = small_puzzle(columns, 2, seed)
-  index = Int(victim) % whole.outlines.size
-  outline = whole.outlines[index]
+  intact = small_puzzle(columns, 2, seed)
+  index = Int(victim) % intact.outlines.size
+  outline = intact.outlines[index]
   for damage in Damage.all {
-    var outlines = copy whole.outlines
+    var outlines = copy intact.outlines
     match damage {
       :remove => _ = outlines.remove(index)
       :repeat => outlines.push(outline)
-      :copy_another => outlines[index] = whole.outlines[(index + 1) % outlines.size]
+      :copy_another => outlines[index] = intact.outlines[(index + 1) % outlines.size]
       :borrow => outlines[index] = small_puzzle(columns, 2, Int(seed) + 1).outlines[index]
       :mirror =>
         outlines[index] = pack(unpack(outline).reversed().map(step => word.Step((4 - step) % 4)))
@@ -61,7 +62,7 @@ test "a puzzle with a missing, extra or misfitting piece isn't solved" (
       }
     }
 
-    expect solve(Puzzle { ..whole, outlines }) fails Unsolved { .. }
+    expect solve(Puzzle { ..intact, outlines }) fails Unsolved { .. }
   }
 }
 
