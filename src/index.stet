@@ -12,9 +12,11 @@ const number_mask: u64 = (1 << number_bits) - 1
 
 pub type Index { buckets: List<Bucket>, pub readonly capacity: Size }
 
-// The caller mustn't add more than `capacity` numbers. They then fill three quarters of the slots.
-pub fn Index.new(capacity: Size) -> Index {
-  Index { buckets: List.filled(capacity / 6 + 1, [0; slots_per_bucket]), capacity }
+// The expected numbers fill three quarters of the slots. The caller mustn't add more than the
+// index's `capacity`, which is a little more.
+pub fn Index.new(expected: Size) -> Index {
+  buckets = expected / 6 + 1
+  Index { buckets: List.filled(buckets, [0; slots_per_bucket]), capacity: 7 * buckets }
 }
 
 inline fn Index.home(self, hash: u64) -> Int { Int(hash.mul_high(u64(@buckets.size))) }
@@ -22,12 +24,15 @@ inline fn Index.home(self, hash: u64) -> Int { Int(hash.mul_high(u64(@buckets.si
 // Starts to fetch the memory that a search for this hash will read.
 pub inline fn Index.prefetch(self, hash: u64) { @buckets.prefetch(@home(hash)) }
 
-// Returns a bit for each slot that has the hash's low bits.
+// Returns true if the slot is in use, and has the hash's low bits.
+inline fn is_likely(slot: u64, hash: u64) -> Bool {
+  (slot ^ (hash <<% number_bits)) -% 1 < number_mask
+}
+
 inline fn likely_slots(bucket: Bucket, hash: u64) -> u32 {
   var found: u32 = 0
   for slot in 0..slots_per_bucket {
-    is_likely = (bucket[slot] ^ (hash <<% number_bits)) -% 1 < number_mask
-    found |= if is_likely { u32(1) << slot } else { 0 }
+    found |= if is_likely(bucket[slot], hash) { u32(1) << slot } else { 0 }
   }
 
   found
@@ -43,6 +48,17 @@ inline fn first_free_slot(bucket: Bucket) -> Int {
 }
 
 inline fn number_in(slot: u64) -> Int { Int(slot & number_mask) - 1 }
+
+// Returns a number that a search is likely to ask about, or -1.
+pub inline fn Index.guess(self, hash: u64) -> Int {
+  bucket = @buckets[@home(hash)]
+  var found: u64 = 0
+  for slot in 0..slots_per_bucket {
+    found = max(found, if is_likely(bucket[slot], hash) { bucket[slot] } else { 0 })
+  }
+
+  number_in(found)
+}
 
 // Returns the number with this hash that `is_wanted`. If there's none, it adds `number`.
 pub inline fn Index.find_or_add(

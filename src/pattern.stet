@@ -21,13 +21,17 @@ pub fn of(edge: Chain) -> Pattern {
   }
 
   words = seal.sealed(if side is :back { mate_key } else { key })
-  var hash: u64 = 0
-  for index, steps in words { hash = hash +% word_hash(steps, index) }
-  Pattern { words, hash, side }
+  Pattern { hash: hash(words), words, side }
 }
 
-// A pattern's hash is the sum of these, to which a word of zeros adds nothing.
-pub inline fn word_hash(steps: u64, index: Size) -> u64 {
+// Words of zeros at the end make no difference to it.
+pub fn hash(words: [u64]) -> u64 {
+  var sum: u64 = 0
+  for index, steps in words { sum = sum +% word_hash(steps, index) }
+  sum
+}
+
+inline fn word_hash(steps: u64, index: Size) -> u64 {
   mixed = (steps ^ (steps >> 29)) *% ((2 * u64(index) + 1) *% 0x9e37_79b9_7f4a_7c15)
   remixed = (mixed ^ (mixed >> 32)) *% 0xd6e8_feb8_6659_fd93
   remixed ^ (remixed >> 32)

@@ -1,0 +1,57 @@
+import ./bundle { Bundle }
+import ./chain { Chain }
+import ./plain { chain_of, pack, random_steps }
+import ./seal
+
+// A few edges from which to pick, so that there are mates and twins. Some take several cells, and
+// those that are cut from one chain begin alike.
+fn edge_for(pick: u8) -> Chain {
+  long = chain_of("EEEEEEEEN").joined(pack(random_steps(300, 1))).joined(chain_of("SSSSSSSSE"))
+  edge = match pick / 2 % 12 {
+    0 => chain_of("EESEE")  // This one fits itself.
+    1..=6 => long.slice(0, [20, 127, 128, 129, 256, 300][pick / 2 % 12 - 1])
+    else => pack(random_steps(40, pick / 2 % 12))
+  }
+
+  if pick % 2 == 0 { edge } else { edge.backwards() }
+}
+
+fn cards_for(edges: [Chain], is_bundled: Bool) -> Cards {
+  var cards = Cards.new(0)
+  patterns = pattern.of_keys(Bundle.of(edges.map(edge => edge.key())))
+  for at, edge in edges {
+    if is_bundled {
+      cards.add_track(at, patterns, at, seal.words_for(edge.size))
+    } else {
+      cards.add(at, pattern.of(edge))
+    }
+  }
+
+  cards
+}
+
+type Hashes = own | all_alike
+
+test "mates and twins agree with a search of all the edges" (picks: List<u8>, hashes: Hashes) {
+  edges = picks.first_items(40).map(pick => edge_for(pick))
+
+  // It only grows by the patterns' own hashes.
+  var catalog = Catalog.new(if hashes is :own { 0 } else { edges.size })
+  var mates = List<Mate>.filled(edges.size, straight)
+  for first in 0..edges.size by 7 {
+    var cards = cards_for(edges[first..].first_items(7), is_bundled: first % 2 == 0)
+    if hashes is :all_alike { cards.hashes.fill(1) }
+    catalog.add(cards, first, edit mates)
+  }
+
+  keys = edges.map(edge => edge.key())
+  var twins = List<Twin>()
+  for at, edge in edges {
+    first = keys.find(keys[at]) else panic("it's there")
+    if first < at { twins.push(Twin { edge: at, first }) }
+    expect mates[at]
+      == if first < at { unmatched } else { keys.find(edge.mate_key()) else unmatched }
+  }
+
+  expect catalog.twins == twins
+}
