@@ -1,67 +1,113 @@
-// Decides whether pieces, as they've been laid out, make up a board. It knows nothing of how
-// the solver matched them.
+// Decides whether pieces, as they've been laid out, make up a board. It relies on mates having the
+// same steps, but knows nothing of how the solver placed them.
 //
 // Each piece's outline goes once clockwise around its own squares. Edges that meet cancel out, and
 // if all that's left lies clockwise along the rim, the outlines add up to a whole number of laps
 // of the board. The areas make that exactly one lap, so each square is in exactly one piece.
 import parallel
-import ./piece { Edge, Piece, Placement, edges_per_piece }
+import ./catalog { Mate, straight }
+import ./frames { Corner }
+import ./inventory { Areas, Pieces, owner }
+import ./piece { Placement, edges_per_piece }
 import ./puzzle { Board }
 import ./walk { Point }
-import ./word { Step }
+import ./word
 
 // Only `check` makes one of these.
 pub type Solution {
   pub readonly board: Board,
-  pub readonly pieces: List<Piece>,
+  pub readonly areas: Areas,
   pub readonly placements: List<Placement>,
 }
-  claim @placements.size == @pieces.size
-  claim @pieces.sum(piece => piece.area) == @board.width * @board.height
+  claim @areas.total == @board.width * @board.height
 
 // A piece is named by its index.
 pub type Misfit = wrong_area | piece(Int)
 
-pub fn check(board: Board, take pieces: List<Piece>, take placements: List<Placement>) -> Solution {
-  require placements.size == pieces.size
+pub fn check(board: Board, pieces: Pieces, take placements: List<Placement>) -> Solution {
+  require placements.size == pieces.size(), pieces.flawed.is_empty(), pieces.twins.is_empty()
   claim if succeeds {
-    result.board == board and result.pieces == old pieces and result.placements == old placements
+    result.board == board and result.areas == pieces.areas and result.placements == old placements
   }
 
-  claim if succeeds {
-    edges_fit(board, placed_edges(result.pieces, result.placements))
+  tested claim if succeeds { edges_fit(board, placed_edges(pieces, result.placements)) }
+
+  if pieces.areas.total != board.area() { fail Misfit.wrong_area }
+  if not all_against_mates(board, pieces, placements)
+      and find_misfit(board, placed_edges(pieces, placements)) is some(index) {
+    fail Misfit.piece(owner(index))
   }
 
-  if total_area(pieces) != board.area() { fail Misfit.wrong_area }
-  if find_misfit(board, placed_edges(pieces, placements)) is some(index) {
-    fail Misfit.piece(index / edges_per_piece)
-  }
-
-  Solution { board, pieces, placements }
+  Solution { board, areas: pieces.areas, placements }
 }
 
-pub fn total_area(pieces: [Piece]) -> i128 {
-  claim result == pieces.sum(piece => piece.area)
+// An edge as it's been placed. It ends at the corner where its piece's next edge starts.
+data Edge { start: Corner, end: Corner, mate: Mate }
 
-  var total: i128 = 0
-  for piece in pieces { total += piece.area }
-  total
+inline fn placed_corner(pieces: Pieces, placements: [Placement], edge: Int) -> Corner {
+  pieces.frames.corner(owner(edge), edge % edges_per_piece).placed(placements[owner(edge)])
 }
 
-fn placed_edges(pieces: [Piece], placements: [Placement]) -> List<Edge> {
-  parallel.filled_by(pieces.size * edges_per_piece, index => {
-    owner = index / edges_per_piece
-    pieces[owner].edges[index % edges_per_piece].placed(placements[owner])
+inline fn placed_edge(pieces: Pieces, placements: [Placement], edge: Int) -> Edge {
+  next = owner(edge) * edges_per_piece + (edge + 1) % edges_per_piece
+  Edge {
+    start: placed_corner(pieces, placements, edge),
+    end: placed_corner(pieces, placements, next),
+    mate: pieces.mates[edge],
+  }
+}
+
+fn placed_edges(pieces: Pieces, placements: [Placement]) -> List<Edge> {
+  parallel.filled_by(pieces.mates.size, edge => placed_edge(pieces, placements, edge))
+}
+
+const edges_at_once = 1024
+
+// Returns true if each edge lies along the rim, or against its own mate. That settles the usual
+// case without a search. Pairs of mates cancel out, so the cover is exact, and no two edges can set
+// out the same way from one point.
+fn all_against_mates(board: Board, pieces: Pieces, placements: [Placement]) -> Bool {
+  verdicts = parallel.filled_by(pieces.mates.size.ceil_div(edges_at_once), part => {
+    first = part * edges_at_once
+
+    // A pair of mates only needs to be checked from one side.
+    var chosen = [0; edges_at_once], count = 0
+    for at, mate in pieces.mates.chunk_up_to(part, edges_at_once) {
+      chosen[count] = first + at
+      count += Int(mate <= first + at)
+    }
+
+    for at in 0..count {
+      if at + 16 < count {
+        later = owner(pieces.mates[chosen[at + 16]])
+        pieces.frames.prefetch(later)
+        placements.prefetch(later)
+      }
+
+      mate = pieces.mates[chosen[at]]
+      edge = placed_edge(pieces, placements, chosen[at])
+      fits = if mate < 0 {
+        is_on_rim(board, edge)
+      } else {
+        placed_corner(pieces, placements, mate) == way_back(edge)
+      }
+
+      if not fits { return false }
+    }
+
+    true
   })
+
+  not verdicts.has(false)
 }
 
 // No two edges set out the same way from one point, and each lies along the rim or against another.
 spec fn edges_fit(board: Board, edges: [Edge]) -> Bool {
   (every i in 0..edges.size {
-    every j in 0..i { departure(edges[i]) != departure(edges[j]) }
+    every j in 0..i { edges[i].start != edges[j].start }
   })
     and every i in 0..edges.size {
-      is_on_rim(board, edges[i]) or any j in 0..edges.size { lies_against(edges[i], edges[j]) }
+      is_on_rim(board, edges[i]) or any j in 0..edges.size { lies_against(edges[i], edges[j], j) }
     }
 }
 
@@ -69,43 +115,56 @@ spec fn edges_fit(board: Board, edges: [Edge]) -> Bool {
 fn find_misfit(board: Board, edges: [Edge]) -> Int? {
   claim if result is none { edges_fit(board, edges) }
 
-  var by_departure = Map<(Point, Step), Int>()
+  var by_start = Map<Corner, Int>()
   for index, edge in edges {
-    invariant every i in 0..index { by_departure.get(departure(edges[i])) == i }
+    invariant every i in 0..index { by_start.get(edges[i].start) == i }
 
-    if by_departure.has(departure(edge)) { return index }
-    by_departure[departure(edge)] = index
+    if by_start.has(edge.start) { return index }
+    by_start[edge.start] = index
   }
 
   for index, edge in edges {
     invariant every i in 0..index {
-      is_on_rim(board, edges[i]) or any j in 0..edges.size { lies_against(edges[i], edges[j]) }
+      is_on_rim(board, edges[i]) or any j in 0..edges.size { lies_against(edges[i], edges[j], j) }
     }
 
     if is_on_rim(board, edge) { continue }
-    other = by_departure.get((edge.end, edge.heading_back())) else return index
-    if not lies_against(edge, edges[other]) { return index }
+    other = by_start.get(way_back(edge)) else return index
+    if not lies_against(edge, edges[other], other) { return index }
   }
 
   none
 }
 
-fn departure(edge: Edge) -> (Point, Step) { (edge.start, edge.heading()) }
+// Returns how an edge that runs back along this one has to start.
+inline fn way_back(edge: Edge) -> Corner {
+  Corner { point: edge.end.point, heading: edge.end.heading_back() }
+}
 
-fn lies_against(edge: Edge, other: Edge) -> Bool {
-  other.start == edge.end and other.chain == edge.chain.backwards()
+// Only an edge's mate has its steps, unless it's straight.
+fn lies_against(edge: Edge, other: Edge, other_number: Int) -> Bool {
+  other.start == way_back(edge)
+    and if edge.mate == straight {
+      other.mate == straight and other.end.point == edge.start.point
+    } else {
+      edge.mate == other_number
+    }
 }
 
 // Returns true if the edge runs clockwise along the board's rim.
 fn is_on_rim(board: Board, edge: Edge) -> Bool {
-  is_on_line = match edge.heading() {
-    word.east => edge.start.y == 0
-    word.south => edge.start.x == board.width
-    word.west => edge.start.y == board.height
-    else => edge.start.x == 0
+  start = edge.start.point
+  is_on_line = match edge.start.heading {
+    word.east => start.y == 0
+    word.south => start.x == board.width
+    word.west => start.y == board.height
+    else => start.x == 0
   }
 
-  is_on_line and is_within(board, edge.start) and is_within(board, edge.end) and edge.is_straight()
+  is_on_line
+    and is_within(board, start)
+    and is_within(board, edge.end.point)
+    and edge.mate == straight
 }
 
 fn is_within(board: Board, point: Point) -> Bool {

@@ -1,4 +1,5 @@
 import ./plain { Laid, chain_of, unpack }
+import ./whole { pieces_of }
 
 // These three have corners 10 steps apart. The first two make a board of 20 by 10.
 const with_knob = "EEEEEEEEEE" + "SSSSESWSSSSS" + "WWWWWWWWWW" + "NNNNNNNNNN"
@@ -11,8 +12,7 @@ fn at(x: Int, y: Int, turns: word.Turns = 0) -> Placement {
 }
 
 fn check_strip(width: puzzle.Extent, outlines: [Str], placements: [Placement]) -> Solution {
-  var pieces = List<Piece>()
-  for letters in outlines { pieces.push(Piece.of(chain_of(letters))) }
+  pieces = pieces_of(outlines.map(letters => chain_of(letters)))
   check(Board { width, height: 10 }, pieces, placements)
 }
 
@@ -43,11 +43,12 @@ fn laid(letters: Str, placement: Placement) -> Laid {
 
 test "the check agrees with painting the board, for every way to lay two pieces on a grid" {
   outlines = [each(with_knob, square), each(with_socket, with_low_socket, square)]
+  pieces = pieces_of(outlines.map(letters => chain_of(letters)))
   spots = List.filled_by(32, n => at(n % 4 * 10, n / 4 % 2 * 10, n / 8))
   for first in spots {
     for second in spots {
       is_accepted = {
-        _ = check_strip(20, outlines, [first, second])
+        _ = check(Board { width: 20, height: 10 }, pieces, [first, second])
         true
       } catch _ {
         false

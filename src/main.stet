@@ -57,13 +57,13 @@ fn solve(options: Solve) -> u8 {
     return io.report(exit_trouble, "jigsaw: --svg would overwrite the puzzle")
   }
 
-  scrambled = puzzle.decode(io.read_text(options.file.path()))
-  solution = solver.solve(scrambled) catch unsolved {
-    print(report.unsolved(scrambled.board, unsolved.faults))
+  (board, pieces) = storage.load(options.file.path(), keeps_outlines: options.svg is not none)
+  solution = solver.solve(board, pieces) catch unsolved {
+    print(report.unsolved(board, unsolved.faults))
     return exit_unsolved
   }
 
-  if options.svg is some(drawing) { io.save(drawing.path(), svg.draw(solution)) }
+  if options.svg is some(drawing) { io.save(drawing.path(), svg.draw(solution, pieces.outlines)) }
   print(report.solved(solution))
   if options.places { print(report.places(solution)) }
   exit_ok

@@ -11,23 +11,12 @@ pub data Edge { start: Point, end: Point, chain: Chain } where chain.size > 0
 
 pub fn Edge.heading(self) -> Step { @chain.step(0) }
 
-// Returns the first step of the way back from the edge's end.
-pub fn Edge.heading_back(self) -> Step { word.opposite(@chain.step(@chain.size - 1)) }
-
 pub fn Edge.is_straight(self) -> Bool { @chain == Chain.straight(@heading(), @chain.size) }
 
 // How a piece lies: it's turned around the start of its outline, which is then put at `start`.
 pub data Placement { start: Point, turns: Turns }
 
 pub fn Placement.locate(self, point: Point) -> Point { @start.plus(point.turned(@turns)) }
-
-pub fn Edge.placed(self, placement: Placement) -> Edge {
-  Edge {
-    start: placement.locate(@start),
-    end: placement.locate(@end),
-    chain: @chain.turned(placement.turns),
-  }
-}
 
 // The edges are in clockwise order, and their points are measured from the start of the outline.
 pub type Piece {

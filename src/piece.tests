@@ -1,4 +1,5 @@
 import ./plain { chain_of, pack, steps_of }
+import ./plain_solver { placed }
 
 // A square of side 10, with a knob of area 2 on its top edge.
 const knobbed = "EEEENEESEEEE" + "SSSSSSSSSS" + "WWWWWWWWWW" + "NNNNNNNNNN"
@@ -17,7 +18,7 @@ test "a piece has the same edges wherever its outline starts and however it's tu
     for turns in 0..4 {
       piece = Piece.of(pack(plain.turned(steps[first..] + steps[..first], turns)))
       put_back = Placement { start: Point { x, y }, turns: (4 - turns) % 4 }
-      edges = piece.edges.map(edge => edge.placed(put_back))
+      edges = piece.edges.map(edge => placed(edge, put_back))
       expect piece.area == 102
       expect expected.all(edge => edges.has(edge))
       expect edges.count(edge => edge.is_straight()) == 3

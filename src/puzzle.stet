@@ -23,6 +23,13 @@ pub data Puzzle { board: Board, outlines: List<Chain> }
 // Some outlines that follow each other in a puzzle.
 pub type Outlines = bundled(Bundle, count: Int) | single(Chain)
 
+pub fn Outlines.list(self) -> List<Chain> {
+  match self {
+    :bundled(chains, count) => List.filled_by(count, track => chains.chain(track))
+    :single(chain) => [chain]
+  }
+}
+
 const format_name = "jigsaw/1"
 const digits_per_word = 16
 const bytes_per_word = 1 + digits_per_word

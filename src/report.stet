@@ -13,12 +13,10 @@ pub fn cut(made: Cut, seed: Int) -> Text {
 }
 
 pub fn solved(solution: Solution) -> Text {
-  areas = solution.pieces.map(piece => piece.area)
-  smallest = areas.min() else panic("a solution has a piece")
-  largest = areas.max() else panic("a solution has a piece")
+  areas = solution.areas
   """
-    solved: {pieces(areas.size)} on a board of {dimensions(solution.board)}
-    areas: {smallest} to {largest}, and {areas.sum()} in all
+    solved: {pieces(solution.placements.size)} on a board of {dimensions(solution.board)}
+    areas: {areas.smallest} to {areas.largest}, and {areas.total} in all
 
     """
 }

@@ -1,6 +1,10 @@
+import ./chain { Chain }
 import ./cutter { Grid }
+import ./piece { Piece }
 import ./plain { Laid, chain_of, pack, unpack }
-import ./whole { cut_whole }
+import ./plain_solver
+import ./puzzle { Puzzle }
+import ./whole { cut_whole, pieces_of }
 
 type Few = Int where 1 <= it <= 4
 
@@ -8,15 +12,31 @@ fn small_puzzle(columns: Few, rows: Few, seed: Int) -> Puzzle {
   cut_whole(Grid { columns, rows, span: 32 }, seed)
 }
 
+type Outcome = solved(List<Placement>) | unsolved(Unsolved)
+
+// Whatever the outcome, it has to be the plain solver's too.
+fn solve_whole(puzzle: Puzzle) -> Solution {
+  expected = Outcome.solved(plain_solver.solve(puzzle)) catch unsolved { :unsolved(unsolved) }
+  solution = solve(puzzle.board, pieces_of(puzzle.outlines)) catch unsolved {
+    expect expected == :unsolved(unsolved)
+    fail unsolved
+  }
+
+  expect expected == :solved(solution.placements)
+  areas = puzzle.outlines.map(outline => plain.area(unpack(outline)))
+  expect (areas.min(), areas.max()) == (solution.areas.smallest, solution.areas.largest)
+  solution
+}
+
 fn faults_of(puzzle: Puzzle) -> List<Fault> {
-  _ = solve(puzzle) catch unsolved { return unsolved.faults }
+  _ = solve_whole(puzzle) catch unsolved { return unsolved.faults }
   []
 }
 
 test "a cut goes back together, and covers the board" (columns: Few, rows: Few, seed: Int) {
   puzzle = small_puzzle(columns, rows, seed)
   var laid = List<Laid>()
-  for index, placement in solve(puzzle).placements {
+  for index, placement in solve_whole(puzzle).placements {
     steps = plain.turned(unpack(puzzle.outlines[index]), placement.turns)
     laid.push(Laid { start: (placement.start.x, placement.start.y), steps })
   }
@@ -62,7 +82,7 @@ test "a puzzle with a missing, extra or misfitting piece isn't solved" (
       }
     }
 
-    expect solve(Puzzle { ..intact, outlines }) fails Unsolved { .. }
+    expect solve_whole(Puzzle { ..intact, outlines }) fails Unsolved { .. }
   }
 }
 
@@ -102,4 +122,33 @@ test "each fault is told apart" {
 
 test "a piece whose knob only fits its own socket isn't a solution" {
   expect faults_in(10, 10, [(right_knob, left_socket)]) == [:misfit(0)]
+}
+
+// Swapping edges between pieces keeps the total area and every mate, so only the layout is wrong.
+test "edges that all have mates, but not in a grid, are blamed as the plain solver would" (
+  columns: Several,
+  seed: Int,
+  swaps: [(u8, u8); 2],
+  is_stretched: Bool,
+) {
+  var sides = small_puzzle(columns, 3, seed).outlines.flat_map(outline => {
+    found = Piece.of(outline) catch _ { panic("it was cut") }
+    found.edges.map(edge => edge.chain.key())
+  })
+
+  for (first, second) in swaps[..1 + Int(is_stretched)] {
+    sides.swap(Int(first) % sides.size, Int(second) % sides.size)
+  }
+
+  outlines = sides.chunks(4).map(edges => {
+    edges[0].joined(edges[1].turned(1)).joined(edges[2].turned(2)).joined(edges[3].turned(3))
+  })
+
+  board = if is_stretched {
+    Board { width: Int(columns) * 64, height: 48 }
+  } else {
+    Board { width: columns * 32, height: 96 }
+  }
+
+  _ = faults_of(Puzzle { board, outlines })
 }

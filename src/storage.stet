@@ -1,10 +1,12 @@
-// Saves puzzles a batch at a time, on all cores.
+// Saves and loads puzzles a batch at a time, on all cores.
 import cores
 import file_changes { Writer }
 import io
 import tasks
 import ./cutter { Cut }
-import ./puzzle
+import ./bundle { Bundle, tracks }
+import ./inventory { Batch, Inventory, Pieces }
+import ./puzzle { Board }
 
 // The file is only replaced once the cut has passed its check.
 pub fn save(path: Path, made: Cut) {
@@ -32,4 +34,29 @@ fn write(edit out: Writer, made: Cut) {
 
   // The cores have nothing else to do while the disk catches up.
   _ = tasks.all(() => out.sync(), () => made.check())
+}
+
+pub fn load(path: Path, keeps_outlines: Bool) -> (Board, Pieces) {
+  whole = puzzle.decode(io.read_text(path))
+  batches = whole.outlines.chunks(32 * tracks).list()
+  inventory = cores.fold(
+    batches,
+    :in_order,
+    Inventory.new(batches.size),
+    outlines => {
+      var batch = Batch.new(outlines.size, keeps_outlines)
+      for some_outlines in outlines.chunks(tracks) {
+        if some_outlines.all(outline => outline.size <= bundle.max_steps) {
+          batch.add(:bundled(Bundle.of(some_outlines), some_outlines.size))
+        } else {
+          for outline in some_outlines { batch.add(:single(outline)) }
+        }
+      }
+
+      batch
+    },
+    (edit so_far, take batch) => so_far.add(batch),
+  )
+
+  (whole.board, inventory.finish())
 }

@@ -9,9 +9,9 @@ const fills: List<Text> = [
 // The path command for each step, which is followed by a distance.
 const commands: List<Text> = ["h", "v", "h-", "v-"]
 
-pub fn draw(solution: Solution) -> Text {
+pub fn draw(solution: Solution, outlines: [Chain]) -> Text {
   board = solution.board
-  line_width = max(solution.pieces[0].outline.size / 400, 1)
+  line_width = max(outlines[0].size / 400, 1)
   view =
     "-{line_width} -{line_width} {board.width + 2 * line_width} {board.height + 2 * line_width}"
 
@@ -19,7 +19,7 @@ pub fn draw(solution: Solution) -> Text {
   svg.add(" stroke='#332b25' stroke-width='{line_width}' stroke-linejoin='round'>\n")
   for index, placement in solution.placements {
     svg.add("<path fill='{fills[index % fills.size]}' d='M{placement.start.x} {placement.start.y}")
-    add_runs(edit svg, solution.pieces[index].outline.turned(placement.turns))
+    add_runs(edit svg, outlines[index].turned(placement.turns))
     svg.add("z'><title>piece {index + 1}</title></path>\n")
   }
 

@@ -14,12 +14,9 @@ pub fn Point.minus(self, offset: Point) -> Point { Point { x: @x - offset.x, y: 
 
 // Turns the point clockwise around the origin.
 pub fn Point.turned(self, turns: Turns) -> Point {
-  match turns {
-    0 => self
-    1 => Point { x: -@y, y: @x }
-    2 => Point { x: -@x, y: -@y }
-    else => Point { x: @y, y: -@x }
-  }
+  // Pieces are turned at random, so this is quicker than a branch for each case.
+  (cosine, sine) = (x_change(turns), y_change(turns))
+  Point { x: @x * cosine - @y * sine, y: @x * sine + @y * cosine }
 }
 
 pub fn x_change(step: Step) -> Int { Int(step == east) - Int(step == west) }

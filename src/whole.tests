@@ -1,22 +1,33 @@
 // The program handles a puzzle a batch at a time. These give the tests all of one at once.
+import ./bundle { Bundle }
 import ./chain { Chain }
 import ./cutter { Grid }
-import ./puzzle { Outlines, Puzzle }
-
-pub fn chains_in(outlines: Outlines) -> List<Chain> {
-  match outlines {
-    :bundled(chains, count) => List.filled_by(count, track => chains.chain(track))
-    :single(chain) => [chain]
-  }
-}
+import ./inventory { Batch, Inventory, Pieces }
+import ./puzzle { Puzzle }
 
 pub fn cut_whole(grid: Grid, seed: Int) -> Puzzle {
   made = cutter.cut(grid, seed)
   made.check()
   var all = List<Chain>()
   for batch in made.batches() {
-    made.each_outlines(batch, outlines => all.append(chains_in(outlines)))
+    made.each_outlines(batch, outlines => all.append(outlines.list()))
   }
 
   Puzzle { board: grid.board(), outlines: all }
+}
+
+// The outlines go in several batches. The first of each is examined alone, and the rest in a
+// bundle.
+pub fn pieces_of(outlines: [Chain]) -> Pieces {
+  var inventory = Inventory.new(1)
+  for some_outlines in outlines.chunks(9) {
+    var batch = Batch.new(0, keeps_outlines: true)
+    batch.add(:single(some_outlines[0]))
+    batch.add(:bundled(Bundle.of(some_outlines[1..]), some_outlines.size - 1))
+    inventory.add(batch)
+  }
+
+  pieces = inventory.finish()
+  expect pieces.outlines == outlines
+  pieces
 }

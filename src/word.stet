@@ -16,7 +16,7 @@ pub type Turns = Int where 0 <= it < 4
 
 pub const lanes = 32
 
-const low_bits: u64 = 0x5555_5555_5555_5555
+pub const low_bits: u64 = 0x5555_5555_5555_5555
 const high_bits: u64 = 0xaaaa_aaaa_aaaa_aaaa
 
 pub fn turned_step(step: Step, turns: Turns) -> Step { (step + turns) % 4 }
