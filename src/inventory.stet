@@ -115,6 +115,8 @@ pub type Inventory { pieces: Pieces = Pieces {}, catalog: Catalog = Catalog.new(
 // The number of batches is only a hint.
 pub fn Inventory.new(batches: Size) -> Inventory { Inventory { batches } }
 
+pub fn Inventory.size(self) -> Size { @pieces.size() }
+
 pub fn Inventory.add(edit self, take batch: Batch) {
   first = @pieces.size()
   if first == 0 {

@@ -2,6 +2,7 @@
 import server/scenarios {
   CommandResult, check_all_or_nothing, read_file, run_command, start_command, write_file,
 }
+import ./plain_puzzle
 
 fn with_tool(scene: fn()) {
   scenarios.run(main, autostart: false, files: [("old", "old\n")], scene)
@@ -24,7 +25,7 @@ test "the seed that a cut reports repeats it" with scenarios {
     seed = run_command("cut 3 2 first").stdout.lines()[0].words().last() else panic("no seed")
     expect run_command("cut 3 2 second --seed {seed}").exit_code == 0
     expect saved("first") == saved("second")
-    expect puzzle.decode(saved("first")).outlines.size == 6
+    expect plain_puzzle.decode(saved("first")).outlines.size == 6
   })
 }
 
@@ -123,6 +124,14 @@ test "a file that can't be read exits with 2" with scenarios {
       == CommandResult { exit_code: 2, stderr: "jigsaw: line 2: expected words of 16 hex digits\n" }
     expect run_command("solve x")
       == CommandResult { exit_code: 2, stderr: "jigsaw: \"x\": no such file or folder\n" }
+  })
+}
+
+test "a file that isn't text says so, even if a line before that is bad" with scenarios {
+  with_tool(() => {
+    write_file("in", concat(["jigsaw/1 20 10\nbad\n", [u8(0xff)]]))
+    expect run_command("solve in")
+      == CommandResult { exit_code: 2, stderr: "jigsaw: \"in\": it isn't UTF-8 text\n" }
   })
 }
 

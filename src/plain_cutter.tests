@@ -3,7 +3,7 @@ import random { Rng }
 import ./chain { Chain }
 import ./cutter { Grid }
 import ./knob { Span }
-import ./puzzle { Puzzle }
+import ./plain_puzzle { Puzzle }
 import ./word { east, south }
 
 pub fn cut(grid: Grid, seed: Int) -> Puzzle {

@@ -1,7 +1,8 @@
 // A plain solver, which keeps every edge as a chain. The tests compare the real one with it.
 import ./chain { Chain }
 import ./piece { Edge, Piece, Placement, edges_per_piece }
-import ./puzzle { Board, Puzzle }
+import ./plain_puzzle { Puzzle }
+import ./puzzle { Board }
 import ./solver { Fault, Unsolved }
 import ./walk { Point, origin }
 import ./word { Step, Turns }

@@ -5,11 +5,11 @@
 //
 // Each line after the first is one outline: its number of steps, and then its words, each as 16
 // hex digits.
-import parallel
-import ./bundle { Bundle, Words, no_words, tracks }
+import ./bundle { Bundle, Words, no_words, tracks, zeros }
 import ./chain { Chain }
 import ./hex
 import ./shape
+import ./word
 
 // A board's width or height, in steps. The limit lets its area fit in an Int.
 pub type Extent = Int where 1 <= it < 1 << 31
@@ -17,8 +17,6 @@ pub type Extent = Int where 1 <= it < 1 << 31
 pub data Board { width: Extent, height: Extent }
 
 pub fn Board.area(self) -> Int { @width * @height }
-
-pub data Puzzle { board: Board, outlines: List<Chain> }
 
 // Some outlines that follow each other in a puzzle.
 pub type Outlines = bundled(Bundle, count: Int) | single(Chain)
@@ -31,6 +29,7 @@ pub fn Outlines.list(self) -> List<Chain> {
 }
 
 const format_name = "jigsaw/1"
+const byte_order_mark = "\u{feff}"
 const digits_per_word = 16
 const bytes_per_word = 1 + digits_per_word
 
@@ -86,19 +85,9 @@ pub table Mistake | message: Str {
 
 pub data FormatError { line: Int, mistake: Mistake }
 
-pub fn decode(text: Str) -> Puzzle {
-  lines = text.lines()
-  header = lines.first() else fail FormatError { line: 1, mistake: :bad_header }
-  board = decode_board(header) else fail FormatError { line: 1, mistake: :bad_header }
-  outlines = parallel.filled_by(lines.size - 1, index => {
-    decode_outline(lines[index + 1]) catch mistake { fail FormatError { line: index + 2, mistake } }
-  })
-
-  Puzzle { board, outlines }
-}
-
-fn decode_board(line: Str) -> Board? {
-  fields = line.words().list()
+// Reads a file's first line.
+pub fn decode_board(line: [u8]) -> Board? {
+  fields = (line.strip_prefix(byte_order_mark) else line).words().list()
   [name, width, height] = fields else return none
   if name != format_name { return none }
   Board {
@@ -107,7 +96,83 @@ fn decode_board(line: Str) -> Board? {
   }
 }
 
-fn decode_outline(line: Str) -> Chain {
+// Reads some whole lines of outlines, and passes those on in order. A failure counts its line from
+// the first of these, as 1.
+pub inline fn decode(text: [u8], visit: fn(Outlines)) {
+  var at = 0, line = 1
+  while at < text.size {
+    run = decode_bundle(text[at..])
+    if run.count > 0 {
+      (at, line) = (at + run.size, line + run.count)
+      visit(:bundled(take run.chains, run.count))
+    } else {
+      end = at + text[at..].find_or_end('\n')
+      visit(:single(decode_outline(text[at..end]) catch mistake {
+        fail FormatError { line, mistake }
+      }))
+
+      (at, line) = (end + 1, line + 1)
+    }
+  }
+}
+
+// Some lines, and how many bytes they take.
+data Run { chains: Bundle, count: Int, size: Int }
+
+// Reads up to a bundle of lines. It stops at any that's long, or isn't spaced as `encode` would, or
+// has a mistake.
+simd fn decode_bundle(text: [u8]) -> Run {
+  var digits = List<[Words; 2]>(), sizes = zeros, starts = [0; tracks + 1], count = 0
+  while count < tracks and plain_line(text[starts[count]..]) is some(line) {
+    digits.grow_to(chain.words_for(line.steps), [[hex.zero_digits; tracks]; 2])
+    var not_spaces: u8 = 0
+    for index, edit row in digits[..chain.words_for(line.steps)] {
+      field = line.fields.chunk(index, bytes_per_word)
+      not_spaces |= field[0] ^ ' '
+      (row[0][count], row[1][count]) = (field.load_be64(1), field.load_be64(9))
+    }
+
+    if not_spaces != 0 { break }
+    sizes[count] = i16(line.steps)
+    starts[count + 1] = starts[count] + line.size
+    count += 1
+  }
+
+  var rows = List.filled(digits.size, no_words), mistakes = no_words
+  for index, edit row in rows {
+    (firsts, seconds) = (digits[index][0], digits[index][1])
+    before = i16(index * word.lanes)
+    for track in 0..tracks {
+      (steps, bad_digits) = hex.word_of(firsts[track], seconds[track])
+      row[track] = steps
+      mistakes[track] |= bad_digits | (steps ^ bundle.kept(steps, Int(sizes[track]) - before))
+    }
+  }
+
+  count = min(count, bundle.tracks_where(track => mistakes[track] != 0).trailing_zeros())
+  sizes[count..].fill(0)
+  Run { chains: Bundle.packed(rows, sizes), count, size: starts[count] }
+}
+
+// A line's number of steps, the bytes where its words should be, and its size with its ending.
+data Line { steps: Int, fields: [u8], size: Int }
+
+// Returns the line that `text` starts with, if it ends where its number of steps says it should.
+inline fn plain_line(text: [u8]) -> Line? {
+  var steps = 0, at = 0
+  while text.get(at) is some(digit) and digit.is_digit() {
+    steps = 10 * steps + (digit - '0')
+    if steps > bundle.max_steps { return none }
+    at += 1
+  }
+
+  end = at + chain.words_for(steps) * bytes_per_word
+  newline = end + Int(text.get(end) == '\r')
+  if at == 0 or text.get(newline) != '\n' { return none }
+  Line { steps, fields: text[at..end], size: newline + 1 }
+}
+
+fn decode_outline(line: [u8]) -> Chain {
   fields = line.words().list()
   count = fields.first() else fail Mistake.bad_step_count
   size = count.parse_digits(10) else fail Mistake.bad_step_count

@@ -1,4 +1,5 @@
 import ./plain { chain_of, pack, random_steps }
+import ./plain_puzzle { Puzzle }
 
 const sample = "jigsaw/1 4 5\n4 00000000000000e4\n33 ffffffffffffffff 0000000000000001\n"
 
@@ -14,26 +15,37 @@ fn encode_whole(puzzle: Puzzle) -> Text {
   encode_board(puzzle.board) + singly.utf8_lossy()
 }
 
+fn decode_whole(text: Str) -> Puzzle {
+  (header, rest) = text.cut('\n')
+  board = decode_board(header) else fail FormatError { line: 1, mistake: :bad_header }
+  var all = List<Chain>()
+  decode(rest else "", outlines => all.append(outlines.list())) catch error {
+    fail FormatError { ..error, line: error.line + 1 }
+  }
+
+  Puzzle { board, outlines: all }
+}
+
 test "a puzzle is a header, and a line for each outline" {
   outlines: List<Chain> = [chain_of("ESWN"), chain_of("N".repeat(32) + "S")]
   puzzle = Puzzle { board: Board { width: 4, height: 5 }, outlines }
   expect encode_whole(puzzle) == sample
-  expect decode(sample) == puzzle
-  expect decode(sample.replace("\n", "\r\n")) == puzzle
+  expect decode_whole(sample) == puzzle
+  expect decode_whole(sample.replace("\n", "\r\n")) == puzzle
 }
 
 test "a saved puzzle reads back the same" (board: Board, sizes: List<u8>, seed: Int) {
   puzzle = Puzzle { board, outlines: sizes.map(size => pack(random_steps(size, seed))) }
-  expect decode(encode_whole(puzzle)) == puzzle
+  expect decode_whole(encode_whole(puzzle)) == puzzle
 }
 
 test "a bad header is refused" {
   header = each("", "jigsaw/2 4 5", "jigsaw/1 4", "jigsaw/1 0 5", "jigsaw/1 4 2147483648")
-  expect decode(header) fails FormatError { line: 1, mistake: :bad_header }
+  expect decode_whole(header) fails FormatError { line: 1, mistake: :bad_header }
 }
 
 fn mistake_in(line: Str) -> Mistake? {
-  _ = decode("{sample}{line}\n") catch e {
+  _ = decode_whole("{sample}{line}\n") catch e {
     expect e.line == 4
     return e.mistake
   }

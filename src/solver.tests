@@ -3,7 +3,7 @@ import ./cutter { Grid }
 import ./piece { Piece }
 import ./plain { Laid, chain_of, pack, unpack }
 import ./plain_solver
-import ./puzzle { Puzzle }
+import ./plain_puzzle { Puzzle }
 import ./whole { cut_whole, pieces_of }
 
 type Few = Int where 1 <= it <= 4

@@ -4,9 +4,8 @@ import file_changes { Writer }
 import io
 import tasks
 import ./cutter { Cut }
-import ./bundle { Bundle, tracks }
 import ./inventory { Batch, Inventory, Pieces }
-import ./puzzle { Board }
+import ./puzzle { Board, FormatError }
 
 // The file is only replaced once the cut has passed its check.
 pub fn save(path: Path, made: Cut) {
@@ -36,27 +35,95 @@ fn write(edit out: Writer, made: Cut) {
   _ = tasks.all(() => out.sync(), () => made.check())
 }
 
-pub fn load(path: Path, keeps_outlines: Bool) -> (Board, Pieces) {
-  whole = puzzle.decode(io.read_text(path))
-  batches = whole.outlines.chunks(32 * tracks).list()
-  inventory = cores.fold(
-    batches,
-    :in_order,
-    Inventory.new(batches.size),
-    outlines => {
-      var batch = Batch.new(outlines.size, keeps_outlines)
-      for some_outlines in outlines.chunks(tracks) {
-        if some_outlines.all(outline => outline.size <= bundle.max_steps) {
-          batch.add(:bundled(Bundle.of(some_outlines), some_outlines.size))
-        } else {
-          for outline in some_outlines { batch.add(:single(outline)) }
-        }
-      }
+// A batch is the lines that start in this many bytes, which stay in a core's own cache.
+const batch_bytes = 1 << 18
 
-      batch
+pub fn load(path: Path, keeps_outlines: Bool) -> (Board, Pieces) {
+  // Reading it whole copes with a pipe or a file that's being changed, and tells bytes that aren't
+  // text from a bad line. It meets any other failure again.
+  load_in_place(path, keeps_outlines) catch _ { none } else {
+    load_text(io.read_text(path), batch_bytes, keeps_outlines)
+  }
+}
+
+fn load_in_place(path: Path, keeps_outlines: Bool) -> (Board, Pieces)? {
+  if io.stat(path)?.kind != :file { return none }
+  file = io.open(path)
+  file.fail_if_changed(() => load_from(file.size(), batch_bytes, keeps_outlines, (start, end) => {
+    file.read_exact(start, end - start) else fail file.error(:changed)
+  }))
+}
+
+fn load_text(text: Str, bytes_at_once: Int, keeps_outlines: Bool) -> (Board, Pieces) {
+  load_from(text.size, bytes_at_once, keeps_outlines, (start, end) => copy text.bytes[start..end])
+}
+
+type Loaded = examined(Batch) | bad(FormatError)
+
+// `read` gives the bytes between two offsets of a file that has `size` of them.
+inline fn load_from(
+  size: Size,
+  bytes_at_once: Int,
+  keeps_outlines: Bool,
+  read: concurrent fn(Int, Int) -> List<u8> fails io.Error,
+) -> (Board, Pieces) {
+  header = lines_starting_in(0, min(1, size), size, read).text()
+  board = puzzle.decode_board(header) else fail FormatError { line: 1, mistake: :bad_header }
+  starts = List.filled_by(
+    (size - header.size).ceil_div(bytes_at_once),
+    at => header.size + at * bytes_at_once,
+  )
+  inventory = cores.fold(
+    starts,
+    :in_order,
+    Inventory.new(starts.size),
+    start => examine(
+      lines_starting_in(start, min(start + bytes_at_once, size), size, read).text(),
+      keeps_outlines,
+    ),
+    (edit so_far, take loaded) => match take loaded {
+      :examined(batch) => so_far.add(batch)
+      :bad(error) => fail FormatError { ..error, line: 1 + so_far.size() + error.line }
     },
-    (edit so_far, take batch) => so_far.add(batch),
   )
 
-  (whole.board, inventory.finish())
+  (board, inventory.finish())
+}
+
+fn examine(text: [u8], keeps_outlines: Bool) -> Loaded {
+  var batch = Batch.new(text.size / 200, keeps_outlines)
+  puzzle.decode(text, outlines => batch.add(outlines)) catch error { return :bad(error) }
+  :examined(batch)
+}
+
+// Some whole lines, among the bytes that were read to find them.
+type Lines { bytes: List<u8>, start: Int, end: Int }
+
+fn Lines.text(self) -> [u8] { @bytes[@start..@end] }
+
+// This is enough to reach the end of most lines.
+const extra_bytes = 4096
+
+inline fn lines_starting_in(
+  from: Int,
+  to: Int,
+  size: Size,
+  read: concurrent fn(Int, Int) -> List<u8> fails io.Error,
+) -> Lines {
+  // A line starts where the file does, and after each newline.
+  offset = max(from - 1, 0)
+  var bytes = read(offset, min(to + extra_bytes, size))
+  start = if from == 0 { 0 } else { bytes[..to - offset].find_or_end('\n') + 1 }
+  if offset + start >= to { return Lines { bytes, start: 0, end: 0 } }
+
+  var searched = to - 1 - offset
+  loop {
+    if bytes[searched..].find('\n') is some(at) {
+      return Lines { bytes, start, end: searched + at + 1 }
+    }
+
+    searched = bytes.size
+    if offset + searched == size { return Lines { bytes, start, end: searched } }
+    bytes.append(read(offset + searched, min(offset + 2 * searched, size)))
+  }
 }

@@ -3,7 +3,7 @@ import ./bundle { Bundle }
 import ./chain { Chain }
 import ./cutter { Grid }
 import ./inventory { Batch, Inventory, Pieces }
-import ./puzzle { Puzzle }
+import ./plain_puzzle { Puzzle }
 
 pub fn cut_whole(grid: Grid, seed: Int) -> Puzzle {
   made = cutter.cut(grid, seed)

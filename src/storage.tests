@@ -1,0 +1,89 @@
+import random
+import ./bundle
+import ./plain { pack, random_steps }
+import ./plain_puzzle { Puzzle }
+
+type Outcome = read_as(Puzzle) | refused(FormatError)
+
+fn expect_plain_outcome(text: Str, bytes_at_once: Int) {
+  expected = Outcome.read_as(plain_puzzle.decode(text)) catch error { :refused(error) }
+  (board, pieces) = load_text(text, bytes_at_once, keeps_outlines: true) catch FormatError(error) {
+    expect expected == :refused(error)
+    return
+  }
+
+  expect expected == :read_as(Puzzle { board, outlines: pieces.outlines })
+}
+
+fn text_of(sizes: [Int], seed: Int) -> Text {
+  var text = copy "jigsaw/1 4 5\n".bytes
+  for size in sizes {
+    puzzle.encode(:single(pack(random_steps(size, seed))), edit text)
+  }
+
+  text.utf8_lossy()
+}
+
+const odd_bits: List<Text> = [
+  "",
+  " ",
+  "\t",
+  "\r",
+  "\n",
+  "\r\n",
+  "0",
+  "7",
+  "F",
+  "g",
+  "+",
+  "\u{feff}",
+  " 0000000000000000",
+]
+
+test "a file that's been edited reads as it would plainly, wherever its batches end" (
+  sizes: List<u8>,
+  edits: u8,
+  extra_bytes_at_once: u8,
+  seed: Int,
+) {
+  var rng = random.new(seed)
+  var text = text_of(sizes.first_items(40).map(size => Int(size)), seed).into_bytes()
+  for _ in 0..edits % 3 {
+    // Most edits go next to a space or a newline, where they may do no harm.
+    var at = rng.below(text.size + 1)
+    if rng.chance(0.7) {
+      at += text[at..].find_or_end(if rng.chance(0.5) { ' ' } else { '\n' })
+    }
+
+    text.replace_range(
+      at,
+      min(at + rng.below(2), text.size),
+      copy odd_bits[rng.below(odd_bits.size)].bytes,
+    )
+  }
+
+  expect_plain_outcome(
+    text.utf8_lossy(),
+    if seed % 2 == 0 { batch_bytes } else { 30 + Int(extra_bytes_at_once) },
+  )
+}
+
+test "a batch can end at any byte" {
+  lines = text_of([4, 0, 33, 64], 1)
+  text = each(
+    lines,
+    lines.trim_end(),
+    lines.replace("\n", "\r\n"),
+    "\u{feff}{lines}",
+    "{lines}\n",
+    "{lines}\r",
+    "",
+    "\n",
+  )
+  for bytes_at_once in 1..50 { expect_plain_outcome(text, bytes_at_once) }
+}
+
+test "a line can be longer than a bundle's, or than several batches" {
+  text = text_of([5, bundle.max_steps, bundle.max_steps + 1, 30_000, 5, 20_000], 1)
+  expect_plain_outcome(each(text, text.trim_end()), 1000)
+}
