@@ -65,7 +65,9 @@ pub simd fn Bundle.packed(take rows: List<Words>, sizes: Counts) -> Bundle {
 
 // Like word.first_steps, for any count.
 pub inline fn kept(steps: u64, count: Int) -> u64 {
-  if count >= lanes { steps } else if count <= 0 { 0 } else { word.first_steps(steps, count) }
+  // One shift can't move a bit by all 64 places.
+  shift = min(max(count, 0), lanes)
+  steps & ~((u64.max_value() <<% shift) <<% shift)
 }
 
 pub fn Bundle.of(chains: [Chain]) -> Bundle {

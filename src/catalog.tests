@@ -33,14 +33,26 @@ fn cards_for(edges: [Chain], is_bundled: Bool) -> Cards {
 type Hashes = own | all_alike
 
 test "mates and twins agree with a search of all the edges" (picks: List<u8>, hashes: Hashes) {
+  expect_plain_answers(picks, hashes)
+}
+
+test "a pattern isn't mistaken for the last cells of a longer one" {
+  expect_plain_answers([83, 78, 78], :own)
+}
+
+fn expect_plain_answers(picks: [u8], hashes: Hashes) {
   edges = picks.first_items(40).map(pick => edge_for(pick))
 
   // It only grows by the patterns' own hashes.
-  var catalog = Catalog.new(if hashes is :own { 0 } else { edges.size })
+  var catalog =
+    Catalog.new(cards_for([edge_for(0)], false), if hashes is :own { 0 } else { 2 * edges.size })
   var mates = List<Mate>.filled(edges.size, straight)
   for first in 0..edges.size by 7 {
     var cards = cards_for(edges[first..].first_items(7), is_bundled: first % 2 == 0)
-    if hashes is :all_alike { cards.hashes.fill(1) }
+    if hashes is :all_alike {
+      for edit card in cards.cards { card.hash = 1 }
+    }
+
     catalog.add(cards, first, edit mates)
   }
 
@@ -53,5 +65,5 @@ test "mates and twins agree with a search of all the edges" (picks: List<u8>, ha
       == if first < at { unmatched } else { keys.find(edge.mate_key()) else unmatched }
   }
 
-  expect catalog.twins == twins
+  expect catalog.all_twins() == twins
 }

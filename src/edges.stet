@@ -60,7 +60,7 @@ pub fn draw(count: Size, span: Span, edit rng: Rng) -> Edges {
   var sieve = cores.fold(
     firsts,
     :in_order,
-    Sieve { edges, used: Index.new(count), span, rng },
+    Sieve { edges, used: Index.new(count, expected_largest: count), span, rng },
     first => Drawn.of(drafts.draw(seed, first, min(per_shelf, count - first), span), span),
     (edit so_far, take drawn) => so_far.add(drawn),
   )
@@ -133,5 +133,6 @@ fn Sieve.redraw(edit self) {
 }
 
 fn Edges.have_one_pattern(self, first: Int, second: Int) -> Bool {
-  pattern.of(@chain(first)).words == pattern.of(@chain(second)).words
+  (edge, other) = (@chain(first), @chain(second))
+  edge.size == other.size and (edge == other or edge == other.mate_key())
 }

@@ -21,7 +21,13 @@ test "an edge that would have a second mate is redrawn" {
   next = knob.draw(edit ahead, span)
   drawn: List<Chain> = [first, first, first.mate_key(), Chain.straight(east, span), next]
 
-  var sieve = Sieve { edges: Edges { shelf_bits: 1 }, used: Index.new(5), span, rng }
+  var sieve = Sieve {
+    edges: Edges { shelf_bits: 1 },
+    used: Index.new(5, expected_largest: 5),
+    span,
+    rng,
+  }
+
   for pair in drawn.chunks(2) {
     var shelf = Shelf.new(0)
     for edge in pair { shelf.push(edge) }

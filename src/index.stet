@@ -1,22 +1,27 @@
 // A hash table of numbers that stand for things kept elsewhere. It holds only a part of each hash,
 // and asks its caller whether a number is the one that's wanted.
+import masks
 
 // A bucket is one cache line, and fills from its start.
-const slots_per_bucket = 8
-type Bucket = [u64; slots_per_bucket]
+const slots_per_bucket = 16
+type Bucket = [u32; slots_per_bucket]
 
-// A slot has a number plus one in its low bits, and the hash's low bits above them. No memory holds
-// more things than these bits can count.
-const number_bits = 44
-const number_mask: u64 = (1 << number_bits) - 1
+// A slot's low bits, those in `number_mask`, are never zero if it's in use. They have one more than
+// a number's remainder by the mask, which for all but a vast table is the number itself. The other
+// bits come from its hash.
+pub type Index { buckets: List<Bucket>, number_mask: Mask, pub readonly capacity: Size }
 
-pub type Index { buckets: List<Bucket>, pub readonly capacity: Size }
+type Mask = u32 where it > 0
 
-// The expected numbers fill three quarters of the slots. The caller mustn't add more than the
-// index's `capacity`, which is a little more.
-pub fn Index.new(expected: Size) -> Index {
-  buckets = expected / 6 + 1
-  Index { buckets: List.filled(buckets, [0; slots_per_bucket]), capacity: 7 * buckets }
+// The expected numbers fill five eighths of the slots. The caller mustn't add more than the index's
+// `capacity`, which is a little more. Numbers that are larger than expected are slower to find.
+pub fn Index.new(expected: Size, expected_largest: Size) -> Index {
+  buckets = expected / 10 + 1
+  Index {
+    buckets: List.filled(buckets, [0; slots_per_bucket]),
+    number_mask: u32.max_value() >> max(31 - u64(expected_largest).bit_width(), 0),
+    capacity: 13 * buckets,
+  }
 }
 
 inline fn Index.home(self, hash: u64) -> Int { Int(hash.mul_high(u64(@buckets.size))) }
@@ -24,64 +29,48 @@ inline fn Index.home(self, hash: u64) -> Int { Int(hash.mul_high(u64(@buckets.si
 // Starts to fetch the memory that a search for this hash will read.
 pub inline fn Index.prefetch(self, hash: u64) { @buckets.prefetch(@home(hash)) }
 
-// Returns true if the slot is in use, and has the hash's low bits.
-inline fn is_likely(slot: u64, hash: u64) -> Bool {
-  (slot ^ (hash <<% number_bits)) -% 1 < number_mask
+inline fn Index.tag(self, hash: u64) -> u32 { u32.wrap(hash) & ~@number_mask }
+
+// Returns a bit for each slot that's in use and has this tag.
+inline fn Index.slots_with(self, bucket: Bucket, tag: u32) -> u16 {
+  masks.bitmask_x16(slot => (bucket[slot] ^ tag) -% 1 < @number_mask)
 }
-
-inline fn likely_slots(bucket: Bucket, hash: u64) -> u32 {
-  var found: u32 = 0
-  for slot in 0..slots_per_bucket {
-    found |= if is_likely(bucket[slot], hash) { u32(1) << slot } else { 0 }
-  }
-
-  found
-}
-
-inline fn first_free_slot(bucket: Bucket) -> Int {
-  var free: u32 = 1 << slots_per_bucket
-  for slot in 0..slots_per_bucket {
-    free |= if bucket[slot] == 0 { u32(1) << slot } else { 0 }
-  }
-
-  free.trailing_zeros()
-}
-
-inline fn number_in(slot: u64) -> Int { Int(slot & number_mask) - 1 }
 
 // Returns a number that a search is likely to ask about, or -1.
 pub inline fn Index.guess(self, hash: u64) -> Int {
   bucket = @buckets[@home(hash)]
-  var found: u64 = 0
-  for slot in 0..slots_per_bucket {
-    found = max(found, if is_likely(bucket[slot], hash) { bucket[slot] } else { 0 })
-  }
-
-  number_in(found)
+  likely = @slots_with(bucket, @tag(hash))
+  slot = bucket[likely.trailing_zeros() % slots_per_bucket]
+  Int(slot & @number_mask) * Int(likely != 0) - 1
 }
 
-// Returns the number with this hash that `is_wanted`. If there's none, it adds `number`.
+// Returns the number with this hash that `is_wanted`. If there's none, it adds `number`, which has
+// to be larger than all the others.
 pub inline fn Index.find_or_add(
   edit self,
   hash: u64,
   number: Size,
   is_wanted: fn(Int) -> Bool,
 ) -> Int? {
-  require number < number_mask
-
+  (tag, mask) = (@tag(hash), Int(@number_mask))
   var at = @home(hash)
   loop {
+    var likely = @slots_with(@buckets[at], tag)
     edit bucket = @buckets[at]
-    var likely = likely_slots(bucket, hash)
     while likely != 0 {
-      found = number_in(bucket[likely.trailing_zeros()])
-      if is_wanted(found) { return found }
+      var found = (Int(bucket[likely.trailing_zeros()]) & mask) - 1
+      while found < number {
+        if is_wanted(found) { return found }
+        found += mask
+      }
+
       likely &= likely - 1
     }
 
-    free = first_free_slot(bucket)
-    if free < slots_per_bucket {
-      bucket[free] = (hash <<% number_bits) | u64(number + 1)
+    free = masks.bitmask_x16(slot => bucket[slot] == 0)
+    if free != 0 {
+      bucket[free.trailing_zeros()] =
+        tag | u32(1 + if number < mask { number } else { number % mask })
       return none
     }
 

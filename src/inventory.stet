@@ -110,7 +110,11 @@ pub fn Pieces.size(self) -> Size { @frames.size() }
 
 pub inline fn owner(edge: Int) -> Int { edge / edges_per_piece }
 
-pub type Inventory { pieces: Pieces = Pieces {}, catalog: Catalog = Catalog.new(0), batches: Size }
+pub type Inventory {
+  pieces: Pieces = Pieces {},
+  catalog: Catalog = Catalog.new(Cards.new(0), 0),
+  batches: Size,
+}
 
 // The number of batches is only a hint.
 pub fn Inventory.new(batches: Size) -> Inventory { Inventory { batches } }
@@ -124,7 +128,7 @@ pub fn Inventory.add(edit self, take batch: Batch) {
     expected = batch.frames.size() * @batches
     @pieces.frames.reserve(expected + expected / 16)
     @pieces.mates.reserve((expected + expected / 16) * edges_per_piece)
-    @catalog = Catalog.new(batch.cards.size() * @batches / 2)
+    @catalog = Catalog.new(batch.cards, @batches)
   }
 
   for flawed in batch.flawed {
@@ -143,7 +147,7 @@ pub fn Inventory.add(edit self, take batch: Batch) {
 // Lets go of the edges' patterns, which are most of the memory.
 pub fn Inventory.finish(take self) -> Pieces {
   var pieces = take @pieces
-  pieces.twins = @catalog.twins
+  pieces.twins = @catalog.all_twins()
 
   // A twin is at fault already, and only lacks a mate if the first of its kind does.
   for twin in pieces.twins { pieces.mates[twin.edge] = pieces.mates[twin.first] }
