@@ -53,6 +53,26 @@ pub inline fn Frames.corner(self, piece: Int, side: Int) -> Corner {
   Corner { point, heading }
 }
 
+// Returns where a piece's corners are once it's been placed.
+pub inline fn Frames.placed(self, piece: Int, placement: Placement) -> Frame {
+  first = @corner(piece, 0).placed(placement)
+  span = Int(@squares[piece].span)
+  var corners = [first; edges_per_piece]
+  for side in 1..edges_per_piece {
+    before = corners[side - 1]
+    corners[side] = if span == 0 {
+      @other(piece)[side].placed(placement)
+    } else {
+      Corner {
+        point: before.point.plus(Point { x: span, y: 0 }.turned(before.heading)),
+        heading: word.turned_step(before.heading, 1),
+      }
+    }
+  }
+
+  corners
+}
+
 fn Frames.other(self, piece: Int) -> Frame {
   @others.get(piece) else panic("a piece that isn't square has a frame of its own")
 }
