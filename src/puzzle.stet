@@ -5,9 +5,9 @@
 //
 // Each line after the first is one outline: its number of steps, and then its words, each as 16
 // hex digits.
-import ./bundle { Bundle, Words, no_words, tracks, zeros }
+import codec
+import ./bundle { Bundle, no_words, tracks, zeros }
 import ./chain { Chain }
-import ./hex
 import ./shape
 import ./word
 
@@ -38,38 +38,40 @@ pub fn encode_board(board: Board) -> Text { "{format_name} {board.width} {board.
 pub fn encode(outlines: Outlines, edit text: List<u8>) {
   match outlines {
     :bundled(chains, count) => encode_bundle(chains, count, edit text)
-    :single(chain) => encode_line(chain.size, edit text, index => hex.digits(chain.words[index]))
+    :single(chain) => encode_line(chain.size, digits_of(chain.words), 1, edit text)
   }
 }
 
 simd fn encode_bundle(chains: Bundle, count: Int, edit text: List<u8>) {
-  var rows = List<[Words; 2]>.filled(chains.rows.size, [no_words; 2])
-  for index, row in chains.rows {
-    var firsts = no_words, seconds = no_words
-    for track in 0..tracks { (firsts[track], seconds[track]) = hex.digits(row[track]) }
-    rows[index] = [firsts, seconds]
-  }
-
+  var bytes = List<u8>()
+  bytes.reserve(chains.rows.size * tracks * 8)
+  for row in chains.rows { bytes.put_le64s(row, steps => steps.swap_bytes()) }
+  digits = codec.hex(bytes)
   for track in 0..count {
     encode_line(
       chains.sizes[track],
+      digits.bytes[min(track * digits_per_word, digits.size)..],
+      tracks,
       edit text,
-      index => (rows[index][0][track], rows[index][1][track]),
     )
   }
 }
 
-inline fn encode_line(size: Size, edit text: List<u8>, digits: fn(Int) -> (u64, u64)) {
+fn digits_of(words: [u64]) -> Text {
+  var bytes = List<u8>()
+  bytes.put_le64s(words, steps => steps.swap_bytes())
+  codec.hex(bytes)
+}
+
+// The line's words are `stride` words apart in `digits`.
+inline fn encode_line(size: Size, digits: [u8], stride: Size, edit text: List<u8>) {
   text.extend_number(size, 10)
   start = text.size
   count = chain.words_for(size)
   text.grow_by(count * bytes_per_word + 1, ' ')
   edit line = text[start..]
   for index in 0..count {
-    (first, second) = digits(index)
-    edit field = line.chunk(index, bytes_per_word)
-    field.store_be64(1, first)
-    field.store_be64(9, second)
+    line.chunk(index, bytes_per_word)[1..].copy_from(digits.chunk(index * stride, digits_per_word))
   }
 
   line[line.size - 1] = '\n'
@@ -122,36 +124,52 @@ data Run { chains: Bundle, count: Int, size: Int }
 // Reads up to a bundle of lines. It stops at any that's long, or isn't spaced as `encode` would, or
 // has a mistake.
 simd fn decode_bundle(text: [u8]) -> Run {
-  var digits = List<[Words; 2]>(), sizes = zeros, starts = [0; tracks + 1], count = 0
+  // The digits are put in the order of a bundle's words, to be decoded together.
+  var digits = List<u8>(), sizes = zeros, starts = [0; tracks + 1], count = 0
   while count < tracks and plain_line(text[starts[count]..]) is some(line) {
-    digits.grow_to(chain.words_for(line.steps), [[hex.zero_digits; tracks]; 2])
-    var not_spaces: u8 = 0
-    for index, edit row in digits[..chain.words_for(line.steps)] {
-      field = line.fields.chunk(index, bytes_per_word)
-      not_spaces |= field[0] ^ ' '
-      (row[0][count], row[1][count]) = (field.load_be64(1), field.load_be64(9))
+    words = chain.words_for(line.steps)
+    digits.grow_to(words * tracks * digits_per_word, '0')
+    if not gather_digits(
+      line.fields,
+      words,
+      edit digits[min(count * digits_per_word, digits.size)..],
+    ) {
+      break
     }
 
-    if not_spaces != 0 { break }
     sizes[count] = i16(line.steps)
     starts[count + 1] = starts[count] + line.size
     count += 1
   }
 
-  var rows = List.filled(digits.size, no_words), mistakes = no_words
+  bytes = codec.from_hex(digits) else return Run { chains: Bundle.of([]), count: 0, size: 0 }
+  var rows = List.filled(bytes.size / (8 * tracks), no_words), spare_steps = no_words
   for index, edit row in rows {
-    (firsts, seconds) = (digits[index][0], digits[index][1])
-    before = i16(index * word.lanes)
+    (row_bytes, before) = (bytes.chunk(index, 8 * tracks), i16(index * word.lanes))
+    var steps = no_words
+    for track in 0..tracks { steps[track] = row_bytes.load_be64(8 * track) }
     for track in 0..tracks {
-      (steps, bad_digits) = hex.word_of(firsts[track], seconds[track])
-      row[track] = steps
-      mistakes[track] |= bad_digits | (steps ^ bundle.kept(steps, Int(sizes[track]) - before))
+      spare_steps[track] |= steps[track] ^ bundle.kept(steps[track], Int(sizes[track]) - before)
     }
+
+    row = steps
   }
 
-  count = min(count, bundle.tracks_where(track => mistakes[track] != 0).trailing_zeros())
+  count = min(count, bundle.tracks_where(track => spare_steps[track] != 0).trailing_zeros())
   sizes[count..].fill(0)
   Run { chains: Bundle.packed(rows, sizes), count, size: starts[count] }
+}
+
+// Copies a line's words to one track of `digits`. Returns false unless each follows a space.
+inline fn gather_digits(fields: [u8], words: Size, edit digits: [u8]) -> Bool {
+  var not_spaces: u8 = 0
+  for index in 0..words {
+    field = fields.chunk(index, bytes_per_word)
+    not_spaces |= field[0] ^ ' '
+    digits.chunk(index * tracks, digits_per_word).copy_from(field[1..])
+  }
+
+  not_spaces == 0
 }
 
 // A line's number of steps, the bytes where its words should be, and its size with its ending.

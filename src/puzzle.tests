@@ -64,3 +64,13 @@ test mistake_in {
   "4 00000000000000g4"                  => :bad_word
   "3 00000000000000e4"                  => :spare_steps
 }
+
+test "a digit may be in either case, and any other byte in a word is noticed" {
+  for at in 0..digits_per_word {
+    for byte in 0..256 {
+      var line = copy "32 0123456789abcdef\n".bytes
+      line[3 + at] = u8(byte)
+      expect (decode_bundle(line).count == 1) == (u8(byte).to_digit(16) is not none)
+    }
+  }
+}
