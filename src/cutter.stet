@@ -2,15 +2,18 @@
 //
 // A cut keeps only its edges, and builds its outlines from them when they're wanted, a batch at a
 // time.
-import cores
+import arrays
+import parallel
 import random { Rng }
-import ./bundle { Bundle, no_words, tracks, zeros }
+import cpu/simd512
+import ./bundle { Bundle, Counts, tracks, zeros }
 import ./chain { Chain }
-import ./edges { Edges }
+import ./edges
 import ./knob { Span }
 import ./piece { Piece, edges_per_piece }
 import ./puzzle { Board, Extent, Outlines }
 import ./seal
+import ./shelf { Places, Shelf }
 import ./squares
 import ./survey
 import ./word { Turns }
@@ -48,7 +51,7 @@ inline fn Deal.start(self) -> Int { @twist / 4 }
 
 inline fn Deal.turns(self) -> Turns { @twist % 4 }
 
-pub type Cut { pub readonly grid: Grid, edges: Edges, deals: List<Deal>, pub readonly steps: Int }
+pub type Cut { pub readonly grid: Grid, edges: Shelf, deals: List<Deal>, pub readonly steps: Int }
 
 // The same grid and seed always give the same puzzle.
 pub fn cut(grid: Grid, seed: Int) -> Cut {
@@ -61,7 +64,7 @@ pub fn cut(grid: Grid, seed: Int) -> Cut {
 }
 
 // Fills in the pieces from `first` on, row by row, with each one's number of steps as its twist.
-simd fn lay_out(grid: Grid, drawn: Edges, first: Int, edit deals: [Deal]) {
+simd fn lay_out(grid: Grid, drawn: Shelf, first: Int, edit deals: [Deal]) {
   var column = first % grid.columns, row = first / grid.columns
   for edit deal in deals {
     var size = 0
@@ -104,9 +107,9 @@ pub inline fn Cut.each_outlines(self, batch: Int, visit: fn(Outlines)) {
     return
   }
 
-  for first in 0..deals.size by tracks {
-    count = min(tracks, deals.size - first)
-    visit(:bundled(@outlines(deals[first..first + count], @deals[batch + first + count..]), count))
+  plans = deals.chunks(tracks).map(some_deals => @plan(some_deals))
+  for at, plan in plans {
+    visit(:bundled(@outlines(plan, upcoming: plans[min(at + 1, plans.size - 1)]), plan.count))
   }
 }
 
@@ -121,28 +124,47 @@ fn Cut.outline(self, deal: Deal) -> Chain {
   restarted.turned(deal.turns())
 }
 
-// The same for up to a bundle of pieces. Meanwhile it fetches the edges for the `upcoming` ones.
-simd fn Cut.outlines(self, deals: [Deal], upcoming: [Deal]) -> Bundle {
-  var rows = List.filled(edges_per_piece, List.filled(@edges.stride, no_words))
-  var starts = zeros, turns: [Turns; tracks] = [0; tracks]
-  for track, deal in deals {
-    if upcoming.get(track) is some(later) {
-      for number in @grid.edges_around(later.column, later.row) { @edges.prefetch(number) }
-    }
+// What's needed to build a bundle of outlines. The tracks after the first `count` repeat the last.
+data Plan { count: Int, sides: [Places; edges_per_piece], starts: Counts, turns: [Turns; tracks] }
 
+fn Cut.plan(self, deals: [Deal]) -> Plan {
+  var numbers = [[0; tracks]; edges_per_piece]
+  var starts = zeros, turns: [Turns; tracks] = [0; tracks]
+  for track in 0..tracks {
+    deal = deals[min(track, deals.size - 1)]
     (starts[track], turns[track]) = (i16(deal.start()), deal.turns())
-    for side, number in @grid.edges_around(deal.column, deal.row) {
-      edit side_rows = rows[side]
-      for index, steps in @edges.sealed(number) { side_rows[index][track] = steps }
-    }
+    for side, number in @grid.edges_around(deal.column, deal.row) { numbers[side][track] = number }
   }
 
+  sides = arrays.map(numbers, side => @edges.places(track => side[track]))
+  Plan { count: deals.size, sides, starts, turns }
+}
+
+// Does what `outline` does, for a bundle. Meanwhile it fetches the edges for the next, a few at a
+// time, since a core stalls if it asks for more.
+simd fn Cut.outlines(self, plan: Plan, upcoming: Plan) -> Bundle {
+  simd512.enable()
   quarter: [Turns; tracks] = [1; tracks]
-  left = seal.unsealed_rows(rows.remove(3)).turned(quarter).backwards()
-  bottom = seal.unsealed_rows(rows.remove(2)).backwards()
-  right = seal.unsealed_rows(rows.remove(1)).turned(quarter)
-  top = seal.unsealed_rows(rows.remove(0))
-  top.joined(right).joined(bottom.joined(left)).restarted(starts).turned(turns)
+  @fetch(upcoming, 0)
+  top = @edges.bundle(plan.sides[0])
+  @fetch(upcoming, 1)
+  right = @edges.bundle(plan.sides[1]).turned(quarter)
+  @fetch(upcoming, 2)
+  bottom = @edges.bundle(plan.sides[2]).backwards()
+  @fetch(upcoming, 3)
+  left = @edges.bundle(plan.sides[3]).turned(quarter).backwards()
+  @fetch(upcoming, 4)
+  first_half = top.joined(right)
+  @fetch(upcoming, 5)
+  second_half = bottom.joined(left)
+  @fetch(upcoming, 6)
+  whole = first_half.joined(second_half)
+  @fetch(upcoming, 7)
+  whole.restarted(plan.starts).turned(plan.turns)
+}
+
+inline fn Cut.fetch(self, plan: Plan, eighth: Int) {
+  @edges.prefetch(plan.sides[eighth / 2], eighth % 2 * tracks / 2, tracks / 2)
 }
 
 // Returns the lines of the puzzle's file for one batch.
@@ -155,7 +177,7 @@ pub fn Cut.lines(self, batch: Int) -> List<u8> {
 
 // Panics unless every outline is a piece, and their areas add up to the board's.
 pub fn Cut.check(self) {
-  areas = cores.map(@batches(), batch => {
+  areas = parallel.map(@batches(), batch => {
     var area: Int? = 0
     @each_outlines(batch, outlines => { area = plus_area(area, outlines) })
     area

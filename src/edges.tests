@@ -1,13 +1,13 @@
 import ./plain_cutter
 import ./word { east }
 
-fn Edges.list(self) -> List<Chain> { List.filled_by(@size, number => @chain(number)) }
+fn Shelf.list(self) -> List<Chain> { List.filled_by(@size, number => @chain(number)) }
 
 test "the edges are the plain cutter's" (count: u8, extra: u8, seed: Int) {
   span = 32 + Int(extra) % 20
   var rng = random.new(seed), plain_rng = random.new(seed)
   expect draw(count % 20, span, edit rng).list()
-    == plain_cutter.draw_edges(count % 20, span, edit plain_rng)
+    == plain_cutter.draw_edges(count % 20, span, edit plain_rng) + [Chain.straight(east, span)]
   expect rng.next() == plain_rng.next()
 }
 
@@ -21,13 +21,7 @@ test "an edge that would have a second mate is redrawn" {
   next = knob.draw(edit ahead, span)
   drawn: List<Chain> = [first, first, first.mate_key(), Chain.straight(east, span), next]
 
-  var sieve = Sieve {
-    edges: Edges { shelf_bits: 1 },
-    used: Index.new(5, expected_largest: 5),
-    span,
-    rng,
-  }
-
+  var sieve = Sieve.new(drawn.size, span, rng)
   for pair in drawn.chunks(2) {
     var shelf = Shelf.new(0)
     for edge in pair { shelf.push(edge) }

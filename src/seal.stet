@@ -14,12 +14,12 @@ pub fn sealed(chain: Chain) -> List<u64> {
 }
 
 pub inline fn size_of(words: [u64]) -> Size {
-  var size = 0
-  for index, steps in words {
-    size = if steps == 0 { size } else { index * lanes + steps.bit_width() / 2 }
-  }
+  var last = words.size - 1
+  while last > 1 and words[last] | words[last - 1] == 0 { last -= 1 }
 
-  size
+  // It's a toss-up which of the last two words has the seal, so that isn't left to a branch.
+  last -= Int(words[last] == 0)
+  last * lanes + words[last].bit_width() / 2
 }
 
 pub fn unsealed(words: [u64]) -> Chain {

@@ -32,7 +32,13 @@ fn write(edit out: Writer, made: Cut) {
   )
 
   // The cores have nothing else to do while the disk catches up.
-  _ = tasks.all(() => out.sync(), () => made.check())
+  _ = tasks.all(
+    () => out.sync(),
+    () => {
+      _ = tasks.sleep(100us)  // A sync only starts once every task is waiting.
+      made.check()
+    },
+  )
 }
 
 // A batch is the lines that start in this many bytes, which stay in a core's own cache.
