@@ -85,8 +85,23 @@ fn scramble(edit deals: [Deal], edit rng: Rng) -> Int {
     deal.twist = u32(4 * start + rng.below(4))
   }
 
-  rng.shuffle(edit deals)
+  shuffle(edit deals, edit rng)
   steps
+}
+
+// Does what `rng.shuffle` does, but picks some swaps ahead so that their memory can be fetched.
+fn shuffle(edit deals: [Deal], edit rng: Rng) {
+  var partners = [0; 32], left = deals.size
+  while left > 1 {
+    count = min(partners.size, left - 1)
+    for at in 0..count {
+      partners[at] = rng.below(left - at)
+      deals.prefetch(partners[at])
+    }
+
+    for at in 0..count { deals.swap(left - 1 - at, partners[at]) }
+    left -= count
+  }
 }
 
 pub fn Cut.piece_count(self) -> Int { @deals.size }
