@@ -1,9 +1,8 @@
 // Where each piece's corners are. Once its edges have mates, that's all there is to know of it.
-import ./bundle
 import ./piece { Piece, Placement, edges_per_piece }
 import ./squares { Squares }
 import ./walk { Point }
-import ./word { Step, low_bits }
+import ./word { Step }
 
 // Where an edge starts, and its first step.
 pub data Corner { point: Point, heading: Step }
@@ -87,21 +86,11 @@ pub fn Frames.add(edit self, piece: Piece) {
 pub fn Frames.skip(edit self) { @squares.push(not_square) }
 
 pub inline fn Frames.add_square(edit self, found: Squares, track: Int) {
-  lead = found.leads.sizes[track] - 1
-  var norths = 0, souths = 0, wests = 0
-  for index, row in found.leads.rows {
-    steps = bundle.kept(row[track], lead - index * word.lanes)
-    (low, high) = (steps & low_bits, (steps >> 1) & low_bits)
-    norths += (low & high).count_ones()
-    souths += (low & ~high).count_ones()
-    wests += (high & ~low).count_ones()
-  }
-
   @squares.push(Square {
-    x: i16(lead - norths - souths - 2 * wests),
-    y: i16(souths - norths),
+    x: found.xs[track],
+    y: found.ys[track],
     span: u16(found.spans[track]),
-    heading: u8(word.step_at(found.leads.rows[lead / word.lanes][track], lead % word.lanes)),
+    heading: u8(found.headings[track]),
   })
 }
 

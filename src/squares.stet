@@ -1,17 +1,20 @@
 // Examines a bundle of outlines, and finds those that are square: with four corners, and tame edges
 // of one span between them. They're pieces, and what Piece.of would say of them is found here.
-import ./bundle { Bundle, Counts, TrackSet, no_words, tracks, zeros }
+import ./bundle { Bundle, Counts, TrackSet, tracks, zeros }
 import ./piece { edges_per_piece }
 import ./survey
-import ./word { lanes, shoulder }
+import ./word { Step, lanes, low_bits, shoulder }
 
 // Only the tracks in `found` mean anything in the other fields.
 pub data Squares {
   found: TrackSet,
   spans: Counts,
   areas: [i32; tracks],
-  // The steps from each outline's start to its first corner, and then that edge's first step.
-  leads: Bundle,
+  // Where each outline's first corner is, measured from its start, and which way it heads from
+  // there.
+  xs: Counts,
+  ys: Counts,
+  headings: [Step; tracks],
   // Each edge's key, in clockwise order from the first corner.
   keys: List<Bundle>,
 }
@@ -28,8 +31,13 @@ pub simd fn of(outlines: Bundle) -> Squares {
     ends[track] = if bundle.has(has_four, track) { outlines.sizes[track] + shoulder } else { 0 }
   }
 
-  var keys = List<Bundle>()
-  for side in 0..edges_per_piece - 1 {
+  first_edges = laps.slice(corners[0], corners[1])
+  first_words = bundle.row_at(first_edges.rows, 0)
+  var headings: [Step; tracks] = [0; tracks]
+  for track in 0..tracks { headings[track] = word.step_at(first_words[track], 0) }
+
+  var keys: List<Bundle> = [first_edges.key()]
+  for side in 1..3 {
     keys.push(laps.slice(corners[side], corners[side + 1]).key())
   }
 
@@ -44,45 +52,81 @@ pub simd fn of(outlines: Bundle) -> Squares {
   }
 
   for track in 0..tracks { areas[track] += i32(spans[track]) * spans[track] }
-  leads = laps.slice(zeros, bundle.plus(corners[0], [1; tracks]))
-  Squares { found, spans, areas, leads, keys }
+  (xs, ys) = ends_of(laps.slice(zeros, corners[0]))
+  Squares { found, spans, areas, xs, ys, headings, keys }
 }
 
 // Returns the tracks that have four corners, each in a word of its own, and the position of the
 // first step after each corner. That's 0 in the other tracks.
 inline fn find_corners(laps: Bundle, sizes: Counts) -> (TrackSet, [Counts; edges_per_piece]) {
-  // The last four positions, 16 bits each, and any sign that there are others.
-  var positions = no_words, others = no_words
+  var corners = [zeros; edges_per_piece], counts = zeros
   for index, row in laps.rows {
     next_row = bundle.row_at(laps.rows, index + 1)
     before = i16(index * lanes)
+
+    // Bit 2n is for a corner that begins in lane n, and bit 2n + 1 for one in lane n + 16.
+    var starts = [u32(0); tracks]
     for track in 0..tracks {
       straddling = word.spanning(row[track], next_row[track], lanes / 2)
       all_starts = word.corner_starts(row[track]) | (word.corner_starts(straddling) <<% lanes)
-      starts = bundle.kept(all_starts, Int(sizes[track]) - before)
-      position = u64.wrap(Int(before) + shoulder + (starts -% 1).count_ones() / 2)
-      others[track] |= if starts == 0 {
-        0
-      } else {
-        (positions[track] >> 48) | (starts & (starts -% 1))
-      }
+      in_lap = bundle.kept(all_starts, Int(sizes[track]) - before)
+      starts[track] = u32.wrap(in_lap | (in_lap >> (lanes - 1)))
+    }
 
-      positions[track] = if starts == 0 {
-        positions[track]
+    var found = zeros, positions = zeros
+    for track in 0..tracks {
+      bit = (starts[track] >> 1).bit_width()
+      positions[track] = i16(bit / 2 + bit % 2 * lanes / 2 + shoulder)
+      found[track] = if starts[track] == 0 {
+        0
+      } else if starts[track] == u32(1) << bit {
+        1
       } else {
-        (positions[track] <<% 16) | position
+        too_many
+      }
+    }
+
+    for track in 0..tracks {
+      counts[track] += found[track]
+      for side in 0..edges_per_piece {
+        later = if side + 1 < edges_per_piece {
+          corners[side + 1][track]
+        } else {
+          before + positions[track]
+        }
+
+        corners[side][track] = if found[track] == 0 { corners[side][track] } else { later }
       }
     }
   }
 
-  has_four = bundle.tracks_where(track => (others[track] == 0) & (positions[track] >> 48 != 0))
-  var corners = [zeros; edges_per_piece]
   for side in 0..edges_per_piece {
     for track in 0..tracks {
-      position = i16.wrap(positions[track] >> (48 - 16 * side))
-      corners[side][track] = if bundle.has(has_four, track) { position } else { 0 }
+      corners[side][track] = if counts[track] == edges_per_piece { corners[side][track] } else { 0 }
     }
   }
 
-  (has_four, corners)
+  (bundle.tracks_where(track => counts[track] == edges_per_piece), corners)
 }
+
+// Two corners in one word count as this many.
+const too_many = edges_per_piece + 1
+
+// Returns where each chain ends, by counting its steps of each kind a word at a time.
+inline fn ends_of(chains: Bundle) -> (Counts, Counts) {
+  var norths = zeros, souths = zeros, wests = zeros
+  for row in chains.rows {
+    for track in 0..tracks {
+      (low, high) = (row[track] & low_bits, (row[track] >> 1) & low_bits)
+      norths[track] += count_lanes(low & high)
+      souths[track] += count_lanes(low & ~high)
+      wests[track] += count_lanes(high & ~low)
+    }
+  }
+
+  easts = bundle.minus(chains.sizes, bundle.plus(bundle.plus(norths, souths), wests))
+  (bundle.minus(easts, wests), bundle.minus(souths, norths))
+}
+
+// Counts the lanes that have 1, in a word whose others have 0.
+inline fn count_lanes(ones: u64) -> i16 { i16(u32.wrap(ones | (ones >> (lanes - 1))).count_ones()) }

@@ -32,12 +32,11 @@ fn checked_squares(outlines: [Chain]) -> TrackSet {
     if not bundle.has(squares.found, track) { continue }
     piece = Piece.of(outlines[track]) catch _ { panic("a square is a piece") }
     first = piece.edges[0]
-    lead = squares.leads.chain(track)
     expect squares.areas[track] == piece.area
     expect squares.spans[track] == walk.measure(first.chain.key()).end.x
     expect squares.keys.map(keys => keys.chain(track)) == piece.edges.map(edge => edge.chain.key())
-    expect walk.measure(lead).end == first.start.after(first.heading())
-    expect lead.step(lead.size - 1) == first.heading()
+    expect walk.Point { x: squares.xs[track], y: squares.ys[track] } == first.start
+    expect squares.headings[track] == first.heading()
   }
 
   squares.found
