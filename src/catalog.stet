@@ -2,13 +2,8 @@
 // and straight ones are left out.
 import hint
 import ./index { Index }
+import ./mates { Mates, unmatched }
 import ./pattern { Pattern, Patterns, Side }
-
-// What's known of an edge's mate: its number, or one of these.
-pub type Mate = Int where it >= -2
-
-pub const straight = -1
-pub const unmatched = -2
 
 // A pattern is kept in one or more cells, so that most can be copied and compared in one go.
 const words_per_cell = 4
@@ -115,7 +110,7 @@ const lead = 24
 // It's a toss-up whether a card's pattern is new. So the cards are first sorted by a guess, and
 // each kind gets a loop whose branches can be predicted. Cards with one pattern stay in order,
 // since they get the same guess.
-pub fn Catalog.add(edit self, cards: Cards, first_edge: Size, edit mates: [Mate]) {
+pub fn Catalog.add(edit self, cards: Cards, first_edge: Size, edit mates: Mates) {
   while @count + cards.size() > @index.capacity { @grow() }
   (known, unknown) = sorted_by_guess(@index, cards.cards)
   var pairs = List<Pair>()
@@ -150,7 +145,7 @@ simd fn Catalog.add_known(
   cards: Cards,
   guesses: [Guess],
   first_edge: Size,
-  edit mates: [Mate],
+  edit mates: Mates,
   edit pairs: List<Pair>,
 ) {
   hint.no_inline()
@@ -170,7 +165,7 @@ simd fn Catalog.add_unknown(
   cards: Cards,
   chosen: [u32],
   first_edge: Size,
-  edit mates: [Mate],
+  edit mates: Mates,
   edit pairs: List<Pair>,
 ) {
   hint.no_inline()
@@ -189,7 +184,7 @@ simd fn Catalog.add_unknown(
     @cells.push(Cell { head: head + (u64(first_edge) << flag_bits), words: cells[0].words })
     for cell in cells[1..] { @cells.push(cell) }
     @count += 1
-    mates[edge] = if head & is_both != 0 { edge } else { unmatched }
+    mates.set(edge, if head & is_both != 0 { edge } else { unmatched })
   }
 }
 
@@ -202,31 +197,31 @@ inline fn Catalog.meet(
   place: Int,
   head: u64,
   first_edge: Size,
-  edit mates: [Mate],
+  edit mates: Mates,
   edit pairs: List<Pair>,
 ) {
   kept = @cells[place].head
   (first, edge) = (edge_of(kept), first_edge + edge_of(head))
   if (kept ^ head) & (is_back | is_matched) == is_back {
     @cells[place].head = kept | is_matched
-    mates[edge] = first
+    mates.set(edge, first)
     pairs.push(Pair { earlier: first, later: edge })
   } else {
     settle(edit pairs, edit mates)
-    mates[edge] = unmatched
+    mates.set(edge, unmatched)
     @twins.push(Twin {
       edge,
-      first: if (kept ^ head) & is_back == 0 { first } else { mates[first] },
+      first: if (kept ^ head) & is_back == 0 { first } else { mates.of(first) },
     })
   }
 }
 
 // The earlier edges are scattered, so they're told all together, with their memory fetched ahead.
-fn settle(edit pairs: List<Pair>, edit mates: [Mate]) {
+fn settle(edit pairs: List<Pair>, edit mates: Mates) {
   hint.no_inline()
   for at, pair in pairs {
     if at + lead < pairs.size { mates.prefetch(pairs[at + lead].earlier) }
-    mates[pair.earlier] = pair.later
+    mates.set(pair.earlier, pair.later)
   }
 
   pairs.clear()

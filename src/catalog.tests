@@ -46,7 +46,8 @@ fn expect_plain_answers(picks: [u8], hashes: Hashes) {
   // It only grows by the patterns' own hashes.
   var catalog =
     Catalog.new(cards_for([edge_for(0)], false), if hashes is :own { 0 } else { 2 * edges.size })
-  var mates = List<Mate>.filled(edges.size, straight)
+  var mates = Mates.new()
+  mates.grow_by(edges.size)
   for first in 0..edges.size by 7 {
     var cards = cards_for(edges[first..].first_items(7), is_bundled: first % 2 == 0)
     if hashes is :all_alike {
@@ -61,7 +62,7 @@ fn expect_plain_answers(picks: [u8], hashes: Hashes) {
   for at, edge in edges {
     first = keys.find(keys[at]) else panic("it's there")
     if first < at { twins.push(Twin { edge: at, first }) }
-    expect mates[at]
+    expect mates.of(at)
       == if first < at { unmatched } else { keys.find(edge.mate_key()) else unmatched }
   }
 

@@ -1,8 +1,9 @@
 // Takes in a puzzle's outlines a batch at a time, and keeps just what the solver needs of them.
 import ./bundle { Bundle }
-import ./catalog { Cards, Catalog, Mate, Twin, straight }
+import ./catalog { Cards, Catalog, Twin }
 import ./chain { Chain }
 import ./frames { Frames }
+import ./mates { Mates }
 import ./pattern
 import ./piece { Flaw, Piece, edges_per_piece }
 import ./puzzle { Outlines }
@@ -98,7 +99,7 @@ simd fn Batch.add_bundle(edit self, outlines: Bundle, count: Int) {
 pub type Pieces {
   pub readonly frames: Frames = Frames.new(),
   pub readonly areas: Areas = Areas {},
-  pub readonly mates: List<Mate> = [],
+  pub readonly mates: Mates = Mates.new(),
   // If there are any of these, the other fields are incomplete.
   pub readonly flawed: List<Flawed> = [],
   pub readonly twins: List<Twin> = [],
@@ -136,7 +137,7 @@ pub fn Inventory.add(edit self, take batch: Batch) {
   }
 
   @pieces.areas = @pieces.areas.plus(batch.areas)
-  @pieces.mates.grow_by(batch.frames.size() * edges_per_piece, straight)
+  @pieces.mates.grow_by(batch.frames.size() * edges_per_piece)
   @pieces.frames.append(take batch.frames)
   if take batch.outlines is some(outlines) { @pieces.outlines.append(outlines) }
   if @pieces.flawed.is_empty() {
@@ -150,6 +151,6 @@ pub fn Inventory.finish(take self) -> Pieces {
   pieces.twins = @catalog.all_twins()
 
   // A twin is at fault already, and only lacks a mate if the first of its kind does.
-  for twin in pieces.twins { pieces.mates[twin.edge] = pieces.mates[twin.first] }
+  for twin in pieces.twins { pieces.mates.set(twin.edge, pieces.mates.of(twin.first)) }
   pieces
 }

@@ -1,8 +1,8 @@
 // Two ways to lay pieces against their mates. Neither checks that the result fits together.
 import parallel
-import ./catalog { straight }
 import ./frames { Corner, Frame }
 import ./inventory { Pieces, owner }
+import ./mates { straight }
 import ./piece { Placement, edges_per_piece }
 import ./walk { Point, origin }
 import ./word
@@ -58,7 +58,7 @@ inline fn edge_after(edge: Int, count: Int) -> Int {
 
 // Returns the piece across an edge, given the edge's own piece's corners, as they've been placed.
 inline fn across(pieces: Pieces, edge: Int, corners: Frame) -> Reached? {
-  mate = pieces.mates[edge]
+  mate = pieces.mates.of(edge)
   if mate < 0 { return none }
   end = corners[(edge + 1) % edges_per_piece]
   Reached { edge: mate, start: Corner { point: end.point, heading: end.heading_back() } }
@@ -141,8 +141,8 @@ fn top_row(pieces: Pieces) -> List<Reached>? {
 
 // Returns a straight edge that follows another, laid along the top.
 fn first_corner(pieces: Pieces) -> Reached? {
-  for edge, mate in pieces.mates {
-    if mate == straight and pieces.mates[edge_after(edge, 3)] == straight {
+  for edge in 0..pieces.mates.size() {
+    if pieces.mates.of(edge) == straight and pieces.mates.of(edge_after(edge, 3)) == straight {
       return Reached { edge, start: Corner { point: origin, heading: word.east } }
     }
   }

@@ -5,9 +5,9 @@
 // if all that's left lies clockwise along the rim, the outlines add up to a whole number of laps
 // of the board. The areas make that exactly one lap, so each square is in exactly one piece.
 import parallel
-import ./catalog { Mate, straight }
 import ./frames { Corner }
 import ./inventory { Areas, Pieces, owner }
+import ./mates { Mate, straight }
 import ./piece { Placement, edges_per_piece }
 import ./puzzle { Board }
 import ./walk { Point }
@@ -53,12 +53,12 @@ inline fn placed_edge(pieces: Pieces, placements: [Placement], edge: Int) -> Edg
   Edge {
     start: placed_corner(pieces, placements, edge),
     end: placed_corner(pieces, placements, next),
-    mate: pieces.mates[edge],
+    mate: pieces.mates.of(edge),
   }
 }
 
 fn placed_edges(pieces: Pieces, placements: [Placement]) -> List<Edge> {
-  parallel.filled_by(pieces.mates.size, edge => placed_edge(pieces, placements, edge))
+  parallel.filled_by(pieces.mates.size(), edge => placed_edge(pieces, placements, edge))
 }
 
 const edges_at_once = 1024
@@ -67,24 +67,24 @@ const edges_at_once = 1024
 // case without a search. Pairs of mates cancel out, so the cover is exact, and no two edges can set
 // out the same way from one point.
 fn all_against_mates(board: Board, pieces: Pieces, placements: [Placement]) -> Bool {
-  verdicts = parallel.filled_by(pieces.mates.size.ceil_div(edges_at_once), part => {
+  verdicts = parallel.filled_by(pieces.mates.size().ceil_div(edges_at_once), part => {
     first = part * edges_at_once
 
     // A pair of mates only needs to be checked from one side.
     var chosen = [0; edges_at_once], count = 0
-    for at, mate in pieces.mates.chunk_up_to(part, edges_at_once) {
-      chosen[count] = first + at
-      count += Int(mate <= first + at)
+    for edge in first..min(first + edges_at_once, pieces.mates.size()) {
+      chosen[count] = edge
+      count += Int(pieces.mates.of(edge) <= edge)
     }
 
     for at in 0..count {
       if at + 16 < count {
-        later = owner(pieces.mates[chosen[at + 16]])
+        later = owner(pieces.mates.of(chosen[at + 16]))
         pieces.frames.prefetch(later)
         placements.prefetch(later)
       }
 
-      mate = pieces.mates[chosen[at]]
+      mate = pieces.mates.of(chosen[at])
       edge = placed_edge(pieces, placements, chosen[at])
       fits = if mate < 0 {
         is_on_rim(board, edge)

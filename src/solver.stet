@@ -1,5 +1,4 @@
 // Puts a puzzle together from its pieces' mates.
-import ./catalog { unmatched }
 import ./inventory { Pieces, owner }
 import ./joining { Joined }
 import ./layout { Solution }
@@ -36,12 +35,7 @@ pub fn solve(board: Board, pieces: Pieces) -> Solution {
     faults.push(:twin_edges(owner(twin.edge), owner(twin.first)))
   }
 
-  if pieces.mates.has(unmatched) {
-    for edge, mate in pieces.mates {
-      if mate == unmatched { faults.push(:no_mate(owner(edge))) }
-    }
-  }
-
+  for edge in pieces.mates.unmatched_edges() { faults.push(:no_mate(owner(edge))) }
   if not faults.is_empty() { fail Unsolved { faults } }
 
   // Pieces that fit end up in the same places however they're joined. If they don't, working
