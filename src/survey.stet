@@ -39,12 +39,9 @@ const own_areas = pair_table(:own_area)
 
 type Column = first_change | both_changes | y_change | own_area
 
-// The entries are repeated to fill a vector.
-fn pair_table(column: Column) -> [u16; 32] {
-  var entries = [u16(0); 32]
-  for at in 0..32 {
-    entries[at] = u16.wrap(pair_entry(column, at % 4, at / 4 % 4))
-  }
+fn pair_table(column: Column) -> [u16; 16] {
+  var entries = [u16(0); 16]
+  for at in 0..16 { entries[at] = u16.wrap(pair_entry(column, at % 4, at / 4)) }
 
   entries
 }
@@ -91,7 +88,7 @@ pub simd fn of(edges: Bundle) -> Survey {
       counts = [i16(8 * group + 2 * quarter + 1), i16(8 * group + 2 * quarter + 2)]
       var reached = last
       for track in 0..tracks {
-        pair = Int((steps[track] >> (4 * quarter)) & 31)
+        pair = Int((steps[track] >> (4 * quarter)) & 15)
         from = last[1][track]
         codes = [from +% first_changes[pair], from +% both_changes[pair]]
         for half in 0..2 {
