@@ -45,23 +45,29 @@ fn write(edit out: Writer, made: Cut) {
 const batch_bytes = 1 << 18
 
 pub fn load(path: Path, keeps_outlines: Bool) -> (Board, Pieces) {
-  // Reading it whole copes with a pipe or a file that's being changed, and tells bytes that aren't
-  // text from a bad line. It meets any other failure again.
-  load_in_place(path, keeps_outlines) catch _ { none } else {
-    load_text(io.read_text(path), batch_bytes, keeps_outlines)
-  }
+  // Reading it whole copes with a pipe or a changing file, and meets any other failure again.
+  in_place = load_in_place(path, keeps_outlines) catch io.Error(_) { none }
+  in_place else load_text(io.read_text(path), batch_bytes, keeps_outlines)
 }
 
 fn load_in_place(path: Path, keeps_outlines: Bool) -> (Board, Pieces)? {
-  if io.stat(path)?.kind != :file { return none }
+  // Some files that the system makes up have text, but no size.
+  stat = try io.stat(path)
+  if stat.kind != :file or stat.size == 0 { return none }
+
   file = io.open(path)
   file.fail_if_changed(() => load_from(file.size(), batch_bytes, keeps_outlines, (start, end) => {
     file.read_exact(start, end - start) else fail file.error(:changed)
-  }))
+  })) catch FormatError(error) {
+    // A line isn't to blame if the file isn't text, or has changed.
+    _ = io.read_text(path)
+    if io.stat(path) != stat { return none }
+    fail error
+  }
 }
 
-fn load_text(text: Str, bytes_at_once: Int, keeps_outlines: Bool) -> (Board, Pieces) {
-  load_from(text.size, bytes_at_once, keeps_outlines, (start, end) => copy text.bytes[start..end])
+fn load_text(text: Str, least_bytes: Int, keeps_outlines: Bool) -> (Board, Pieces) {
+  load_from(text.size, least_bytes, keeps_outlines, (start, end) => copy text.bytes[start..end])
 }
 
 type Loaded = examined(Batch) | bad(FormatError)
@@ -69,16 +75,21 @@ type Loaded = examined(Batch) | bad(FormatError)
 // `read` gives the bytes between two offsets of a file that has `size` of them.
 inline fn load_from(
   size: Size,
-  bytes_at_once: Int,
+  least_bytes: Int,
   keeps_outlines: Bool,
   read: concurrent fn(Int, Int) -> List<u8> fails io.Error,
 ) -> (Board, Pieces) {
   header = lines_starting_in(0, min(1, size), size, read).text()
   board = puzzle.decode_board(header) else fail FormatError { line: 1, mistake: :bad_header }
+
+  // Only a few batches are under way at once, so each should have a line to keep its core busy.
+  first_line = lines_starting_in(header.size, min(header.size + 1, size), size, read).text()
+  bytes_at_once = max(least_bytes, first_line.size)
   starts = List.filled_by(
     (size - header.size).ceil_div(bytes_at_once),
     at => header.size + at * bytes_at_once,
   )
+
   inventory = cores.fold(
     starts,
     :in_order,

@@ -1,9 +1,9 @@
 #!/bin/sh
-# Runs the built program, $PROGRAM, on a puzzle of fifty thousand pieces.
+# Runs the built program, $PROGRAM, on puzzles of up to a million pieces.
 set -eu
 
-# Runs the program with its output in the file out, and checks its exit code. Each run takes about
-# a second, so the time limit only catches one that has become far slower.
+# Runs the program with its output in the file out, and checks its exit code. No run takes over
+# a second or so, so the time limit only catches one that has become far slower.
 expect_exit() {
   expected_code=$1
   shift
@@ -41,6 +41,7 @@ expect_same_as_ever() {
   [ "$sums" = "$5 $6" ] || { echo "$*: the checksums are now $sums"; exit 1; }
 }
 
+expect_same_as_ever 1000 1000 48 1 3165731584 997895875
 expect_same_as_ever 250 200 48 1 1398302853 2954252014
 expect_same_as_ever 90 70 64 -5 2789167561 1381793264
 expect_same_as_ever 40 30 250 2 1952906166 438283935
