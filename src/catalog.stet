@@ -1,6 +1,5 @@
 // Finds each edge's mate, by looking up its pattern and comparing words. Edges are known by number,
 // and straight ones are left out.
-import hint
 import ./index { Index }
 import ./mates { Mates, unmatched }
 import ./pattern { Pattern, Patterns, Side }
@@ -124,7 +123,6 @@ pub fn Catalog.add(edit self, cards: Cards, first_edge: Size, edit mates: Mates)
 data Guess { card: u32, place: Int }
 
 simd fn sorted_by_guess(index: Index, cards: [Card]) -> (List<Guess>, List<u32>) {
-  hint.no_inline()
   var known = List.filled(cards.size, Guess { card: 0, place: 0 }), known_count = 0
   var unknown = List.filled(cards.size, u32(0))
   for at, card in cards {
@@ -148,7 +146,6 @@ simd fn Catalog.add_known(
   edit mates: Mates,
   edit pairs: List<Pair>,
 ) {
-  hint.no_inline()
   for at, guess in guesses {
     if at + lead < guesses.size { @cells.prefetch(guesses[at + lead].place) }
     cells = pattern_at(cards.cells, cards.cards[guess.card].start)
@@ -168,7 +165,6 @@ simd fn Catalog.add_unknown(
   edit mates: Mates,
   edit pairs: List<Pair>,
 ) {
-  hint.no_inline()
   for at, number in chosen {
     if at + lead < chosen.size { @index.prefetch(cards.cards[chosen[at + lead]].hash) }
     card = cards.cards[number]
@@ -218,7 +214,6 @@ inline fn Catalog.meet(
 
 // The earlier edges are scattered, so they're told all together, with their memory fetched ahead.
 fn settle(edit pairs: List<Pair>, edit mates: Mates) {
-  hint.no_inline()
   for at, pair in pairs {
     if at + lead < pairs.size { mates.prefetch(pairs[at + lead].earlier) }
     mates.set(pair.earlier, pair.later)

@@ -2,10 +2,8 @@
 //
 // A cut keeps only its edges, and builds its outlines from them when they're wanted, a batch at a
 // time.
-import arrays
 import parallel
 import random { Rng }
-import cpu/simd512
 import ./bundle { Bundle, Counts, tracks, zeros }
 import ./chain { Chain }
 import ./edges
@@ -151,14 +149,14 @@ fn Cut.plan(self, deals: [Deal]) -> Plan {
     for side, number in @grid.edges_around(deal.column, deal.row) { numbers[side][track] = number }
   }
 
-  sides = arrays.map(numbers, side => @edges.places(track => side[track]))
+  var sides = [@edges.places(_ => 0); edges_per_piece]
+  for side, edit places in sides { places = @edges.places(track => numbers[side][track]) }
   Plan { count: deals.size, sides, starts, turns }
 }
 
 // Does what `outline` does, for a bundle. Meanwhile it fetches the edges for the next, a few at a
 // time, since a core stalls if it asks for more.
-simd fn Cut.outlines(self, plan: Plan, upcoming: Plan) -> Bundle {
-  simd512.enable()
+fn Cut.outlines(self, plan: Plan, upcoming: Plan) -> Bundle {
   quarter: [Turns; tracks] = [1; tracks]
   @fetch(upcoming, 0)
   top = @edges.bundle(plan.sides[0])

@@ -6,7 +6,6 @@
 // Each line after the first is one outline: its number of steps, and then its words, each as 16
 // hex digits.
 import codec
-import cpu/simd512
 import ./bundle { Bundle, no_words, tracks, zeros }
 import ./chain { Chain }
 import ./shape
@@ -44,7 +43,6 @@ pub fn encode(outlines: Outlines, edit text: List<u8>) {
 }
 
 simd fn encode_bundle(chains: Bundle, count: Int, edit text: List<u8>) {
-  simd512.enable()
   var bytes = List<u8>()
   bytes.reserve(chains.rows.size * tracks * 8)
   for row in chains.rows { bytes.put_le64s(row, steps => steps.swap_bytes()) }

@@ -3,7 +3,6 @@
 // An arc's samples are found by adding up differences in fixed point, whose error is bounded. That
 // picks the same grid points as the pen's floats, unless the arc passes very close to halfway
 // between two. It's then sampled again with floats.
-import hint
 import ./bundle { Bundle, no_words, tracks, zeros }
 import ./knob { Arc, Span, chances_per_edge, controls_per_edge }
 import ./streams { Floats }
@@ -114,7 +113,6 @@ inline fn sample_quickly(
 }
 
 simd fn sample_exactly(along: Curves, out: Curves, at: Int, span: Span, edit moves: [Row]) {
-  hint.no_inline()
   samples = moves.size
   var later = [0.0; tracks]
   for back in 0..=samples {
