@@ -89,7 +89,7 @@ pub data Twin { edge: Int, first: Int }
 // It keeps the first card of each pattern.
 pub type Catalog { cells: List<Cell> = [], count: Size = 0, index: Index, twins: List<Twin> = [] }
 
-// It expects cards like those of the sample, in pairs, and so many times as many. It can grow, at
+// It has room for `samples` sets of cards like `sample`, if they come in pairs. It can grow, at
 // some cost, if there are more.
 pub fn Catalog.new(sample: Cards, samples: Size) -> Catalog {
   cells = sample.cells.size * samples / 2

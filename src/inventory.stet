@@ -30,6 +30,7 @@ pub data Flawed { piece: Int, flaw: Flaw }
 
 // Some outlines that have been examined. Batches are independent, so any core can make one.
 pub type Batch {
+  bytes: Size,
   frames: Frames = Frames.new(),
   areas: Areas = Areas {},
   flawed: List<Flawed> = [],
@@ -38,9 +39,14 @@ pub type Batch {
   outlines: List<Chain>?,
 }
 
-pub fn Batch.new(expected_pieces: Size, keeps_outlines: Bool) -> Batch {
+// About how much of a file an edge of the default size takes.
+const bytes_per_edge = 50
+
+// `bytes` is how much of a file its outlines take. It's only a hint.
+pub fn Batch.new(bytes: Size, keeps_outlines: Bool) -> Batch {
   Batch {
-    cards: Cards.new(expected_pieces * edges_per_piece),
+    bytes,
+    cards: Cards.new(bytes / bytes_per_edge),
     outlines: if keeps_outlines { List<Chain>() } else { none },
   }
 }
@@ -114,11 +120,11 @@ pub inline fn owner(edge: Int) -> Int { edge / edges_per_piece }
 pub type Inventory {
   pieces: Pieces = Pieces {},
   catalog: Catalog = Catalog.new(Cards.new(0), 0),
-  batches: Size,
+  bytes: Size,
 }
 
-// The number of batches is only a hint.
-pub fn Inventory.new(batches: Size) -> Inventory { Inventory { batches } }
+// `bytes` is how much of a file all the outlines take. It's only a hint.
+pub fn Inventory.new(bytes: Size) -> Inventory { Inventory { bytes } }
 
 pub fn Inventory.size(self) -> Size { @pieces.size() }
 
@@ -126,10 +132,11 @@ pub fn Inventory.add(edit self, take batch: Batch) {
   first = @pieces.size()
   if first == 0 {
     // The first batch is a guide to the size of the rest.
-    expected = batch.frames.size() * @batches
+    samples = @bytes.ceil_div(max(batch.bytes, 1))
+    expected = batch.frames.size() * samples
     @pieces.frames.reserve(expected + expected / 16)
     @pieces.mates.reserve((expected + expected / 16) * edges_per_piece)
-    @catalog = Catalog.new(batch.cards, @batches)
+    @catalog = Catalog.new(batch.cards, samples)
   }
 
   for flawed in batch.flawed {

@@ -93,7 +93,7 @@ inline fn load_from(
   inventory = cores.fold(
     starts,
     :in_order,
-    Inventory.new(starts.size),
+    Inventory.new(size - header.size),
     start => examine(
       lines_starting_in(start, min(start + bytes_at_once, size), size, read).text(),
       keeps_outlines,
@@ -108,7 +108,7 @@ inline fn load_from(
 }
 
 fn examine(text: [u8], keeps_outlines: Bool) -> Loaded {
-  var batch = Batch.new(text.size / 200, keeps_outlines)
+  var batch = Batch.new(text.size, keeps_outlines)
   puzzle.decode(text, outlines => batch.add(outlines)) catch error { return :bad(error) }
   :examined(batch)
 }
