@@ -25,8 +25,16 @@ to a word, and no bitmap is ever made. Build it with `stet build -o tmp/jigsaw`.
   down from the board's top left.
 - The exit code is 0 for success, 1 for a puzzle that isn't solved, and 2 for a bad argument or file.
 
-On four cores, 50,000 pieces of about 390 steps take 0.3 s to cut, and 0.2 s and 70 MB to solve. Four
-million of the smallest take 17 s each way, and 5 GB to solve.
+On four cores with AVX-512:
+
+| Pieces | Cutting | Solving |
+|-|-|-|
+| 50,000 of the default size | 0.03 s, 12 MB | 0.02 s, 16 MB |
+| A million of the default size | 0.36 s, 84 MB | 0.26 s, 129 MB |
+| Four million of the smallest | 1.4 s, 250 MB | 1.0 s, 480 MB |
+
+With only AVX2, the million take 0.57 s and 0.31 s. Square pieces up to `--size 250` are handled 32
+at a time, side by side in vectors (src/bundle.stet). Others go one at a time, several times slower.
 
 ## The file
 The first line is `jigsaw/1 WIDTH HEIGHT`. Each other line is one piece's outline, clockwise: its
@@ -37,24 +45,29 @@ Nothing marks the corners. The solver finds them as right turns with four straig
 side, a shape that the cutter keeps out of its edges.
 
 ## What's proved
-- Turning, reversing, slicing and joining packed chains give the same steps as doing it one by one.
-- The end point and area that are added up four steps at a time are those of a step-by-step walk.
-- No two of the interior edges that the cutter draws are alike, from either side, when they're turned
-  to start the same way. Building the outlines from those edges is only tested.
-- `solve` only succeeds if it has used each of the puzzle's outlines once, each closes, and their
-  areas add up to the board's.
+- Turning, reversing, slicing and joining one packed chain give the same steps as doing it one by
+  one. Doing so to 32 at a time is only tested.
+- For a piece that's examined alone, the end point and area that are added up four steps at a time
+  are those of a step-by-step walk, and it's only accepted if it closes.
+- `solve` only succeeds if no outline was found to be flawed, each has a place, and the total of
+  their areas is the board's. Reading the outlines and keeping that total are only tested.
 
 ## What's checked on every run
 - Before a cut is saved: every outline closes, doesn't cross or touch itself and has four corners,
-  and the areas add up to the board's.
+  and the areas add up to the board's. The outlines are built a second time for this.
 - Before a puzzle is called solved: the same, and also that every edge, where it's been put, lies
-  along the board's rim or exactly against another, and that no two set out the same way from one
-  point.
+  along the board's rim or exactly against another.
 
 ## What's only tested
-- Finding a crossing, splitting an outline at its corners, and moving its edges into place. The
-  checks rely on these, and each is compared with a plain version or with known answers.
+- Everything that's done 32 at a time: drawing edges, building outlines, finding their corners,
+  crossings and areas, and reading and writing them. Each is compared with doing it to one chain.
+- That no two of the interior edges that the cutter draws are alike, from either side.
+- Finding a crossing, splitting an outline at its corners, finding mates, and moving edges into
+  place. The checks rely on these, and each is compared with a plain version or with known answers.
 - That passing the checks means covering the board exactly. src/layout.stet gives the argument, and
   the tests compare it with painting the squares.
 - That what's cut is solved, and isn't once a piece is removed, repeated, swapped, mirrored or dented.
-- The file format, the reports and the drawing. test/run.sh runs the built program on 50,000 pieces.
+- That cuts, solutions and faults are those of the plain cutter, reader and solver in
+  src/plain_*.tests.
+- The file format, the reports and the drawing. test/run.sh runs the built program on up to a million
+  pieces, and checks that seeds still give the puzzles that they always have.

@@ -1,7 +1,7 @@
 // Up to 32 short chains side by side, so that vector instructions can work on all of them at once.
 //
 // Each chain has a track. A row holds one value for each track, and a loop over a row becomes a few
-// vector instructions.
+// vector instructions. A method that's named as one of Chain's does the same, to each track.
 import masks
 import ./chain { Chain }
 import ./word { Turns, lanes }

@@ -49,8 +49,9 @@ pub simd fn trace(chances: [Floats; chances_per_edge], span: Span) -> Bundle {
   paths.bundle().without_spurs()
 }
 
-// From one sample to the next, a curve goes -1 to 2 steps on each axis. A move is numbered by those
-// two plus one, as x + 4y.
+// With the control points in src/knob.stet, a curve goes between -0.8 and 1.5 steps along from one
+// sample to the next, and under 0.8 out. So the pen moves -1 to 2 steps on each axis. A move is
+// numbered by those two plus one, as x + 4y.
 const move_count = 16
 
 // A coordinate keeps only its fraction, in the low 28 bits. A step is added to its speed, so that
