@@ -68,3 +68,18 @@ fn expect_plain_answers(picks: [u8], hashes: Hashes) {
 
   expect catalog.all_twins() == twins
 }
+
+test "edges that differ in any one step aren't mates, even if their hashes are alike" {
+  steps = random_steps(300, 2)
+  for at in 0..steps.size {
+    var changed = copy steps
+    changed[at] = (steps[at] + 1) % 4
+    var cards = cards_for([pack(steps), pack(changed).backwards()], is_bundled: at % 2 == 0)
+    for edit card in cards.cards { card.hash = 1 }
+
+    var catalog = Catalog.new(cards, 2), mates = Mates.new()
+    mates.grow_by(2)
+    catalog.add(cards, 0, edit mates)
+    expect mates.unmatched_edges() == [0, 1] and catalog.all_twins().is_empty()
+  }
+}

@@ -1,5 +1,10 @@
+import io
+import sim
+import system { FakeDisk }
+import tasks
 import ./plain { Laid, chain_of, unpack }
 import ./plain_cutter
+import ./storage
 import ./whole { cut_whole }
 
 type Few = Int where 1 <= it <= 4
@@ -71,4 +76,16 @@ test "scrambling changes the order, the heading and the start" {
   expect Set.of(deals.map(deal => deal.turns())).size == 4
   expect Set.of(deals.map(deal => deal.start())).size > 20
   expect deals.all(deal => deal.start() < 100)
+}
+
+test "a cut with a bad piece doesn't replace a file"
+    with Fs, Disk, FileInfo, FileControl = FakeDisk.new() {
+  sim.allow_panics(1)
+  var made = cut(Grid { columns: 2, rows: 2, span: 32 }, 1)
+  storage.save("puzzle", made)
+  saved = io.read("puzzle")
+
+  made.edges.put(0, made.edges.chain(0).joined(chain_of("E")))
+  expect tasks.isolated(() => storage.save("puzzle", made)) fails tasks.StopReport { .. }
+  expect io.read("puzzle") == saved
 }

@@ -1,4 +1,5 @@
 import ./cutter { Grid }
+import ./plain { chain_of }
 import ./whole { cut_whole, pieces_of }
 
 // Returns each piece's placement as seen from the first piece.
@@ -24,4 +25,18 @@ test "two grids aren't joined either way" {
   pieces = pieces_of(cut_whole(grid, 1).outlines + cut_whole(grid, 2).outlines)
   expect by_columns(pieces) is none
   expect outward(pieces) fails Detached { piece: 4 }
+}
+
+test "a column that comes back to a piece doesn't make up for one that it never reaches" {
+  // The second piece's bottom edge is its own mate, so the column turns round there.
+  (right, left) = ("SSSSSSSSSS", "NNNNNNNNNN")
+  pieces = pieces_of([
+    chain_of("{left}EEEEEEEEEE{right}WWWWWSWNWWWW"),
+    chain_of("EEEESENEEEEE{right}WWWWSWNNWSWWWW{left}"),
+    chain_of("EEEEEEEEEE{right}WWWWWWWWWW{left}"),
+  ])
+
+  expect pieces.flawed.is_empty() and pieces.mates.unmatched_edges().is_empty()
+  expect by_columns(pieces) is none
+  expect outward(pieces) fails Detached { piece: 2 }
 }

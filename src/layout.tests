@@ -1,5 +1,7 @@
+import ./cutter { Grid }
 import ./plain { Laid, chain_of, unpack }
-import ./whole { pieces_of }
+import ./solver
+import ./whole { cut_whole, pieces_of }
 
 // These three have corners 10 steps apart. The first two make a board of 20 by 10.
 const with_knob = "EEEEEEEEEE" + "SSSSESWSSSSS" + "WWWWWWWWWW" + "NNNNNNNNNN"
@@ -58,4 +60,20 @@ test "the check agrees with painting the board, for every way to lay two pieces 
       expect is_accepted == plain.covers_board(20, 10, painted)
     }
   }
+}
+
+test "a piece that's out of place is noticed, wherever it comes in a large puzzle" {
+  puzzle = cut_whole(Grid { columns: 27, rows: 20, span: 32 }, 1)
+  pieces = pieces_of(puzzle.outlines)
+  solved = solver.solve(puzzle.board, pieces).placements
+  expect pieces.mates.size() > 2 * edges_at_once
+  for index, placement in solved {
+    var moved = copy solved
+    moved[index].start.x = placement.start.x + 1
+    expect not all_against_mates(puzzle.board, pieces, moved)
+  }
+
+  var moved = copy solved
+  moved.swap(solved.size - 2, solved.size - 1)
+  expect check(puzzle.board, pieces, moved) fails :piece(_)
 }

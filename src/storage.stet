@@ -9,6 +9,9 @@ import ./puzzle { Board, FormatError }
 
 // The file is only replaced once the cut has passed its check.
 pub fn save(path: Path, made: Cut) {
+  claim if succeeds { Cut.check returned _ }
+  claim before io.save(_, _, _) { Cut.check returned _ }
+
   file_changes.save_by_writer(
     path,
     out => write(edit out, made),
@@ -22,6 +25,8 @@ pub fn save(path: Path, made: Cut) {
 }
 
 fn write(edit out: Writer, made: Cut) {
+  claim if succeeds { Cut.check returned _ }
+
   out.add(puzzle.encode_board(made.grid.board()))
   out = cores.fold(
     made.batches(),
