@@ -1,4 +1,5 @@
 // A path of compass steps, packed into words.
+import ./path
 import ./word { Step, Turns, lanes }
 
 pub type Chain { pub readonly words: List<u64>, pub readonly size: Size }
@@ -14,6 +15,47 @@ pub fn step_in(words: [u64], at: Int) -> Step {
   require 0 <= at < words.size * lanes
 
   word.step_at(words[at / lanes], at % lanes)
+}
+
+// The step in every lane, including the spare ones.
+pub spec fn Chain.all_lanes(self) -> [Step] {
+  opaque
+
+  claim result.size == @words.size * lanes
+  claim every at in 0..result.size { result[at] == step_in(@words, at) }
+
+  range_list(0, @words.size * lanes).map(at => step_in(@words, at))
+}
+
+pub spec fn Chain.steps(self) -> [Step] {
+  opaque
+
+  claim result.size == @size
+  claim every at in 0..@size { result[at] == step_in(@words, at) }
+
+  @all_lanes()[..@size]
+}
+
+// Comparing words is comparing steps.
+pub proof fn equal_by_steps(first: Chain, second: Chain) {
+  claim (first == second) == (first.steps() == second.steps())
+
+  if first.steps() == second.steps() {
+    prove every at in 0..first.words.size * lanes {
+      step_in(first.words, at) == step_in(second.words, at)
+    }
+
+    prove every index in 0..first.words.size { first.words[index] == second.words[index] } by {
+      prove every lane in 0..lanes {
+        word.step_at(first.words[index], lane) == word.step_at(second.words[index], lane)
+      } by {
+        prove step_in(first.words, index * lanes + lane)
+          == step_in(second.words, index * lanes + lane)
+      }
+
+      word.equal_by_lanes(first.words[index], second.words[index])
+    }
+  }
 }
 
 pub fn Chain.new() -> Chain { Chain { words: [], size: 0 } }
@@ -72,6 +114,7 @@ pub fn Chain.slice(self, start: Int, end: Int) -> Chain {
   require 0 <= start <= end <= @size
   claim result.size == end - start
   claim every at in 0..result.size { result.step(at) == @step(start + at) }
+  claim result.steps() == @steps()[start..end]
 
   size = end - start
   Chain.packed(List.filled_by(words_for(size), index => @window(start + index * lanes)), size)
@@ -83,6 +126,8 @@ pub fn Chain.joined(self, other: Chain) -> Chain {
   claim every at in 0..result.size {
     result.step(at) == if at < @size { @step(at) } else { other.step(at - @size) }
   }
+
+  claim result.steps() == @steps() + other.steps()
 
   size = @size + other.size
   words = List.filled_by(words_for(size), index => {
@@ -102,6 +147,7 @@ pub fn Chain.joined(self, other: Chain) -> Chain {
 pub fn Chain.turned(self, turns: Turns) -> Chain {
   claim result.size == @size
   claim every at in 0..@size { result.step(at) == word.turned_step(@step(at), turns) }
+  claim result.steps() == path.turned(@steps(), turns)
 
   Chain.packed(@words.map(steps => word.turned(steps, turns)), @size)
 }
@@ -111,6 +157,7 @@ pub fn Chain.turned(self, turns: Turns) -> Chain {
 pub fn Chain.backwards(self) -> Chain {
   claim result.size == @size
   claim every at in 0..@size { result.step(at) == word.opposite(@step(@size - 1 - at)) }
+  claim result.steps() == path.backwards(@steps())
 
   words = List.filled_by(@words.size, index => {
     end = @size - index * lanes
@@ -126,6 +173,7 @@ pub fn Chain.backwards(self) -> Chain {
 pub fn Chain.key(self) -> Chain {
   claim result.size == @size
   claim every at in 0..@size { result.step(at) == (@step(at) - @step(0) + 4) % 4 }
+  claim result.steps() == path.key(@steps())
 
   if @size == 0 { self } else { @turned(word.turns_between(@step(0), word.east)) }
 }
@@ -136,6 +184,8 @@ pub fn Chain.mate_key(self) -> Chain {
   claim every at in 0..@size {
     result.step(at) == (@step(@size - 1 - at) - @step(@size - 1) + 4) % 4
   }
+
+  claim result.steps() == path.mate_key(@steps())
 
   @backwards().key()
 }

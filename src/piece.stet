@@ -1,5 +1,6 @@
 // A piece is an outline that has been checked, and split into edges at its corners.
 import ./chain { Chain }
+import ./path
 import ./shape
 import ./walk { Point, origin }
 import ./word { Step, Turns, shoulder }
@@ -25,9 +26,8 @@ pub type Piece {
   pub readonly edges: List<Edge>,
 }
   // The outline closes, and `area` is what walking it step by step encloses.
-  claim walk.x_after(@outline.words, @outline.size) == 0
-  claim walk.y_after(@outline.words, @outline.size) == 0
-  claim @area == walk.area_after(@outline.words, @outline.size) and @area > 0
+  claim path.closes(@outline.steps())
+  claim @area == path.area(@outline.steps()) and @area > 0
   claim @edges.size == edges_per_piece
 
 // Why an outline isn't a piece.

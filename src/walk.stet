@@ -1,5 +1,6 @@
 // Where a chain ends, and how much area it encloses.
 import ./chain { Chain }
+import ./path { area_after, x_after, y_after }
 import ./word { Step, Turns, east, lanes, north, south, west }
 
 part proofs/walk
@@ -27,8 +28,7 @@ pub fn Point.after(self, step: Step) -> Point {
   Point { x: @x + x_change(step), y: @y + y_change(step) }
 }
 
-// The outcome of walking from the origin. Each step south adds its x to `area`, and each step north
-// subtracts it. For a closed clockwise outline, that leaves the area inside (Green's theorem).
+// The outcome of walking from the origin. For a closed clockwise outline, `area` is what's inside.
 pub data Walk { end: Point, area: Int }
 
 // The walk of the four steps in one byte.
@@ -50,19 +50,20 @@ const groups: List<Group> = List.filled_by(256, steps => walk_group(u8(steps)))
 
 // Walks a chain four steps at a time.
 pub fn measure(chain: Chain) -> Walk {
-  claim result.end.x == x_after(chain.words, chain.size)
-  claim result.end.y == y_after(chain.words, chain.size)
-  claim result.area == area_after(chain.words, chain.size)
+  claim result.end.x == x_after(chain.steps(), chain.size)
+  claim result.end.y == y_after(chain.steps(), chain.size)
+  claim result.area == area_after(chain.steps(), chain.size)
 
+  spec walked = chain.all_lanes()
   var x = 0, y = 0, area = 0
   for index, steps in chain.words {
     for byte in 0..8 {
-      invariant x == x_after(chain.words, index * lanes + byte * 4)
-      invariant y == y_after(chain.words, index * lanes + byte * 4)
-      invariant area == area_after(chain.words, index * lanes + byte * 4)
+      invariant x == x_after(walked, index * lanes + byte * 4)
+      invariant y == y_after(walked, index * lanes + byte * 4)
+      invariant area == area_after(walked, index * lanes + byte * 4)
 
       group = groups[word.byte_at(steps, byte)]
-      proof group_walks_on(chain.words, index, byte)
+      proof group_walks_on(chain, index, byte)
       area += x * group.y + group.area
       x += group.x
       y += group.y
@@ -73,24 +74,4 @@ pub fn measure(chain: Chain) -> Walk {
   spare_lanes = chain.words.size * lanes - chain.size
   proof spare_lanes_go_east(chain, chain.words.size * lanes)
   Walk { end: Point { x: x - spare_lanes, y }, area }
-}
-
-// These three say what walking the first `count` steps one by one comes to.
-pub spec fn x_after(words: [u64], count: Int) -> Int {
-  if count <= 0 or count > words.size * lanes { return 0 }
-  step = chain.step_in(words, count - 1)
-  x_after(words, count - 1) + if step == east { 1 } else if step == west { -1 } else { 0 }
-}
-
-pub spec fn y_after(words: [u64], count: Int) -> Int {
-  if count <= 0 or count > words.size * lanes { return 0 }
-  step = chain.step_in(words, count - 1)
-  y_after(words, count - 1) + if step == south { 1 } else if step == north { -1 } else { 0 }
-}
-
-pub spec fn area_after(words: [u64], count: Int) -> Int {
-  if count <= 0 or count > words.size * lanes { return 0 }
-  step = chain.step_in(words, count - 1)
-  x = x_after(words, count - 1)
-  area_after(words, count - 1) + if step == south { x } else if step == north { -x } else { 0 }
 }

@@ -36,6 +36,12 @@ pub fn step_at(word: u64, lane: Int) -> Step {
   Int((word >> (2 * lane)) & 3)
 }
 
+pub proof fn equal_by_lanes(first: u64, second: u64) {
+  claim if every lane in 0..32 { step_at(first, lane) == step_at(second, lane) } {
+    first == second
+  } by bits
+}
+
 // Returns the four steps in one of a word's bytes.
 pub fn byte_at(word: u64, byte: Int) -> u8 {
   require 0 <= byte < 8

@@ -1,0 +1,53 @@
+part of path
+
+pub proof fn one_more_step(steps: [Step], at: Int) {
+  require 0 <= at < steps.size
+  claim x_after(steps, at + 1) == x_after(steps, at) + dx(steps[at])
+  claim y_after(steps, at + 1) == y_after(steps, at) + dy(steps[at])
+  claim area_after(steps, at + 1) == area_after(steps, at) + x_after(steps, at) * dy(steps[at])
+}
+
+// From `start` on, `whole` takes the first `count` steps of `part`, turned.
+pub spec fn follows(whole: [Step], start: Int, part: [Step], count: Int, turns: Turns) -> Bool {
+  0 <= start
+    and 0 <= count <= part.size
+    and start + count <= whole.size
+    and every at in 0..count { whole[start + at] == (part[at] + turns) % 4 }
+}
+
+pub proof fn moves_alike(whole: [Step], start: Int, part: [Step], count: Int, turns: Turns) {
+  require follows(whole, start, part, count, turns)
+  decreases count
+
+  spec x = x_after(part, count)
+  spec y = y_after(part, count)
+  claim x_after(whole, start + count) == x_after(whole, start) + turned_x(x, y, turns)
+  claim y_after(whole, start + count) == y_after(whole, start) + turned_y(x, y, turns)
+
+  if count > 0 {
+    moves_alike(whole, start, part, count - 1, turns)
+    one_more_step(whole, start + count - 1)
+    one_more_step(part, count - 1)
+  }
+}
+
+pub proof fn sweeps_alike(whole: [Step], start: Int, part: [Step], count: Int, turns: Turns) {
+  require follows(whole, start, part, count, turns)
+  decreases count
+
+  spec x = x_after(part, count)
+  spec y = y_after(part, count)
+  claim area_after(whole, start + count)
+    == area_after(whole, start)
+      + x_after(whole, start) * turned_y(x, y, turns)
+      + area_after(part, count)
+      - if turns % 2 == 1 { x * y } else { 0 }
+
+  if count > 0 {
+    sweeps_alike(whole, start, part, count - 1, turns)
+    moves_alike(whole, start, part, count - 1, turns)
+    one_more_step(whole, start + count - 1)
+    one_more_step(part, count - 1)
+    cases turns, part[count - 1]
+  }
+}
