@@ -146,10 +146,25 @@ fn between_shoulders(word: u64, turns: u64) -> u64 {
   first_steps(shoulders & (turns >> 6) & (shoulders >> 8), corner_lanes)
 }
 
-spec fn begins_corner(word: u64, lane: Int) -> Bool {
+pub spec fn begins_corner(word: u64, lane: Int) -> Bool {
   0 <= lane < corner_lanes and every k in 0..8 {
     step_at(word, lane + k) == turned_step(step_at(word, lane), if k < shoulder { 0 } else { 1 })
   }
+}
+
+pub proof fn corner_spelled_out(word: u64, lane: Int) {
+  require 0 <= lane < corner_lanes
+
+  spec before = step_at(word, lane + 3)
+  spec after = step_at(word, lane + 4)
+  claim begins_corner(word, lane)
+    == (after == (before + 1) % 4
+      and step_at(word, lane) == before
+      and step_at(word, lane + 1) == before
+      and step_at(word, lane + 2) == before
+      and step_at(word, lane + 5) == after
+      and step_at(word, lane + 6) == after
+      and step_at(word, lane + 7) == after) by bits
 }
 
 // Returns a word that has 1 in each lane where the two words have the same step.

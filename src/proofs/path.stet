@@ -51,3 +51,8 @@ pub proof fn sweeps_alike(whole: [Step], start: Int, part: [Step], count: Int, t
     cases turns, part[count - 1]
   }
 }
+
+pub proof fn stays_near(steps: [Step], count: Int) {
+  require 0 <= count <= steps.size
+  claim -count <= x_after(steps, count) <= count and -count <= y_after(steps, count) <= count
+}
