@@ -58,6 +58,21 @@ pub spec fn is_corner(steps: [Step], at: Int) -> Bool {
     and steps[at + 3] == steps[at]
 }
 
+// `found` has each corner that comes before `end`, in order, and nothing else.
+pub spec fn lists_corners(found: [Int], steps: [Step], end: Int) -> Bool {
+  (every corner in found { corner < end and is_corner(steps, corner) })
+    and (every at in 0..end {
+      if is_corner(steps, at) { found.has(at) }
+    })
+    and is_rising(found)
+}
+
+pub spec fn is_rising(numbers: [Int]) -> Bool {
+  every later in 0..numbers.size {
+    every earlier in 0..later { numbers[earlier] < numbers[later] }
+  }
+}
+
 pub spec fn dx(step: Int) -> Int {
   if step == east { 1 } else if step == west { -1 } else { 0 }
 }

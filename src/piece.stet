@@ -2,6 +2,7 @@
 import ./chain { Chain }
 import ./path
 import ./shape
+import ./split
 import ./walk { Point, origin }
 import ./word { Step, Turns, shoulder }
 
@@ -12,7 +13,19 @@ pub data Edge { start: Point, end: Point, chain: Chain } where chain.size > 0
 
 pub fn Edge.heading(self) -> Step { @chain.step(0) }
 
-pub fn Edge.is_straight(self) -> Bool { @chain == Chain.straight(@heading(), @chain.size) }
+pub fn Edge.is_straight(self) -> Bool {
+  claim result == path.is_straight(@chain.steps())
+
+  straight = Chain.straight(@heading(), @chain.size)
+  proof chain.equal_by_steps(@chain, straight)
+  @chain == straight
+}
+
+spec fn Edge.is_side_of(self, outline: [Step], side: Int) -> Bool {
+  @chain.steps() == split.edge(outline, side)
+    and @start.x == split.x(outline, side)
+    and @start.y == split.y(outline, side)
+}
 
 // How a piece lies: it's turned around the start of its outline, which is then put at `start`.
 pub data Placement { start: Point, turns: Turns }
@@ -25,10 +38,11 @@ pub type Piece {
   pub readonly area: Int,
   pub readonly edges: List<Edge>,
 }
-  // The outline closes, and `area` is what walking it step by step encloses.
-  claim path.closes(@outline.steps())
-  claim @area == path.area(@outline.steps()) and @area > 0
+  // The outline closes without meeting itself, and `area` is what walking it step by step encloses.
+  claim split.is_piece(@outline.steps()) and not path.meets_itself(@outline.steps())
+  claim @area == path.area(@outline.steps())
   claim @edges.size == edges_per_piece
+  claim every side, edge in @edges { edge.is_side_of(@outline.steps(), side) }
 
 // Why an outline isn't a piece.
 pub table Flaw     | message: Str {
@@ -40,9 +54,8 @@ pub table Flaw     | message: Str {
 
 pub fn Piece.of(outline: Chain) -> Piece {
   require outline.size <= shape.max_steps
-  claim if succeeds {
-    result.outline == outline and not shape.meets_itself(outline)
-  }
+  claim if succeeds { result.outline == outline }
+  claim succeeds == (split.is_piece(outline.steps()) and not path.meets_itself(outline.steps()))
 
   whole = walk.measure(outline)
   if whole.end != origin { fail Flaw.open }
@@ -53,10 +66,18 @@ pub fn Piece.of(outline: Chain) -> Piece {
   // each of them is in one piece somewhere.
   laps = outline.joined(outline)
   corners = shape.corners(laps).filter(corner => corner < shoulder + outline.size)
+  spec steps = outline.steps()
+  proof split.these_are_the_corners(steps, corners)
   if corners.size != edges_per_piece { fail Flaw.not_four_corners }
 
+  proof split.first_corner(steps)
   var edges = List<Edge>(), start = walk.measure(laps.slice(0, corners[0])).end
   for side, corner in corners {
+    invariant edges.size == side and every done, edge in edges { edge.is_side_of(steps, done) }
+    invariant start.x == split.x(steps, side % 4) and start.y == split.y(steps, side % 4)
+
+    proof split.edge_is_slice(steps, side)
+    proof split.edges_join(steps, side)
     next_corner = if side + 1 < corners.size {
       corners[side + 1]
     } else {

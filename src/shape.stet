@@ -8,24 +8,13 @@ part proofs/shape
 // The longest chain whose points all have coordinates of 32 bits.
 pub const max_steps = (1 << 31) - 1
 
-// `found` has each corner that comes before `end`, in order, and nothing else.
-pub spec fn lists_corners(found: [Int], steps: [Step], end: Int) -> Bool {
-  (every corner in found { corner < end and path.is_corner(steps, corner) })
-    and (every at in 0..end {
-      if path.is_corner(steps, at) { found.has(at) }
-    })
-    and every later in 0..found.size {
-      every earlier in 0..later { found[earlier] < found[later] }
-    }
-}
-
 // Returns the position of the first step after each corner, in order.
 pub fn corners(chain: Chain) -> List<Int> {
-  claim lists_corners(result, chain.steps(), chain.size)
+  claim path.lists_corners(result, chain.steps(), chain.size)
 
   var found = List<Int>()
   for start in 0..chain.size by corner_lanes {
-    invariant lists_corners(found, chain.steps(), start + shoulder)
+    invariant path.lists_corners(found, chain.steps(), start + shoulder)
 
     var starts = word.corner_starts(chain.window(start))
     proof window_has_corners(chain, start)
@@ -37,7 +26,7 @@ pub fn corners(chain: Chain) -> List<Int> {
         word.step_at(starts, lane) == if lane < passed { 0 } else { word.step_at(all_starts, lane) }
       }
 
-      invariant lists_corners(found, chain.steps(), start + passed + shoulder)
+      invariant path.lists_corners(found, chain.steps(), start + passed + shoulder)
 
       proof lowest_lane(starts)
       corner = start + starts.trailing_zeros() / 2 + shoulder

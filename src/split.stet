@@ -1,0 +1,86 @@
+// What a piece's corners and edges are, in terms of its outline's steps. Only claims use these.
+import ./path
+import ./word { Step, shoulder }
+
+part proofs/split
+
+// An outline may start anywhere, so a corner or an edge can span its start. On two laps of it, each
+// of them is in one piece somewhere.
+pub spec fn laps(outline: [Step]) -> [Step] { outline + outline }
+
+// Each corner's first position on the two laps, in order.
+pub spec fn corners(outline: [Step]) -> [Int] {
+  opaque
+
+  claim path.lists_corners(result, laps(outline), outline.size + shoulder)
+
+  corners_before(laps(outline), outline.size + shoulder)
+}
+
+// This doesn't ask whether it meets itself.
+pub spec fn is_piece(outline: [Step]) -> Bool {
+  path.closes(outline) and path.area(outline) > 0 and corners(outline).size == 4
+}
+
+// Where one side starts on the two laps. Side 4 is the first again, a lap later.
+pub spec fn corner(outline: [Step], side: Int) -> Int {
+  found = corners(outline)
+  if found.size != 4 { return 0 }
+  if 0 <= side < 4 { found[side] } else { found[0] + outline.size }
+}
+
+// The steps from one corner to the next.
+pub spec fn edge(outline: [Step], side: Int) -> [Step] {
+  opaque
+  (start, end) = (corner(outline, side), corner(outline, side + 1))
+  if 0 <= start <= end <= 2 * outline.size { laps(outline)[start..end] } else { [] }
+}
+
+// Where a side starts, measured from the start of the outline, and its first step.
+pub spec fn x(outline: [Step], side: Int) -> Int {
+  opaque
+  path.x_after(laps(outline), corner(outline, side))
+}
+
+pub spec fn y(outline: [Step], side: Int) -> Int {
+  opaque
+  path.y_after(laps(outline), corner(outline, side))
+}
+
+pub spec fn heading(outline: [Step], side: Int) -> Step {
+  opaque
+  edge(outline, side).first() else 0
+}
+
+// A piece's four edges are its whole outline, from its first corner round.
+pub proof fn edges_make_up_outline(outline: [Step]) {
+  require corners(outline).size == 4
+  claim 0 <= corner(outline, 0) <= outline.size
+  claim edge(outline, 0) + edge(outline, 1) + edge(outline, 2) + edge(outline, 3)
+    == path.restarted(outline, corner(outline, 0))
+
+  edge_is_slice(outline, 0)
+  edge_is_slice(outline, 1)
+  edge_is_slice(outline, 2)
+  edge_is_slice(outline, 3)
+}
+
+// Each edge ends where the next one starts, and that turns right.
+pub proof fn edges_join(outline: [Step], side: Int) {
+  require is_piece(outline), 0 <= side < 4
+
+  spec steps = edge(outline, side)
+  spec next = (side + 1) % 4
+  claim steps.size > 0 and steps[0] == heading(outline, side)
+  claim heading(outline, next) == (steps[steps.size - 1] + 1) % 4
+  claim x(outline, next) == x(outline, side) + path.x_after(steps, steps.size)
+  claim y(outline, next) == y(outline, side) + path.y_after(steps, steps.size)
+
+  edge_is_slice(outline, side)
+  turns_right(outline, side)
+  path.moves_alike(laps(outline), corner(outline, side), steps, steps.size, 0)
+  one_lap_later(outline, corner(outline, 0))
+  unfold x(outline, next)
+  unfold y(outline, next)
+  cases side
+}
