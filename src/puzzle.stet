@@ -127,6 +127,10 @@ simd fn decode_bundle(text: [u8]) -> Run {
   // The digits are put in the order of a bundle's words, to be decoded together.
   var digits = List<u8>(), sizes = zeros, starts = [0; tracks + 1], count = 0
   while count < tracks and plain_line(text[starts[count]..]) is some(line) {
+    invariant every track in 0..tracks {
+      sizes[track] >= 0 and chain.words_for(sizes[track]) * tracks * digits_per_word <= digits.size
+    }
+
     words = chain.words_for(line.steps)
     digits.grow_to(words * tracks * digits_per_word, '0')
     if not gather_digits(

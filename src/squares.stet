@@ -5,6 +5,8 @@ import ./piece { edges_per_piece }
 import ./survey
 import ./word { Step, lanes, low_bits, shoulder }
 
+part proofs/squares
+
 // Only the tracks in `found` mean anything in the other fields.
 pub data Squares {
   found: TrackSet,
@@ -59,34 +61,58 @@ pub simd fn of(outlines: Bundle) -> Squares {
 // Returns the tracks that have four corners, each in a word of its own, and the position of the
 // first step after each corner. That's 0 in the other tracks.
 inline fn find_corners(laps: Bundle, sizes: Counts) -> (TrackSet, [Counts; edges_per_piece]) {
+  proved require every track in 0..tracks { sizes[track] <= laps.sizes[track] }
+  claim every track in 0..tracks {
+    if bundle.has(result.0, track) {
+      are_last_corners(result.1, track, edges_per_piece, laps.rows, sizes[track])
+    } else {
+      every side in 0..edges_per_piece { result.1[side][track] == 0 }
+    }
+  }
+
   var corners = [zeros; edges_per_piece], counts = zeros
   for index, row in laps.rows {
+    invariant every track in 0..tracks {
+      counts[track] > edges_per_piece
+        or are_last_corners(
+          corners,
+          track,
+          counts[track],
+          laps.rows,
+          min(sizes[track], index * lanes),
+        )
+    }
+
     next_row = bundle.row_at(laps.rows, index + 1)
     before = i16(index * lanes)
 
-    // Bit 2n is for a corner that begins in lane n, and bit 2n + 1 for one in lane n + 16.
     var starts = [u32(0); tracks]
     for track in 0..tracks {
-      straddling = word.spanning(row[track], next_row[track], lanes / 2)
-      all_starts = word.corner_starts(row[track]) | (word.corner_starts(straddling) <<% lanes)
-      in_lap = bundle.kept(all_starts, Int(sizes[track]) - before)
-      starts[track] = u32.wrap(in_lap | (in_lap >> (lanes - 1)))
+      starts[track] = corner_bits(row[track], next_row[track], Int(sizes[track]) - before)
     }
 
     var found = zeros, positions = zeros
     for track in 0..tracks {
-      bit = (starts[track] >> 1).bit_width()
-      positions[track] = i16(bit / 2 + bit % 2 * lanes / 2 + shoulder)
-      found[track] = if starts[track] == 0 {
-        0
-      } else if starts[track] == u32(1) << bit {
-        1
-      } else {
-        too_many
-      }
+      (found[track], positions[track]) = lone_corner(starts[track])
     }
 
+    spec earlier = corners
+    spec earlier_counts = counts
     for track in 0..tracks {
+      invariant every other in 0..tracks {
+        counts[other] == earlier_counts[other] + if other < track { found[other] } else { 0 }
+      }
+
+      invariant every other in 0..tracks {
+        is_shifted(
+          corners,
+          earlier,
+          other,
+          other < track and found[other] != 0,
+          before + positions[other],
+        )
+      }
+
       counts[track] += found[track]
       for side in 0..edges_per_piece {
         later = if side + 1 < edges_per_piece {
@@ -98,15 +124,84 @@ inline fn find_corners(laps: Bundle, sizes: Counts) -> (TrackSet, [Counts; edges
         corners[side][track] = if found[track] == 0 { corners[side][track] } else { later }
       }
     }
-  }
 
-  for side in 0..edges_per_piece {
-    for track in 0..tracks {
-      corners[side][track] = if counts[track] == edges_per_piece { corners[side][track] } else { 0 }
+    prove every track in 0..tracks {
+      counts[track] > edges_per_piece
+        or are_last_corners(
+          corners,
+          track,
+          counts[track],
+          laps.rows,
+          min(sizes[track], (index + 1) * lanes),
+        )
+    } by {
+      row_has_corners(laps.rows, track, index, sizes[track], starts[track])
+      one_more_row(
+        corners,
+        earlier,
+        track,
+        earlier_counts[track],
+        laps.rows,
+        index,
+        sizes[track],
+        found[track],
+        positions[track],
+      )
     }
   }
 
-  (bundle.tracks_where(track => counts[track] == edges_per_piece), corners)
+  has_four = bundle.tracks_where(track => counts[track] == edges_per_piece)
+  (
+    has_four,
+    [
+      if_four(corners[0], counts),
+      if_four(corners[1], counts),
+      if_four(corners[2], counts),
+      if_four(corners[3], counts),
+    ],
+  )
+}
+
+// Clears the tracks whose count isn't four.
+inline fn if_four(values: Counts, counts: Counts) -> Counts {
+  claim every track in 0..tracks {
+    result[track] == if counts[track] == edges_per_piece { values[track] } else { 0 }
+  }
+
+  var kept = zeros
+  for track in 0..tracks {
+    kept[track] = if counts[track] == edges_per_piece { values[track] } else { 0 }
+  }
+
+  kept
+}
+
+// Returns a bit for each corner that begins in the first `count` lanes of a word. Bit 2n is for
+// lane n, and bit 2n + 1 for lane n + 16.
+inline fn corner_bits(steps: u64, next: u64, count: Int) -> u32 {
+  claim every lane in 0..32 {
+    has_lane(result, lane)
+      == (lane < count and word.begins_corner(word.spanning(steps, next, lane), 0))
+  } by bits
+
+  straddling = word.spanning(steps, next, lanes / 2)
+  all_starts = word.corner_starts(steps) | (word.corner_starts(straddling) <<% lanes)
+  in_lap = bundle.kept(all_starts, count)
+  u32.wrap(in_lap | (in_lap >> (lanes - 1)))
+}
+
+// Returns how many corners some bits stand for, and the position in their word of a lone one.
+inline fn lone_corner(starts: u32) -> (i16, i16) {
+  claim result.0 == 0 or result.0 == 1 or result.0 == too_many by bits
+  claim shoulder <= result.1 < shoulder + lanes by bits
+  claim every lane in 0..32 {
+    result.0 == too_many
+      or has_lane(starts, lane) == (result.0 == 1 and lane + shoulder == result.1)
+  } by bits
+
+  bit = (starts >> 1).bit_width()
+  found: i16 = if starts == 0 { 0 } else if starts == u32(1) << bit { 1 } else { too_many }
+  (found, i16(bit / 2 + bit % 2 * lanes / 2 + shoulder))
 }
 
 // Two corners in one word count as this many.

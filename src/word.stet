@@ -42,6 +42,14 @@ pub proof fn equal_by_lanes(first: u64, second: u64) {
   } by bits
 }
 
+pub proof fn lanes_overlay(first: u64, second: u64) {
+  claim every lane in 0..32 {
+    if step_at(first, lane) == 0 or step_at(second, lane) == 0 {
+      step_at(first | second, lane) == step_at(first, lane) + step_at(second, lane)
+    }
+  } by bits
+}
+
 // Returns the four steps in one of a word's bytes.
 pub fn byte_at(word: u64, byte: Int) -> u8 {
   require 0 <= byte < 8
