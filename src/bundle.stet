@@ -263,6 +263,7 @@ pub simd fn Bundle.slice(self, starts: Counts, ends: Counts) -> Bundle {
 
 pub simd fn Bundle.joined(self, other: Bundle) -> Bundle {
   claim every track in 0..tracks { result.steps(track) == @steps(track) + other.steps(track) }
+  claim every track in 0..tracks { result.sizes[track] == @sizes[track] + other.sizes[track] }
 
   sizes = plus(@sizes, other.sizes)
   var rows = rows_from(other.rows, minus(zeros, @sizes), chain.words_for(longest(sizes)))

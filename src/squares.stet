@@ -1,11 +1,13 @@
 // Examines a bundle of outlines, and finds those that are square: with four corners, and tame edges
 // of one span between them. They're pieces, and what Piece.of would say of them is found here.
 import ./bundle { Bundle, Counts, TrackSet, tracks, zeros }
+import ./path
 import ./piece { edges_per_piece }
+import ./split
 import ./survey
-import ./word { Step, lanes, low_bits, shoulder }
+import ./word { Step, lanes, shoulder }
 
-part proofs/squares
+part proofs/corners, proofs/squares
 
 // Only the tracks in `found` mean anything in the other fields.
 pub data Squares {
@@ -21,10 +23,105 @@ pub data Squares {
   keys: List<Bundle>,
 }
 
+// It has four corners, and a tame edge of this span from each to the next.
+pub spec fn is_square(outline: [Step], span: Int) -> Bool {
+  split.corners(outline).size == edges_per_piece and every side in 0..edges_per_piece {
+    survey.is_tame(path.key(split.edge(outline, side)), span)
+  }
+}
+
+// One track says what walking this outline step by step would.
+pub spec fn Squares.describes(self, track: Int, outline: [Step]) -> Bool {
+  require 0 <= track < tracks
+
+  split.is_piece(outline)
+    and not path.meets_itself(outline)
+    and is_square(outline, @spans[track])
+    and @areas[track] == path.area(outline)
+    and @xs[track] == split.x(outline, 0)
+    and @ys[track] == split.y(outline, 0)
+    and @headings[track] == split.heading(outline, 0)
+    and @keys.size == edges_per_piece
+    and every side, keys in @keys { keys.steps(track) == path.key(split.edge(outline, side)) }
+}
+
 pub simd fn of(outlines: Bundle) -> Squares {
+  claim result.keys.size == edges_per_piece
+  claim every track in 0..tracks {
+    if bundle.has(result.found, track) { result.describes(track, outlines.steps(track)) }
+  }
+
+  Sides { has_four, xs, ys, headings, keys } = Sides.of(outlines)
+  var found = has_four, spans = zeros, areas = [i32(0); tracks]
+  for side, key in keys {
+    invariant every track in 0..tracks {
+      if bundle.has(found, track) {
+        bundle.has(has_four, track)
+          and areas[track] == area_of_edges(outlines.steps(track), side)
+          and every done in 0..side { survey.is_tame(keys[done].steps(track), spans[track]) }
+      }
+    }
+
+    edges = survey.of(key)
+    if side == 0 { spans = edges.spans }
+    found = narrowed(found, track => (edges.spans[track] == spans[track]) & (spans[track] > 0))
+    for track in 0..tracks { areas[track] += edges.areas[track] }
+  }
+
+  for track in 0..tracks { areas[track] += i32(spans[track]) * spans[track] }
+  prove every track in 0..tracks {
+    spec outline = outlines.steps(track)
+    if bundle.has(found, track) {
+      is_square(outline, spans[track])
+        and path.closes(outline)
+        and not path.meets_itself(outline)
+        and areas[track] == path.area(outline)
+    }
+  } by {
+    prove is_square(outlines.steps(track), spans[track])
+    square_has_area(outlines.steps(track), spans[track])
+    square_keeps_apart(outlines.steps(track), spans[track])
+  }
+
+  found = narrowed(found, track => areas[track] > 0)
+  Squares { found, spans, areas, xs, ys, headings, keys }
+}
+
+inline fn narrowed(set: TrackSet, is_kept: fn(Int) -> Bool) -> TrackSet {
+  kept = bundle.tracks_where(is_kept)
+  proof bundle.sets_combine(set, kept)
+  set & kept
+}
+
+// Outlines that have been split at their corners. The other fields are as in `Squares`, for the
+// tracks in `has_four`.
+data Sides {
+  has_four: TrackSet,
+  xs: Counts,
+  ys: Counts,
+  headings: [Step; tracks],
+  keys: List<Bundle>,
+}
+
+inline fn Sides.of(outlines: Bundle) -> Sides {
+  claim result.keys.size == edges_per_piece
+  claim every track in 0..tracks {
+    spec outline = outlines.steps(track)
+    if bundle.has(result.has_four, track) {
+      split.corners(outline).size == edges_per_piece
+        and result.xs[track] == split.x(outline, 0)
+        and result.ys[track] == split.y(outline, 0)
+        and result.headings[track] == split.heading(outline, 0)
+        and every side, keys in result.keys {
+          keys.steps(track) == path.key(split.edge(outline, side))
+        }
+    }
+  }
+
   // An outline may start anywhere, so a corner or an edge can span its start. Any corner is in one
   // piece on a lap that goes a little further.
-  laps = outlines.joined(outlines.slice(zeros, [i16(2 * shoulder - 1); tracks]))
+  laps = outlines.joined(outlines.slice(zeros, [i16(overlap); tracks]))
+  prove every track in 0..tracks { is_lap_of(laps, outlines, track) }
   (has_four, corners) = find_corners(laps, outlines.sizes)
 
   var ends = zeros, starts = zeros
@@ -38,25 +135,34 @@ pub simd fn of(outlines: Bundle) -> Squares {
   var headings: [Step; tracks] = [0; tracks]
   for track in 0..tracks { headings[track] = word.step_at(first_words[track], 0) }
 
+  prove every track in 0..tracks {
+    if bundle.has(has_four, track) {
+      splits_at(
+        outlines.steps(track),
+        laps.steps(track),
+        corners[0][track],
+        corners[1][track],
+        corners[2][track],
+        corners[3][track],
+      )
+    }
+  } by {
+    found_corners_split(laps, outlines, track, corners)
+  }
+
+  prove every track in 0..tracks {
+    if bundle.has(has_four, track) { headings[track] == first_edges.steps(track)[0] }
+  }
+
   var keys: List<Bundle> = [first_edges.key()]
-  for side in 1..3 {
-    keys.push(laps.slice(corners[side], corners[side + 1]).key())
-  }
-
+  keys.push(laps.slice(corners[1], corners[2]).key())
+  keys.push(laps.slice(corners[2], corners[3]).key())
   keys.push(laps.slice(corners[3], ends).joined(laps.slice(starts, corners[0])).key())
-
-  var found = has_four, spans = zeros, areas = [i32(0); tracks]
-  for side, key in keys {
-    edges = survey.of(key)
-    if side == 0 { spans = edges.spans }
-    found &= bundle.tracks_where(track => (edges.spans[track] == spans[track]) & (spans[track] > 0))
-    for track in 0..tracks { areas[track] += edges.areas[track] }
-  }
-
-  for track in 0..tracks { areas[track] += i32(spans[track]) * spans[track] }
   (xs, ys) = ends_of(laps.slice(zeros, corners[0]))
-  Squares { found, spans, areas, xs, ys, headings, keys }
+  Sides { has_four, xs, ys, headings, keys }
 }
+
+const overlap = 2 * shoulder - 1
 
 // Returns the tracks that have four corners, each in a word of its own, and the position of the
 // first step after each corner. That's 0 in the other tracks.
@@ -209,13 +315,37 @@ const too_many = edges_per_piece + 1
 
 // Returns where each chain ends, by counting its steps of each kind a word at a time.
 inline fn ends_of(chains: Bundle) -> (Counts, Counts) {
+  claim every track in 0..tracks {
+    result.0[track] == path.x_after(chains.steps(track), chains.sizes[track])
+      and result.1[track] == path.y_after(chains.steps(track), chains.sizes[track])
+  } by {
+    counts_give_end(chains, track, chains.rows.size * lanes)
+  }
+
   var norths = zeros, souths = zeros, wests = zeros
-  for row in chains.rows {
+  for index, row in chains.rows {
+    invariant every track in 0..tracks {
+      are_counted(chains.rows, track, index * lanes, norths[track], souths[track], wests[track])
+    }
+
     for track in 0..tracks {
-      (low, high) = (row[track] & low_bits, (row[track] >> 1) & low_bits)
-      norths[track] += count_lanes(low & high)
-      souths[track] += count_lanes(low & ~high)
-      wests[track] += count_lanes(high & ~low)
+      invariant every other in 0..tracks {
+        are_counted(
+          chains.rows,
+          other,
+          (index + Int(other < track)) * lanes,
+          norths[other],
+          souths[other],
+          wests[other],
+        )
+      }
+
+      proof word_is_counted(chains.rows, track, index, word.north, lanes)
+      proof word_is_counted(chains.rows, track, index, word.south, lanes)
+      proof word_is_counted(chains.rows, track, index, word.west, lanes)
+      norths[track] += count_steps(row[track], word.north)
+      souths[track] += count_steps(row[track], word.south)
+      wests[track] += count_steps(row[track], word.west)
     }
   }
 
@@ -223,5 +353,8 @@ inline fn ends_of(chains: Bundle) -> (Counts, Counts) {
   (bundle.minus(easts, wests), bundle.minus(souths, norths))
 }
 
-// Counts the lanes that have 1, in a word whose others have 0.
-inline fn count_lanes(ones: u64) -> i16 { i16(u32.wrap(ones | (ones >> (lanes - 1))).count_ones()) }
+// Counts the lanes that have this step.
+inline fn count_steps(steps: u64, step: Step) -> i16 {
+  ones = word.equal_lanes(steps, word.repeated(step))
+  i16(u32.wrap(ones | (ones >> (lanes - 1))).count_ones())
+}

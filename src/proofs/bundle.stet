@@ -5,3 +5,9 @@ pub spec fn word_in(rows: [Words], track: Int, index: Int) -> u64 {
 
   if 0 <= index < rows.size { rows[index][track] } else { 0 }
 }
+
+pub proof fn sets_combine(first: TrackSet, second: TrackSet) {
+  claim every track in 0..32 {
+    has(first & second, track) == (has(first, track) and has(second, track))
+  } by bits
+}

@@ -1,125 +1,158 @@
 part of squares
 
-spec fn has_lane(starts: u32, lane: Int) -> Bool {
-  require 0 <= lane < 32
+spec fn key_of(outline: [Step], side: Int) -> [Step] { path.key(split.edge(outline, side)) }
 
-  (starts >> (lane % 16 * 2 + lane / 16)) & 1 == 1
-}
-
-// Like path.is_corner, for one track of some rows.
-spec fn is_corner_in(rows: [bundle.Words], track: Int, at: Int) -> Bool {
-  opaque
-
-  require 0 <= track < tracks
-
-  (before, after) = (bundle.step_in(rows, track, at - 1), bundle.step_in(rows, track, at))
-  after == (before + 1) % 4
-    and bundle.step_in(rows, track, at - 4) == before
-    and bundle.step_in(rows, track, at - 3) == before
-    and bundle.step_in(rows, track, at - 2) == before
-    and bundle.step_in(rows, track, at + 1) == after
-    and bundle.step_in(rows, track, at + 2) == after
-    and bundle.step_in(rows, track, at + 3) == after
-}
-
-// A track's last `count` corners are those that begin in its first `size` steps, in order.
-spec fn are_last_corners(
-  corners: [Counts; 4],
-  track: Int,
-  count: Int,
-  rows: [bundle.Words],
-  size: Int,
-) -> Bool {
-  require 0 <= track < tracks
-
-  (a, b, c, d) = (corners[0][track], corners[1][track], corners[2][track], corners[3][track])
-  0 <= count <= 4
-    and (count < 1 or shoulder <= d < size + shoulder)
-    and (count < 2 or shoulder <= c < d)
-    and (count < 3 or shoulder <= b < c)
-    and (count < 4 or shoulder <= a < b)
-    and every at in shoulder..size + shoulder {
-      is_corner_in(rows, track, at)
-        == ((count >= 1 and at == d)
-          or (count >= 2 and at == c)
-          or (count >= 3 and at == b)
-          or (count >= 4 and at == a))
-    }
-}
-
-spec fn is_shifted(
-  now: [Counts; 4],
-  was: [Counts; 4],
-  track: Int,
-  is_moved: Bool,
-  added: Int,
-) -> Bool {
-  require 0 <= track < tracks
-
-  if is_moved {
-    now[0][track] == was[1][track]
-      and now[1][track] == was[2][track]
-      and now[2][track] == was[3][track]
-      and now[3][track] == added
+// What the first `count` edges add to a plain square's area.
+spec fn area_of_edges(outline: [Step], count: Int) -> Int {
+  if count <= 0 {
+    0
   } else {
-    now[0][track] == was[0][track]
-      and now[1][track] == was[1][track]
-      and now[2][track] == was[2][track]
-      and now[3][track] == was[3][track]
+    area_of_edges(outline, count - 1) + path.area(key_of(outline, count - 1))
   }
 }
 
-proof fn row_has_corners(rows: [bundle.Words], track: Int, index: Int, size: i16, starts: u32) {
-  require 0 <= track < tracks, 0 <= index < rows.size
+// The two laps follow each edge's key, turned to that edge's heading.
+proof fn follows_key(outline: [Step], side: Int, count: Int) {
+  require split.corners(outline).size == 4, 0 <= side < 4, 0 <= count <= key_of(outline, side).size
 
-  spec steps = rows[index][track]
-  spec next = bundle.word_in(rows, track, index + 1)
+  spec laps = split.laps(outline)
+  spec start = split.corner(outline, side)
+  spec heading = split.heading(outline, side)
+  spec (x, y) =
+    (path.x_after(key_of(outline, side), count), path.y_after(key_of(outline, side), count))
+  claim key_of(outline, side).size == split.corner(outline, side + 1) - start
+  claim path.follows(laps, start, key_of(outline, side), count, heading)
+  claim path.x_after(laps, start + count)
+    == path.x_after(laps, start) + path.turned_x(x, y, heading)
+  claim path.y_after(laps, start + count)
+    == path.y_after(laps, start) + path.turned_y(x, y, heading)
 
-  require every lane in 0..32 {
-    has_lane(starts, lane)
-      == (lane < size - index * lanes and word.begins_corner(word.spanning(steps, next, lane), 0))
-  }
+  split.edge_is_slice(outline, side)
+  path.moves_alike(laps, start, key_of(outline, side), count, heading)
+}
 
-  claim every at in index * lanes + shoulder..(index + 1) * lanes + shoulder {
-    has_lane(starts, at - index * lanes - shoulder)
-      == (at < size + shoulder and is_corner_in(rows, track, at))
+// One side of a square goes `span` steps along its heading, and the next turns right.
+proof fn side_goes_on(outline: [Step], span: Int, side: Int) {
+  require is_square(outline, span), 0 <= side < 4
+
+  spec laps = split.laps(outline)
+  spec (start, end) = (split.corner(outline, side), split.corner(outline, side + 1))
+  spec heading = split.heading(outline, side)
+  claim split.heading(outline, (side + 1) % 4) == (heading + 1) % 4
+  claim path.x_after(laps, end) == path.x_after(laps, start) + path.turned_x(span, 0, heading)
+  claim path.y_after(laps, end) == path.y_after(laps, start) + path.turned_y(span, 0, heading)
+  claim path.area_after(laps, end)
+    == path.area_after(laps, start)
+      + path.x_after(laps, start) * path.turned_y(span, 0, heading)
+      + path.area(key_of(outline, side))
+
+  spec key = key_of(outline, side)
+  prove survey.is_tame(key, span)
+  survey.ends_go_east(key, span)
+  split.turns_right(outline, side)
+  follows_key(outline, side, key.size)
+  path.sweeps_alike(laps, start, key, key.size, heading)
+}
+
+pub proof fn square_has_corners(outline: [Step], span: Int, side: Int) {
+  require is_square(outline, span), 0 <= side < 3
+
+  spec heading = split.heading(outline, side)
+  claim split.heading(outline, side + 1) == (heading + 1) % 4
+  claim split.x(outline, side + 1) == split.x(outline, side) + path.turned_x(span, 0, heading)
+  claim split.y(outline, side + 1) == split.y(outline, side) + path.turned_y(span, 0, heading)
+
+  side_goes_on(outline, span, side)
+  unfold split.x(outline, side)
+  unfold split.y(outline, side)
+  unfold split.x(outline, side + 1)
+  unfold split.y(outline, side + 1)
+}
+
+proof fn square_has_area(outline: [Step], span: Int) {
+  require is_square(outline, span)
+  claim path.closes(outline)
+  claim path.area(outline) == span * span + area_of_edges(outline, 4)
+
+  split.edge_is_slice(outline, 0)
+  side_goes_on(outline, span, 0)
+  side_goes_on(outline, span, 1)
+  side_goes_on(outline, span, 2)
+  side_goes_on(outline, span, 3)
+  split.one_lap_later(outline, split.corner(outline, 0))
+  unfold area_of_edges(outline, 4) 5
+  cases split.heading(outline, 0)
+}
+
+// Which side a position on the two laps is on.
+spec fn side_at(outline: [Step], at: Int) -> Int {
+  Int(at >= split.corner(outline, 1))
+    + Int(at >= split.corner(outline, 2))
+    + Int(at >= split.corner(outline, 3))
+}
+
+// Seen from its first corner, each point of a square is on one of its corners, or in the diamond of
+// the side that starts there.
+proof fn point_of_square(outline: [Step], span: Int, at: Int) {
+  require is_square(outline, span), split.corner(outline, 0) <= at < split.corner(outline, 4)
+
+  spec laps = split.laps(outline)
+  spec side = side_at(outline, at)
+  spec count = at - split.corner(outline, side)
+  spec (x, y) =
+    (path.x_after(key_of(outline, side), count), path.y_after(key_of(outline, side), count))
+  spec along = path.turned_x(x, y, side) + if side == 1 or side == 2 { span } else { 0 }
+  spec down = path.turned_y(x, y, side) + if side >= 2 { span } else { 0 }
+  spec (first, heading) = (split.corner(outline, 0), split.heading(outline, 0))
+  claim 0 <= count < key_of(outline, side).size
+  claim (x == 0 and y == 0) or survey.is_in_diamond(x, y, span)
+  claim path.x_after(laps, at) == path.x_after(laps, first) + path.turned_x(along, down, heading)
+  claim path.y_after(laps, at) == path.y_after(laps, first) + path.turned_y(along, down, heading)
+
+  split.edge_is_slice(outline, 0)
+  split.edge_is_slice(outline, 1)
+  split.edge_is_slice(outline, 2)
+  split.edge_is_slice(outline, 3)
+  follows_key(outline, side, 0)
+  follows_key(outline, side, count)
+  prove survey.is_tame(key_of(outline, side), span)
+  side_goes_on(outline, span, 0)
+  side_goes_on(outline, span, 1)
+  side_goes_on(outline, span, 2)
+  cases side, heading
+}
+
+// Diamonds don't overlap.
+proof fn points_differ(outline: [Step], span: Int, earlier: Int, later: Int) {
+  require is_square(outline, span)
+  require split.corner(outline, 0) <= earlier < later < split.corner(outline, 4)
+  claim not path.is_same_point(split.laps(outline), earlier, later)
+
+  point_of_square(outline, span, earlier)
+  point_of_square(outline, span, later)
+  spec side = side_at(outline, earlier)
+  spec start = split.corner(outline, side)
+  prove survey.is_tame(key_of(outline, side), span)
+  prove side != side_at(outline, later)
+    or not path.is_same_point(key_of(outline, side), earlier - start, later - start)
+  cases side, side_at(outline, later)
+}
+
+proof fn square_keeps_apart(outline: [Step], span: Int) {
+  require is_square(outline, span), path.closes(outline)
+  claim not path.meets_itself(outline)
+
+  split.edge_is_slice(outline, 0)
+  spec first = split.corner(outline, 0)
+  prove every later in 0..outline.size {
+    every earlier in 0..later { not path.is_same_point(outline, earlier, later) }
   } by {
-    spec window = word.spanning(steps, next, at - index * lanes - shoulder)
-    prove every lane in 0..8 {
-      word.step_at(window, lane) == bundle.step_in(rows, track, at - shoulder + lane)
-    }
-
-    word.corner_spelled_out(window, 0)
-    unfold is_corner_in(rows, track, at)
-  }
-}
-
-proof fn one_more_row(
-  now: [Counts; 4],
-  was: [Counts; 4],
-  track: Int,
-  count: Int,
-  rows: [bundle.Words],
-  index: Int,
-  size: Int,
-  found: Int,
-  position: Int,
-) {
-  require 0 <= track < tracks, index >= 0, found == 0 or found == 1 or found == too_many
-  require shoulder <= position < shoulder + lanes
-  require count > 4 or are_last_corners(was, track, count, rows, min(size, index * lanes))
-  require is_shifted(now, was, track, found != 0, index * lanes + position)
-  require found == too_many
-    or every at in index * lanes + shoulder..(index + 1) * lanes + shoulder {
-      (at < size + shoulder and is_corner_in(rows, track, at))
-        == (found == 1 and at == index * lanes + position)
-    }
-
-  claim count + found > 4
-    or are_last_corners(now, track, count + found, rows, min(size, (index + 1) * lanes))
-
-  if found == 1 {
-    prove is_corner_in(rows, track, index * lanes + position)
-      and index * lanes + position < size + shoulder
+    spec a = if earlier < first { earlier + outline.size } else { earlier }
+    spec b = if later < first { later + outline.size } else { later }
+    points_differ(outline, span, min(a, b), max(a, b))
+    split.one_lap_later(outline, earlier)
+    split.one_lap_later(outline, later)
+    path.moves_alike(split.laps(outline), 0, outline, earlier, 0)
+    path.moves_alike(split.laps(outline), 0, outline, later, 0)
   }
 }
