@@ -2,11 +2,33 @@
 // that. It needs no size stored beside it.
 import ./bundle { Bundle, Words, no_words, tracks, zeros }
 import ./chain { Chain }
-import ./word { lanes }
+import ./word { Step, lanes }
+
+part proofs/seal
 
 pub fn words_for(steps: Size) -> Size { steps / lanes + 1 }
 
+pub spec fn lane_of(steps: [Step], at: Int) -> Step {
+  if 0 <= at < steps.size { steps[at] } else { Int(at == steps.size) }
+}
+
+// One of the words of these steps, once they're sealed.
+pub spec fn word_of(steps: [Step], index: Int) -> u64 {
+  opaque
+
+  claim every lane in 0..lanes {
+    word.step_at(result, lane) == lane_of(steps, index * lanes + lane)
+  }
+
+  first_lanes(steps, index * lanes, lanes)
+}
+
 pub fn sealed(chain: Chain) -> List<u64> {
+  claim result.size == words_for(chain.size)
+  claim every index, steps in result { steps == word_of(chain.steps(), index) } by {
+    word_is_sealed(chain.steps(), index, chain.words.get(index) else 0)
+  }
+
   var words = chain.words
   words.grow_to(words_for(chain.size), 0)
   words[chain.size / lanes] |= u64(1) << (2 * (chain.size % lanes))
@@ -28,17 +50,44 @@ pub fn unsealed(words: [u64]) -> Chain {
 }
 
 pub simd fn sealed_rows(take chains: Bundle) -> List<Words> {
+  claim every track in 0..tracks { chains.sizes[track] < result.size * lanes }
+  claim every index, row in result {
+    every track in 0..tracks { row[track] == word_of(chains.steps(track), index) }
+  }
+
+  spec given = chains
   sizes = copy chains.sizes
   var rows = chains.into_rows()
   rows.grow_to(words_for(bundle.longest(sizes)), no_words)
+  spec unsealed = rows
   for index, edit row in rows {
-    for track in 0..tracks {
-      size = Int(sizes[track])
-      row[track] |= if size >> 5 == index { u64(1) << (2 * (size & 31)) } else { 0 }
+    invariant rows.size == unsealed.size
+    invariant every other in 0..rows.size {
+      every track in 0..tracks {
+        rows[other][track]
+          == if other < index { word_of(given.steps(track), other) } else { unsealed[other][track] }
+      }
     }
+
+    prove every track in 0..tracks {
+      with_seal(row[track], index, sizes[track]) == word_of(given.steps(track), index)
+    } by {
+      prove every lane in 0..lanes {
+        word.step_at(row[track], lane) == bundle.step_in(given.rows, track, index * lanes + lane)
+      }
+
+      word_is_sealed(given.steps(track), index, row[track])
+    }
+
+    for track in 0..tracks { row[track] = with_seal(row[track], index, sizes[track]) }
   }
 
   rows
+}
+
+// Adds the seal to one of a chain's words, if that's where it goes.
+inline fn with_seal(steps: u64, index: Int, size: Int) -> u64 {
+  steps | if size >> 5 == index { u64(1) << (2 * (size & 31)) } else { 0 }
 }
 
 // A track of zeros gives an empty chain.

@@ -10,4 +10,12 @@ pub proof fn sets_combine(first: TrackSet, second: TrackSet) {
   claim every track in 0..32 {
     has(first & second, track) == (has(first, track) and has(second, track))
   } by bits
+
+  claim every track in 0..32 {
+    has(first | second, track) == (has(first, track) or has(second, track))
+  } by bits
+
+  claim every track in 0..32 {
+    has(first & ~second, track) == (has(first, track) and not has(second, track))
+  } by bits
 }

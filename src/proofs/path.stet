@@ -56,3 +56,10 @@ pub proof fn stays_near(steps: [Step], count: Int) {
   require 0 <= count <= steps.size
   claim -count <= x_after(steps, count) <= count and -count <= y_after(steps, count) <= count
 }
+
+pub proof fn keys_of_keys(steps: [Step]) {
+  claim key(key(steps)) == key(steps)
+  claim mate_key(key(steps)) == mate_key(steps)
+  claim key(mate_key(steps)) == mate_key(steps)
+  claim mate_key(mate_key(steps)) == key(steps)
+}
