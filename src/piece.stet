@@ -39,7 +39,7 @@ pub type Piece {
   pub readonly edges: List<Edge>,
 }
   // The outline closes without meeting itself, and `area` is what walking it step by step encloses.
-  claim split.is_piece(@outline.steps()) and not path.meets_itself(@outline.steps())
+  claim split.is_piece(@outline.steps())
   claim @area == path.area(@outline.steps())
   claim @edges.size == edges_per_piece
   claim every side, edge in @edges { edge.is_side_of(@outline.steps(), side) }
@@ -55,7 +55,7 @@ pub table Flaw     | message: Str {
 pub fn Piece.of(outline: Chain) -> Piece {
   require outline.size <= shape.max_steps
   claim if succeeds { result.outline == outline }
-  claim succeeds == (split.is_piece(outline.steps()) and not path.meets_itself(outline.steps()))
+  claim succeeds == split.is_piece(outline.steps())
 
   whole = walk.measure(outline)
   if whole.end != origin { fail Flaw.open }

@@ -21,6 +21,13 @@ pub fn Board.area(self) -> Int { @width * @height }
 // Some outlines that follow each other in a puzzle.
 pub type Outlines = bundled(Bundle, count: Int) | single(Chain)
 
+pub spec fn Outlines.steps(self) -> [List<word.Step>] {
+  match self {
+    :bundled(chains, count) => range_list(0, min(count, tracks)).map(track => chains.steps(track))
+    :single(chain) => [chain.steps()]
+  }
+}
+
 pub fn Outlines.list(self) -> List<Chain> {
   match self {
     :bundled(chains, count) => List.filled_by(count, track => chains.chain(track))

@@ -17,9 +17,11 @@ pub spec fn corners(outline: [Step]) -> [Int] {
   corners_before(laps(outline), outline.size + shoulder)
 }
 
-// This doesn't ask whether it meets itself.
 pub spec fn is_piece(outline: [Step]) -> Bool {
-  path.closes(outline) and path.area(outline) > 0 and corners(outline).size == 4
+  path.closes(outline)
+    and not path.meets_itself(outline)
+    and path.area(outline) > 0
+    and corners(outline).size == 4
 }
 
 // Where one side starts on the two laps. Side 4 is the first again, a lap later.
@@ -34,6 +36,17 @@ pub spec fn edge(outline: [Step], side: Int) -> [Step] {
   opaque
   (start, end) = (corner(outline, side), corner(outline, side + 1))
   if 0 <= start <= end <= 2 * outline.size { laps(outline)[start..end] } else { [] }
+}
+
+// The edges of some outlines are numbered piece by piece.
+pub spec fn key(outlines: [List<Step>], number: Int) -> [Step] {
+  require 0 <= number < 4 * outlines.size
+
+  path.key(edge(outlines[number / 4], number % 4))
+}
+
+pub spec fn are_keys(keys: [List<Step>], outlines: [List<Step>]) -> Bool {
+  keys.size == 4 * outlines.size and every number, given in keys { given == key(outlines, number) }
 }
 
 // Where a side starts, measured from the start of the outline, and its first step.

@@ -35,7 +35,6 @@ pub spec fn Squares.describes(self, track: Int, outline: [Step]) -> Bool {
   require 0 <= track < tracks
 
   split.is_piece(outline)
-    and not path.meets_itself(outline)
     and is_square(outline, @spans[track])
     and @areas[track] == path.area(outline)
     and @xs[track] == split.x(outline, 0)

@@ -63,3 +63,12 @@ pub proof fn keys_of_keys(steps: [Step]) {
   claim key(mate_key(steps)) == mate_key(steps)
   claim mate_key(mate_key(steps)) == key(steps)
 }
+
+pub proof fn is_shortest_if_straight(steps: [Step], count: Int) {
+  require 0 <= count <= steps.size
+  decreases count
+  claim x_after(steps, count) <= count
+  claim x_after(steps, count) < count or every at in 0..count { steps[at] == east }
+
+  if count > 0 { is_shortest_if_straight(steps, count - 1) }
+}
