@@ -45,7 +45,9 @@ pub type Batch {
   pub readonly given: ProofOnly<List<List<Step>>> = proof_only([]),
 }
   claim @frames.size() == @given.size
-  claim if @flawed.is_empty() { are_examined(@given, @areas, @cards.keys) }
+  claim if @flawed.is_empty() {
+    are_examined(@given, @areas, @cards.keys) and @frames.are_of(@given)
+  }
   claim @cards.keys.size == edges_per_piece * @given.size
 
 // Each outline is a piece, and these are their areas and their edges' keys.
@@ -165,7 +167,7 @@ inline fn Batch.add_square(
     }
   }
 
-  @frames.add_square(found, track)
+  @frames.add_square(found, track, outline)
   @areas.add(found.areas[track])
   @given = proof_only(@given + [outline])
 }
@@ -185,7 +187,9 @@ pub type Pieces {
   pub readonly keys: ProofOnly<List<List<Step>>> = proof_only([]),
 }
   claim @frames.size() == @given.size and @mates.size() == edges_per_piece * @given.size
-  claim if @flawed.is_empty() { are_examined(@given, @areas, @keys) }
+  claim if @flawed.is_empty() {
+    are_examined(@given, @areas, @keys) and @frames.are_of(@given)
+  }
   claim if @flawed.is_empty() and @twins.is_empty() { catalog.are_mates(@mates.list(), @keys) }
 
 pub fn Pieces.size(self) -> Size { @frames.size() }

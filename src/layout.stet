@@ -8,17 +8,29 @@ import parallel
 import ./frames { Corner }
 import ./inventory { Areas, Pieces, owner }
 import ./mates { Mate, straight }
+import ./path
 import ./piece { Placement, edges_per_piece }
 import ./puzzle { Board }
+import ./split
+import ./tiling
 import ./walk { Point }
-import ./word
+import ./word { Step }
+
+part proofs/layout
 
 // Only `check` makes one of these.
 pub type Solution {
   pub readonly board: Board,
   pub readonly areas: Areas,
   pub readonly placements: List<Placement>,
+  // The steps of the outlines that were placed, and which edge lies against each of their edges.
+  pub readonly outlines: ProofOnly<List<List<Step>>>,
+  partners: ProofOnly<List<Int>>,
 }
+  claim @placements.size == @outlines.size
+  claim every outline in @outlines { split.is_piece(outline) }
+  claim @areas.total == @outlines.sum(outline => path.area(outline))
+  claim tiling.edges_fit(@board, tiling.laid_edges(@outlines, @placements), @partners)
   claim @areas.total == @board.width * @board.height
 
 // A piece is named by its index.
@@ -30,25 +42,42 @@ pub fn check(board: Board, pieces: Pieces, take placements: List<Placement>) -> 
     result.board == board and result.areas == pieces.areas and result.placements == old placements
   }
 
+  claim if succeeds { result.outlines == pieces.given }
+
   tested claim if succeeds { edges_fit(board, placed_edges(pieces, result.placements)) }
 
   if pieces.areas.total != board.area() { fail Misfit.wrong_area }
-  if not all_against_mates(board, pieces, placements)
-      and find_misfit(board, placed_edges(pieces, placements)) is some(index) {
-    fail Misfit.piece(owner(index))
+  spec laid = tiling.laid_edges(pieces.given, placements)
+  var partners: ProofOnly<List<Int>> = proof_only(pieces.mates.list())
+  if not all_against_mates(board, pieces, placements) {
+    edges = placed_edges(pieces, placements)
+    if find_misfit(board, edges) is some(index) { fail Misfit.piece(owner(index)) }
+    partners = proof_only(partners_of(edges))
+    proof searched_edges_fit(board, pieces, placements, edges)
   }
 
-  Solution { board, areas: pieces.areas, placements }
+  Solution { board, areas: pieces.areas, placements, outlines: pieces.given, partners }
 }
 
 // An edge as it's been placed. It ends at the corner where its piece's next edge starts.
 data Edge { start: Corner, end: Corner, mate: Mate }
 
 inline fn placed_corner(pieces: Pieces, placements: [Placement], edge: Int) -> Corner {
+  proved require is_ready(pieces, placements)
+  claim if edge >= 0 {
+    edge < 4 * placements.size
+      and result.pose() == tiling.laid_edge(pieces.given, placements, edge).start()
+  }
+
   pieces.frames.corner(owner(edge), edge % edges_per_piece).placed(placements[owner(edge)])
 }
 
 inline fn placed_edge(pieces: Pieces, placements: [Placement], edge: Int) -> Edge {
+  proved require is_ready(pieces, placements) and 0 <= edge < pieces.mates.size()
+  claim result.stands_for(tiling.laid_edge(pieces.given, placements, edge))
+    and result.mate == pieces.mates.list()[edge]
+
+  proof tiling.laid_edges_join(pieces.given, placements, edge)
   next = owner(edge) * edges_per_piece + (edge + 1) % edges_per_piece
   Edge {
     start: placed_corner(pieces, placements, edge),
@@ -58,6 +87,9 @@ inline fn placed_edge(pieces: Pieces, placements: [Placement], edge: Int) -> Edg
 }
 
 fn placed_edges(pieces: Pieces, placements: [Placement]) -> List<Edge> {
+  proved require is_ready(pieces, placements)
+  claim stand_for_all(result, pieces, placements)
+
   parallel.filled_by(pieces.mates.size(), edge => placed_edge(pieces, placements, edge))
 }
 
@@ -67,38 +99,80 @@ const edges_at_once = 1024
 // case without a search. Pairs of mates cancel out, so the cover is exact, and no two edges can set
 // out the same way from one point.
 fn all_against_mates(board: Board, pieces: Pieces, placements: [Placement]) -> Bool {
+  proved require is_ready(pieces, placements)
+  spec laid = tiling.laid_edges(pieces.given, placements)
+  claim if result { tiling.edges_fit(board, laid, pieces.mates.list()) }
+
   verdicts = parallel.filled_by(pieces.mates.size().ceil_div(edges_at_once), part => {
-    first = part * edges_at_once
-
-    // A pair of mates only needs to be checked from one side.
-    var chosen = [0; edges_at_once], count = 0
-    for edge in first..min(first + edges_at_once, pieces.mates.size()) {
-      chosen[count] = edge
-      count += Int(pieces.mates.of(edge) <= edge)
-    }
-
-    for at in 0..count {
-      if at + 16 < count {
-        later = owner(pieces.mates.of(chosen[at + 16]))
-        pieces.frames.prefetch(later)
-        placements.prefetch(later)
-      }
-
-      mate = pieces.mates.of(chosen[at])
-      edge = placed_edge(pieces, placements, chosen[at])
-      fits = if mate < 0 {
-        is_on_rim(board, edge)
-      } else {
-        placed_corner(pieces, placements, mate) == way_back(edge)
-      }
-
-      if not fits { return false }
-    }
-
-    true
+    part_is_against_mates(board, pieces, placements, part * edges_at_once)
   })
 
-  not verdicts.has(false)
+  if verdicts.has(false) { return false }
+  prove every edge in 0..pieces.mates.size() { is_settled(board, pieces, placements, edge) } by {
+    prove verdicts[edge / edges_at_once]
+  }
+
+  proof settled_edges_fit(board, pieces, placements)
+  true
+}
+
+inline fn part_is_against_mates(
+  board: Board,
+  pieces: Pieces,
+  placements: [Placement],
+  first: Int,
+) -> Bool {
+  proved require is_ready(pieces, placements) and first >= 0
+  claim if result {
+    every edge in first..min(first + edges_at_once, pieces.mates.size()) {
+      is_settled(board, pieces, placements, edge)
+    }
+  }
+
+  // A pair of mates only needs to be checked from one side.
+  var chosen = [0; edges_at_once], count = 0
+  for edge in first..min(first + edges_at_once, pieces.mates.size()) {
+    invariant 0 <= count <= edge - first
+    invariant every at in 0..count { 0 <= chosen[at] < pieces.mates.size() }
+    invariant every done in first..edge {
+      pieces.mates.list()[done] > done or any at in 0..count { chosen[at] == done }
+    }
+
+    chosen[count] = edge
+    count += Int(pieces.mates.of(edge) <= edge)
+  }
+
+  for at in 0..count {
+    invariant every done in 0..at { is_settled(board, pieces, placements, chosen[done]) }
+
+    if at + 16 < count {
+      later = owner(pieces.mates.of(chosen[at + 16]))
+      pieces.frames.prefetch(later)
+      placements.prefetch(later)
+    }
+
+    if not is_against_mate(board, pieces, placements, chosen[at]) { return false }
+  }
+
+  true
+}
+
+inline fn is_against_mate(
+  board: Board,
+  pieces: Pieces,
+  placements: [Placement],
+  number: Int,
+) -> Bool {
+  proved require is_ready(pieces, placements) and 0 <= number < pieces.mates.size()
+  claim if result { is_settled(board, pieces, placements, number) }
+
+  edge = placed_edge(pieces, placements, number)
+  proof edge_fits(board, pieces, placements, number, edge)
+  if edge.mate < 0 {
+    is_on_rim(board, edge)
+  } else {
+    placed_corner(pieces, placements, edge.mate) == way_back(edge)
+  }
 }
 
 // No two edges set out the same way from one point, and each lies along the rim or against another.

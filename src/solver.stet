@@ -21,6 +21,7 @@ pub data Unsolved { faults: List<Fault> }
 
 pub fn solve(board: Board, pieces: Pieces) -> Solution {
   claim if succeeds { result.board == board and result.areas == pieces.areas }
+  claim if succeeds { result.outlines == pieces.given }
   claim if succeeds {
     result.placements.size == pieces.size() and pieces.flawed.is_empty()
   }
@@ -58,6 +59,7 @@ fn try_columns(board: Board, pieces: Pieces) -> Solution? {
     solution.board == board
       and solution.areas == pieces.areas
       and solution.placements.size == pieces.size()
+      and solution.outlines == pieces.given
   }
 
   layout.check(board, pieces, on_board(board, try joining.by_columns(pieces))) catch _ { none }

@@ -65,6 +65,12 @@ pub spec fn heading(outline: [Step], side: Int) -> Step {
   edge(outline, side).first() else 0
 }
 
+pub spec data Pose { x: Int, y: Int, heading: Int }
+
+pub spec fn pose(outline: [Step], side: Int) -> Pose {
+  Pose { x: x(outline, side), y: y(outline, side), heading: heading(outline, side) }
+}
+
 // A piece's four edges are its whole outline, from its first corner round.
 pub proof fn edges_make_up_outline(outline: [Step]) {
   require corners(outline).size == 4

@@ -72,3 +72,27 @@ pub proof fn is_shortest_if_straight(steps: [Step], count: Int) {
 
   if count > 0 { is_shortest_if_straight(steps, count - 1) }
 }
+
+pub proof fn walks_back(steps: [Step], count: Int) {
+  require 0 <= count <= steps.size
+  decreases count
+  claim x_after(backwards(steps), count)
+    == x_after(steps, steps.size - count) - x_after(steps, steps.size)
+  claim y_after(backwards(steps), count)
+    == y_after(steps, steps.size - count) - y_after(steps, steps.size)
+
+  if count > 0 {
+    walks_back(steps, count - 1)
+    one_more_step(backwards(steps), count - 1)
+    one_more_step(steps, steps.size - count)
+  }
+}
+
+pub proof fn goes_straight(steps: [Step], count: Int) {
+  require is_straight(steps), steps.size > 0, 0 <= count <= steps.size
+  decreases count
+  claim x_after(steps, count) == turned_x(count, 0, steps[0])
+  claim y_after(steps, count) == turned_y(count, 0, steps[0])
+
+  if count > 0 { goes_straight(steps, count - 1) }
+}
