@@ -1,9 +1,7 @@
 // Decides whether pieces, as they've been laid out, make up a board. It relies on mates having the
 // same steps, but knows nothing of how the solver placed them.
 //
-// Each piece's outline goes once clockwise around its own squares. Edges that meet cancel out, and
-// if all that's left lies clockwise along the rim, the outlines add up to a whole number of laps
-// of the board. The areas make that exactly one lap, so each square is in exactly one piece.
+// It only looks at areas and at the ends of edges. src/proofs/cover.stet shows why that's enough.
 import parallel
 import ./frames { Corner }
 import ./inventory { Areas, Pieces, owner }
@@ -31,6 +29,7 @@ pub type Solution {
   claim every outline in @outlines { split.is_piece(outline) }
   claim @areas.total == @outlines.sum(outline => path.area(outline))
   claim tiling.edges_fit(@board, tiling.laid_edges(@outlines, @placements), @partners)
+  claim tiling.covers_board(@board, @outlines, @placements)
   claim @areas.total == @board.width * @board.height
 
 // A piece is named by its index.
@@ -44,10 +43,11 @@ pub fn check(board: Board, pieces: Pieces, take placements: List<Placement>) -> 
 
   claim if succeeds { result.outlines == pieces.given }
 
-  tested claim if succeeds { edges_fit(board, placed_edges(pieces, result.placements)) }
+  claim if succeeds {
+    tiling.start_apart(tiling.laid_edges(pieces.given, result.placements))
+  }
 
   if pieces.areas.total != board.area() { fail Misfit.wrong_area }
-  spec laid = tiling.laid_edges(pieces.given, placements)
   var partners: ProofOnly<List<Int>> = proof_only(pieces.mates.list())
   if not all_against_mates(board, pieces, placements) {
     edges = placed_edges(pieces, placements)
@@ -56,6 +56,7 @@ pub fn check(board: Board, pieces: Pieces, take placements: List<Placement>) -> 
     proof searched_edges_fit(board, pieces, placements, edges)
   }
 
+  proof tiling.fitting_pieces_cover(board, pieces.given, placements, partners)
   Solution { board, areas: pieces.areas, placements, outlines: pieces.given, partners }
 }
 

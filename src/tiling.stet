@@ -5,7 +5,7 @@ import ./puzzle { Board }
 import ./split { Pose }
 import ./word { Step }
 
-part proofs/tiling
+part proofs/tiling, proofs/winding, proofs/cover
 
 // Some steps, and the point on a board where they start.
 pub spec data Laid { x: Int, y: Int, steps: List<Step> }
@@ -66,6 +66,45 @@ pub spec fn edges_fit(board: Board, edges: [Laid], partners: [Int]) -> Bool {
       partner < edges.size
         and partners[partner] == number
         and lies_against(edges[number], edges[partner])
+    }
+  }
+}
+
+// No two edges set out the same way from one point.
+pub spec fn start_apart(edges: [Laid]) -> Bool {
+  every later in 0..edges.size {
+    every earlier in 0..later { edges[earlier].start() != edges[later].start() }
+  }
+}
+
+pub spec fn laid_piece(outline: [Step], placement: Placement) -> Laid {
+  Laid { x: placement.start.x, y: placement.start.y, steps: path.turned(outline, placement.turns) }
+}
+
+// How many of the first `count` steps cross a square's row, to the right of it. A square is named
+// by its top left corner.
+pub spec fn Laid.crossings(self, count: Int, x: Int, y: Int) -> Int {
+  if count <= 0 or count > @steps.size { return 0 }
+  (from, to) = (@y_after(count - 1), @y_after(count))
+  @crossings(count - 1, x, y) + Int(from != to and min(from, to) == y and @x_after(count) > x)
+}
+
+// Along a row of squares, an outline's crossings go in and out by turns.
+pub spec fn Laid.covers(self, x: Int, y: Int) -> Bool { @crossings(@steps.size, x, y) % 2 == 1 }
+
+// How many pieces cover a square.
+pub spec fn layers(outlines: [List<Step>], placements: [Placement], x: Int, y: Int) -> Int {
+  require placements.size == outlines.size
+
+  range_list(0, outlines.size)
+    .count(piece => laid_piece(outlines[piece], placements[piece]).covers(x, y))
+}
+
+// Each of the board's squares is in exactly one piece, and no other square is in any.
+pub spec fn covers_board(board: Board, outlines: [List<Step>], placements: [Placement]) -> Bool {
+  placements.size == outlines.size and every x: Int {
+    every y: Int {
+      layers(outlines, placements, x, y) == Int(0 <= x < board.width and 0 <= y < board.height)
     }
   }
 }

@@ -94,3 +94,8 @@ pub proof fn first_corner(outline: [Step]) {
   unfold x(outline, 0)
   unfold y(outline, 0)
 }
+
+pub proof fn corners_are_apart(outline: [Step], earlier: Int, later: Int) {
+  require corners(outline).size == 4, 0 <= earlier < later < 4
+  claim 0 < corner(outline, later) - corner(outline, earlier) < outline.size
+}
