@@ -23,6 +23,16 @@ pub spec fn word_of(steps: [Step], index: Int) -> u64 {
   first_lanes(steps, index * lanes, lanes)
 }
 
+// The steps that some words stand for. Any words stand for some.
+pub spec fn steps_of(words: [u64]) -> [Step] {
+  opaque
+
+  claim result.size == size_in(words, words.size)
+  claim every at in 0..result.size { result[at] == word.step_at(words[at / lanes], at % lanes) }
+
+  range_list(0, size_in(words, words.size)).map(at => word.step_at(words[at / lanes], at % lanes))
+}
+
 pub fn sealed(chain: Chain) -> List<u64> {
   claim result.size == words_for(chain.size)
   claim every index, steps in result { steps == word_of(chain.steps(), index) } by {
@@ -36,8 +46,16 @@ pub fn sealed(chain: Chain) -> List<u64> {
 }
 
 pub inline fn size_of(words: [u64]) -> Size {
+  claim result == steps_of(words).size
+
   var last = words.size - 1
-  while last > 1 and words[last] | words[last - 1] == 0 { last -= 1 }
+  while last > 1 and words[last] | words[last - 1] == 0 {
+    invariant last < words.size and size_in(words, words.size) == size_in(words, last + 1)
+
+    last -= 1
+  }
+
+  proof unfold size_in(words, last + 1) 3
 
   // It's a toss-up which of the last two words has the seal, so that isn't left to a branch.
   last -= Int(words[last] == 0)
@@ -45,6 +63,8 @@ pub inline fn size_of(words: [u64]) -> Size {
 }
 
 pub fn unsealed(words: [u64]) -> Chain {
+  claim result.steps() == steps_of(words)
+
   size = size_of(words)
   Chain.packed(copy words[..chain.words_for(size)], size)
 }
@@ -90,11 +110,32 @@ inline fn with_seal(steps: u64, index: Int, size: Int) -> u64 {
   steps | if size >> 5 == index { u64(1) << (2 * (size & 31)) } else { 0 }
 }
 
+pub spec fn track_of(rows: [Words], track: Int) -> [u64] {
+  opaque
+
+  require 0 <= track < tracks
+  claim result.size == rows.size and every index, steps in result { steps == rows[index][track] }
+
+  rows.map(row => row[track])
+}
+
 // A track of zeros gives an empty chain.
 pub simd fn unsealed_rows(take rows: List<Words>) -> Bundle {
+  claim every track in 0..tracks { result.steps(track) == steps_of(track_of(rows, track)) }
+
   var last_words = no_words, last_indexes = [0; tracks]
   for index, row in rows {
+    invariant every track in 0..tracks {
+      last_indexes[track] * lanes + last_words[track].bit_width() / 2
+        == size_in(track_of(rows, track), index)
+    }
+
     for track in 0..tracks {
+      invariant every other in 0..tracks {
+        last_indexes[other] * lanes + last_words[other].bit_width() / 2
+          == size_in(track_of(rows, other), index + Int(other < track))
+      }
+
       last_words[track] = if row[track] == 0 { last_words[track] } else { row[track] }
       last_indexes[track] = if row[track] == 0 { last_indexes[track] } else { index }
     }

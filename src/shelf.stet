@@ -2,44 +2,109 @@
 import ./bundle { Bundle, Words, no_words, tracks }
 import ./chain { Chain }
 import ./seal
+import ./word { Step }
 
 // A chain is shorter than 2^31 steps.
 type Stride = Int where 0 <= it <= 1 << 26
 
 pub type Shelf { pub readonly size: Size, pub readonly stride: Stride = 0, words: List<u64> = [] }
+  claim @words.size == @size * @stride
+
+spec fn place_in(words: [u64], stride: Int, at: Int) -> [u64] {
+  if at >= 0 and stride >= 0 and at * stride + stride <= words.size {
+    words[at * stride..at * stride + stride]
+  } else {
+    []
+  }
+}
+
+pub spec fn Shelf.steps(self, at: Int) -> [Step] { seal.steps_of(place_in(@words, @stride, at)) }
 
 // Every place has to be filled before it's read.
 pub fn Shelf.new(size: Size) -> Shelf { Shelf { size } }
 
-pub inline fn Shelf.sealed(self, at: Int) -> [u64] { @words.chunk(at, @stride) }
+pub inline fn Shelf.sealed(self, at: Int) -> [u64] {
+  claim seal.steps_of(result) == @steps(at)
 
-pub fn Shelf.chain(self, at: Int) -> Chain { seal.unsealed(@sealed(at)) }
+  @words.chunk(at, @stride)
+}
+
+pub fn Shelf.chain(self, at: Int) -> Chain {
+  claim result.steps() == @steps(at)
+
+  seal.unsealed(@sealed(at))
+}
 
 pub fn Shelf.put(edit self, at: Int, chain: Chain) {
+  claim @size == old @size and @steps(at) == chain.steps()
+  claim every other in 0..@size { other == at or @steps(other) == (old self).steps(other) }
+
   words = seal.sealed(chain)
   if words.size > @stride { @widen(words.size) }
+  spec earlier = @words
   edit place = @words.chunk(at, @stride)
   place.fill(0)
   place[..words.size].copy_from(words)
+  proof seal.comes_back(chain.steps(), words)
+  proof seal.padding_keeps_steps(words, place_in(@words, @stride, at))
+  prove every other in 0..@size {
+    other == at or place_in(@words, @stride, other) == place_in(earlier, @stride, other)
+  } by {
+    are_in_order(min(at, other), max(at, other), @stride)
+  }
+}
+
+proof fn are_in_order(earlier: Int, later: Int, stride: Int) {
+  require 0 <= earlier < later, stride >= 0
+  claim 0 <= earlier * stride and earlier * stride + stride <= later * stride
 }
 
 pub fn Shelf.push(edit self, chain: Chain) {
+  claim @size == old @size + 1 and @steps(@size - 1) == chain.steps()
+  claim every at in 0..old @size { @steps(at) == (old self).steps(at) }
+
   @words.grow_by(@stride, 0)
   @size += 1
+  prove every at in 0..old @size {
+    place_in(@words, @stride, at) == place_in(old @words, @stride, at)
+  } by {
+    are_in_order(at, old @size, @stride)
+  }
+
   @put(@size - 1, chain)
 }
 
 // Adds another shelf's chains, and leaves room for `final_size` in all.
 pub fn Shelf.append(edit self, take more: Shelf, final_size: Size) {
+  claim @size == old @size + more.size
+  claim every at in 0..@size {
+    @steps(at) == if at < old @size { (old self).steps(at) } else { more.steps(at - old @size) }
+  }
+
   if more.stride > @stride { @widen(more.stride) }
   if more.stride < @stride { more.widen(@stride) }
+  spec (earlier, first) = (@words, @size)
   @words.reserve_exact(max(final_size - @size, 0) * @stride)
   @words.extend(more.words)
   @size += more.size
+  prove every at in 0..first {
+    place_in(@words, @stride, at) == place_in(earlier, @stride, at)
+  } by {
+    are_in_order(at, first, @stride)
+  }
+
+  prove every at in first..@size {
+    place_in(@words, @stride, at) == place_in(more.words, @stride, at - first)
+  } by {
+    are_in_order(at - first, more.size, @stride)
+    prove at * @stride == earlier.size + (at - first) * @stride
+  }
 }
 
 // Fills an empty place with the chain of `size` steps in one track of some sealed rows.
 pub inline fn Shelf.put_track(edit self, at: Int, rows: [Words], track: Int, size: Size) {
+  claim @size == old @size
+
   if seal.words_for(size) > @stride { @widen(seal.words_for(size)) }
   edit place = @words.chunk(at, @stride)
   for index in 0..min(place.size, rows.size) { place[index] = rows[index][track] }
@@ -47,11 +112,34 @@ pub inline fn Shelf.put_track(edit self, at: Int, rows: [Words], track: Int, siz
 
 // Spreads the chains out where they are, last first, so that there's never a second copy.
 fn Shelf.widen(edit self, stride: Stride) {
+  proved require stride > @stride
+  claim @size == old @size and @stride == stride
+  claim every at in 0..@size { @steps(at) == (old self).steps(at) } by {
+    seal.padding_keeps_steps(place_in(old @words, old @stride, at), place_in(@words, stride, at))
+  }
+
+  spec (narrow, given) = (@stride, @words)
   @words.grow_to(@size * stride, 0)
   if @stride > 0 {
     for at in reverse 0..@size {
+      invariant @words.size == @size * stride and 0 <= at * narrow <= given.size
+      invariant every index in 0..at * narrow { @words[index] == given[index] }
+      invariant every moved in at..@size {
+        seal.is_padded(place_in(given, narrow, moved), place_in(@words, stride, moved))
+      }
+
+      spec earlier = @words
+      proof are_in_order(at, @size, narrow)
+      proof are_in_order(at, @size, stride)
+      prove at * narrow <= at * stride
       @words.copy_items(at * @stride, at * stride, @stride)
       @words.chunk(at, stride)[@stride..].fill(0)
+      prove seal.is_padded(place_in(given, narrow, at), place_in(@words, stride, at))
+      prove every moved in at + 1..@size {
+        place_in(@words, stride, moved) == place_in(earlier, stride, moved)
+      } by {
+        are_in_order(at, moved, stride)
+      }
     }
   }
 
@@ -60,6 +148,10 @@ fn Shelf.widen(edit self, stride: Stride) {
 
 // Some places on a shelf, one for each track, as the indexes of their first words.
 pub type Places { starts: [Size; tracks] }
+
+pub spec fn Shelf.is_place(self, places: Places, track: Int, at: Int) -> Bool {
+  0 <= track < tracks and 0 <= at < @size and places.starts[track] == at * @stride
+}
 
 pub inline fn Shelf.places(self, place: fn(Int) -> Size) -> Places {
   var starts: [Size; tracks] = [0; tracks]
@@ -76,10 +168,30 @@ pub inline fn Shelf.prefetch(self, places: Places, first_track: Int, count: Int)
 }
 
 pub simd fn Shelf.bundle(self, places: Places) -> Bundle {
+  claim every track in 0..tracks {
+    every at in 0..@size {
+      not @is_place(places, track, at) or result.steps(track) == @steps(at)
+    }
+  }
+
   var rows = List.filled(@stride, no_words)
   for index, edit row in rows {
+    invariant rows.size == @stride
+    invariant every done in 0..index {
+      every track in 0..tracks { @words.get(places.starts[track] + done) == rows[done][track] }
+    }
+
     words = @words[index..]
     for track in 0..tracks { row[track] = words[places.starts[track]] }
+  }
+
+  prove every track in 0..tracks {
+    every at in 0..@size {
+      not @is_place(places, track, at)
+        or seal.track_of(rows, track) == place_in(@words, @stride, at)
+    }
+  } by {
+    are_in_order(at, @size, @stride)
   }
 
   seal.unsealed_rows(rows)

@@ -67,3 +67,56 @@ pub proof fn equal_by_words(first: [Step], second: [Step], count: Int) {
     prove lane_of(first, at) == lane_of(second, at)
   }
 }
+
+// Where the seal is, going by the first `count` words.
+spec fn size_in(words: [u64], count: Int) -> Int {
+  decreases count
+  claim 0 <= result <= max(min(count, words.size), 0) * lanes
+
+  if count <= 0 or count > words.size { return 0 }
+  last = words[count - 1]
+  if last == 0 { size_in(words, count - 1) } else { (count - 1) * lanes + last.bit_width() / 2 }
+}
+
+pub spec fn is_padded(short: [u64], long: [u64]) -> Bool {
+  short.size <= long.size and every index, steps in long {
+    steps == if index < short.size { short[index] } else { 0 }
+  }
+}
+
+proof fn padding_keeps_size(short: [u64], long: [u64], count: Int) {
+  require is_padded(short, long), 0 <= count <= long.size
+  decreases count
+  claim size_in(long, count) == size_in(short, min(count, short.size))
+
+  if count > 0 { padding_keeps_size(short, long, count - 1) }
+}
+
+pub proof fn padding_keeps_steps(short: [u64], long: [u64]) {
+  require is_padded(short, long)
+  claim steps_of(long) == steps_of(short)
+
+  padding_keeps_size(short, long, long.size)
+}
+
+proof fn seal_is_highest(steps: u64, lane: Int) {
+  require 0 <= lane < lanes
+  claim if every other in 0..32 {
+    other < lane or word.step_at(steps, other) == Int(other == lane)
+  } {
+    steps != 0 and steps.bit_width() / 2 == lane
+  } by bits
+}
+
+// Unsealing undoes sealing.
+pub proof fn comes_back(steps: [Step], words: [u64]) {
+  require words.size == steps.size / lanes + 1,
+    every index, sealed in words { sealed == word_of(steps, index) }
+  claim steps_of(words) == steps
+
+  seal_is_highest(words[words.size - 1], steps.size % lanes)
+  prove size_in(words, words.size) == steps.size
+  prove every at in 0..steps.size { steps_of(words)[at] == steps[at] } by {
+    prove word.step_at(word_of(steps, at / lanes), at % lanes) == lane_of(steps, at)
+  }
+}
