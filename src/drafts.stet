@@ -12,6 +12,8 @@ import ./word { shoulder }
 
 // Returns what `knob.draw` would for each of `count` streams of the seed, from `first` on.
 pub fn draw(seed: u64, first: Size, count: Size, span: Span) -> Shelf {
+  claim result.size == count
+
   var edges = Shelf.new(count)
   if span > survey.max_span {
     for at in 0..count { edges.put(at, draw_alone(seed, first + at, span)) }

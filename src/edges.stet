@@ -7,31 +7,47 @@ import ./chain { Chain }
 import ./drafts
 import ./index { Index }
 import ./knob { Span }
+import ./path
 import ./pattern
 import ./shelf { Shelf }
 import ./survey
-import ./word
+import ./word { Step }
 
-pub fn draw(count: Size, span: Span, edit rng: Rng) -> Shelf {
-  tested claim result.size == count + 1
+spec fn key_at(edges: Shelf, number: Int) -> [Step] { path.key(edges.steps(number)) }
 
-  // No edge could stand in for another.
-  tested claim every i in 0..count {
-    every j in 0..i {
-      result.chain(i).key() != result.chain(j).key()
-        and result.chain(i).mate_key() != result.chain(j).mate_key()
+// Among the first `count` edges, none could stand in for another, and each only fits the other side
+// of its own cut.
+pub spec fn are_distinct(edges: Shelf, count: Int) -> Bool {
+  every later in 0..count {
+    every earlier in 0..later + 1 {
+      spec (first, second) = (key_at(edges, earlier), key_at(edges, later))
+      (earlier == later or first != second) and first != path.mate_key(second)
     }
   }
+}
 
-  // An edge only fits the other side of its own cut.
-  tested claim every i in 0..count {
-    every j in 0..count { result.chain(i).key() != result.chain(j).mate_key() }
-  }
+// That holds whichever side of each edge is looked at.
+pub proof fn distinct_from_both_sides(edges: Shelf, count: Int, first: Int, second: Int) {
+  require are_distinct(edges, count), 0 <= first < count, 0 <= second < count
+
+  spec (one, other) = (edges.steps(first), edges.steps(second))
+  claim first == second
+    or (path.key(one) != path.key(other) and path.mate_key(one) != path.mate_key(other))
+  claim path.key(one) != path.mate_key(other)
+
+  path.keys_of_keys(one)
+  path.keys_of_keys(other)
+  prove key_at(edges, min(first, second)) != path.mate_key(key_at(edges, max(first, second)))
+}
+
+pub fn draw(count: Size, span: Span, edit rng: Rng) -> Shelf {
+  claim result.size == count + 1 and are_distinct(result, count)
+  claim result.steps(count).size == span and path.is_straight(result.steps(count))
 
   seed = rng.next()
   at_once = max(200_000 / span, 1)
   firsts = List.filled_by(count.ceil_div(at_once), batch => batch * at_once)
-  var sieve = cores.fold(
+  sieve = cores.fold(
     firsts,
     :in_order,
     Sieve.new(count, span, rng),
@@ -40,25 +56,48 @@ pub fn draw(count: Size, span: Span, edit rng: Rng) -> Shelf {
   )
 
   rng = sieve.rng
-  sieve.edges.push(Chain.straight(word.east, span))
-  take sieve.edges
+  var edges = take sieve.edges
+  if edges.size != count { panic("each batch is added once") }
+  edges.push(Chain.straight(word.east, span))
+  edges
 }
 
 // Some drafts, and the hash of each one's pattern. There's none for one that fits itself.
-data Drawn { shelf: Shelf, hashes: List<u64?> }
+type Drawn { shelf: Shelf, hashes: List<u64?> }
+  claim @hashes.size == @shelf.size
+    and every at, hash in @hashes { is_hash_of(hash, key_at(@shelf, at)) }
+
+spec fn is_hash_of(hash: u64?, key: [Step]) -> Bool {
+  hash is none or (hash == pattern.hash_of(key) and key != path.mate_key(key))
+}
 
 simd fn Drawn.of(take shelf: Shelf, span: Span) -> Drawn {
+  claim result.shelf.size == shelf.size
+
   var hashes = List<u64?>.filled(shelf.size, none)
   if span > survey.max_span {
-    for at, edit hash in hashes { hash = hash_of(shelf.chain(at)) }
+    for at in 0..shelf.size {
+      invariant hashes.size == shelf.size
+        and every other, hash in hashes { is_hash_of(hash, key_at(shelf, other)) }
+
+      hashes[at] = hash_of(shelf.chain(at))
+    }
+
     return Drawn { shelf, hashes }
   }
 
   for first in 0..shelf.size by tracks {
-    patterns =
-      pattern.of_keys(shelf.bundle(shelf.places(track => min(first + track, shelf.size - 1))))
-    for track, edit hash in hashes[first..].first_items(tracks) {
-      if patterns.side(track) is not :both { hash = patterns.hashes[track] }
+    invariant hashes.size == shelf.size
+      and every at, hash in hashes { is_hash_of(hash, key_at(shelf, at)) }
+
+    places = shelf.places(track => min(first + track, shelf.size - 1))
+    patterns = pattern.of_keys(shelf.bundle(places).key())
+    for track in 0..min(tracks, shelf.size - first) {
+      invariant hashes.size == shelf.size
+        and every at, hash in hashes { is_hash_of(hash, key_at(shelf, at)) }
+
+      prove shelf.is_place(places, track, first + track)
+      if patterns.side(track) is not :both { hashes[first + track] = patterns.hashes[track] }
     }
   }
 
@@ -66,12 +105,25 @@ simd fn Drawn.of(take shelf: Shelf, span: Span) -> Drawn {
 }
 
 fn hash_of(edge: Chain) -> u64? {
+  claim is_hash_of(result, path.key(edge.steps()))
+
   found = pattern.of(edge)
   if found.side is :both { none } else { found.hash }
 }
 
 // The edges so far, out of `count`, with an index of their patterns.
 type Sieve { edges: Shelf, used: Index, count: Size, span: Span, rng: Rng }
+  claim are_sifted(@edges, @used, @edges.size)
+
+// The first `count` edges are distinct, and they're all that's in the index.
+spec fn are_sifted(edges: Shelf, used: Index, count: Int) -> Bool {
+  count <= edges.size
+    and are_distinct(edges, count)
+    and used.entries.size == count
+    and every number, entry in used.entries {
+      entry.number == number and entry.hash == pattern.hash_of(key_at(edges, number))
+    }
+}
 
 fn Sieve.new(count: Size, span: Span, rng: Rng) -> Sieve {
   Sieve { edges: Shelf.new(0), used: Index.new(count, expected_largest: count), count, span, rng }
@@ -79,30 +131,78 @@ fn Sieve.new(count: Size, span: Span, rng: Rng) -> Sieve {
 
 // Redraws each edge that looks like an earlier one from either side, or the same from both sides.
 simd fn Sieve.add(edit self, take drawn: Drawn) {
+  claim @edges.size == old @edges.size + drawn.shelf.size
+
   Drawn { shelf, hashes } = take drawn
   first = @edges.size
   @edges.append(shelf, final_size: @count + 1)
   for at, hash in hashes {
+    invariant @edges.size == first + hashes.size and are_sifted(@edges, @used, first + at)
+    invariant every later in at..hashes.size {
+      is_hash_of(hashes[later], key_at(@edges, first + later))
+    }
+
     if hashes.get(at + 24) is some(some(later)) { @used.prefetch(later) }
-    if not @take_if_new(first + at, hash) { @redraw(first + at) }
+    if not take_if_new(edit @used, @edges, first + at, hash) {
+      redraw(edit @used, edit @edges, first + at, @span, edit @rng)
+    }
   }
 }
 
 // Puts an edge in the index, unless its pattern is in use.
-inline fn Sieve.take_if_new(edit self, number: Size, pattern_hash: u64?) -> Bool {
+inline fn take_if_new(edit used: Index, edges: Shelf, number: Size, pattern_hash: u64?) -> Bool {
+  proved require number < edges.size and are_sifted(edges, used, number)
+  proved require is_hash_of(pattern_hash, key_at(edges, number))
+  claim are_sifted(edges, used, number + Int(result))
+
   hash = pattern_hash else return false
-  @used.find_or_add(hash, number, other => have_one_pattern(@edges, number, other)) is none
+  spec (key, earlier) = (key_at(edges, number), used.entries)
+  if used.find_or_add(hash, number, other => have_one_pattern(edges, number, other) else true)
+      is not none {
+    return false
+  }
+
+  proof path.keys_of_keys(edges.steps(number))
+  proof pattern.mates_hash_alike(key)
+  prove every other in 0..number {
+    key_at(edges, other) != key and key_at(edges, other) != path.mate_key(key)
+  } by {
+    prove earlier[other].number == other and earlier[other].hash == hash
+    prove index.is_sought(earlier[other], hash, number)
+    prove have_one_pattern(edges, number, other) == false
+  }
+
+  true
 }
 
-fn Sieve.redraw(edit self, number: Size) {
+fn redraw(edit used: Index, edit edges: Shelf, number: Size, span: Span, edit rng: Rng) {
+  proved require number < edges.size and are_sifted(edges, used, number)
+  claim edges.size == (old edges).size and are_sifted(edges, used, number + 1)
+  claim every other in number + 1..edges.size { edges.steps(other) == (old edges).steps(other) }
+
   loop {
-    edge = knob.draw(edit @rng, @span)
-    @edges.put(number, edge)
-    if @take_if_new(number, hash_of(edge)) { return }
+    invariant edges.size == (old edges).size and are_sifted(edges, used, number)
+    invariant every other in number + 1..edges.size {
+      edges.steps(other) == (old edges).steps(other)
+    }
+
+    edge = knob.draw(edit rng, span)
+    edges.put(number, edge)
+    if take_if_new(edit used, edges, number, hash_of(edge)) { return }
   }
 }
 
-fn have_one_pattern(edges: Shelf, first: Int, second: Int) -> Bool {
+// It's never none. That's how a proof sees a call that panics, which a plain Bool would hide.
+fn have_one_pattern(edges: Shelf, first: Int, second: Int) -> Bool? {
+  spec key = key_at(edges, first)
+  spec other_key = key_at(edges, second)
+  claim result == (other_key == key or other_key == path.mate_key(key))
+
   (edge, other) = (edges.chain(first), edges.chain(second))
-  edge.size == other.size and (edge == other or edge == other.mate_key())
+  proof path.keys_of_keys(edge.steps())
+  if edge.size != other.size { return false }
+  (own, mates, others) = (edge.key(), edge.mate_key(), other.key())
+  proof chain.equal_by_steps(others, own)
+  proof chain.equal_by_steps(others, mates)
+  others == own or others == mates
 }
