@@ -8,13 +8,17 @@ import ./bundle { Bundle, Counts, tracks, zeros }
 import ./chain { Chain }
 import ./edges
 import ./knob { Span }
+import ./path
 import ./piece { Piece, edges_per_piece }
 import ./puzzle { Board, Extent, Outlines }
 import ./seal
 import ./shelf { Places, Shelf }
+import ./split
 import ./squares
 import ./survey
-import ./word { Turns }
+import ./word { Step, Turns }
+
+part proofs/cutter
 
 // The pieces' corners lie on this grid.
 pub data Grid { columns: Extent, rows: Extent, span: Span }
@@ -27,9 +31,54 @@ fn Grid.horizontal_edges(self) -> Int { @columns * (@rows - 1) }
 
 fn Grid.vertical_edges(self) -> Int { (@columns - 1) * @rows }
 
+spec fn Grid.rim(self) -> Int { @columns * (@rows - 1) + (@columns - 1) * @rows }
+
+// Neighbors share an edge, since one's bottom or right edge is the other's top or left.
+spec fn Grid.edge_above(self, column: Int, row: Int) -> Int {
+  if 0 < row < @rows { (row - 1) * @columns + column } else { @rim() }
+}
+
+spec fn Grid.edge_left_of(self, column: Int, row: Int) -> Int {
+  if 0 < column < @columns {
+    @columns * (@rows - 1) + row * (@columns - 1) + column - 1
+  } else {
+    @rim()
+  }
+}
+
+spec fn Grid.edge_of(self, column: Int, row: Int, side: Int) -> Int {
+  opaque
+  match side {
+    0 => @edge_above(column, row)
+    1 => @edge_left_of(column + 1, row)
+    2 => @edge_above(column, row + 1)
+    else => @edge_left_of(column, row)
+  }
+}
+
+spec fn Grid.has(self, column: Int, row: Int) -> Bool {
+  0 <= column < @columns and 0 <= row < @rows
+}
+
+// A cell's outline, clockwise from its top left corner. The edges are all kept heading east.
+spec fn Grid.outline(self, drawn: Shelf, column: Int, row: Int) -> [Step] {
+  drawn.steps(@edge_of(column, row, 0))
+    + path.turned(drawn.steps(@edge_of(column, row, 1)), 1)
+    + path.backwards(drawn.steps(@edge_of(column, row, 2)))
+    + path.backwards(path.turned(drawn.steps(@edge_of(column, row, 3)), 1))
+}
+
 // Returns the numbers of a piece's top, right, bottom and left edges. The rim has one number, which
 // comes after all the interior edges'.
 inline fn Grid.edges_around(self, column: Int, row: Int) -> [Int; edges_per_piece] {
+  claim every side in 0..edges_per_piece {
+    if @has(column, row) {
+      result[side] == @edge_of(column, row, side) and 0 <= result[side] <= @rim()
+    }
+  } by {
+    edge_is_numbered(self, column, row, side)
+  }
+
   rim = @horizontal_edges() + @vertical_edges()
   below = row * @columns + column
   right = @horizontal_edges() + row * (@columns - 1) + column
@@ -50,45 +99,107 @@ inline fn Deal.start(self) -> Int { @twist / 4 }
 inline fn Deal.turns(self) -> Turns { @twist % 4 }
 
 pub type Cut { pub readonly grid: Grid, edges: Shelf, deals: List<Deal>, pub readonly steps: Int }
+  claim @edges.size == @grid.rim() + 1 and edges.are_distinct(@edges, @grid.rim())
+  // Each cell of the grid is dealt once.
+  claim is_permutation(@deals.map(deal => deal.cell()), @grid.cells())
+  claim every deal in @deals { is_sound(deal, @grid, @edges) }
+
+spec fn Deal.cell(self) -> (Int, Int) { (Int(@column), Int(@row)) }
+
+spec fn Grid.cells(self) -> [(Int, Int)] {
+  range_list(0, @columns * @rows).map(at => (at % @columns, at / @columns))
+}
+
+// A piece's outline is its cell's, started anywhere and turned.
+spec fn Cut.steps_of(self, deal: Deal) -> [Step] {
+  whole = @grid.outline(@edges, deal.column, deal.row)
+  path.turned(path.restarted(whole, min(deal.twist / 4, whole.size)), deal.twist % 4)
+}
+
+// Every piece's outline, in the order that they're saved.
+pub spec fn Cut.all_outlines(self) -> [List<Step>] {
+  opaque
+
+  claim result.size == @deals.size
+    and every at, outline in result { outline == @steps_of(@deals[at]) }
+
+  @deals.map(deal => @steps_of(deal))
+}
 
 // The same grid and seed always give the same puzzle.
 pub fn cut(grid: Grid, seed: Int) -> Cut {
+  claim result.grid == grid and result.all_outlines().size == grid.columns * grid.rows
+
   var rng = random.new(seed)
   drawn = edges.draw(grid.horizontal_edges() + grid.vertical_edges(), grid.span, edit rng)
   var deals = List.filled(grid.columns * grid.rows, Deal { column: 0, row: 0, twist: 0 })
-  deals.parallel_chunks(16_384, (first, edit part) => lay_out(grid, drawn, first, edit part))
+  deals.parallel_chunks(16_384, (first, edit part) => {
+    invariant every at in 0..min(first, deals.size) { is_laid_out(deals[at], grid, drawn, at) }
+
+    lay_out(grid, drawn, first, edit part)
+  })
+
+  proof laid_out_deals_are_cells(deals, grid, drawn)
   steps = scramble(edit deals, edit rng)
   Cut { grid, edges: drawn, deals, steps }
 }
 
 // Fills in the pieces from `first` on, row by row, with each one's number of steps as its twist.
 simd fn lay_out(grid: Grid, drawn: Shelf, first: Int, edit deals: [Deal]) {
+  proved require first >= 0
+  claim every at, deal in deals { is_laid_out(deal, grid, drawn, first + at) }
+
   var column = first % grid.columns, row = first / grid.columns
-  for edit deal in deals {
-    var size = 0
-    for number in grid.edges_around(column, row) { size += seal.size_of(drawn.sealed(number)) }
+  for at, edit deal in deals {
+    invariant 0 <= column < grid.columns and row >= 0 and row * grid.columns + column == first + at
+    invariant every done in 0..at { is_laid_out(deals[done], grid, drawn, first + done) }
+
+    size = grid.steps_around(drawn, column, row)
     deal = Deal { column: u32(column), row: u32(row), twist: u32(size) }
     (column, row) = if column + 1 < grid.columns { (column + 1, row) } else { (0, row + 1) }
   }
 }
 
+inline fn Grid.steps_around(self, drawn: Shelf, column: Int, row: Int) -> Int {
+  claim if @has(column, row) { result == @outline(drawn, column, row).size }
+
+  var size = 0
+  for number in @edges_around(column, row) { size += seal.size_of(drawn.sealed(number)) }
+  size
+}
+
 // Leaves no clue to where a piece came from: not its order, its heading or where its outline
 // starts. It takes the pieces as `lay_out` left them, and returns their total number of steps.
 fn scramble(edit deals: [Deal], edit rng: Rng) -> Int {
+  claim is_permutation(deals.map(deal => deal.cell()), (old deals).map(deal => deal.cell()))
+  claim every deal in deals {
+    any given in old deals { is_scrambled(deal, given) }
+  }
+
   var steps = 0
-  for edit deal in deals {
+  for at, edit deal in deals {
+    invariant every other, now in deals {
+      if other < at { is_scrambled(now, (old deals)[other]) } else { now == (old deals)[other] }
+    }
+
     size = deal.twist
     steps += size
     start = rng.below(size)
     deal.twist = u32(4 * start + rng.below(4))
   }
 
+  spec twisted = deals
+  prove twisted.map(deal => deal.cell()) == (old deals).map(deal => deal.cell())
   shuffle(edit deals, edit rng)
+  proof permutation_map(deals, twisted, deal => deal.cell())
+  prove every deal in deals { twisted.has(deal) }
   steps
 }
 
 // Does what `rng.shuffle` does, but picks some swaps ahead so that their memory can be fetched.
 fn shuffle(edit deals: [Deal], edit rng: Rng) {
+  claim is_permutation(deals, old deals)
+
   var partners = [0; 32], left = deals.size
   while left > 1 {
     count = min(partners.size, left - 1)
@@ -105,29 +216,47 @@ fn shuffle(edit deals: [Deal], edit rng: Rng) {
 pub fn Cut.piece_count(self) -> Int { @deals.size }
 
 // A batch is a few hundred kilobytes of a file.
-fn Cut.batch_size(self) -> Int { max(50_000 / @grid.span / tracks * tracks, 1) }
+pub fn Cut.batch_size(self) -> Int { max(50_000 / @grid.span / tracks * tracks, 1) }
 
 // Returns the number of each batch's first piece.
 pub fn Cut.batches(self) -> List<Int> {
   List.filled_by(@deals.size.ceil_div(@batch_size()), batch => batch * @batch_size())
 }
 
-// Passes on the outlines of one batch, in order.
-pub inline fn Cut.each_outlines(self, batch: Int, visit: fn(Outlines)) {
+// The outlines of the batch that starts with this piece.
+pub spec fn Cut.batch_outlines(self, batch: Int) -> [List<Step>] {
+  all = @all_outlines()
+  if 0 <= batch <= all.size { all[batch..min(batch + @batch_size(), all.size)] } else { [] }
+}
+
+// Passes on the outlines of one batch, in order, along with how many came before them in it.
+pub inline fn Cut.each_outlines(self, batch: Int, visit: fn(Int, Outlines)) {
   deals = @deals[batch..].first_items(@batch_size())
+  spec wanted = @batch_outlines(batch)
   if @grid.span > survey.max_span {
-    for deal in deals { visit(:single(@outline(deal))) }
+    for at, deal in deals {
+      outlines = Outlines.single(@outline(deal))
+      prove outlines.steps() == wanted[at..at + 1]
+      visit(at, outlines)
+    }
+
     return
   }
 
-  plans = deals.chunks(tracks).map(some_deals => @plan(some_deals))
+  plans = List.filled_by(deals.size.ceil_div(tracks), at => @plan(deals.chunk_up_to(at, tracks)))
   for at, plan in plans {
-    visit(:bundled(@outlines(plan, upcoming: plans[min(at + 1, plans.size - 1)]), plan.count))
+    outlines =
+      Outlines.bundled(@outlines(plan, upcoming: plans[min(at + 1, plans.size - 1)]), plan.count)
+    prove outlines.steps() == wanted[at * tracks..min(at * tracks + tracks, wanted.size)]
+    visit(at * tracks, outlines)
   }
 }
 
-// Returns a piece's outline. Its edges are all kept heading east.
+// Returns a piece's outline.
 fn Cut.outline(self, deal: Deal) -> Chain {
+  proved require is_sound(deal, @grid, @edges)
+  claim result.steps() == @steps_of(deal)
+
   sides = @grid.edges_around(deal.column, deal.row).map(number => @edges.chain(number))
   whole = sides[0]
     .joined(sides[1].turned(1))
@@ -138,25 +267,51 @@ fn Cut.outline(self, deal: Deal) -> Chain {
 }
 
 // What's needed to build a bundle of outlines. The tracks after the first `count` repeat the last.
-data Plan { count: Int, sides: [Places; edges_per_piece], starts: Counts, turns: [Turns; tracks] }
+data Plan {
+  count: Int,
+  sides: [Places; edges_per_piece],
+  starts: Counts,
+  turns: [Turns; tracks],
+  deals: ProofOnly<List<Deal>>,
+}
 
 fn Cut.plan(self, deals: [Deal]) -> Plan {
-  var numbers = [[0; tracks]; edges_per_piece]
+  proved require deals.size <= tracks and every deal in deals { is_sound(deal, @grid, @edges) }
+  claim result.deals == deals and @follows(result)
+
+  var numbers = [[0; edges_per_piece]; tracks]
   var starts = zeros, turns: [Turns; tracks] = [0; tracks]
   for track in 0..tracks {
+    invariant every done in 0..min(track, deals.size) {
+      spec deal = deals[done]
+      starts[done] == deal.twist / 4
+        and turns[done] == deal.twist % 4
+        and every side in 0..edges_per_piece {
+          numbers[done][side] == @grid.edge_of(deal.column, deal.row, side)
+            and 0 <= numbers[done][side] < @edges.size
+        }
+    }
+
     deal = deals[min(track, deals.size - 1)]
     (starts[track], turns[track]) = (i16(deal.start()), deal.turns())
-    for side, number in @grid.edges_around(deal.column, deal.row) { numbers[side][track] = number }
+    numbers[track] = @grid.edges_around(deal.column, deal.row)
   }
 
-  var sides = [@edges.places(_ => 0); edges_per_piece]
-  for side, edit places in sides { places = @edges.places(track => numbers[side][track]) }
-  Plan { count: deals.size, sides, starts, turns }
+  sides = [
+    @edges.places(track => numbers[track][0]),
+    @edges.places(track => numbers[track][1]),
+    @edges.places(track => numbers[track][2]),
+    @edges.places(track => numbers[track][3]),
+  ]
+  Plan { count: deals.size, sides, starts, turns, deals: proof_only(deals) }
 }
 
 // Does what `outline` does, for a bundle. Meanwhile it fetches the edges for the next, a few at a
 // time, since a core stalls if it asks for more.
 fn Cut.outlines(self, plan: Plan, upcoming: Plan) -> Bundle {
+  proved require @follows(plan)
+  claim every track, deal in plan.deals { result.steps(track) == @steps_of(deal) }
+
   quarter: [Turns; tracks] = [1; tracks]
   @fetch(upcoming, 0)
   top = @edges.bundle(plan.sides[0])
@@ -184,19 +339,35 @@ inline fn Cut.fetch(self, plan: Plan, eighth: Int) {
 pub fn Cut.lines(self, batch: Int) -> List<u8> {
   var text = List<u8>()
   text.reserve(@steps / @deals.size * @batch_size() * 5 / 8)
-  @each_outlines(batch, outlines => puzzle.encode(outlines, edit text))
+  @each_outlines(batch, (_, outlines) => puzzle.encode(outlines, edit text))
   text
 }
 
+spec fn total_area(outlines: [List<Step>]) -> Int { outlines.sum(outline => path.area(outline)) }
+
 // Panics unless every outline is a piece, and their areas add up to the board's.
 pub fn Cut.check(self) {
-  areas = parallel.map(@batches(), batch => {
-    var area: Int? = 0
-    @each_outlines(batch, outlines => { area = plus_area(area, outlines) })
-    area
+  claim every outline in @all_outlines() { split.is_piece(outline) }
+  claim total_area(@all_outlines()) == @grid.board().width * @grid.board().height
+
+  batches = @batches()
+  areas = parallel.map(batches, batch => @batch_area(batch))
+  if not add_up(areas, @grid.board()) { panic("the cutter made a bad piece") }
+  proof batches_add_up(@all_outlines(), @batch_size(), areas, areas.size)
+}
+
+fn Cut.batch_area(self, batch: Int) -> Int? {
+  claim is_area_of(result, @batch_outlines(batch))
+
+  spec wanted = @batch_outlines(batch)
+  var area: Int? = 0
+  @each_outlines(batch, (done, outlines) => {
+    invariant done >= 0 and is_area_of(area, wanted[..min(done, wanted.size)])
+
+    area = plus_area(area, outlines)
   })
 
-  if not add_up(areas, @grid.board()) { panic("the cutter made a bad piece") }
+  area
 }
 
 fn add_up(areas: [Int?], board: Board) -> Bool {
@@ -205,12 +376,19 @@ fn add_up(areas: [Int?], board: Board) -> Bool {
 
 // Adds the outlines' areas to a total. Returns none if any of them isn't a piece.
 fn plus_area(total: Int?, outlines: Outlines) -> Int? {
+  claim if result is some(sum) {
+    total is some(before) and are_pieces_with_area(outlines.steps(), sum - before)
+  }
+
   var sum = try total
+  spec before = sum
   match outlines {
     :single(outline) => sum += try area_of(outline)
     :bundled(chains, count) => {
       found = squares.of(chains)
       for track in 0..count {
+        invariant track <= tracks and are_pieces_with_area(outlines.steps()[..track], sum - before)
+
         sum += if bundle.has(found.found, track) {
           found.areas[track]
         } else {
@@ -224,5 +402,9 @@ fn plus_area(total: Int?, outlines: Outlines) -> Int? {
 }
 
 fn area_of(outline: Chain) -> Int? {
+  claim if result is some(area) {
+    split.is_piece(outline.steps()) and area == path.area(outline.steps())
+  }
+
   Piece.of(outline).area catch _ { none }
 }

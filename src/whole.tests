@@ -10,7 +10,7 @@ pub fn cut_whole(grid: Grid, seed: Int) -> Puzzle {
   made.check()
   var all = List<Chain>()
   for batch in made.batches() {
-    made.each_outlines(batch, outlines => all.append(outlines.list()))
+    made.each_outlines(batch, (_, outlines) => all.append(outlines.list()))
   }
 
   Puzzle { board: grid.board(), outlines: all }

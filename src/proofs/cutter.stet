@@ -1,0 +1,91 @@
+part of cutter
+
+proof fn edge_is_numbered(grid: Grid, column: Int, row: Int, side: Int) {
+  require grid.has(column, row)
+  claim 0 <= grid.edge_of(column, row, side) <= grid.rim()
+
+  unfold grid.edge_of(column, row, side)
+  prove row * grid.columns <= (grid.rows - 1) * grid.columns
+  prove 0 <= row * (grid.columns - 1) <= (grid.rows - 1) * (grid.columns - 1)
+  prove row + 1 == grid.rows or row * grid.columns <= (grid.rows - 2) * grid.columns
+}
+
+spec fn is_sound(deal: Deal, grid: Grid, drawn: Shelf) -> Bool {
+  grid.has(deal.column, deal.row)
+    and deal.twist / 4 <= grid.outline(drawn, deal.column, deal.row).size
+}
+
+spec fn is_laid_out(deal: Deal, grid: Grid, drawn: Shelf, at: Int) -> Bool {
+  deal.column < grid.columns
+    and deal.row * grid.columns + deal.column == at
+    and (deal.row >= grid.rows or deal.twist == grid.outline(drawn, deal.column, deal.row).size)
+}
+
+spec fn is_scrambled(deal: Deal, given: Deal) -> Bool {
+  deal.column == given.column and deal.row == given.row and deal.twist / 4 < given.twist
+}
+
+proof fn cell_of_number(grid: Grid, column: Int, row: Int, at: Int) {
+  require 0 <= column < grid.columns,
+    row >= 0,
+    row * grid.columns + column == at,
+    at < grid.columns * grid.rows
+  claim row < grid.rows and at % grid.columns == column and at / grid.columns == row
+}
+
+proof fn laid_out_deals_are_cells(deals: [Deal], grid: Grid, drawn: Shelf) {
+  require deals.size == grid.columns * grid.rows
+  require every at, deal in deals { is_laid_out(deal, grid, drawn, at) }
+  claim deals.map(deal => deal.cell()) == grid.cells()
+  claim every deal in deals { deal.row < grid.rows }
+
+  prove every at, deal in deals {
+    deal.row < grid.rows and deal.cell() == (at % grid.columns, at / grid.columns)
+  } by {
+    cell_of_number(grid, deal.column, deal.row, at)
+  }
+}
+
+// A plan has what its deals need.
+spec fn Cut.follows(self, plan: Plan) -> Bool {
+  plan.count == plan.deals.size and plan.count <= tracks and every track, deal in plan.deals {
+    is_sound(deal, @grid, @edges)
+      and plan.starts[track] == deal.twist / 4
+      and plan.turns[track] == deal.twist % 4
+      and every side in 0..edges_per_piece {
+        @edges.is_place(plan.sides[side], track, @grid.edge_of(deal.column, deal.row, side))
+      }
+  }
+}
+
+spec fn are_pieces_with_area(outlines: [List<Step>], area: Int) -> Bool {
+  (every outline in outlines { split.is_piece(outline) }) and total_area(outlines) == area
+}
+
+spec fn is_area_of(area: Int?, outlines: [List<Step>]) -> Bool {
+  area is none or are_pieces_with_area(outlines, area else 0)
+}
+
+proof fn batches_add_up(all: [List<Step>], size: Int, areas: [Int?], count: Int) {
+  require size > 0, 0 <= count <= areas.size
+  require every at, area in areas {
+    area is not none
+      and 0 <= at * size <= all.size
+      and is_area_of(area, all[at * size..min(at * size + size, all.size)])
+  }
+
+  decreases count
+  claim count * size >= 0
+  claim are_pieces_with_area(
+    all[..min(count * size, all.size)],
+    areas[..count].sum(area => area else 0),
+  )
+
+  if count > 0 {
+    batches_add_up(all, size, areas, count - 1)
+    spec start = (count - 1) * size
+    prove areas[count - 1] is not none and start <= all.size
+    prove all[..min(start + size, all.size)]
+      == all[..start] + all[start..min(start + size, all.size)]
+  }
+}
