@@ -13,6 +13,7 @@ import ./piece { Piece, edges_per_piece }
 import ./puzzle { Board, Extent, Outlines }
 import ./seal
 import ./shelf { Places, Shelf }
+import ./spelling
 import ./split
 import ./squares
 import ./survey
@@ -337,9 +338,22 @@ inline fn Cut.fetch(self, plan: Plan, eighth: Int) {
 
 // Returns the lines of the puzzle's file for one batch.
 pub fn Cut.lines(self, batch: Int) -> List<u8> {
+  claim spelling.spells(result, @batch_outlines(batch))
+
+  spec wanted = @batch_outlines(batch)
   var text = List<u8>()
   text.reserve(@steps / @deals.size * @batch_size() * 5 / 8)
-  @each_outlines(batch, (_, outlines) => puzzle.encode(outlines, edit text))
+  proof unfold spelling.outlines_in(text)
+  @each_outlines(batch, (done, outlines) => {
+    invariant done >= 0 and spelling.spells(text, wanted[..min(done, wanted.size)])
+
+    spec earlier = text
+    puzzle.encode(outlines, edit text)
+    prove text == earlier + text[earlier.size..]
+    proof spelling.lines_join(earlier, text[earlier.size..])
+    prove wanted[..done + outlines.steps().size] == wanted[..done] + outlines.steps()
+  })
+
   text
 }
 

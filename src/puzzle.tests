@@ -19,7 +19,7 @@ fn decode_whole(text: Str) -> Puzzle {
   (header, rest) = text.cut('\n')
   board = decode_board(header) else fail FormatError { line: 1, mistake: :bad_header }
   var all = List<Chain>()
-  decode(rest else "", outlines => all.append(outlines.list())) catch error {
+  decode(rest else "", (_, outlines) => all.append(outlines.list())) catch error {
     fail FormatError { ..error, line: error.line + 1 }
   }
 

@@ -6,6 +6,7 @@ import tasks
 import ./cutter { Cut }
 import ./inventory { Batch, Inventory, Pieces }
 import ./puzzle { Board, FormatError }
+import ./spelling
 
 // The file is only replaced once the cut has passed its check.
 pub fn save(path: Path, made: Cut) {
@@ -113,8 +114,19 @@ inline fn load_from(
 }
 
 fn examine(text: [u8], keeps_outlines: Bool) -> Loaded {
+  claim if result is :examined(batch) { batch.given == spelling.outlines_in(text) }
+
   var batch = Batch.new(text.size, keeps_outlines)
-  puzzle.decode(text, outlines => batch.add(outlines)) catch error { return :bad(error) }
+  puzzle.decode(text, (at, outlines) => {
+    invariant 0 <= at <= text.size
+      and batch.given + spelling.outlines_in(text[at..]) == spelling.outlines_in(text)
+
+    batch.add(outlines)
+  }) catch error {
+    return :bad(error)
+  }
+
+  proof unfold spelling.outlines_in(text[text.size..])
   :examined(batch)
 }
 

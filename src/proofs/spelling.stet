@@ -1,0 +1,163 @@
+part of spelling
+
+spec fn line_end(text: [u8]) -> Int {
+  opaque
+
+  claim 0 <= result <= text.size and every at in 0..result { text[at] != '\n' }
+  claim result == text.size or text[result] == '\n'
+
+  for at in 0..text.size {
+    if text[at] == '\n' { return at }
+  }
+
+  text.size
+}
+
+pub proof fn first_line(text: [u8], end: Int) {
+  require 0 <= end <= text.size, text.size > 0, every at in 0..end { text[at] != '\n' }
+  require end == text.size or text[end] == '\n'
+  claim outlines_in(text) == [steps_on(text[..end])] + outlines_in(text[min(end + 1, text.size)..])
+
+  prove line_end(text) == end
+
+  unfold outlines_in(text)
+}
+
+pub spec fn is_field(field: [u8], steps: u64) -> Bool {
+  field.size == 16 and (every digit in field { digit_of(digit) < 16 }) and word_in(field) == steps
+}
+
+// A field has one of the words of these steps.
+pub spec fn is_field_of(field: [u8], steps: [Step], index: Int) -> Bool {
+  is_field(field, word_in(field))
+    and every at in max(index * lanes, 0)..min(index * lanes + lanes, steps.size) {
+      steps[at] == word.step_at(word_in(field), at % lanes)
+    }
+}
+
+// A line as `cut` writes it, with its ending. Its count has `first` digits.
+pub spec fn is_plain(line: [u8], first: Int, steps: [Step]) -> Bool {
+  end = first + (steps.size + lanes - 1) / lanes * 17
+  first > 0
+    and (line.size == end + 1 or (line.size == end + 2 and line[end] == '\r'))
+    and line[line.size - 1] == '\n'
+    and (every at in 0..first { '0' <= line[at] <= '9' })
+    and value_of_digits(line[..first], 10) == steps.size
+    and every index in 0..(steps.size + lanes - 1) / lanes {
+      line[first + 17 * index] == ' '
+        and is_field_of(line[first + 17 * index + 1..first + 17 * index + 17], steps, index)
+    }
+}
+
+proof fn first_field(text: [u8], start: Int, end: Int) {
+  require 0 <= start <= 1, start < end <= text.size, start == 0 or text[0] == ' '
+  require every at in start..end { text[at] > ' ' }
+  require end == text.size or text[end] == ' ' or text[end] == '\r'
+  claim text.word_list() == [text[start..end]] + text[end..].word_list()
+
+  unfold text.word_list()
+}
+
+proof fn later_fields(line: [u8], first: Int, steps: [Step], from: Int) {
+  spec count = (steps.size + lanes - 1) / lanes
+
+  require is_plain(line, first, steps), 0 <= from <= count
+  decreases count - from
+
+  spec rest = line[first + 17 * from..line.size - 1]
+  claim rest.word_list().size == count - from
+  claim every index in from..count {
+    rest.word_list()[index - from] == line[first + 17 * index + 1..first + 17 * index + 17]
+  }
+
+  claim rest.size == 0 or rest[0] == ' ' or rest[0] == '\r'
+  claim every at in first + 17 * from..line.size - 1 { line[at] != '\n' }
+
+  if from < count {
+    later_fields(line, first, steps, from + 1)
+    spec start = first + 17 * from
+    prove is_field_of(line[start + 1..start + 17], steps, from) and line[start] == ' '
+    prove every at in start + 1..start + 17 { line[at] > ' ' } by {
+      prove digit_of(line[start + 1..start + 17][at - start - 1]) < 16
+    }
+
+    prove rest[17..] == line[start + 17..line.size - 1]
+      and rest[1..17] == line[start + 1..start + 17]
+    first_field(rest, 1, 17)
+  } else {
+    unfold rest.word_list()
+  }
+}
+
+pub proof fn plain_line_spells(line: [u8], first: Int, steps: [Step]) {
+  require is_plain(line, first, steps)
+  claim spells(line, [steps])
+
+  spec bare = line[..line.size - 1]
+  later_fields(line, first, steps, 0)
+  prove bare[first..] == line[first..line.size - 1] and bare[0..first] == line[..first]
+  first_field(bare, 0, first)
+  prove every at in 0..steps.size { steps_on(bare)[at] == steps[at] } by {
+    spec start = first + 17 * (at / lanes)
+    prove bare.word_list()[1 + at / lanes] == line[start + 1..start + 17]
+    prove is_field_of(line[start + 1..start + 17], steps, at / lanes)
+  }
+
+  prove steps_on(bare) == steps
+  first_line(line, line.size - 1)
+  unfold outlines_in(line[line.size..])
+}
+
+// Two digits for each byte.
+pub spec fn is_hex_of(digits: [u8], bytes: [u8]) -> Bool {
+  digits.size == 2 * bytes.size
+    and (every digit in digits { digit_of(digit) < 16 })
+    and every at, byte in bytes {
+      byte == 16 * digit_of(digits[2 * at]) + digit_of(digits[2 * at + 1])
+    }
+}
+
+pub proof fn digits_join(digits: [u8], split: Int, count: Int) {
+  require 0 <= split, 0 <= count <= 8, split + count <= digits.size
+  decreases count
+  claim value_of_digits(digits[..split + count], 16)
+    == value_of_digits(digits[..split], 16) * (1 << (4 * count))
+      + value_of_digits(digits[split..split + count], 16)
+
+  if count > 0 {
+    digits_join(digits, split, count - 1)
+    prove digits[..split + count][..split + count - 1] == digits[..split + count - 1]
+    prove digits[split..split + count][..count - 1] == digits[split..split + count - 1]
+    cases count
+  }
+}
+
+proof fn digits_are_bytes(digits: [u8], bytes: [u8], start: Int, count: Int) {
+  require is_hex_of(digits, bytes), start >= 0, count >= 0, start + count <= bytes.size
+  decreases count
+  claim value_of_digits(digits[2 * start..2 * (start + count)], 16)
+    == big_endian(bytes[start..start + count])
+
+  if count > 0 {
+    spec end = start + count
+    digits_are_bytes(digits, bytes, start, count - 1)
+    prove digits[2 * start..2 * end][..2 * count - 1] == digits[2 * start..2 * end - 1]
+    prove digits[2 * start..2 * end - 1][..2 * count - 2] == digits[2 * start..2 * (end - 1)]
+    prove bytes[start..end][..count - 1] == bytes[start..end - 1]
+    prove bytes[end - 1] == 16 * digit_of(digits[2 * end - 2]) + digit_of(digits[2 * end - 1])
+    unfold value_of_digits(digits[2 * start..2 * end], 16) 2
+  }
+}
+
+pub proof fn field_is_word(digits: [u8], bytes: [u8], index: Int, steps: u64) {
+  require is_hex_of(digits, bytes), index >= 0, 8 * index + 8 <= bytes.size
+  require big_endian(bytes[8 * index..8 * index + 8]) == steps
+  claim is_field(digits[16 * index..16 * index + 16], steps)
+
+  digits_are_bytes(digits, bytes, 8 * index, 8)
+}
+
+pub proof fn swapped_is_big_endian(bytes: [u8], at: Int, steps: u64) {
+  require has_le64(bytes, at, steps.swap_bytes())
+  claim big_endian(bytes[at..at + 8]) == steps
+}
