@@ -43,6 +43,10 @@ const exit_trouble = 2
 fn print(text: Str) { io.with_stdout(add => add(text)) }
 
 fn cut(options: Cut) -> u8 {
+  claim before report.cut(made, _) {
+    any storage.save(_, saved) returned _ { identical(saved, made) }
+  }
+
   seed = options.seed else Random.below(1_000_000_000)
   made = cutter.cut(Grid { columns: options.columns, rows: options.rows, span: options.size }, seed)
   storage.save(options.file.path(), made)
@@ -52,6 +56,11 @@ fn cut(options: Cut) -> u8 {
 
 fn solve(options: Solve) -> u8 {
   claim if succeeds and result == exit_ok { solver.solve returned _ }
+  claim before report.solved(solution) {
+    last storage.load returned loaded
+      and solution.board == loaded.0
+      and solution.outlines == loaded.1.given
+  }
 
   if options.svg is some(drawing) and io.is_same_file(drawing.path(), options.file.path()) {
     return io.report(exit_trouble, "jigsaw: --svg would overwrite the puzzle")

@@ -8,10 +8,14 @@ import ./inventory { Batch, Inventory, Pieces }
 import ./puzzle { Board, FormatError }
 import ./spelling
 
+spec fn is_checked(made: Cut) -> Bool {
+  any Cut.check(checked) returned _ { identical(checked, made) }
+}
+
 // The file is only replaced once the cut has passed its check.
 pub fn save(path: Path, made: Cut) {
-  claim if succeeds { Cut.check returned _ }
-  claim before io.save(_, _, _) { Cut.check returned _ }
+  claim if succeeds { is_checked(made) }
+  claim before io.save(_, _, _) { is_checked(made) }
 
   file_changes.save_by_writer(
     path,
@@ -26,7 +30,7 @@ pub fn save(path: Path, made: Cut) {
 }
 
 fn write(edit out: Writer, made: Cut) {
-  claim if succeeds { Cut.check returned _ }
+  claim if succeeds { is_checked(made) }
 
   out.add(puzzle.encode_board(made.grid.board()))
   out = cores.fold(
