@@ -32,6 +32,13 @@ fn Areas.add(edit self, area: Int) {
 // An outline that isn't a piece, by its index.
 pub data Flawed { piece: Int, flaw: Flaw }
 
+// No piece is blamed wrongly.
+spec fn are_flawed(all: [Flawed], given: [List<Step>]) -> Bool {
+  every flawed in all {
+    0 <= flawed.piece < given.size and not split.is_piece(given[flawed.piece])
+  }
+}
+
 // Some outlines that have been examined. Batches are independent, so any core can make one.
 pub type Batch {
   bytes: Size,
@@ -45,6 +52,7 @@ pub type Batch {
   pub readonly given: ProofOnly<List<List<Step>>> = proof_only([]),
 }
   claim @frames.size() == @given.size
+  claim are_flawed(@flawed, @given)
   claim if @flawed.is_empty() {
     are_examined(@given, @areas, @cards.keys) and @frames.are_of(@given)
   }
@@ -187,6 +195,7 @@ pub type Pieces {
   pub readonly keys: ProofOnly<List<List<Step>>> = proof_only([]),
 }
   claim @frames.size() == @given.size and @mates.size() == edges_per_piece * @given.size
+  claim are_flawed(@flawed, @given)
   claim if @flawed.is_empty() {
     are_examined(@given, @areas, @keys) and @frames.are_of(@given)
   }
@@ -230,11 +239,15 @@ pub fn Inventory.add(edit self, take batch: Batch) {
     @catalog = Catalog.new(batch.cards, samples)
   }
 
-  for flawed in batch.flawed {
+  spec given = @pieces.given + batch.given
+  for at, flawed in batch.flawed {
+    invariant are_flawed(@pieces.flawed, given)
+      and @pieces.flawed.size == old @pieces.flawed.size + at
+
     @pieces.flawed.push(Flawed { ..flawed, piece: first + flawed.piece })
   }
 
-  @pieces.given = proof_only(@pieces.given + batch.given)
+  @pieces.given = proof_only(given)
   @pieces.keys = proof_only(@pieces.keys + batch.cards.keys)
   @pieces.areas = @pieces.areas.plus(batch.areas)
   @pieces.mates.grow_by(batch.frames.size() * edges_per_piece)

@@ -65,6 +65,17 @@ test mistake_in {
   "3 00000000000000e4"                  => :spare_steps
 }
 
+test "a spare step is noticed in any lane, however many words its line has" {
+  for size in 1..100 {
+    for at in size..chain.words_for(size) * word.lanes {
+      var text = List<u8>()
+      encode(:single(chain_of("E".repeat(at) + "S")), edit text)
+      (_, words) = text.utf8_lossy().trim_end().cut(' ')
+      expect mistake_in("{size} {words else ""}") == :spare_steps
+    }
+  }
+}
+
 test "a digit may be in either case, and any other byte in a word is noticed" {
   for at in 0..digits_per_word {
     for byte in 0..256 {

@@ -120,6 +120,15 @@ test "each fault is told apart" {
   expect faults_in(40, 5, [knobbed, socketed]) == [:misfit(0)]
 }
 
+test "a flawed outline is named by its place in the whole puzzle, whichever batch it's in" {
+  intact = small_puzzle(4, 4, 1)
+  for index, outline in intact.outlines {
+    var outlines = copy intact.outlines
+    outlines[index] = outline.joined(chain_of("N"))
+    expect faults_of(Puzzle { ..intact, outlines }) == [:flawed(index, :open)]
+  }
+}
+
 test "a piece whose knob only fits its own socket isn't a solution" {
   expect faults_in(10, 10, [(right_knob, left_socket)]) == [:misfit(0)]
 }

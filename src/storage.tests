@@ -1,4 +1,7 @@
 import random
+import sim
+import system { FakeDisk }
+import tasks
 import ./bundle
 import ./plain { pack, random_steps }
 import ./plain_puzzle { Puzzle }
@@ -86,4 +89,25 @@ test "a batch can end at any byte" {
 test "a line can be longer than a bundle's, or than several batches" {
   text = text_of([5, bundle.max_steps, bundle.max_steps + 1, 30_000, 5, 20_000], 1)
   expect_plain_outcome(each(text, text.trim_end()), 1000)
+}
+
+test "a file that's rewritten while it's read is one version or the other"
+    with Fs, Disk, FileInfo, FileControl = FakeDisk.new() {
+  // They're the same size, but have different boards and outlines.
+  (before, after) =
+    (text_of([4, 40], 1), text_of([40, 4], 2).replace("jigsaw/1 4 5", "jigsaw/1 6 7"))
+  versions = [plain_puzzle.decode(before), plain_puzzle.decode(after)]
+  io.save("puzzle", before)
+  file = io.open_to_write("puzzle")
+  simulate(only: [], () => {
+    ((board, pieces), _) = tasks.all(
+      () => load("puzzle", keeps_outlines: true),
+      () => {
+        for _ in 0..Sim.below(12) { _ = io.stat("puzzle") }
+        file.write_at(0, after)
+      },
+    )
+
+    expect versions.has(Puzzle { board, outlines: pieces.outlines })
+  })
 }
