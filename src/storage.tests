@@ -99,6 +99,9 @@ test "a file that's rewritten while it's read is one version or the other"
   versions = [plain_puzzle.decode(before), plain_puzzle.decode(after)]
   io.save("puzzle", before)
   file = io.open_to_write("puzzle")
+
+  // A change is told by the file's size and time, so it has to come later than the save.
+  _ = tasks.sleep(1s)
   simulate(only: [], () => {
     ((board, pieces), _) = tasks.all(
       () => load("puzzle", keeps_outlines: true),
