@@ -90,20 +90,7 @@ pub simd fn Bundle.packed(take rows: List<Words>, sizes: Counts) -> Bundle {
   }
 
   rows.truncate(chain.words_for(longest(sizes)))
-  spec given = rows
   for index, edit row in rows {
-    invariant rows.size == given.size
-    invariant every other in 0..rows.size {
-      every track in 0..tracks {
-        rows[other][track]
-          == if other < index {
-            kept(given[other][track], Int(sizes[track]) - other * lanes)
-          } else {
-            given[other][track]
-          }
-      }
-    }
-
     for track in 0..tracks {
       row[track] = kept(row[track], Int(sizes[track]) - index * lanes)
     }
@@ -128,8 +115,6 @@ pub fn Bundle.of(chains: [Chain]) -> Bundle {
 
   var rows = List<Words>(), sizes: Counts = [0; tracks]
   for track, chain in chains {
-    invariant every other in 0..tracks { 0 <= sizes[other] <= rows.size * lanes }
-
     sizes[track] = i16(chain.size)
     rows.grow_to(chain.words.size, no_words)
     for index, steps in chain.words { rows[index][track] = steps }
@@ -286,7 +271,6 @@ inline fn overlay(edit rows: [Words], more: [Words]) {
   }
 
   for index, added in more {
-    invariant rows.size == old rows.size
     invariant every other in 0..rows.size {
       every track in 0..tracks {
         rows[other][track]
@@ -324,7 +308,6 @@ pub simd fn Bundle.turned(take self, turns: [Turns; tracks]) -> Bundle {
   spec given = @rows
   var rows = take @rows
   for index, edit row in rows {
-    invariant rows.size == given.size
     invariant every other in 0..rows.size {
       every track in 0..tracks {
         rows[other][track]
@@ -347,7 +330,6 @@ pub simd fn Bundle.backwards(self) -> Bundle {
 
   var rows = @rows.reversed()
   for index, edit row in rows {
-    invariant rows.size == @rows.size
     invariant every other in 0..rows.size {
       every track in 0..tracks {
         rows[other][track]
@@ -360,12 +342,6 @@ pub simd fn Bundle.backwards(self) -> Bundle {
     }
 
     for track in 0..tracks { row[track] = word.backwards(row[track]) }
-  }
-
-  prove every track in 0..tracks {
-    every at in 0..rows.size * lanes {
-      step_in(rows, track, at) == (step_in(@rows, track, rows.size * lanes - 1 - at) + 2) % 4
-    }
   }
 
   // The spare lanes are now at the start.

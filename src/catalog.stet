@@ -139,8 +139,6 @@ inline fn Cards.add_words(
   @cards.push(Card { hash, start: @cells.size })
   spec earlier = @cells
   for at in 0..size by words_per_cell {
-    invariant at % words_per_cell == 0 and @cells.size == earlier.size + at / words_per_cell
-    invariant every other, cell in earlier { @cells[other] == cell }
     invariant every part in 0..at / words_per_cell {
       is_part(@cells[earlier.size + part], key, part)
     }
@@ -235,12 +233,7 @@ pub fn Catalog.add(edit self, cards: Cards, first_edge: Size, edit mates: Mates)
 
   @keys = proof_only(@keys + cards.keys)
   @found = proof_only(mates.list())
-  spec (keys, given) = (@keys, @found)
-  while @count + cards.size() > @index.capacity {
-    invariant @keys == keys and @found == given
-
-    @grow()
-  }
+  while @count + cards.size() > @index.capacity { @grow() }
 
   (known, unknown) = sorted_by_guess(@index, cards.cards)
   var pairs = List<Pair>()
@@ -259,9 +252,6 @@ simd fn sorted_by_guess(index: Index, cards: [Card]) -> (List<Guess>, List<u32>)
   var known = List.filled(cards.size, Guess { card: 0, place: 0 }), known_count = 0
   var unknown = List.filled(cards.size, u32(0))
   for at, card in cards {
-    invariant known.size == cards.size and unknown.size == cards.size and 0 <= known_count <= at
-    invariant are_dealt(known, known_count, unknown, at - known_count, at)
-
     if at + lead < cards.size { index.prefetch(cards[at + lead].hash) }
     place = index.guess(card.hash)
     known[known_count] = Guess { card: u32(at), place }
@@ -299,17 +289,9 @@ simd fn Catalog.add_known(
   }
 
   for at, guess in guesses {
-    invariant @keys == old @keys and are_waiting(pairs, mates.list(), @found)
-    invariant every edge, mate in @found {
-      (mate == straight)
-        == ((old @found)[edge] == straight
-          and every done in 0..at { edge != first_edge + cards.edges[guesses[done].card] })
-    }
-
     if at + lead < guesses.size { @cells.prefetch(guesses[at + lead].place) }
     cells = cards.cells_of(guess.card)
     spec edge = first_edge + cards.edges[guess.card]
-    prove @found[edge] == straight
     if begins_with(@cells[guess.place..], cells) {
       proof same_pattern(@cells, @found, @keys, guess.place, cells, @keys[edge])
       @meet(guess.place, cells[0].head, first_edge, edit mates, edit pairs)
@@ -344,17 +326,9 @@ simd fn Catalog.add_unknown(
   }
 
   for at, number in chosen {
-    invariant @keys == old @keys and are_waiting(pairs, mates.list(), @found)
-    invariant every edge, mate in @found {
-      (mate == straight)
-        == ((old @found)[edge] == straight
-          and every done in 0..at { edge != first_edge + cards.edges[chosen[done]] })
-    }
-
     if at + lead < chosen.size { @index.prefetch(cards.cards[chosen[at + lead]].hash) }
     cells = cards.cells_of(number)
     spec edge = first_edge + cards.edges[number]
-    prove @found[edge] == straight
     found = @index.find_or_add(
       cards.cards[number].hash,
       @cells.size,
@@ -381,8 +355,6 @@ inline fn Cards.cells_of(self, card: Int) -> [Cell] {
     key,
     min(cells.size, cells_for(key)) - 1,
   )
-  prove is_set(cells[min(cells.size, cells_for(key)) - 1].head, has_more)
-    == (cells.size > cells_for(key))
   cells
 }
 
@@ -411,12 +383,7 @@ inline fn Catalog.keep(
   edge = first_edge + edge_of(head)
   spec earlier = @cells
   @cells.push(Cell { head: head + (u64(first_edge) << flag_bits), words: cells[0].words })
-  spec with_first = @cells
-  for at, cell in cells[1..] {
-    invariant @cells == with_first + cells[1..at + 1]
-
-    @cells.push(cell)
-  }
+  for cell in cells[1..] { @cells.push(cell) }
 
   @count += 1
   mate = if head & is_both != 0 { edge } else { unmatched }
@@ -473,7 +440,6 @@ fn settle(edit pairs: List<Pair>, edit mates: Mates, found: ProofOnly<List<Int>>
   claim pairs.size == 0 and mates.list() == found
 
   for at, pair in pairs {
-    invariant mates.size() == found.size
     invariant every edge, mate in mates.list() {
       mate == found[edge] or any later in at..pairs.size { pairs[later].earlier == edge }
     }

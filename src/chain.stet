@@ -41,10 +41,6 @@ pub proof fn equal_by_steps(first: Chain, second: Chain) {
   claim (first == second) == (first.steps() == second.steps())
 
   if first.steps() == second.steps() {
-    prove every at in 0..first.words.size * lanes {
-      step_in(first.words, at) == step_in(second.words, at)
-    }
-
     prove every index in 0..first.words.size { first.words[index] == second.words[index] } by {
       prove every lane in 0..lanes {
         word.step_at(first.words[index], lane) == word.step_at(second.words[index], lane)

@@ -76,8 +76,6 @@ inline fn Grid.edges_around(self, column: Int, row: Int) -> [Int; edges_per_piec
     if @has(column, row) {
       result[side] == @edge_of(column, row, side) and 0 <= result[side] <= @rim()
     }
-  } by {
-    edge_is_numbered(self, column, row, side)
   }
 
   rim = @horizontal_edges() + @vertical_edges()
@@ -134,11 +132,7 @@ pub fn cut(grid: Grid, seed: Int) -> Cut {
   var rng = random.new(seed)
   drawn = edges.draw(grid.horizontal_edges() + grid.vertical_edges(), grid.span, edit rng)
   var deals = List.filled(grid.columns * grid.rows, Deal { column: 0, row: 0, twist: 0 })
-  deals.parallel_chunks(16_384, (first, edit part) => {
-    invariant every at in 0..min(first, deals.size) { is_laid_out(deals[at], grid, drawn, at) }
-
-    lay_out(grid, drawn, first, edit part)
-  })
+  deals.parallel_chunks(16_384, (first, edit part) => { lay_out(grid, drawn, first, edit part) })
 
   proof laid_out_deals_are_cells(deals, grid, drawn)
   steps = scramble(edit deals, edit rng)
@@ -153,7 +147,6 @@ simd fn lay_out(grid: Grid, drawn: Shelf, first: Int, edit deals: [Deal]) {
   var column = first % grid.columns, row = first / grid.columns
   for at, edit deal in deals {
     invariant 0 <= column < grid.columns and row >= 0 and row * grid.columns + column == first + at
-    invariant every done in 0..at { is_laid_out(deals[done], grid, drawn, first + done) }
 
     size = grid.steps_around(drawn, column, row)
     deal = Deal { column: u32(column), row: u32(row), twist: u32(size) }
@@ -178,22 +171,14 @@ fn scramble(edit deals: [Deal], edit rng: Rng) -> Int {
   }
 
   var steps = 0
-  for at, edit deal in deals {
-    invariant every other, now in deals {
-      if other < at { is_scrambled(now, (old deals)[other]) } else { now == (old deals)[other] }
-    }
-
+  for edit deal in deals {
     size = deal.twist
     steps += size
     start = rng.below(size)
     deal.twist = u32(4 * start + rng.below(4))
   }
 
-  spec twisted = deals
-  prove twisted.map(deal => deal.cell()) == (old deals).map(deal => deal.cell())
   shuffle(edit deals, edit rng)
-  proof permutation_map(deals, twisted, deal => deal.cell())
-  prove every deal in deals { twisted.has(deal) }
   steps
 }
 

@@ -76,12 +76,7 @@ simd fn Drawn.of(take shelf: Shelf, span: Span) -> Drawn {
 
   var hashes = List<u64?>.filled(shelf.size, none)
   if span > survey.max_span {
-    for at in 0..shelf.size {
-      invariant hashes.size == shelf.size
-        and every other, hash in hashes { is_hash_of(hash, key_at(shelf, other)) }
-
-      hashes[at] = hash_of(shelf.chain(at))
-    }
+    for at in 0..shelf.size { hashes[at] = hash_of(shelf.chain(at)) }
 
     return Drawn { shelf, hashes }
   }
@@ -93,10 +88,6 @@ simd fn Drawn.of(take shelf: Shelf, span: Span) -> Drawn {
     places = shelf.places(track => min(first + track, shelf.size - 1))
     patterns = pattern.of_keys(shelf.bundle(places).key())
     for track in 0..min(tracks, shelf.size - first) {
-      invariant hashes.size == shelf.size
-        and every at, hash in hashes { is_hash_of(hash, key_at(shelf, at)) }
-
-      prove shelf.is_place(places, track, first + track)
       if patterns.side(track) is not :both { hashes[first + track] = patterns.hashes[track] }
     }
   }
@@ -137,11 +128,6 @@ simd fn Sieve.add(edit self, take drawn: Drawn) {
   first = @edges.size
   @edges.append(shelf, final_size: @count + 1)
   for at, hash in hashes {
-    invariant @edges.size == first + hashes.size and are_sifted(@edges, @used, first + at)
-    invariant every later in at..hashes.size {
-      is_hash_of(hashes[later], key_at(@edges, first + later))
-    }
-
     if hashes.get(at + 24) is some(some(later)) { @used.prefetch(later) }
     if not take_if_new(edit @used, @edges, first + at, hash) {
       redraw(edit @used, edit @edges, first + at, @span, edit @rng)
@@ -162,13 +148,11 @@ inline fn take_if_new(edit used: Index, edges: Shelf, number: Size, pattern_hash
     return false
   }
 
-  proof path.keys_of_keys(edges.steps(number))
   proof pattern.mates_hash_alike(key)
   prove every other in 0..number {
     key_at(edges, other) != key and key_at(edges, other) != path.mate_key(key)
   } by {
     prove earlier[other].number == other and earlier[other].hash == hash
-    prove index.is_sought(earlier[other], hash, number)
     prove have_one_pattern(edges, number, other) == false
   }
 
@@ -182,9 +166,6 @@ fn redraw(edit used: Index, edit edges: Shelf, number: Size, span: Span, edit rn
 
   loop {
     invariant edges.size == (old edges).size and are_sifted(edges, used, number)
-    invariant every other in number + 1..edges.size {
-      edges.steps(other) == (old edges).steps(other)
-    }
 
     edge = knob.draw(edit rng, span)
     edges.put(number, edge)

@@ -148,7 +148,6 @@ pub inline fn Frames.add_square(
   proof squares.square_has_corners(outline, found.spans[track], 0)
   proof squares.square_has_corners(outline, found.spans[track], 1)
   proof squares.square_has_corners(outline, found.spans[track], 2)
-  prove survey.is_tame(path.key(split.edge(outline, 0)), found.spans[track])
   @squares.push(Square {
     x: found.xs[track],
     y: found.ys[track],
@@ -173,7 +172,6 @@ pub fn Frames.append(edit self, take more: Frames) {
 
   first = @size()
   for piece, frame in more.others {
-    invariant every other, _ in @others { other >= 0 }
     invariant every other in 0..first { @others.get(other) == (old @others).get(other) }
     invariant every other, moved in more.others {
       _rest.has(other) or @others.get(first + other) == moved

@@ -112,9 +112,6 @@ fn add_cards(edit cards: Cards, first_edge: Int, piece: Piece) {
   claim has_more_keys(cards.keys, old cards.keys, piece.outline.steps(), edges_per_piece)
 
   for side, edge in piece.edges {
-    invariant has_more_keys(cards.keys, old cards.keys, piece.outline.steps(), side)
-
-    proof path.keys_of_keys(edge.chain.steps())
     if edge.is_straight() {
       cards.add_straight(proof_only(path.key(edge.chain.steps())))
     } else {

@@ -25,10 +25,12 @@ pub type Solution {
   pub readonly outlines: ProofOnly<List<List<Step>>>,
   partners: ProofOnly<List<Int>>,
 }
+  // Each outline is a piece, and has one place.
   claim @placements.size == @outlines.size
   claim every outline in @outlines { split.is_piece(outline) }
   claim @areas.total == @outlines.sum(outline => path.area(outline))
   claim tiling.edges_fit(@board, tiling.laid_edges(@outlines, @placements), @partners)
+  // Nothing is missing, and nothing overlaps or sticks out.
   claim tiling.covers_board(@board, @outlines, @placements)
   claim @areas.total == @board.width * @board.height
 
@@ -133,7 +135,6 @@ inline fn part_is_against_mates(
   // A pair of mates only needs to be checked from one side.
   var chosen = [0; edges_at_once], count = 0
   for edge in first..min(first + edges_at_once, pieces.mates.size()) {
-    invariant 0 <= count <= edge - first
     invariant every at in 0..count { 0 <= chosen[at] < pieces.mates.size() }
     invariant every done in first..edge {
       pieces.mates.list()[done] > done or any at in 0..count { chosen[at] == done }
@@ -144,8 +145,6 @@ inline fn part_is_against_mates(
   }
 
   for at in 0..count {
-    invariant every done in 0..at { is_settled(board, pieces, placements, chosen[done]) }
-
     if at + 16 < count {
       later = owner(pieces.mates.of(chosen[at + 16]))
       pieces.frames.prefetch(later)

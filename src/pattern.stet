@@ -119,7 +119,6 @@ pub simd fn of_keys(keys: Bundle) -> Patterns {
   own_rows = seal.sealed_rows(keys)
   spec mate_rows = rows
   for index, own in own_rows {
-    invariant rows.size == mate_rows.size and index <= rows.size
     invariant every track in 0..tracks {
       spec key = keys.steps(track)
       has_compared(key, index, bundle.has(fronts, track), bundle.has(backs, track))
@@ -188,7 +187,6 @@ pub simd fn of_keys(keys: Bundle) -> Patterns {
     }
   } by {
     seal.ends_in_zeros(keys.steps(track), index)
-    seal.ends_in_zeros(path.mate_key(keys.steps(track)), index)
   }
 
   Patterns { rows, hashes, fronts, backs, keys: proof_only(keys) }
@@ -209,9 +207,5 @@ inline fn decided(
 
   less = bundle.tracks_where(track => own[track] < mates[track])
   greater = bundle.tracks_where(track => own[track] > mates[track])
-  proof bundle.sets_combine(less, backs)
-  proof bundle.sets_combine(greater, fronts)
-  proof bundle.sets_combine(fronts, less & ~backs)
-  proof bundle.sets_combine(backs, greater & ~fronts)
   (fronts | (less & ~backs), backs | (greater & ~fronts))
 }

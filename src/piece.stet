@@ -73,10 +73,8 @@ pub fn Piece.of(outline: Chain) -> Piece {
   proof split.first_corner(steps)
   var edges = List<Edge>(), start = walk.measure(laps.slice(0, corners[0])).end
   for side, corner in corners {
-    invariant edges.size == side and every done, edge in edges { edge.is_side_of(steps, done) }
     invariant start.x == split.x(steps, side % 4) and start.y == split.y(steps, side % 4)
 
-    proof split.edge_is_slice(steps, side)
     proof split.edges_join(steps, side)
     next_corner = if side + 1 < corners.size {
       corners[side + 1]

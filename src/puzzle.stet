@@ -52,9 +52,6 @@ pub fn encode(outlines: Outlines, edit text: List<u8>) {
     :bundled(chains, count) => encode_bundle(chains, count, edit text)
     :single(chain) => {
       digits = digits_of(chain.words)
-      prove every index in 0..chain.words.size {
-        spelling.is_field_of(field_in(digits, index), chain.steps(), index)
-      }
 
       encode_line(chain.size, digits, 1, proof_only(chain.steps()), edit text)
     }
@@ -71,16 +68,12 @@ simd fn encode_bundle(chains: Bundle, count: Int, edit text: List<u8>) {
   claim has_added(text, old text, range_list(0, count).map(track => chains.steps(track)))
 
   digits = digits_of_rows(chains.rows)
-  proof unfold spelling.outlines_in(text[text.size..])
   for track in 0..count {
-    invariant has_added(text, old text, range_list(0, track).map(done => chains.steps(done)))
-
     own = digits.bytes[min(track * digits_per_word, digits.size)..]
     prove every index in 0..chain.words_for(chains.sizes[track]) {
       spelling.is_field_of(field_in(own, index * tracks), chains.steps(track), index)
     } by {
       prove field_in(own, index * tracks) == field_in(digits, index * tracks + track)
-      prove spelling.is_field(field_in(digits, index * tracks + track), chains.rows[index][track])
     }
 
     spec earlier = text
@@ -92,8 +85,6 @@ simd fn encode_bundle(chains: Bundle, count: Int, edit text: List<u8>) {
       range_list(0, track).map(done => chains.steps(done)),
       [chains.steps(track)],
     )
-    prove range_list(0, track + 1).map(done => chains.steps(done))
-      == range_list(0, track).map(done => chains.steps(done)) + [chains.steps(track)]
   }
 }
 
@@ -113,25 +104,13 @@ inline fn digits_of_rows(rows: [Words]) -> Text {
       has_le64(bytes, 8 * at, rows[at / tracks][at % tracks].swap_bytes())
     }
 
-    spec earlier = bytes
     bytes.put_le64s(row, steps => steps.swap_bytes())
-    prove every at, byte in earlier { bytes[at] == byte }
     prove every at in index * tracks..(index + 1) * tracks {
       has_le64(bytes, 8 * at, row[at % tracks].swap_bytes())
-    } by {
-      prove has_le64(bytes[earlier.size..], 8 * (at % tracks), row[at % tracks].swap_bytes())
     }
   }
 
   digits = hex(bytes)
-  prove every index, row in rows {
-    every track in 0..tracks {
-      spelling.is_field(field_in(digits, index * tracks + track), row[track])
-    }
-  } by {
-    spelling.swapped_is_big_endian(bytes, 8 * (index * tracks + track), row[track])
-    spelling.field_is_word(digits, bytes, index * tracks + track, row[track])
-  }
 
   digits
 }
@@ -143,10 +122,6 @@ fn digits_of(words: [u64]) -> Text {
   var bytes = List<u8>()
   bytes.put_le64s(words, steps => steps.swap_bytes())
   digits = hex(bytes)
-  prove every index, steps in words { spelling.is_field(field_in(digits, index), steps) } by {
-    spelling.swapped_is_big_endian(bytes, 8 * index, steps)
-    spelling.field_is_word(digits, bytes, index, steps)
-  }
 
   digits
 }
@@ -183,11 +158,9 @@ inline fn encode_line(
   text.extend_number(size, 10)
   start = text.size
   count = chain.words_for(size)
-  spec with_size = text
   text.grow_by(count * bytes_per_word + 1, ' ')
   spread_digits(digits, stride, count, edit text[start..])
   text[text.size - 1] = '\n'
-  prove text[..start] == with_size
   proof written_line_spells(old text, text, start, digits, stride, steps)
 }
 
@@ -197,9 +170,6 @@ inline fn spread_digits(digits: [u8], stride: Size, count: Size, edit line: [u8]
   claim has_fields(line, 0, digits, 0, stride, count)
 
   for index in 0..count {
-    invariant has_fields(line, 0, digits, 0, stride, index)
-    invariant every at in index * bytes_per_word..line.size { line[at] == ' ' }
-
     line.chunk(index, bytes_per_word)[1..].copy_from(digits.chunk(index * stride, digits_per_word))
   }
 }
@@ -252,7 +222,6 @@ inline fn decode_run(text: [u8]) -> Run {
   run = decode_bundle(text)
   if run.count > 0 { return run }
   end = text.find_or_end('\n')
-  proof spelling.first_line(text, end)
   Run { outlines: :single(decode_outline(text[..end])), count: 1, size: min(end + 1, text.size) }
 }
 
@@ -266,7 +235,6 @@ simd fn decode_bundle(text: [u8]) -> Run {
   spec var firsts: [Int] = []
   while count < tracks and plain_line(text[starts[count]..]) is some(line) {
     invariant 0 <= count <= tracks and firsts.size == count and starts[0] == 0
-    invariant digits.size % (tracks * digits_per_word) == 0
     invariant every track in 0..tracks {
       sizes[track] >= 0 and chain.words_for(sizes[track]) * tracks * digits_per_word <= digits.size
     }
@@ -289,7 +257,6 @@ simd fn decode_bundle(text: [u8]) -> Run {
 
     if not is_spaced { break }
 
-    proof line_moves(text, starts[count], line.first, line.size, line.steps, digits, count)
     sizes[count] = i16(line.steps)
     starts[count + 1] = starts[count] + line.size
     spec firsts = firsts + [first]
@@ -328,22 +295,9 @@ inline fn rows_of(bytes: [u8]) -> List<Words> {
 
   var rows = List.filled(bytes.size / (8 * tracks), no_words)
   for index, edit row in rows {
-    invariant rows.size == bytes.size / (8 * tracks)
-    invariant every done in 0..index { is_row_of(rows[done], bytes, done) }
-
     row_bytes = bytes.chunk(index, 8 * tracks)
     var steps = no_words
-    for track in 0..tracks {
-      invariant every done in 0..track {
-        steps[done]
-          == big_endian(bytes[8 * (index * tracks + done)..8 * (index * tracks + done) + 8])
-      }
-
-      prove row_bytes[8 * track..8 * track + 8]
-        == bytes[8 * (index * tracks + track)..8 * (index * tracks + track) + 8]
-      proof loads_64(row_bytes, 8 * track)
-      steps[track] = row_bytes.load_be64(8 * track)
-    }
+    for track in 0..tracks { steps[track] = row_bytes.load_be64(8 * track) }
 
     row = steps
   }
@@ -376,11 +330,6 @@ inline fn gather_digits(fields: [u8], words: Size, track: Int, edit digits: [u8]
 
   var not_spaces: u8 = 0
   for index in 0..words {
-    invariant not_spaces != 0 or has_fields(fields, 0, digits, track, tracks, index)
-    invariant every at, digit in digits {
-      at / digits_per_word % tracks == track or digit == (old digits)[at]
-    }
-
     field = fields.chunk(index, bytes_per_word)
     not_spaces |= field[0] ^ ' '
     digits.chunk(index * tracks + track, digits_per_word).copy_from(field[1..])
@@ -402,10 +351,6 @@ inline fn plain_line(text: [u8]) -> Line? {
 
   var steps = 0, at = 0
   while text.get(at) is some(digit) and digit.is_digit() {
-    invariant 0 <= at <= text.size and steps == value_of_digits(text[0..at], 10)
-    invariant every done in 0..at { '0' <= text[done] <= '9' }
-
-    prove text[0..at + 1][..at] == text[0..at]
     steps = 10 * steps + (digit - '0')
     if steps > bundle.max_steps { return none }
     at += 1
@@ -446,7 +391,6 @@ fn decode_word(digits: [u8]) -> u64? {
   if digits.size != digits_per_word { return none }
   high = try digits[..8].parse_digits(16)
   low = try digits[8..].parse_digits(16)
-  proof spelling.digits_join(digits, 8, 8)
   prove digits[..16] == digits and digits[8..16] == digits[8..]
   (u64(high) << 32) | u64(low)
 }

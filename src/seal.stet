@@ -55,8 +55,6 @@ pub inline fn size_of(words: [u64]) -> Size {
     last -= 1
   }
 
-  proof unfold size_in(words, last + 1) 3
-
   // It's a toss-up which of the last two words has the seal, so that isn't left to a branch.
   last -= Int(words[last] == 0)
   last * lanes + words[last].bit_width() / 2
@@ -81,7 +79,6 @@ pub simd fn sealed_rows(take chains: Bundle) -> List<Words> {
   rows.grow_to(words_for(bundle.longest(sizes)), no_words)
   spec unsealed = rows
   for index, edit row in rows {
-    invariant rows.size == unsealed.size
     invariant every other in 0..rows.size {
       every track in 0..tracks {
         rows[other][track]
@@ -131,11 +128,6 @@ pub simd fn unsealed_rows(take rows: List<Words>) -> Bundle {
     }
 
     for track in 0..tracks {
-      invariant every other in 0..tracks {
-        last_indexes[other] * lanes + last_words[other].bit_width() / 2
-          == size_in(track_of(rows, other), index + Int(other < track))
-      }
-
       last_words[track] = if row[track] == 0 { last_words[track] } else { row[track] }
       last_indexes[track] = if row[track] == 0 { last_indexes[track] } else { index }
     }

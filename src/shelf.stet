@@ -49,14 +49,7 @@ pub fn Shelf.put(edit self, at: Int, chain: Chain) {
   proof seal.padding_keeps_steps(words, place_in(@words, @stride, at))
   prove every other in 0..@size {
     other == at or place_in(@words, @stride, other) == place_in(earlier, @stride, other)
-  } by {
-    are_in_order(min(at, other), max(at, other), @stride)
   }
-}
-
-proof fn are_in_order(earlier: Int, later: Int, stride: Int) {
-  require 0 <= earlier < later, stride >= 0
-  claim 0 <= earlier * stride and earlier * stride + stride <= later * stride
 }
 
 pub fn Shelf.push(edit self, chain: Chain) {
@@ -65,11 +58,6 @@ pub fn Shelf.push(edit self, chain: Chain) {
 
   @words.grow_by(@stride, 0)
   @size += 1
-  prove every at in 0..old @size {
-    place_in(@words, @stride, at) == place_in(old @words, @stride, at)
-  } by {
-    are_in_order(at, old @size, @stride)
-  }
 
   @put(@size - 1, chain)
 }
@@ -83,22 +71,9 @@ pub fn Shelf.append(edit self, take more: Shelf, final_size: Size) {
 
   if more.stride > @stride { @widen(more.stride) }
   if more.stride < @stride { more.widen(@stride) }
-  spec (earlier, first) = (@words, @size)
   @words.reserve_exact(max(final_size - @size, 0) * @stride)
   @words.extend(more.words)
   @size += more.size
-  prove every at in 0..first {
-    place_in(@words, @stride, at) == place_in(earlier, @stride, at)
-  } by {
-    are_in_order(at, first, @stride)
-  }
-
-  prove every at in first..@size {
-    place_in(@words, @stride, at) == place_in(more.words, @stride, at - first)
-  } by {
-    are_in_order(at - first, more.size, @stride)
-    prove at * @stride == earlier.size + (at - first) * @stride
-  }
 }
 
 // Fills an empty place with the chain of `size` steps in one track of some sealed rows.
@@ -122,24 +97,13 @@ fn Shelf.widen(edit self, stride: Stride) {
   @words.grow_to(@size * stride, 0)
   if @stride > 0 {
     for at in reverse 0..@size {
-      invariant @words.size == @size * stride and 0 <= at * narrow <= given.size
       invariant every index in 0..at * narrow { @words[index] == given[index] }
       invariant every moved in at..@size {
         seal.is_padded(place_in(given, narrow, moved), place_in(@words, stride, moved))
       }
 
-      spec earlier = @words
-      proof are_in_order(at, @size, narrow)
-      proof are_in_order(at, @size, stride)
-      prove at * narrow <= at * stride
       @words.copy_items(at * @stride, at * stride, @stride)
       @words.chunk(at, stride)[@stride..].fill(0)
-      prove seal.is_padded(place_in(given, narrow, at), place_in(@words, stride, at))
-      prove every moved in at + 1..@size {
-        place_in(@words, stride, moved) == place_in(earlier, stride, moved)
-      } by {
-        are_in_order(at, moved, stride)
-      }
     }
   }
 
@@ -176,22 +140,12 @@ pub simd fn Shelf.bundle(self, places: Places) -> Bundle {
 
   var rows = List.filled(@stride, no_words)
   for index, edit row in rows {
-    invariant rows.size == @stride
     invariant every done in 0..index {
       every track in 0..tracks { @words.get(places.starts[track] + done) == rows[done][track] }
     }
 
     words = @words[index..]
     for track in 0..tracks { row[track] = words[places.starts[track]] }
-  }
-
-  prove every track in 0..tracks {
-    every at in 0..@size {
-      not @is_place(places, track, at)
-        or seal.track_of(rows, track) == place_in(@words, @stride, at)
-    }
-  } by {
-    are_in_order(at, @size, @stride)
   }
 
   seal.unsealed_rows(rows)

@@ -45,12 +45,6 @@ pub proof fn lines_join(first: [u8], second: [u8]) {
 
   if first.size > 0 {
     spec end = line_end(first)
-    first_line(first, end)
-    first_line(first + second, end)
-    prove (first + second)[..end] == first[..end]
-      and (first + second)[end + 1..] == first[end + 1..] + second
     lines_join(first[end + 1..], second)
-  } else {
-    prove first + second == second
   }
 }

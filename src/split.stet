@@ -77,11 +77,6 @@ pub proof fn edges_make_up_outline(outline: [Step]) {
   claim 0 <= corner(outline, 0) <= outline.size
   claim edge(outline, 0) + edge(outline, 1) + edge(outline, 2) + edge(outline, 3)
     == path.restarted(outline, corner(outline, 0))
-
-  edge_is_slice(outline, 0)
-  edge_is_slice(outline, 1)
-  edge_is_slice(outline, 2)
-  edge_is_slice(outline, 3)
 }
 
 // Each edge ends where the next one starts, and that turns right.
@@ -96,10 +91,6 @@ pub proof fn edges_join(outline: [Step], side: Int) {
   claim y(outline, next) == y(outline, side) + path.y_after(steps, steps.size)
 
   edge_is_slice(outline, side)
-  turns_right(outline, side)
   path.moves_alike(laps(outline), corner(outline, side), steps, steps.size, 0)
   one_lap_later(outline, corner(outline, 0))
-  unfold x(outline, next)
-  unfold y(outline, next)
-  cases side
 }

@@ -77,7 +77,6 @@ pub simd fn of(outlines: Bundle) -> Squares {
         and areas[track] == path.area(outline)
     }
   } by {
-    prove is_square(outlines.steps(track), spans[track])
     square_has_area(outlines.steps(track), spans[track])
     square_keeps_apart(outlines.steps(track), spans[track])
   }
@@ -88,7 +87,6 @@ pub simd fn of(outlines: Bundle) -> Squares {
 
 inline fn narrowed(set: TrackSet, is_kept: fn(Int) -> Bool) -> TrackSet {
   kept = bundle.tracks_where(is_kept)
-  proof bundle.sets_combine(set, kept)
   set & kept
 }
 
@@ -323,10 +321,6 @@ inline fn ends_of(chains: Bundle) -> (Counts, Counts) {
 
   var norths = zeros, souths = zeros, wests = zeros
   for index, row in chains.rows {
-    invariant every track in 0..tracks {
-      are_counted(chains.rows, track, index * lanes, norths[track], souths[track], wests[track])
-    }
-
     for track in 0..tracks {
       invariant every other in 0..tracks {
         are_counted(

@@ -130,7 +130,6 @@ fn examine(text: [u8], keeps_outlines: Bool) -> Loaded {
     return :bad(error)
   }
 
-  proof unfold spelling.outlines_in(text[text.size..])
   :examined(batch)
 }
 

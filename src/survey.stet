@@ -102,7 +102,6 @@ pub simd fn of(edges: Bundle) -> Survey {
   var difference = [Code.max_value(); tracks]
 
   for group in 0..groups {
-    invariant pairs.size == 4 * groups
     invariant every track in 0..tracks {
       spec own = edges.steps(track)
       areas[track] == code_area(own, 4 * group)
@@ -118,8 +117,6 @@ pub simd fn of(edges: Bundle) -> Survey {
           difference[track],
         )
     }
-
-    invariant every at in 0..4 * group { is_pair_of(pairs[at], edges, at) }
 
     row = edges.rows[group / 4]
     var steps = [u16(0); tracks]
@@ -295,7 +292,6 @@ inline fn compare_all(pairs: [Pair], edit difference: Codes) {
   var differences = [difference, difference], rest = pairs
   spec var done = 0
   while rest.size >= 4 {
-    invariant 0 <= done <= pairs.size and rest == pairs[done..]
     invariant every track in 0..tracks {
       if is_clear(differences, track) {
         difference[track] != 0 and have_differed(pairs, done, track)

@@ -1,3 +1,4 @@
+// What cells and heads stand for, and why each lookup leaves the mates in pairs.
 part of catalog
 
 spec fn is_set(head: u64, flag: u64) -> Bool { head & flag != 0 }
@@ -173,23 +174,14 @@ proof fn same_pattern(
   require has_parts(wanted, 0, key), wanted.size == cells_for(key)
   claim is_pattern_of(cells, place, keys, key)
 
-  prove every at in 0..wanted.size { is_alike(cells[place + at], wanted[at]) } by {
-    prove cells[place..][at] == cells[place + at]
-  }
-
-  prove is_alike(cells[place], wanted[0]) and is_part(wanted[0], key, 0)
-  prove is_kept(cells, place, found, keys)
-
   spec other = keys[edge_of(cells[place].head)]
   spec last = min(cells_for(key), cells_for(other)) - 1
   prove is_part(cells[place + last], other, last) and is_part(wanted[last], key, last)
-  prove cells_for(key) == cells_for(other)
   prove every index in 0..words_per_cell * wanted.size {
     seal.word_of(pattern.steps_of(other), index) == seal.word_of(pattern.steps_of(key), index)
   } by {
     spec (part, at) = (index / words_per_cell, index % words_per_cell)
     prove is_part(cells[place + part], other, part) and is_part(wanted[part], key, part)
-    prove cells[place + part].words[at] == wanted[part].words[at]
   }
 
   seal.equal_by_words(pattern.steps_of(other), pattern.steps_of(key), words_per_cell * wanted.size)
@@ -219,14 +211,6 @@ proof fn one_more_is_kept(
 
   spec next = found.with_item_at(edge, mate)
   claim come_in_pairs(next, keys) and are_kept(now, next, keys)
-
-  prove has_parts(now, was.size, keys[edge])
-  prove every at in was.size + 1..now.size { not is_start(now[at]) }
-  prove every place, cell in was {
-    not is_start(cell) or (is_kept(now, place, next, keys) and edge_of(cell.head) != edge)
-  } by {
-    prove is_kept(was, place, found, keys)
-  }
 }
 
 proof fn one_more_pair(
@@ -257,7 +241,6 @@ proof fn one_more_pair(
   prove is_kept(was, place, found, keys)
   flags_of_meeting(kept, kept)
   prove path.mate_key(path.mate_key(keys[edge])) == keys[edge]
-  prove path.mate_key(path.mate_key(keys[first])) == keys[first]
   prove keys[edge] == path.mate_key(keys[first]) and keys[first] == path.mate_key(keys[edge])
   prove every at, cell in now {
     is_alike(cell, was[at]) and edge_of(cell.head) == edge_of(was[at].head)
@@ -265,6 +248,5 @@ proof fn one_more_pair(
 
   prove every at, cell in now { not is_start(cell) or is_kept(now, at, next, keys) } by {
     prove is_kept(was, at, found, keys)
-    prove at == place or edge_of(was[at].head) != first
   }
 }

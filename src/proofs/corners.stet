@@ -1,3 +1,4 @@
+// Why the corners and offsets that are found 32 at a time are those of each outline.
 part of squares
 
 spec fn has_lane(starts: u32, lane: Int) -> Bool {
@@ -90,7 +91,6 @@ proof fn row_has_corners(rows: [bundle.Words], track: Int, index: Int, size: i16
     }
 
     word.corner_spelled_out(window, 0)
-    unfold is_corner_in(rows, track, at)
   }
 }
 
@@ -117,11 +117,6 @@ proof fn one_more_row(
 
   claim count + found > 4
     or are_last_corners(now, track, count + found, rows, min(size, (index + 1) * lanes))
-
-  if found == 1 {
-    prove is_corner_in(rows, track, index * lanes + position)
-      and index * lanes + position < size + shoulder
-  }
 }
 
 spec fn is_lap_of(laps: Bundle, outlines: Bundle, track: Int) -> Bool {
@@ -155,24 +150,13 @@ proof fn found_corners_split(laps: Bundle, outlines: Bundle, track: Int, corners
   claim splits_at(outline, laps.steps(track), a, b, c, d)
 
   prove is_corner_in(laps.rows, track, a) and is_corner_in(laps.rows, track, b)
-  prove is_corner_in(laps.rows, track, c) and is_corner_in(laps.rows, track, d)
-  prove a + shoulder <= b and b + shoulder <= c by {
-    unfold is_corner_in(laps.rows, track, a)
-    unfold is_corner_in(laps.rows, track, b)
-    unfold is_corner_in(laps.rows, track, c)
-    cases b - a < 2, b - a < 3, c - b < 2, c - b < 3
-  }
 
   prove every at in 0..outline.size + overlap {
     bundle.step_in(laps.rows, track, at) == split.laps(outline)[at]
-  } by {
-    prove bundle.step_in(laps.rows, track, at) == laps.steps(track)[at]
   }
 
   prove every at in shoulder..outline.size + shoulder {
     is_corner_in(laps.rows, track, at) == path.is_corner(split.laps(outline), at)
-  } by {
-    unfold is_corner_in(laps.rows, track, at)
   }
 
   spec found: [Int] = [a, b, c, d]
@@ -191,17 +175,7 @@ proof fn lap_splits(outline: [Step], lap: [Step], a: Int, b: Int, c: Int, d: Int
   require split.corners(outline) == [a, b, c, d]
   claim splits_at(outline, lap, a, b, c, d)
 
-  split.edge_is_slice(outline, 0)
-  split.edge_is_slice(outline, 1)
-  split.edge_is_slice(outline, 2)
-  split.edge_is_slice(outline, 3)
   split.first_corner(outline)
-  prove shoulder <= a < b < c < d < outline.size + shoulder
-  prove lap[0..a] == split.laps(outline)[0..a]
-  prove split.edge(outline, 0) == lap[a..b]
-  prove split.edge(outline, 1) == lap[b..c]
-  prove split.edge(outline, 2) == lap[c..d]
-  prove split.edge(outline, 3) == lap[d..outline.size + shoulder] + lap[shoulder..a]
 }
 
 spec fn count_in(rows: [bundle.Words], track: Int, step: Step, end: Int) -> Int {

@@ -83,7 +83,6 @@ proof fn piece_is_loop(outline: [Step], placement: Placement) {
   prove every later in 0..outline.size {
     every earlier in 0..later { not path.is_same_point(laid.steps, earlier, later) }
   } by {
-    prove not path.is_same_point(outline, earlier, later)
     path.moves_alike(laid.steps, 0, outline, earlier, placement.turns)
     path.moves_alike(laid.steps, 0, outline, later, placement.turns)
   }
@@ -95,11 +94,7 @@ proof fn runs_alike(whole: Laid, start: Int, part: Laid, count: Int, gauge: Gaug
   claim whole.up_to(start + count, gauge) == whole.up_to(start, gauge) + part.up_to(count, gauge)
   claim whole.is_at(start + count, part.x_after(count), part.y_after(count))
 
-  if count > 0 {
-    runs_alike(whole, start, part, count - 1, gauge)
-    one_more_reading(whole, start + count - 1, gauge)
-    one_more_reading(part, count - 1, gauge)
-  }
+  if count > 0 { runs_alike(whole, start, part, count - 1, gauge) }
 }
 
 // An edge is a stretch of two laps of its piece.
@@ -120,10 +115,7 @@ proof fn edge_is_on_laps(
   claim laps.up_to(split.corner(outline, side + 1), gauge)
     == laps.up_to(start, gauge) + edge.total(gauge)
 
-  split.edge_is_slice(outline, side)
   path.moves_alike(laps.steps, 0, split.laps(outline), start, placements[number / 4].turns)
-  unfold split.x(outline, side)
-  unfold split.y(outline, side)
   runs_alike(laps, start, edge, edge.steps.size, gauge)
 }
 
@@ -164,9 +156,7 @@ proof fn pieces_are_their_edges(
     edge_is_on_laps(outlines, placements, 4 * count - 3, gauge)
     edge_is_on_laps(outlines, placements, 4 * count - 2, gauge)
     edge_is_on_laps(outlines, placements, 4 * count - 1, gauge)
-    split.edge_is_slice(outline, 0)
     laps_repeat(outline, placements[count - 1], split.corner(outline, 0), gauge)
-    unfold over_edges(edges, partners, 4 * count, 0, gauge) 4
   }
 }
 
@@ -178,9 +168,6 @@ proof fn way_back_cancels(edge: Laid, other: Laid, count: Int, gauge: Gauge) {
   if count > 0 {
     way_back_cancels(edge, other, count - 1, gauge)
     path.walks_back(edge.steps, count - 1)
-    one_more_reading(other, count - 1, gauge)
-    one_more_reading(edge, edge.steps.size - count, gauge)
-    cases edge.steps[edge.steps.size - count]
   }
 }
 
@@ -248,14 +235,6 @@ proof fn rim_edge_agrees(board: Board, edge: Laid, count: Int, first: Gauge, sec
   if count > 0 {
     rim_edge_agrees(board, edge, count - 1, first, second)
     path.goes_straight(edge.steps, count - 1)
-    one_more_reading(edge, count - 1, first)
-    one_more_reading(edge, count - 1, second)
-    prove is_rim_step(
-      board,
-      edge.x_after(count - 1),
-      edge.y_after(count - 1),
-      edge.steps[count - 1],
-    )
   }
 }
 
@@ -433,13 +412,7 @@ proof fn winds_once_around_board(
   totals_add_up(outlines, placements, outlines.size, x, y)
   totals_agree(board, outlines, placements, partners, :area, :box(0, board.width, 0, board.height))
   box_winds_evenly(board, outlines, placements, partners, 0, board.width, 0, board.height)
-  is_one(total_winding(outlines, placements, 0, 0), board.width * board.height)
   winds_evenly(board, outlines, placements, partners, x, y)
-}
-
-proof fn is_one(times: Int, area: Int) {
-  require area > 0, times * area == area
-  claim times == 1
 }
 
 proof fn windings_are_layers(
@@ -504,7 +477,6 @@ proof fn piece_is_on_right(outlines: [List<Step>], placements: [Placement], numb
   piece_is_loop(outlines[number / 4], placements[number / 4])
   edge_is_on_laps(outlines, placements, number, :area)
   laps_repeat(outlines[number / 4], placements[number / 4], at, :area)
-  prove laid.steps[at] == edge.start().heading
   winds_once(laid, 0, 0)
   same_all_round(laid, at)
 }
@@ -527,7 +499,6 @@ proof fn starts_differ(
   piece_is_on_right(outlines, placements, later)
   spec outline = outlines[later / 4]
   if earlier / 4 == later / 4 {
-    split.corners_are_apart(outline, earlier % 4, later % 4)
     points_differ(
       laid_piece(outline, placements[later / 4]),
       start_of(outline, earlier % 4),

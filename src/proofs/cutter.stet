@@ -1,14 +1,5 @@
+// Words and lemmas for the proofs about a cut.
 part of cutter
-
-proof fn edge_is_numbered(grid: Grid, column: Int, row: Int, side: Int) {
-  require grid.has(column, row)
-  claim 0 <= grid.edge_of(column, row, side) <= grid.rim()
-
-  unfold grid.edge_of(column, row, side)
-  prove row * grid.columns <= (grid.rows - 1) * grid.columns
-  prove 0 <= row * (grid.columns - 1) <= (grid.rows - 1) * (grid.columns - 1)
-  prove row + 1 == grid.rows or row * grid.columns <= (grid.rows - 2) * grid.columns
-}
 
 spec fn is_sound(deal: Deal, grid: Grid, drawn: Shelf) -> Bool {
   grid.has(deal.column, deal.row)
@@ -25,25 +16,11 @@ spec fn is_scrambled(deal: Deal, given: Deal) -> Bool {
   deal.column == given.column and deal.row == given.row and deal.twist / 4 < given.twist
 }
 
-proof fn cell_of_number(grid: Grid, column: Int, row: Int, at: Int) {
-  require 0 <= column < grid.columns,
-    row >= 0,
-    row * grid.columns + column == at,
-    at < grid.columns * grid.rows
-  claim row < grid.rows and at % grid.columns == column and at / grid.columns == row
-}
-
 proof fn laid_out_deals_are_cells(deals: [Deal], grid: Grid, drawn: Shelf) {
   require deals.size == grid.columns * grid.rows
   require every at, deal in deals { is_laid_out(deal, grid, drawn, at) }
   claim deals.map(deal => deal.cell()) == grid.cells()
   claim every deal in deals { deal.row < grid.rows }
-
-  prove every at, deal in deals {
-    deal.row < grid.rows and deal.cell() == (at % grid.columns, at / grid.columns)
-  } by {
-    cell_of_number(grid, deal.column, deal.row, at)
-  }
 }
 
 // A plan has what its deals need.
@@ -81,11 +58,5 @@ proof fn batches_add_up(all: [List<Step>], size: Int, areas: [Int?], count: Int)
     areas[..count].sum(area => area else 0),
   )
 
-  if count > 0 {
-    batches_add_up(all, size, areas, count - 1)
-    spec start = (count - 1) * size
-    prove areas[count - 1] is not none and start <= all.size
-    prove all[..min(start + size, all.size)]
-      == all[..start] + all[start..min(start + size, all.size)]
-  }
+  if count > 0 { batches_add_up(all, size, areas, count - 1) }
 }

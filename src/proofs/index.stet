@@ -1,3 +1,4 @@
+// Why a search of the index doesn't miss a number.
 part of index
 
 // A search that starts at `from` comes to `bucket` before it comes to `to`.
@@ -60,13 +61,10 @@ proof fn slot_keeps_number(hash: u64, mask: Mask, number: Int) {
   claim slot == tag | u32(1 + number % mask) and slot != 0
   claim slot & mask == 1 + number % mask and (slot ^ tag) -% 1 < mask
 
-  unfold slot_for(hash, mask, number)
   slot_splits(hash, mask, u32(1 + number % mask))
 }
 
 proof fn none_in_between(number: Int, mask: Int, laps: Int) {
   require number >= 0, mask > 0
   claim number <= number % mask + laps * mask or number >= number % mask + laps * mask + mask
-
-  cases number / mask <= laps
 }

@@ -1,3 +1,4 @@
+// Why comparing the ends of edges is enough, given what's known of their mates.
 part of layout
 
 spec fn is_ready(pieces: Pieces, placements: [Placement]) -> Bool {
@@ -51,19 +52,12 @@ proof fn mates_lie_against(
   spec last = first.size - 1
   prove every at in 0..first.size {
     (second[at] - second[0] + 4) % 4 == (first[last - at] - first[last] + 4) % 4
-  } by {
-    prove path.key(second)[at] == path.mate_key(path.key(first))[at]
-    cases first[0], first[last], first[last - at]
   }
 }
 
 proof fn stays_straight(steps: [Step], turns: word.Turns) {
   require path.is_straight(path.key(steps))
   claim path.is_straight(path.turned(steps, turns))
-
-  prove every at in 0..steps.size { steps[at] == steps[0] } by {
-    prove path.key(steps)[at] == path.key(steps)[0]
-  }
 }
 
 // What an edge's mate says about its steps.
@@ -92,7 +86,6 @@ proof fn edge_fits(board: Board, pieces: Pieces, placements: [Placement], number
 
   if edge.mate >= 0 {
     spec mates = split.edge(pieces.given[edge.mate / 4], edge.mate % 4)
-    prove pieces.keys[edge.mate] == path.key(mates)
     mates_lie_against(own, mates, placements[number / 4].turns, placements[edge.mate / 4].turns)
   }
 }
@@ -107,8 +100,6 @@ proof fn settled_edges_fit(board: Board, pieces: Pieces, placements: [Placement]
   prove every number, mate in pieces.mates.list() {
     mate < 0 or tiling.lies_against(laid[number], laid[mate])
   } by {
-    prove is_settled(board, pieces, placements, number)
-      and is_settled(board, pieces, placements, mate)
     if mate > number { tiling.lies_both_ways(laid[mate], laid[number]) }
   }
 }
@@ -162,8 +153,6 @@ proof fn found_edge_fits(
   if edges[number].mate == straight {
     path.goes_straight(first.steps, first.steps.size)
     path.goes_straight(second.steps, second.steps.size)
-    prove first.steps.size == second.steps.size
-    prove second.steps == path.backwards(first.steps)
   }
 
   tiling.lies_both_ways(first, second)
@@ -188,6 +177,5 @@ proof fn searched_edges_fit(board: Board, pieces: Pieces, placements: [Placement
       or (partner_of(edges, partner) == number and tiling.lies_against(laid[number], laid[partner]))
   } by {
     found_edge_fits(board, pieces, placements, edges, number, partner)
-    prove edges[partner_of(edges, partner)].start == edges[number].start
   }
 }

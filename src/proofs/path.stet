@@ -1,3 +1,4 @@
+// Lemmas about walking a path, turned, shifted or backwards.
 part of path
 
 pub proof fn one_more_step(steps: [Step], at: Int) {
@@ -24,11 +25,7 @@ pub proof fn moves_alike(whole: [Step], start: Int, part: [Step], count: Int, tu
   claim x_after(whole, start + count) == x_after(whole, start) + turned_x(x, y, turns)
   claim y_after(whole, start + count) == y_after(whole, start) + turned_y(x, y, turns)
 
-  if count > 0 {
-    moves_alike(whole, start, part, count - 1, turns)
-    one_more_step(whole, start + count - 1)
-    one_more_step(part, count - 1)
-  }
+  if count > 0 { moves_alike(whole, start, part, count - 1, turns) }
 }
 
 pub proof fn sweeps_alike(whole: [Step], start: Int, part: [Step], count: Int, turns: Turns) {
@@ -47,8 +44,6 @@ pub proof fn sweeps_alike(whole: [Step], start: Int, part: [Step], count: Int, t
     sweeps_alike(whole, start, part, count - 1, turns)
     moves_alike(whole, start, part, count - 1, turns)
     one_more_step(whole, start + count - 1)
-    one_more_step(part, count - 1)
-    cases turns, part[count - 1]
   }
 }
 
@@ -81,11 +76,7 @@ pub proof fn walks_back(steps: [Step], count: Int) {
   claim y_after(backwards(steps), count)
     == y_after(steps, steps.size - count) - y_after(steps, steps.size)
 
-  if count > 0 {
-    walks_back(steps, count - 1)
-    one_more_step(backwards(steps), count - 1)
-    one_more_step(steps, steps.size - count)
-  }
+  if count > 0 { walks_back(steps, count - 1) }
 }
 
 pub proof fn goes_straight(steps: [Step], count: Int) {

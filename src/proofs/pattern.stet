@@ -1,3 +1,4 @@
+// Why an edge and its mate have one pattern, and one hash.
 part of pattern
 
 spec fn agree_before(first: [Step], second: [Step], count: Int) -> Bool {
@@ -39,7 +40,6 @@ proof fn decided_at(key: [Step], index: Int) {
     }
   }
 
-  unfold side_of(key)
   if index * lanes > key.size and agree_before(key, mate_key, index) {
     seal.equal_by_words(key, mate_key, index)
   }
@@ -58,8 +58,6 @@ proof fn compares_on(key: [Step], index: Int, is_front: Bool, is_back: Bool) {
   spec is_now_front = is_front or (not is_back and own < mates)
   claim has_compared(key, index + 1, is_now_front, is_back or (not is_front and own > mates))
   claim seal.word_of(steps_of(key), index) == if is_now_front { own } else { mates }
-
-  decided_at(key, index)
 }
 
 spec fn hash_of_words(words: [u64], count: Int) -> u64 {
@@ -89,8 +87,6 @@ proof fn zeros_add_nothing(key: [Step], count: Int) {
   if key.size < (count - 1) * lanes {
     zeros_add_nothing(key, count - 1)
     seal.ends_in_zeros(steps_of(key), count - 1)
-  } else {
-    unfold hash_of(key)
   }
 }
 
@@ -112,6 +108,4 @@ pub proof fn mates_hash_alike(key: [Step]) {
   decided_at(key, at)
   decided_at(mate_key, at)
   prove steps_of(mate_key) == steps_of(key)
-  unfold hash_of(key)
-  unfold hash_of(mate_key)
 }

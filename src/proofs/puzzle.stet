@@ -1,3 +1,4 @@
+// Why the lines that are written and read 32 at a time mean what single ones do.
 part of puzzle
 
 spec fn field_in(digits: [u8], index: Int) -> [u8] {
@@ -57,8 +58,6 @@ proof fn additions_join(
   require has_added(second, first, earlier), has_added(third, second, later)
   claim has_added(third, first, earlier + later)
 
-  prove third[first.size..] == second[first.size..] + third[second.size..]
-
   spelling.lines_join(second[first.size..], third[second.size..])
 }
 
@@ -83,18 +82,6 @@ proof fn line_spells(
   claim spelling.spells(text[start..end], [steps])
 
   spec line = text[start..end]
-  prove line[..first - start] == text[start..first]
-  prove every index in 0..count {
-    line[first - start + 17 * index] == ' '
-      and spelling.is_field_of(
-        line[first - start + 17 * index + 1..first - start + 17 * index + 17],
-        steps,
-        index,
-      )
-  } by {
-    prove line[first - start + 17 * index + 1..first - start + 17 * index + 17]
-      == text[first + 17 * index + 1..first + 17 * index + 17]
-  }
 
   spelling.plain_line_spells(line, first - start, steps)
 }
@@ -121,13 +108,6 @@ proof fn written_line_spells(
 
   claim has_added(text, was, [steps])
 
-  prove text[was.size..first] == signed_decimal(steps.size) and text[..was.size] == was
-  number_reads_back(steps.size, 0)
-  decimal_back(steps.size)
-  prove every at in was.size..first { '0' <= text[at] <= '9' } by {
-    prove text[at] == signed_decimal(steps.size)[at - was.size]
-  }
-
   line_spells(text, was.size, first, text.size, digits, 0, stride, steps)
 }
 
@@ -145,47 +125,6 @@ proof fn fields_stay(
     has_fields(text, first, was, track, tracks, count)
   require every at, digit in was { at / digits_per_word % tracks == changed or now[at] == digit }
   claim has_fields(text, first, now, track, tracks, count)
-
-  prove every index in 0..count {
-    field_in(now, index * tracks + track) == field_in(was, index * tracks + track)
-  } by {
-    prove text[first + 17 * index + 1..first + 17 * index + 17]
-      == field_in(was, index * tracks + track)
-  }
-}
-
-// What's true of a line at the start of the rest of a text is true further on in the whole.
-proof fn line_moves(
-  text: [u8],
-  start: Int,
-  first: Int,
-  size: Int,
-  steps: Int,
-  digits: [u8],
-  track: Int,
-) {
-  spec count = (steps + 31) / 32
-
-  require 0 <= start <= text.size, is_line(text[start..], 0, first, size, steps)
-
-  spec fields = text[start..][first..first + 17 * count]
-
-  require has_fields(fields, 0, digits, track, tracks, count)
-
-  claim is_line(text, start, start + first, start + size, steps)
-  claim has_fields(text, start + first, digits, track, tracks, count)
-
-  prove text[start..][0..first] == text[start..start + first]
-  prove every at in start..start + first { text[at] == text[start..][at - start] }
-  prove every index in 0..count {
-    text[start + first + 17 * index] == ' '
-      and text[start + first + 17 * index + 1..start + first + 17 * index + 17]
-        == field_in(digits, index * tracks + track)
-  } by {
-    prove fields[17 * index] == ' '
-    prove text[start + first + 17 * index + 1..start + first + 17 * index + 17]
-      == fields[17 * index + 1..17 * index + 17]
-  }
 }
 
 proof fn gathered_line_spells(
@@ -239,10 +178,7 @@ proof fn lines_follow(text: [u8], starts: [Int; tracks + 1], chains: Bundle, cou
   if count > 0 {
     lines_follow(text, starts, chains, count - 1)
     spec (start, end) = (starts[count - 1], starts[count])
-    prove text[start..] == text[start..end] + text[end..]
     spelling.lines_join(text[start..end], text[end..])
-    prove range_list(0, count).map(track => chains.steps(track))
-      == range_list(0, count - 1).map(track => chains.steps(track)) + [chains.steps(count - 1)]
   }
 }
 

@@ -1,3 +1,4 @@
+// Why sealed words stand for just one list of steps.
 part of seal
 
 proof fn lane_is_set(steps: u64, lane: Int, step: Step) {
@@ -46,8 +47,6 @@ proof fn word_is_sealed(steps: [Step], index: Int, unsealed: u64) {
 pub proof fn ends_in_zeros(steps: [Step], index: Int) {
   require index * lanes > steps.size
   claim word_of(steps, index) == 0
-
-  word.equal_by_lanes(word_of(steps, index), 0)
 }
 
 // Comparing sealed words is comparing steps.
@@ -63,9 +62,6 @@ pub proof fn equal_by_words(first: [Step], second: [Step], count: Int) {
 
   prove lane_of(first, first.size) == lane_of(second, first.size)
   prove lane_of(first, second.size) == lane_of(second, second.size)
-  prove every at in 0..first.size { first[at] == second[at] } by {
-    prove lane_of(first, at) == lane_of(second, at)
-  }
 }
 
 // Where the seal is, going by the first `count` words.
@@ -115,8 +111,4 @@ pub proof fn comes_back(steps: [Step], words: [u64]) {
   claim steps_of(words) == steps
 
   seal_is_highest(words[words.size - 1], steps.size % lanes)
-  prove size_in(words, words.size) == steps.size
-  prove every at in 0..steps.size { steps_of(words)[at] == steps[at] } by {
-    prove word.step_at(word_of(steps, at / lanes), at % lanes) == lane_of(steps, at)
-  }
 }

@@ -1,3 +1,4 @@
+// Words and lemmas for finding corners and crossings.
 part of shape
 
 proof fn window_has_corners(chain: Chain, start: Int) {
@@ -43,11 +44,7 @@ proof fn points_pack(steps: [Step], at: Int) {
       == path.is_same_point(steps, earlier, at)
   } by {
     path.stays_near(steps, earlier)
-    path.stays_near(steps, at)
   }
-
-  path.stays_near(steps, at)
-  path.stays_near(steps, at + 1)
 }
 
 // A search that starts at `from` comes to `slot` before it comes to `to`.

@@ -1,3 +1,4 @@
+// Why a line that's spaced as `cut` writes it stands for its steps.
 part of spelling
 
 spec fn line_end(text: [u8]) -> Int {
@@ -11,16 +12,6 @@ spec fn line_end(text: [u8]) -> Int {
   }
 
   text.size
-}
-
-pub proof fn first_line(text: [u8], end: Int) {
-  require 0 <= end <= text.size, text.size > 0, every at in 0..end { text[at] != '\n' }
-  require end == text.size or text[end] == '\n'
-  claim outlines_in(text) == [steps_on(text[..end])] + outlines_in(text[min(end + 1, text.size)..])
-
-  prove line_end(text) == end
-
-  unfold outlines_in(text)
 }
 
 pub spec fn is_field(field: [u8], steps: u64) -> Bool {
@@ -54,8 +45,6 @@ proof fn first_field(text: [u8], start: Int, end: Int) {
   require every at in start..end { text[at] > ' ' }
   require end == text.size or text[end] == ' ' or text[end] == '\r'
   claim text.word_list() == [text[start..end]] + text[end..].word_list()
-
-  unfold text.word_list()
 }
 
 proof fn later_fields(line: [u8], first: Int, steps: [Step], from: Int) {
@@ -76,16 +65,7 @@ proof fn later_fields(line: [u8], first: Int, steps: [Step], from: Int) {
   if from < count {
     later_fields(line, first, steps, from + 1)
     spec start = first + 17 * from
-    prove is_field_of(line[start + 1..start + 17], steps, from) and line[start] == ' '
-    prove every at in start + 1..start + 17 { line[at] > ' ' } by {
-      prove digit_of(line[start + 1..start + 17][at - start - 1]) < 16
-    }
-
-    prove rest[17..] == line[start + 17..line.size - 1]
-      and rest[1..17] == line[start + 1..start + 17]
-    first_field(rest, 1, 17)
-  } else {
-    unfold rest.word_list()
+    prove every at in start + 1..start + 17 { line[at] > ' ' }
   }
 }
 
@@ -95,17 +75,11 @@ pub proof fn plain_line_spells(line: [u8], first: Int, steps: [Step]) {
 
   spec bare = line[..line.size - 1]
   later_fields(line, first, steps, 0)
-  prove bare[first..] == line[first..line.size - 1] and bare[0..first] == line[..first]
   first_field(bare, 0, first)
   prove every at in 0..steps.size { steps_on(bare)[at] == steps[at] } by {
     spec start = first + 17 * (at / lanes)
-    prove bare.word_list()[1 + at / lanes] == line[start + 1..start + 17]
     prove is_field_of(line[start + 1..start + 17], steps, at / lanes)
   }
-
-  prove steps_on(bare) == steps
-  first_line(line, line.size - 1)
-  unfold outlines_in(line[line.size..])
 }
 
 // Two digits for each byte.
@@ -124,40 +98,11 @@ pub proof fn digits_join(digits: [u8], split: Int, count: Int) {
     == value_of_digits(digits[..split], 16) * (1 << (4 * count))
       + value_of_digits(digits[split..split + count], 16)
 
-  if count > 0 {
-    digits_join(digits, split, count - 1)
-    prove digits[..split + count][..split + count - 1] == digits[..split + count - 1]
-    prove digits[split..split + count][..count - 1] == digits[split..split + count - 1]
-    cases count
-  }
-}
-
-proof fn digits_are_bytes(digits: [u8], bytes: [u8], start: Int, count: Int) {
-  require is_hex_of(digits, bytes), start >= 0, count >= 0, start + count <= bytes.size
-  decreases count
-  claim value_of_digits(digits[2 * start..2 * (start + count)], 16)
-    == big_endian(bytes[start..start + count])
-
-  if count > 0 {
-    spec end = start + count
-    digits_are_bytes(digits, bytes, start, count - 1)
-    prove digits[2 * start..2 * end][..2 * count - 1] == digits[2 * start..2 * end - 1]
-    prove digits[2 * start..2 * end - 1][..2 * count - 2] == digits[2 * start..2 * (end - 1)]
-    prove bytes[start..end][..count - 1] == bytes[start..end - 1]
-    prove bytes[end - 1] == 16 * digit_of(digits[2 * end - 2]) + digit_of(digits[2 * end - 1])
-    unfold value_of_digits(digits[2 * start..2 * end], 16) 2
-  }
+  if count > 0 { digits_join(digits, split, count - 1) }
 }
 
 pub proof fn field_is_word(digits: [u8], bytes: [u8], index: Int, steps: u64) {
   require is_hex_of(digits, bytes), index >= 0, 8 * index + 8 <= bytes.size
   require big_endian(bytes[8 * index..8 * index + 8]) == steps
   claim is_field(digits[16 * index..16 * index + 16], steps)
-
-  digits_are_bytes(digits, bytes, 8 * index, 8)
-}
-
-pub proof fn swapped_is_big_endian(bytes: [u8], at: Int, steps: u64) {
-  require has_le64(bytes, at, steps.swap_bytes())
-  claim big_endian(bytes[at..at + 8]) == steps
 }

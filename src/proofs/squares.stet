@@ -1,3 +1,4 @@
+// Why four tame edges make an outline that closes, doesn't meet itself, and has their area.
 part of squares
 
 spec fn key_of(outline: [Step], side: Int) -> [Step] { path.key(split.edge(outline, side)) }
@@ -28,7 +29,6 @@ proof fn follows_key(outline: [Step], side: Int, count: Int) {
     == path.y_after(laps, start) + path.turned_y(x, y, heading)
 
   split.edge_is_slice(outline, side)
-  path.moves_alike(laps, start, key_of(outline, side), count, heading)
 }
 
 // One side of a square goes `span` steps along its heading, and the next turns right.
@@ -46,8 +46,8 @@ proof fn side_goes_on(outline: [Step], span: Int, side: Int) {
       + path.x_after(laps, start) * path.turned_y(span, 0, heading)
       + path.area(key_of(outline, side))
 
+  // The edge ends heading as it started, so the next is a quarter turn on.
   spec key = key_of(outline, side)
-  prove survey.is_tame(key, span)
   survey.ends_go_east(key, span)
   split.turns_right(outline, side)
   follows_key(outline, side, key.size)
@@ -63,10 +63,6 @@ pub proof fn square_has_corners(outline: [Step], span: Int, side: Int) {
   claim split.y(outline, side + 1) == split.y(outline, side) + path.turned_y(span, 0, heading)
 
   side_goes_on(outline, span, side)
-  unfold split.x(outline, side)
-  unfold split.y(outline, side)
-  unfold split.x(outline, side + 1)
-  unfold split.y(outline, side + 1)
 }
 
 proof fn square_has_area(outline: [Step], span: Int) {
@@ -81,7 +77,6 @@ proof fn square_has_area(outline: [Step], span: Int) {
   side_goes_on(outline, span, 3)
   split.one_lap_later(outline, split.corner(outline, 0))
   unfold area_of_edges(outline, 4) 5
-  cases split.heading(outline, 0)
 }
 
 // Which side a position on the two laps is on.
@@ -113,13 +108,10 @@ proof fn point_of_square(outline: [Step], span: Int, at: Int) {
   split.edge_is_slice(outline, 1)
   split.edge_is_slice(outline, 2)
   split.edge_is_slice(outline, 3)
-  follows_key(outline, side, 0)
   follows_key(outline, side, count)
-  prove survey.is_tame(key_of(outline, side), span)
   side_goes_on(outline, span, 0)
   side_goes_on(outline, span, 1)
   side_goes_on(outline, span, 2)
-  cases side, heading
 }
 
 // Diamonds don't overlap.
@@ -132,17 +124,14 @@ proof fn points_differ(outline: [Step], span: Int, earlier: Int, later: Int) {
   point_of_square(outline, span, later)
   spec side = side_at(outline, earlier)
   spec start = split.corner(outline, side)
-  prove survey.is_tame(key_of(outline, side), span)
   prove side != side_at(outline, later)
     or not path.is_same_point(key_of(outline, side), earlier - start, later - start)
-  cases side, side_at(outline, later)
 }
 
 proof fn square_keeps_apart(outline: [Step], span: Int) {
   require is_square(outline, span), path.closes(outline)
   claim not path.meets_itself(outline)
 
-  split.edge_is_slice(outline, 0)
   spec first = split.corner(outline, 0)
   prove every later in 0..outline.size {
     every earlier in 0..later { not path.is_same_point(outline, earlier, later) }
@@ -152,7 +141,5 @@ proof fn square_keeps_apart(outline: [Step], span: Int) {
     points_differ(outline, span, min(a, b), max(a, b))
     split.one_lap_later(outline, earlier)
     split.one_lap_later(outline, later)
-    path.moves_alike(split.laps(outline), 0, outline, earlier, 0)
-    path.moves_alike(split.laps(outline), 0, outline, later, 0)
   }
 }

@@ -1,3 +1,4 @@
+// Why a walk of 16-bit codes finds an edge's true end, area and crossings.
 part of survey
 
 // The code of the point after `count` steps, where the spare lanes go on east.
@@ -82,17 +83,11 @@ proof fn code_moves(steps: [Step], at: Int) {
   spec step = step_or_east(steps, at)
   claim code_at(steps, at + 1)
     == (code_at(steps, at) + path.dx(step) + 256 * path.dy(step) + 65536) % 65536
-
-  unfold code_at(steps, at)
-  unfold code_at(steps, at + 1)
 }
 
 proof fn spare_lanes_go_east(steps: [Step], count: u16) {
   require steps.size <= count
   claim code_at(steps, steps.size) == code_at(steps, count) -% count +% u16(steps.size)
-
-  unfold code_at(steps, count)
-  unfold code_at(steps, steps.size)
 }
 
 proof fn pair_in_word(steps: u64, part: Int, quarter: Int) {
@@ -125,8 +120,6 @@ proof fn tables_are_right(first: Step, second: Step, from: Code, added: u16) {
     i16.wrap(added +% (from & 255) *% y_changes[pair] +% own_areas[pair])
       == i16.wrap(added) + pair_area(from % 256, first, second)
   }
-
-  cases first, second
 }
 
 proof fn pair_walks_on(steps: [Step], group: Int, done: Int, pair: Int, from: Code, added: u16) {
@@ -142,8 +135,6 @@ proof fn pair_walks_on(steps: [Step], group: Int, done: Int, pair: Int, from: Co
     added +% (from & 255) *% y_changes[pair] +% own_areas[pair],
   )
 
-  code_moves(steps, 2 * done)
-  code_moves(steps, 2 * done + 1)
   tables_are_right(step_or_east(steps, 2 * done), step_or_east(steps, 2 * done + 1), from, added)
 }
 
@@ -221,19 +212,6 @@ proof fn compared_pairs_are_apart(pairs: [Pair], edges: Bundle, track: Int, firs
 
   spec steps = edges.steps(track)
   claim if have_differed(pairs[start..end], end - start, track) { are_apart(steps, first, last) }
-
-  if have_differed(pairs[start..end], end - start, track) {
-    prove every earlier in max(first, 1)..last {
-      every later in earlier + 4..last + 1 {
-        (later - earlier) % 2 == 1 or code_at(steps, earlier) != code_at(steps, later)
-      }
-    } by {
-      spec (a, b) = ((earlier - 1) / 2, (later - 1) / 2)
-      prove differ(pairs[start..end][a - start], pairs[start..end][b - start], track)
-      prove is_pair_of(pairs[a], edges, a) and is_pair_of(pairs[b], edges, b)
-      cases earlier % 2 == 0
-    }
-  }
 }
 
 spec fn codes_stay_inside(steps: [Step], span: Int) -> Bool {
@@ -250,16 +228,7 @@ proof fn codes_are_points(steps: [Step], span: Int, count: Int) {
   claim code_x(steps, count) == path.x_after(steps, count)
   claim code_y(steps, count) == path.y_after(steps, count)
 
-  if count == 0 {
-    unfold code_at(steps, 0)
-  } else {
-    codes_are_points(steps, span, count - 1)
-    code_moves(steps, count - 1)
-    path.one_more_step(steps, count - 1)
-    prove count == 1 or is_in_diamond(code_x(steps, count - 1), code_y(steps, count - 1), span)
-    prove count == steps.size or is_in_diamond(code_x(steps, count), code_y(steps, count), span)
-    cases steps[count - 1]
-  }
+  if count > 0 { codes_are_points(steps, span, count - 1) }
 }
 
 proof fn code_area_is_area(steps: [Step], span: Int, pairs: Int) {
@@ -269,11 +238,7 @@ proof fn code_area_is_area(steps: [Step], span: Int, pairs: Int) {
 
   if pairs > 0 {
     code_area_is_area(steps, span, pairs - 1)
-    if 2 * pairs - 2 < steps.size {
-      codes_are_points(steps, span, 2 * pairs - 2)
-      unfold path.area_after(steps, min(2 * pairs, steps.size)) 2
-      unfold path.x_after(steps, 2 * pairs - 1)
-    }
+    if 2 * pairs - 2 < steps.size { codes_are_points(steps, span, 2 * pairs - 2) }
   }
 }
 
@@ -298,7 +263,6 @@ proof fn keeps_away(steps: [Step], from: Int, to: Int) {
       and ((steps[to - 1] == word.south and path.y_after(steps, to) > path.y_after(steps, from))
         or (steps[to - 1] == word.north and path.y_after(steps, to) < path.y_after(steps, from))))
 
-  path.one_more_step(steps, to - 1)
   if to > from + 1 { keeps_away(steps, from, to - 1) }
 }
 
@@ -323,11 +287,6 @@ pub proof fn ends_go_east(steps: [Step], span: Int) {
   }
 
   claim steps.size > 0 and steps[0] == word.east and steps[steps.size - 1] == word.east
-
-  prove steps.size > 0
-
-  path.one_more_step(steps, 0)
-  path.one_more_step(steps, steps.size - 1)
 }
 
 proof fn west_step_was_seen(steps: [Step], span: Int, at: Int) {
@@ -339,9 +298,6 @@ proof fn west_step_was_seen(steps: [Step], span: Int, at: Int) {
 
   codes_are_points(steps, span, 2 * (at / 2))
   codes_are_points(steps, span, 2 * (at / 2) + 2)
-  path.one_more_step(steps, 2 * (at / 2))
-  path.one_more_step(steps, 2 * (at / 2) + 1)
-  prove steps[2 * (at / 2) + 1] != (steps[2 * (at / 2)] + 2) % 4
 }
 
 proof fn watched_edge_is_tame(
@@ -363,11 +319,6 @@ proof fn watched_edge_is_tame(
   require first >= last or are_apart(steps, first, last)
   claim is_tame(steps, span) and code_area(steps, pairs) == path.area(steps)
 
-  unfold has_watched(steps, pairs, lowest, highest, west_low, west_high, difference)
-  prove every at in 1..steps.size { is_in_diamond(code_x(steps, at), code_y(steps, at), span) } by {
-    prove reach(steps, at, -1) > 0 and reach(steps, at, 1) < 5 * span
-  }
-
   code_area_is_area(steps, span, pairs)
   codes_are_points(steps, span, steps.size)
   prove every at in 1..steps.size {
@@ -376,9 +327,7 @@ proof fn watched_edge_is_tame(
     codes_are_points(steps, span, at)
   }
 
-  ends_go_east(steps, span)
   prove every at in 1..steps.size { steps[at] != (steps[at - 1] + 2) % 4 } by {
-    prove code_at(steps, at - 1) != code_at(steps, at + 1)
     code_moves(steps, at - 1)
     code_moves(steps, at)
   }
@@ -420,15 +369,13 @@ proof fn never_returns(
   codes_are_points(steps, span, earlier)
   codes_are_points(steps, span, later)
   codes_are_points(steps, span, steps.size)
-  prove is_in_diamond(code_x(steps, later), code_y(steps, later), span)
+
+  // Points among the steps west were compared, and a path can't come back to any other.
   if west_low <= path.x_after(steps, earlier) <= west_high {
     has_parity(steps, earlier)
-    has_parity(steps, later)
     goes_no_faster(steps, 0, earlier)
     goes_no_faster(steps, later, steps.size)
     path.one_more_step(steps, earlier)
-    path.one_more_step(steps, earlier + 1)
-    prove steps[earlier + 1] != (steps[earlier] + 2) % 4
   } else {
     keeps_away(steps, earlier, later)
   }

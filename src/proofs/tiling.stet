@@ -1,3 +1,4 @@
+// Lemmas about edges that have been placed.
 part of tiling
 
 // Where the next edge starts, after a right turn.
@@ -22,7 +23,6 @@ pub proof fn laid_edges_join(outlines: [List<Step>], placements: [Placement], nu
   split.edges_join(outlines[number / 4], number % 4)
   split.edges_join(outlines[number / 4], (number + 1) % 4)
   path.moves_alike(edge.steps, 0, steps, steps.size, placements[number / 4].turns)
-  cases placements[number / 4].turns
 }
 
 pub proof fn lies_both_ways(edge: Laid, other: Laid) {

@@ -48,6 +48,5 @@ proof fn spare_lanes_go_east(chain: Chain, count: Int) {
     spare_lanes_go_east(chain, count - 1)
   } else {
     path.moves_alike(walked, 0, chain.steps(), count, 0)
-    path.sweeps_alike(walked, 0, chain.steps(), count, 0)
   }
 }

@@ -54,11 +54,7 @@ proof fn winding_is_odd_inside(laid: Laid, count: Int, x: Int, y: Int) {
   claim laid.crossings(count, x, y) >= 0
   claim (laid.crossings(count, x, y) - laid.up_to(count, square(x, y))).floor_mod(2) == 0
 
-  if count > 0 {
-    winding_is_odd_inside(laid, count - 1, x, y)
-    one_more_reading(laid, count - 1, square(x, y))
-    cases laid.steps[count - 1]
-  }
+  if count > 0 { winding_is_odd_inside(laid, count - 1, x, y) }
 }
 
 // Going from one square to the next changes the winding by the steps that pass between them.
@@ -75,17 +71,7 @@ proof fn winding_changes(laid: Laid, count: Int, x: Int, y: Int) {
   claim laid.up_to(count, :along(x + 1, y, 2)) == -laid.up_to(count, :along(x, y, 0))
   claim laid.up_to(count, :along(x, y + 1, 3)) == -laid.up_to(count, :along(x, y, 1))
 
-  if count > 0 {
-    winding_changes(laid, count - 1, x, y)
-    one_more_reading(laid, count - 1, square(x, y))
-    one_more_reading(laid, count - 1, square(x, y - 1))
-    one_more_reading(laid, count - 1, square(x - 1, y))
-    one_more_reading(laid, count - 1, :along(x, y, 0))
-    one_more_reading(laid, count - 1, :along(x, y, 1))
-    one_more_reading(laid, count - 1, :along(x + 1, y, 2))
-    one_more_reading(laid, count - 1, :along(x, y + 1, 3))
-    cases laid.steps[count - 1]
-  }
+  if count > 0 { winding_changes(laid, count - 1, x, y) }
 }
 
 spec fn Laid.is_at(self, at: Int, x: Int, y: Int) -> Bool {
@@ -113,17 +99,12 @@ proof fn passes_once(laid: Laid, at: Int, heading: Int, count: Int) {
   if count > 0 {
     passes_once(laid, at, heading, count - 1)
     one_more_reading(laid, count - 1, :along(laid.x_after(at), laid.y_after(at), heading))
-    points_differ(laid, at, count - 1)
-    points_differ(laid, at, if count < laid.steps.size { count } else { 0 })
   }
 }
 
 proof fn points_differ(laid: Laid, first: Int, second: Int) {
   require laid.is_loop(), 0 <= first < laid.steps.size, 0 <= second < laid.steps.size
   claim laid.is_at(second, laid.x_after(first), laid.y_after(first)) == (first == second)
-
-  prove first == second
-    or not path.is_same_point(laid.steps, min(first, second), max(first, second))
 }
 
 // The winding of the square that's on the right of a step.
@@ -155,13 +136,8 @@ proof fn around_point(laid: Laid, at: Int) {
   passes_once(laid, at, 0, size)
   passes_once(laid, at, 1, size)
   passes_once(laid, at, 2, size)
-  passes_once(laid, at, 3, size)
   winding_changes(laid, size, x, y)
   winding_changes(laid, size, x - 1, y)
-  winding_changes(laid, size, x, y - 1)
-  one_more_reading(laid, laid.before(at), :area)
-  one_more_reading(laid, at, :area)
-  cases laid.steps[at], laid.steps[laid.before(at)]
 }
 
 proof fn same_all_round(laid: Laid, at: Int) {
@@ -180,11 +156,7 @@ proof fn never_passes(laid: Laid, x: Int, y: Int, count: Int) {
   decreases count
   claim laid.up_to(count, :along(x, y, 1)) == 0
 
-  if count > 0 {
-    never_passes(laid, x, y, count - 1)
-    one_more_reading(laid, count - 1, :along(x, y, 1))
-    prove not laid.is_at(count - 1, x, y) and not laid.is_at(count, x, y)
-  }
+  if count > 0 { never_passes(laid, x, y, count - 1) }
 }
 
 proof fn nothing_far_right(laid: Laid, x: Int, y: Int, count: Int) {
@@ -192,10 +164,7 @@ proof fn nothing_far_right(laid: Laid, x: Int, y: Int, count: Int) {
   decreases count
   claim laid.up_to(count, square(x, y)) == 0
 
-  if count > 0 {
-    nothing_far_right(laid, x, y, count - 1)
-    path.stays_near(laid.steps, count - 1)
-  }
+  if count > 0 { nothing_far_right(laid, x, y, count - 1) }
 }
 
 // Coming in from the far right, the winding only changes next to the loop.
@@ -215,7 +184,6 @@ proof fn from_the_right(laid: Laid, x: Int, y: Int) {
       around_point(laid, at)
       same_all_round(laid, at)
     } else {
-      prove not laid.is_at(0, x + 1, y)
       never_passes(laid, x + 1, y, size)
       winding_changes(laid, size, x + 1, y)
     }
@@ -255,14 +223,7 @@ proof fn box_splits(laid: Laid, count: Int, left: Int, right: Int, top: Int, bot
 
   claim if left == right or top == bottom { whole == 0 }
 
-  if count > 0 {
-    box_splits(laid, count - 1, left, right, top, bottom)
-    one_more_reading(laid, count - 1, :box(left, right, top, bottom))
-    one_more_reading(laid, count - 1, :box(left, right, top, bottom - 1))
-    one_more_reading(laid, count - 1, :box(left, right, bottom - 1, bottom))
-    one_more_reading(laid, count - 1, :box(left, right - 1, top, bottom))
-    one_more_reading(laid, count - 1, :box(right - 1, right, top, bottom))
-  }
+  if count > 0 { box_splits(laid, count - 1, left, right, top, bottom) }
 }
 
 // A loop that doesn't have its inside on its right has no positive area in any box.
@@ -298,10 +259,6 @@ proof fn box_has_area(laid: Laid, count: Int) {
   if count > 0 {
     box_has_area(laid, count - 1)
     path.stays_near(laid.steps, count - 1)
-    path.one_more_step(laid.steps, count - 1)
-    one_more_reading(laid, count - 1, laid.surroundings())
-    one_more_reading(laid, count - 1, :area)
-    cases laid.steps[count - 1]
   }
 }
 
