@@ -25,5 +25,7 @@
   the layout. For the layout it names only the first piece at fault.
 - `cut` and `--svg` replace a file that exists, all at once or not at all. `--svg` refuses to replace
   the puzzle, and writes nothing if the puzzle isn't solved.
+- `solve` reads a file again if its size or time changes meanwhile. It can't tell if one is rewritten
+  in place, at the same size, within one tick of the file's clock.
 - A board's sides and an outline's length are below 2^31 steps, so that an area fits in 64 bits.
   Otherwise only memory limits a puzzle's size.

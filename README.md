@@ -45,29 +45,51 @@ Nothing marks the corners. The solver finds them as right turns with four straig
 side, a shape that the cutter keeps out of its edges.
 
 ## What's proved
-- Turning, reversing, slicing and joining one packed chain give the same steps as doing it one by
-  one. Doing so to 32 at a time is only tested.
-- For a piece that's examined alone, the end point and area that are added up four steps at a time
-  are those of a step-by-step walk, and it's only accepted if it closes.
-- `solve` only succeeds if no outline was found to be flawed, each has a place, and the total of
-  their areas is the board's. Reading the outlines and keeping that total are only tested.
+The claims are about plain lists of steps, in the terms of src/path.stet, split.stet, tiling.stet and
+spelling.stet. They cover calls that return, so none rules out a panic.
+
+**Solving**
+- A puzzle is only called solved if each outline that was loaded is used once, closes, has four
+  corners and doesn't cross or touch itself, and their walked areas add up to the board's.
+- In a solution, each of the board's squares is inside exactly one piece, and no piece has a square
+  off the board. Every edge is straight and on the rim, or lies step for step against another, and
+  no two set out the same way from one point.
+- Two edges are only made mates if they have the same steps, reversed and half-turned, and an edge
+  that's marked straight is straight. An outline is only called flawed if it isn't a piece.
+- These don't say that a good puzzle is solved. That's only tested.
+
+**Cutting**
+- No two interior edges are alike, from either side, and none fits itself.
+- A cut has each cell of its grid once. A piece's outline is the four edges around its cell, which it
+  shares with its neighbors, started somewhere and turned.
+- Saving a cut only succeeds once its check has passed. That only passes if every outline is a piece,
+  in the sense above, and their walked areas add up to the board's. That it does pass is checked on
+  every run, and that a cut which fails it leaves the old file alone is only tested.
+
+**Packed steps,** for one chain and for 32 at a time
+- Turning, reversing, slicing and joining give the same steps as doing it one by one.
+- An outline that's accepted as a piece closes, doesn't meet itself, and has the area of a
+  step-by-step walk. Its four edges are its outline, split at all of its corners.
+- For one chain, `corners` finds just the corners, and `meets_itself` is true just if it does.
+
+**The file**
+- The lines that are written for a batch of a cut stand for that batch's outlines, in order. If the
+  reader accepts a batch of lines, the solver is given just the outlines that they stand for. So they
+  can't read back as anything else, wherever they're split between lines.
+- The proof stops at batches. That they go to and from the disk in order, each once, is only tested,
+  and so are the first line and that the reader accepts what was written.
 
 ## What's checked on every run
-- Before a cut is saved: every outline closes, doesn't cross or touch itself and has four corners,
-  and the areas add up to the board's. The outlines are built a second time for this.
-- Before a puzzle is called solved: the same, and also that every edge, where it's been put, lies
-  along the board's rim or exactly against another.
+- Before a cut is saved: that it has the right number of edges, and the check above. The outlines are
+  built a second time for that.
 
 ## What's only tested
-- Everything that's done 32 at a time: drawing edges, building outlines, finding their corners,
-  crossings and areas, and reading and writing them. Each is compared with doing it to one chain.
-- That no two of the interior edges that the cutter draws are alike, from either side.
-- Finding a crossing, splitting an outline at its corners, finding mates, and moving edges into
-  place. The checks rely on these, and each is compared with a plain version or with known answers.
-- That passing the checks means covering the board exactly. src/layout.stet gives the argument, and
-  the tests compare it with painting the squares.
-- That what's cut is solved, and isn't once a piece is removed, repeated, swapped, mirrored or dented.
+- That what's cut is solved. That takes finding every mate, and moving each piece into place. It's
+  also tried with a piece removed, repeated, swapped, mirrored or dented.
+- Drawing edges, 32 at a time or alone, and that a cut is well shuffled.
+- Which piece a fault names, apart from a flawed one, and the smallest and largest areas.
 - That cuts, solutions and faults are those of the plain cutter, reader and solver in
   src/plain_*.tests.
-- The file format, the reports and the drawing. test/run.sh runs the built program on up to a million
-  pieces, and checks that seeds still give the puzzles that they always have.
+- Refusing a bad file, reading one that changes meanwhile, and replacing one all at once.
+- The reports and the drawing. test/run.sh runs the built program on up to a million pieces, and
+  checks that seeds still give the puzzles that they always have.
