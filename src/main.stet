@@ -72,7 +72,10 @@ fn solve(options: Solve) -> u8 {
     return exit_unsolved
   }
 
-  if options.svg is some(drawing) { io.save(drawing.path(), svg.draw(solution, pieces.outlines)) }
+  if options.svg is some(drawing) {
+    io.save_or_print(drawing.path(), add => add(svg.draw(solution, pieces.outlines)))
+  }
+
   print(report.solved(solution))
   if options.places { print(report.places(solution)) }
   exit_ok

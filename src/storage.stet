@@ -15,17 +15,25 @@ spec fn is_checked(made: Cut) -> Bool {
 // The file is only replaced once the cut has passed its check.
 pub fn save(path: Path, made: Cut) {
   claim if succeeds { is_checked(made) }
-  claim before io.save(_, _, _) { is_checked(made) }
+  claim before io.save_or_print(_, _) { is_checked(made) }
 
-  file_changes.save_by_writer(
-    path,
-    out => write(edit out, made),
-  ) catch io.Error { reason: :invalid, .. } {
-    // A device, such as /dev/stdout, has to be given the whole file at once.
+  file_changes.save_by_writer(path, out => write(edit out, made)) catch io.Error {
+    reason: :invalid | :not_file | :denied,
+    ..,
+  } {
+    // A Writer refuses a device, a pipe and a link to one. Any other such failure is met again.
     made.check()
-    var text = puzzle.encode_board(made.grid.board()).into_bytes()
-    for lines in take cores.map(made.batches(), batch => made.lines(batch)) { text.append(lines) }
-    io.save(path, text)
+    io.save_or_print(path, add => stream(made, add))
+  }
+}
+
+const batches_at_once = 16
+
+fn stream(made: Cut, add: fn([u8]) fails io.Error) {
+  add(puzzle.encode_board(made.grid.board()))
+  batches = made.batches()
+  for some_batches in batches.chunks(batches_at_once) {
+    for lines in cores.map(some_batches, batch => made.lines(batch)) { add(lines) }
   }
 }
 
