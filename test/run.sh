@@ -53,5 +53,5 @@ expect_same_as_ever 500 500 32 1 2741105616 2695835728
 
 # A puzzle can be thrown away, or go through a pipe.
 expect_exit 0 cut 3 2 /dev/null
-"$PROGRAM" cut 40 30 /dev/stdout | head -n 1201 | expect_exit 0 solve /dev/stdin
+"$PROGRAM" cut 40 30 /dev/stdout | expect_exit 0 solve /dev/stdin
 expect_line 'solved: 1,200 pieces on a board of 1920 by 1440'
