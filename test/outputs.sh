@@ -30,6 +30,7 @@ expect_as_for_a_file() {
 
 write_puzzle puzzle > /dev/null
 mkfifo pipe
+ln -s /dev/stdout link
 
 for writer in write_puzzle write_drawing; do
   "$writer" expected > expected_report
@@ -41,6 +42,22 @@ for writer in write_puzzle write_drawing; do
 
   write_to /dev/fd/3 3>&1 > report | cat > arrived
   expect_as_for_a_file "a pipe on another descriptor"
+
+  # However standard output is named, and wherever it leads, the report stays out of it.
+  for name in /dev/stdout /dev/fd/1 link; do
+    write_to "$name" 2> report | cat > arrived
+    expect_as_for_a_file "$name as a pipe"
+
+    write_to "$name" 2> report > arrived
+    expect_as_for_a_file "$name as a file"
+  done
+
+  write_to arrived 2> report > arrived
+  expect_as_for_a_file "standard output's own file"
+
+  write_to /dev/null > /dev/null 2> report
+  expect_code 0 "/dev/null"
+  [ ! -s report ] || fail "/dev/null: a report that was thrown away has come back"
 
   write_to /dev/stdout | head -n 1 > /dev/null
   expect_code 141 "a reader that goes away"
