@@ -39,18 +39,35 @@ const exit_ok = 0
 const exit_unsolved = 1
 const exit_trouble = 2
 
-// Unlike io.write_stdout, this ends the program quietly if a reader such as `head` goes away.
-fn print(text: Str) { io.with_stdout(add => add(text)) }
+type Stream = stdout | stderr
+
+// A report keeps out of the file that's being written. A terminal or /dev/null can take both. Ask
+// this first, since saving puts a new file at the path.
+fn report_stream(output: cli.File?) -> Stream {
+  file = output else return :stdout
+  is_shared =
+    io.is_same_file(file.path(), "/dev/stdout") and io.stat(file.path())?.kind != :char_device
+  if is_shared { :stderr } else { :stdout }
+}
+
+fn Stream.print(self, text: Str) {
+  match self {
+    // Unlike io.write_stdout, this ends the program quietly if a reader such as `head` goes away.
+    :stdout => io.with_stdout(add => add(text))
+    :stderr => io.print_error(text.trim_suffix("\n"))
+  }
+}
 
 fn cut(options: Cut) -> u8 {
   claim before report.cut(made, _) {
     any storage.save(_, saved) returned _ { identical(saved, made) }
   }
 
+  stream = report_stream(options.file)
   seed = options.seed else Random.below(1_000_000_000)
   made = cutter.cut(Grid { columns: options.columns, rows: options.rows, span: options.size }, seed)
   storage.save(options.file.path(), made)
-  print(report.cut(made, seed))
+  stream.print(report.cut(made, seed))
   exit_ok
 }
 
@@ -66,9 +83,10 @@ fn solve(options: Solve) -> u8 {
     return io.report(exit_trouble, "jigsaw: --svg would overwrite the puzzle")
   }
 
+  stream = report_stream(options.svg)
   (board, pieces) = storage.load(options.file.path(), keeps_outlines: options.svg is not none)
   solution = solver.solve(board, pieces) catch unsolved {
-    print(report.unsolved(board, unsolved.faults))
+    stream.print(report.unsolved(board, unsolved.faults))
     return exit_unsolved
   }
 
@@ -76,8 +94,8 @@ fn solve(options: Solve) -> u8 {
     io.save_or_print(drawing.path(), add => add(svg.draw(solution, pieces.outlines)))
   }
 
-  print(report.solved(solution))
-  if options.places { print(report.places(solution)) }
+  stream.print(report.solved(solution))
+  if options.places { stream.print(report.places(solution)) }
   exit_ok
 }
 

@@ -1,6 +1,7 @@
 // Saves and loads puzzles a batch at a time, on all cores.
 import cores
 import file_changes { Writer }
+import file_details
 import io
 import tasks
 import ./cutter { Cut }
@@ -17,11 +18,11 @@ pub fn save(path: Path, made: Cut) {
   claim if succeeds { is_checked(made) }
   claim before io.save_or_print(_, _) { is_checked(made) }
 
-  file_changes.save_by_writer(path, out => write(edit out, made)) catch io.Error {
-    reason: :invalid | :not_file | :denied,
-    ..,
-  } {
-    // A Writer refuses a device, a pipe and a link to one. Any other such failure is met again.
+  // A Writer lets the check run during the sync, but can't reach a device or a pipe.
+  kind = file_details.metadata(path, follow: false)?.kind
+  if kind is none or kind == :file {
+    file_changes.save_by_writer(path, out => write(edit out, made))
+  } else {
     made.check()
     io.save_or_print(path, add => stream(made, add))
   }

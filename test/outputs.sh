@@ -30,10 +30,14 @@ expect_as_for_a_file() {
 
 write_puzzle puzzle > /dev/null
 mkfifo pipe
+ln -s arrived shortcut
 ln -s /dev/stdout link
 
 for writer in write_puzzle write_drawing; do
   "$writer" expected > expected_report
+
+  write_to shortcut > report
+  expect_as_for_a_file "a link to a file"
 
   timeout 30 cat pipe > arrived &
   write_to pipe > report
