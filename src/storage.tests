@@ -3,8 +3,10 @@ import sim
 import system { FakeDisk }
 import tasks
 import ./bundle
+import ./cutter { Grid }
 import ./plain { pack, random_steps }
 import ./plain_puzzle { Puzzle }
+import ./whole { cut_whole }
 
 type Outcome = read_as(Puzzle) | refused(FormatError)
 
@@ -91,11 +93,32 @@ test "a line can be longer than a bundle's, or than several batches" {
   expect_plain_outcome(each(text, text.trim_end()), 1000)
 }
 
+test "batches are loaded in order, whichever core finishes first" {
+  text = text_of([4, 5, 6, 7, 8, 9], 1)
+  simulate(only: [], () => expect_plain_outcome(text, 1))
+}
+
+test "batches are saved in order, whichever core finishes first"
+    with Fs, Disk, FileInfo, FileControl = FakeDisk.new() {
+  grid = Grid { columns: 3, rows: 1, span: 2000 }
+  made = cutter.cut(grid, 1)
+  expect made.batches().size == 3
+
+  simulate(only: [], () => save("puzzle", made))
+  expect plain_puzzle.decode(io.read_text("puzzle")) == cut_whole(grid, 1)
+}
+
 test "a file that's rewritten while it's read is one version or the other"
     with Fs, Disk, FileInfo, FileControl = FakeDisk.new() {
-  // They're the same size, but have different boards and outlines.
-  (before, after) =
-    (text_of([4, 40], 1), text_of([40, 4], 2).replace("jigsaw/1 4 5", "jigsaw/1 6 7"))
+  before = text_of([4, 40], 1)
+  after = each(
+    // The same size, with another board and other outlines.
+    text_of([40, 4], 2).replace("jigsaw/1 4 5", "jigsaw/1 6 7"),
+    // Longer, so that the old size ends in the middle of a line.
+    text_of([4, 100], 2),
+    // Shorter, so that a read comes up short.
+    text_of([4], 1),
+  )
   versions = [plain_puzzle.decode(before), plain_puzzle.decode(after)]
   io.save("puzzle", before)
   file = io.open_to_write("puzzle")
@@ -108,6 +131,7 @@ test "a file that's rewritten while it's read is one version or the other"
       () => {
         for _ in 0..Sim.below(12) { _ = io.stat("puzzle") }
         file.write_at(0, after)
+        file.resize(after.size)
       },
     )
 
