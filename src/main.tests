@@ -2,7 +2,9 @@
 import server/scenarios {
   CommandResult, check_all_or_nothing, read_file, run_command, start_command, write_file,
 }
+import ./plain { Laid, unpack }
 import ./plain_puzzle
+import ./word { Step }
 
 fn with_tool(scene: fn()) {
   scenarios.run(main, autostart: false, files: [("old", "old\n")], scene)
@@ -26,6 +28,13 @@ test "the seed that a cut reports repeats it" with scenarios {
     expect run_command("cut 3 2 second --seed {seed}").exit_code == 0
     expect saved("first") == saved("second")
     expect plain_puzzle.decode(saved("first")).outlines.size == 6
+  })
+}
+
+test "cuts that aren't given a seed differ" with scenarios {
+  with_tool(() => {
+    for name in ["first", "second"] { expect run_command("cut 3 2 {name}").exit_code == 0 }
+    expect saved("first") != saved("second")
   })
 }
 
@@ -139,6 +148,47 @@ test "what's cut is solved" with scenarios {
   with_tool(() => {
     expect run_command("cut 3 2 out --seed 1").exit_code == 0
     expect run_command("solve out").stdout.starts_with("solved: 6 pieces on a board of 144 by 96\n")
+  })
+}
+
+fn number(text: Str) -> Int { text.to_int() else panic("not a number") }
+
+// Does as a line of --places says.
+fn laid_as_listed(line: Str, outline: [Step]) -> Laid {
+  spaced = line.replace(",", " ")
+  words = spaced.words().list()
+  ["piece", _, "turn", degrees, "start", "at", x, y] = words else panic("not a place")
+  Laid { start: (number(x), number(y)), steps: plain.turned(outline, number(degrees) / 90) }
+}
+
+// Follows one of a drawing's paths.
+fn laid_as_drawn(line: Str) -> Laid {
+  (_, some(rest)) = line.cut_text("d='M") else panic("not a path")
+  spaced = rest.cut('z').0.replace("h", " h ").replace("v", " v ")
+  words = spaced.words().list()
+  var steps = List<Step>()
+  for command in words[2..].chunks(2) {
+    distance = number(command[1])
+    forward: Step = if command[0] == "h" { word.east } else { word.south }
+    steps.grow_by(distance.abs(), if distance > 0 { forward } else { word.opposite(forward) })
+  }
+
+  Laid { start: (number(words[0]), number(words[1])), steps }
+}
+
+test "the listed places cover the board, and the drawing shows the pieces there" with scenarios {
+  (columns, rows, seed) = each((4, 3, 1), (3, 3, 2), (1, 9, 3))
+  with_tool(() => {
+    expect run_command("cut {columns} {rows} in --size 32 --seed {seed}").exit_code == 0
+    outlines = plain_puzzle.decode(saved("in")).outlines
+    printed = run_command("solve in --places --svg out").stdout
+    places = printed.lines().filter(line => line.starts_with("piece "))
+    listed = List.filled_by(places.size, at => laid_as_listed(places[at], unpack(outlines[at])))
+    expect plain.covers_board(columns * 32, rows * 32, listed)
+
+    drawing = saved("out")
+    paths = drawing.lines().filter(line => line.starts_with("<path "))
+    expect paths.map(line => laid_as_drawn(line)) == listed
   })
 }
 
