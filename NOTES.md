@@ -4,6 +4,12 @@
 - "The solver works from those outlines alone." A puzzle file also gives the board's width and
   height, as a jigsaw's box does. They play no part in matching edges. They only say which way up
   the board lies, and what the finished puzzle has to cover.
+- Will `solve` be given files by people who mean harm? It's taken that it won't. Its hash of edges
+  has no seed, so a file that's made to collide takes quadratic time: 9 s for 200,000 pieces, against
+  0.2 s. A seed for each run would stop that, and would have to go through the proofs about patterns.
+- Should Ctrl-C clean up? If it comes during a save, it leaves a hidden `.NAME.….saving~`, up to the
+  size of the output, until the next save of that file. The alternative is to catch the signal, and
+  stop a little later.
 
 ## Rules that must always hold
 1. Every piece that's cut has an outline that closes and never crosses or touches itself.
@@ -25,7 +31,8 @@
   the layout. For the layout it names only the first piece at fault.
 - `cut` and `--svg` replace a file that exists, all at once or not at all. `--svg` refuses to replace
   the puzzle, and writes nothing if the puzzle isn't solved.
-- `solve` reads a file again if its size or time changes meanwhile. It can't tell if one is rewritten
-  in place, at the same size, within one tick of the file's clock.
+- `solve` reads a file again if its size or time changes meanwhile. It can't tell if a rewrite keeps
+  both, as one through a memory mapping or within a tick of the file's clock can. It then judges a
+  mix of the two versions, and may refuse a good puzzle.
 - A board's sides and an outline's length are below 2^31 steps, so that an area fits in 64 bits.
   Otherwise only memory limits a puzzle's size.

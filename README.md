@@ -23,7 +23,10 @@ to a word, and no bitmap is ever made. Build it with `stet build -o tmp/jigsaw`.
 - `solve FILE` puts them together. `--svg PATH` saves a drawing of the result. `--places` lists how
   many degrees to turn each piece clockwise, and where its outline then starts, measured right and
   down from the board's top left.
+- FILE and PATH may be pipes or devices. If a puzzle or a drawing goes where standard output is piped
+  or redirected, the report goes to standard error, so `cut 8 5 /dev/stdout | gzip` gets just the puzzle.
 - The exit code is 0 for success, 1 for a puzzle that isn't solved, and 2 for a bad argument or file.
+  It's 102 if memory runs out, and 141 if standard output's reader goes away.
 
 On four cores with AVX-512:
 
@@ -55,11 +58,12 @@ spelling.stet. They cover calls that return, so none rules out a panic.
   off the board. Every edge is straight and on the rim, or lies step for step against another, and
   no two set out the same way from one point.
 - Two edges are only made mates if they have the same steps, reversed and half-turned, and an edge
-  that's marked straight is straight. An outline is only called flawed if it isn't a piece.
+  that's marked straight is straight. Loading only marks an outline as flawed if it isn't a piece.
 - These don't say that a good puzzle is solved. That's only tested.
 
 **Cutting**
-- No two interior edges are alike, from either side, and none fits itself.
+- No two interior edges are alike, from either side, and none fits itself. That the solver splits the
+  outlines into those same edges is only tested.
 - A cut has each cell of its grid once. A piece's outline is the four edges around its cell, which it
   shares with its neighbors, started somewhere and turned.
 - Saving a cut only succeeds once its check has passed. That only passes if every outline is a piece,
@@ -87,9 +91,10 @@ spelling.stet. They cover calls that return, so none rules out a panic.
 - That what's cut is solved. That takes finding every mate, and moving each piece into place. It's
   also tried with a piece removed, repeated, swapped, mirrored or dented.
 - Drawing edges, 32 at a time or alone, and that a cut is well shuffled.
-- Which piece a fault names, apart from a flawed one, and the smallest and largest areas.
+- Which piece and which flaw a fault names, and the smallest and largest areas.
 - That cuts, solutions and faults are those of the plain cutter, reader and solver in
   src/plain_*.tests.
 - Refusing a bad file, reading one that changes meanwhile, and replacing one all at once.
 - The reports and the drawing. test/run.sh runs the built program on up to a million pieces, and
-  checks that seeds still give the puzzles that they always have.
+  checks that seeds still give the puzzles that they always have. test/outputs.sh writes to pipes,
+  devices and links.
