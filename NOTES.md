@@ -1,15 +1,7 @@
 # Notes
 
 ## Open questions about the spec
-- "The solver works from those outlines alone." A puzzle file also gives the board's width and
-  height, as a jigsaw's box does. They play no part in matching edges. They only say which way up
-  the board lies, and what the finished puzzle has to cover.
-- Will `solve` be given files by people who mean harm? It's taken that it won't. Its hash of edges
-  has no seed, so a file that's made to collide takes quadratic time: 9 s for 200,000 pieces, against
-  0.2 s. A seed for each run would stop that, and would have to go through the proofs about patterns.
-- Should Ctrl-C clean up? If it comes during a save, it leaves a hidden `.NAME.….saving~`, up to the
-  size of the output, until the next save of that file. The alternative is to catch the signal, and
-  stop a little later.
+None.
 
 ## Rules that must always hold
 1. Every piece that's cut has an outline that closes and never crosses or touches itself.
@@ -19,8 +11,17 @@
 5. A puzzle with a missing, extra or misfitting piece is never reported as solved.
 6. Whatever is cut goes back together, however its pieces are shuffled and turned.
 7. Fifty thousand pieces are cut and solved in seconds, with no bitmap at any stage.
+8. A cut that's saved with `--neck N` has no neck narrower than N, on any piece, and rules 1 to 7
+   hold for it too. Every N from 1 to a tenth of the size works with every seed.
+9. Interior edges wander and have knobs whose heads are wider than their stems, with `--neck` too.
+10. The same arguments and seed repeat a cut. Without `--neck`, a seed gives the file that it always has.
+11. `necks` gives what trying every pair of an outline's points would.
+12. `necks` and `cut --neck` take seconds at most on 50,000 pieces of size 48 or 170, and on 1,000 of
+    size 2,000.
 
 ## Other rules
+- The board's size in a file's first line plays no part in matching edges. It only says which way up
+  the board lies, and what the finished puzzle has to cover.
 - Pieces are numbered from 1 in the order of their file, so piece N is on line N + 1.
 - Outlines don't say which way is up, so a solution may be the cut board turned by a half turn, or by
   any quarter turn if it's square.
@@ -31,6 +32,10 @@
   the layout. For the layout it names only the first piece at fault.
 - `cut` and `--svg` replace a file that exists, all at once or not at all. `--svg` refuses to replace
   the puzzle, and writes nothing if the puzzle isn't solved.
+- Ctrl-C during a save leaves a hidden `.NAME.….saving~` until the next save of that file.
+- Files are taken not to be hostile. One that's made to collide in the hash of edges takes quadratic time.
+- `necks` only tries to solve a puzzle for `--svg`. If it lists no necks, its drawing is just `solve`'s.
+- A seed's cut with `--neck` may differ from its cut without, even if that has no narrow neck.
 - `solve` reads a file again if its size or time changes meanwhile. It can't tell if a rewrite keeps
   both, as one through a memory mapping or within a tick of the file's clock can. It then judges a
   mix of the two versions, and may refuse a good puzzle.
