@@ -1,7 +1,26 @@
 // A plain version of the rules about necks, and odd shapes to try them on.
 import random
+import ./necks { Neck }
 import ./plain
 import ./word { Step }
+
+// Tries every pair of points, in the order that settles ties.
+pub fn narrowest(steps: [Step]) -> Neck? {
+  points = plain.points(steps)
+  var best: Neck? = none
+  for first in 0..steps.size {
+    for second in first + 1..steps.size {
+      (across, down) = (points[second].0 - points[first].0, points[second].1 - points[first].1)
+      width_squared = across * across + down * down
+      way = min(second - first, steps.size - second + first)
+      if way * way < 16 * width_squared { continue }
+      if best is some(neck) and neck.width_squared <= width_squared { continue }
+      if is_inside(points, first, second) { best = Neck { first, second, width_squared } }
+    }
+  }
+
+  best
+}
 
 // Returns true if the line between two of a closed path's points, apart from its ends, lies inside
 // the path and doesn't touch it. Unlike the program, this follows the line, and uses no areas.

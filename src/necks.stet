@@ -1,0 +1,120 @@
+// Finds where pieces are narrowest.
+//
+// The search takes an outline's pairs of points in blocks, and halves any block that it can't rule
+// out. A point is only one step from the next, so a block's middle pair says much about the rest.
+import parallel
+import ./chain { Chain }
+import ./contour { Contour, dot }
+
+// The shorter way round between a neck's ends is at least this many times its width.
+const detour = 4
+
+// A neck's ends are two of its outline's points. Its width is kept squared, so that it's exact.
+pub data Neck { first: Int, second: Int, width_squared: Int }
+
+fn Neck.comes_before(self, other: Neck) -> Bool {
+  (@width_squared, @first, @second) < (other.width_squared, other.first, other.second)
+}
+
+// Returns a piece's narrowest neck, if it has one that's narrower than `limit`.
+pub fn narrowest(outline: Chain, limit: Size) -> Neck? {
+  // No neck that's as wide as this stand-in comes before it.
+  stand_in = Neck { first: 0, second: 0, width_squared: limit * limit }
+  all = Run { low: 0, high: outline.size - 1 }
+  best = search(Contour.of(outline), Block { firsts: all, seconds: all }, stand_in)
+  if best == stand_in { none } else { best }
+}
+
+// A piece's narrowest neck. The piece is named by its index.
+pub data Finding { piece: Int, neck: Neck }
+
+// Returns a finding for each piece that has a neck, narrowest first, and then in the pieces' order.
+pub fn measure(outlines: [Chain]) -> List<Finding> {
+  found = parallel.map(outlines, outline => narrowest(outline, limit: outline.size))
+  var findings = List<Finding>()
+  for piece, narrowest_neck in found {
+    if narrowest_neck is some(neck) { findings.push(Finding { piece, neck }) }
+  }
+
+  findings.sorted_by(finding => (finding.neck.width_squared, finding.piece))
+}
+
+pub fn under(findings: [Finding], limit: Size) -> List<Finding> {
+  findings.filter(finding => finding.neck.width_squared < limit * limit)
+}
+
+// The points from `low` to `high`, including both.
+data Run { low: Int, high: Int }
+
+inline fn Run.middle(self) -> Int { (@low + @high) / 2 }
+
+// No point of a run is more steps than this from its middle.
+inline fn Run.reach(self) -> Int { @high - @middle() }
+
+// The pairs that have a point from each run, and whose first point is the smaller.
+data Block { firsts: Run, seconds: Run }
+
+inline fn Block.reach(self) -> Int { @firsts.reach() + @seconds.reach() }
+
+// Splits the longer run.
+inline fn Block.halves(self) -> (Block, Block) {
+  var lower = self, upper = self
+  if @firsts.reach() >= @seconds.reach() {
+    (lower.firsts.high, upper.firsts.low) = (@firsts.middle(), @firsts.middle() + 1)
+  } else {
+    (lower.seconds.high, upper.seconds.low) = (@seconds.middle(), @seconds.middle() + 1)
+  }
+
+  (lower, upper)
+}
+
+// Returns whichever comes first, of `best` and the block's necks.
+fn search(contour: Contour, block: Block, best: Neck) -> Neck {
+  if is_direct(contour, block) or is_too_wide(contour, block, best) or is_outside(contour, block) {
+    return best
+  }
+
+  if block.reach() == 0 {
+    return try_pair(contour, block.firsts.low, block.seconds.low, best)
+  }
+
+  (lower, upper) = block.halves()
+  search(contour, upper, search(contour, lower, best))
+}
+
+fn try_pair(contour: Contour, first: Int, second: Int, best: Neck) -> Neck {
+  gap = contour.gap(first, second)
+  neck = Neck { first, second, width_squared: dot(gap, gap) }
+  way = way_round(contour, first, second)
+  is_better = neck.comes_before(best)
+    and neck.width_squared <= way * way / (detour * detour)
+    and contour.is_inside(first, second)
+  if is_better { neck } else { best }
+}
+
+inline fn way_round(contour: Contour, first: Int, second: Int) -> Int {
+  min(second - first, contour.size() - (second - first))
+}
+
+// The outline never doubles back from the block's first point to its last, so it makes no detour.
+inline fn is_direct(contour: Contour, block: Block) -> Bool {
+  gap = contour.gap(block.firsts.low, block.seconds.high)
+  gap.x.abs() + gap.y.abs() >= block.seconds.high - block.firsts.low
+}
+
+// Every pair is wider than `best`, or too wide for its way round.
+inline fn is_too_wide(contour: Contour, block: Block, best: Neck) -> Bool {
+  (first, second) = (block.firsts.middle(), block.seconds.middle())
+  longest_way = way_round(contour, first, second) + block.reach()
+  too_wide = min(best.width_squared.isqrt(), longest_way / detour) + 1
+  (gap, enough) = (contour.gap(first, second), too_wide + block.reach())
+  dot(gap, gap) >= enough * enough
+}
+
+// Every pair closes a socket. A step at either end of a line sweeps less area than its length.
+inline fn is_outside(contour: Contour, block: Block) -> Bool {
+  (first, second) = (block.firsts.middle(), block.seconds.middle())
+  gap = contour.gap(first, second)
+  most_per_step = max(gap.x.abs(), gap.y.abs()) + block.reach()
+  contour.lesser_area(first, second) + block.reach() * most_per_step <= 0
+}
