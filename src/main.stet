@@ -4,6 +4,7 @@ import io
 import system
 import ./cutter { Grid }
 import ./knob { Span }
+import ./necks
 import ./puzzle { Extent }
 import ./report
 import ./solver
@@ -14,6 +15,7 @@ import ./svg
 type Command =
   | cut(Cut)      // cut a board into pieces, and save them shuffled and turned
   | solve(Solve)  // put the pieces back together, and exit with 1 if they don't fit
+  | necks(Necks)  // find where the pieces are narrowest
 
 data Cut {
   columns: Extent,
@@ -31,12 +33,22 @@ data Solve {
   svg: cli.File?,  // save a drawing of the solved puzzle
 }
 
+data Necks {
+  file: cli.File,
+  // list the pieces with a neck narrower than this, and exit with 1 if there are any
+  under: Width?,
+}
+
+type Width = Int where 1 <= it <= 1_000_000
+
 Command is cli.Cli
 Cut is cli.Cli { columns as "COLUMNS", rows as "ROWS", file as "FILE" }
 Solve is cli.Cli { file as "FILE" }
+Necks is cli.Cli { file as "FILE" }
 
 const exit_ok = 0
 const exit_unsolved = 1
+const exit_fragile = 1
 const exit_trouble = 2
 
 type Stream = stdout | stderr
@@ -99,10 +111,30 @@ fn solve(options: Solve) -> u8 {
   exit_ok
 }
 
+fn find_necks(options: Necks) -> u8 {
+  stream = Stream.stdout
+  (board, pieces) = storage.load(options.file.path(), keeps_outlines: true)
+  if not pieces.flawed.is_empty() {
+    stream.print(report.unmeasured(board, pieces.flawed))
+    return exit_unsolved
+  }
+
+  findings = necks.measure(pieces.outlines)
+  limit = options.under else {
+    stream.print(report.narrowest_neck(findings))
+    return exit_ok
+  }
+
+  listed = necks.under(findings, limit)
+  stream.print(report.narrowest_neck(findings) + report.necks_under(limit, listed, pieces.size()))
+  if listed.is_empty() { exit_ok } else { exit_fragile }
+}
+
 fn run(command: Command) -> u8 {
   match command {
     :cut(options) => cut(options)
     :solve(options) => solve(options)
+    :necks(options) => find_necks(options)
   }
 }
 

@@ -199,3 +199,93 @@ test "a reader that goes away ends the tool with 141" with scenarios {
     expect process.wait_for_exit(1m) == 141
   })
 }
+
+// Two pieces that go together.
+const knobbed_pair = """
+  jigsaw/1 24 48
+  114 5555000000000000 c3eaaaaa55555555 fffaaaaa5056aaaf 0000000fffffffff
+  114 16950003faf00000 5555555555500000 fffaaaaaaaaaaaa5 0000000fffffffff
+
+  """
+
+// These don't go together, and nor do the next.
+const odd_pieces = """
+  jigsaw/1 72 48
+  144 00003f3f15150000 aa55555555555500 555afffffff3faaa ffffaaaaaa565555 00000000ffffffff
+  100 5500000050f00000 aaaaaa5555555555 ffffffffffaaaaaa 00000000000000ff
+  102 aaaaaaa9555556a5 fffffffffffeaaaa 5554000000000003 0000000000000015
+  102 50000003f1500000 aaaaa55555555555 fffffffffaaaaaaa 0000000000000fff
+  102 5000000543f00000 aaaaa55555555555 fffffffffaaaaaaa 0000000000000fff
+  114 16950003faf00000 5555555555500000 fffaaaaaaaaaaaa5 0000000fffffffff
+
+  """
+
+const neckless_pieces = """
+  jigsaw/1 48 24
+  100 5500000050f00000 aaaaaa5555555555 ffffffffffaaaaaa 00000000000000ff
+  102 50000003f1500000 aaaaa55555555555 fffffffffaaaaaaa 0000000000000fff
+
+  """
+
+fn necks_of(text: Str, flags: Str = "") -> CommandResult {
+  write_file("in", text)
+  run_command("necks in {flags}")
+}
+
+test "the narrowest neck is named, if there is one" with scenarios {
+  with_tool(() => {
+    expect necks_of(knobbed_pair) == CommandResult { stdout: "narrowest neck: 3.0 on piece 2\n" }
+    expect necks_of(neckless_pieces) == CommandResult { stdout: "narrowest neck: none\n" }
+  })
+}
+
+test "necks under a limit are listed, and exit with 1" with scenarios {
+  with_tool(() => {
+    expect necks_of(odd_pieces, "--under 4") == CommandResult {
+      exit_code: 1,
+      stdout: """
+        narrowest neck: 2.0 on piece 3
+        pieces under 4: 4 of 6
+        piece 3: 2.0 from point 5 to 99
+        piece 5: 2.0 from point 10 to 18
+        piece 6: 3.0 from point 10 to 31
+        piece 1: 3.1 from point 16 to 90
+
+        """,
+    }
+  })
+}
+
+test "with no necks under the limit, the exit is 0" with scenarios {
+  with_tool(() => {
+    expect necks_of(knobbed_pair, "--under 3")
+      == CommandResult { stdout: "narrowest neck: 3.0 on piece 2\npieces under 3: 0 of 2\n" }
+    expect necks_of("jigsaw/1 5 5\n", "--under 1000000")
+      == CommandResult { stdout: "narrowest neck: none\npieces under 1000000: 0 of 0\n" }
+  })
+}
+
+test "nothing is measured if an outline is flawed" with scenarios {
+  text = knobbed_pair.replace("114 1695", "113 1695").replace("a5 0000000f", "a5 00000003")
+  with_tool(() => {
+    expect necks_of(text, "--under 4") == CommandResult {
+      exit_code: 1,
+      stdout: "not measured\npiece 2: its outline doesn't close\n",
+    }
+  })
+}
+
+test "necks refuses a bad argument" with scenarios {
+  flags = each("--under 0", "--under 1000001", "--under 2.5")
+  with_tool(() => {
+    refusal = necks_of(knobbed_pair, flags)
+    expect refusal.exit_code == 2 and refusal.stdout == "" and refusal.stderr.contains("--under")
+  })
+}
+
+test "necks refuses a bad file as solve does" with scenarios {
+  with_tool(() => {
+    expect necks_of(knobbed_pair[..40]) == solve_text(knobbed_pair[..40])
+    expect run_command("necks x") == run_command("solve x")
+  })
+}

@@ -1,6 +1,8 @@
 // What the commands print. Pieces are numbered from 1, in the order of their file.
 import ./cutter { Cut }
+import ./inventory { Flawed }
 import ./layout { Solution }
+import ./necks { Finding, Neck }
 import ./puzzle { Board }
 import ./solver { Fault }
 
@@ -35,6 +37,37 @@ pub fn unsolved(board: Board, faults: [Fault]) -> Text {
   var text = "not solved\n"
   for fault in faults { text.add("{describe(board, fault)}\n") }
   text
+}
+
+// The findings are in order, narrowest first.
+pub fn narrowest_neck(findings: [Finding]) -> Text {
+  finding = findings.first() else return "narrowest neck: none\n"
+  "narrowest neck: {width(finding.neck)} on piece {finding.piece + 1}\n"
+}
+
+pub fn necks_under(limit: Int, listed: [Finding], piece_count: Int) -> Text {
+  var text = "pieces under {limit}: {listed.size} of {piece_count}\n"
+  for finding in listed {
+    neck = finding.neck
+    text.add("piece {finding.piece + 1}: {width(neck)} from point {neck.first} to {neck.second}\n")
+  }
+
+  text
+}
+
+pub fn unmeasured(board: Board, all: [Flawed]) -> Text {
+  var text = "not measured\n"
+  for flawed in all {
+    text.add("{describe(board, :flawed(flawed.piece, flawed.flaw))}\n")
+  }
+
+  text
+}
+
+// It's rounded down to one decimal.
+fn width(neck: Neck) -> Text {
+  tenths = (100 * neck.width_squared).isqrt()
+  "{tenths / 10}.{tenths % 10}"
 }
 
 fn describe(board: Board, fault: Fault) -> Text {
