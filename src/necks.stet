@@ -78,8 +78,16 @@ fn search(contour: Contour, block: Block, best: Neck) -> Neck {
     return try_pair(contour, block.firsts.low, block.seconds.low, best)
   }
 
+  // The sooner a narrow neck is found, the more it rules out.
   (lower, upper) = block.halves()
-  search(contour, upper, search(contour, lower, best))
+  is_lower_nearer = middle_width_squared(contour, lower) <= middle_width_squared(contour, upper)
+  (nearer, farther) = if is_lower_nearer { (lower, upper) } else { (upper, lower) }
+  search(contour, farther, search(contour, nearer, best))
+}
+
+inline fn middle_width_squared(contour: Contour, block: Block) -> Int {
+  gap = contour.gap(block.firsts.middle(), block.seconds.middle())
+  dot(gap, gap)
 }
 
 fn try_pair(contour: Contour, first: Int, second: Int, best: Neck) -> Neck {

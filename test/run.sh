@@ -3,7 +3,7 @@
 set -eu
 
 # Runs the program with its output in the file out, and checks its exit code. No run takes over
-# a second or so, so the time limit only catches one that has become far slower.
+# a few seconds, so the time limit only catches one that has become far slower.
 expect_exit() {
   expected_code=$1
   shift
@@ -55,3 +55,21 @@ expect_same_as_ever 500 500 32 1 2741105616 2695835728
 expect_exit 0 cut 3 2 /dev/null
 "$PROGRAM" cut 40 30 /dev/stdout | expect_exit 0 solve /dev/stdin
 expect_line 'solved: 1,200 pieces on a board of 1920 by 1440'
+
+expect_exit 0 cut 40 25 fragile.jigsaw --size 170 --seed 1
+expect_exit 1 necks fragile.jigsaw --under 10
+expect_line 'narrowest neck: 3.6 on piece 760'
+expect_line 'pieces under 10: 99 of 1000'
+
+# Necks are found quickly, on many pieces or on large ones. This takes a cut's columns, rows and
+# size, and then its narrowest neck.
+expect_narrowest() {
+  expect_exit 0 cut "$1" "$2" fragile.jigsaw --size "$3" --seed 1
+  expect_exit 1 necks fragile.jigsaw --under 1000000
+  expect_line "narrowest neck: $4"
+}
+
+expect_narrowest 250 200 48 '1.0 on piece 10'
+expect_narrowest 250 200 170 '1.4 on piece 48583'
+expect_narrowest 40 25 2000 '55.6 on piece 760'
+expect_narrowest 2 2 1000000 '119828.1 on piece 3'
