@@ -35,9 +35,9 @@ data Solve {
 
 data Necks {
   file: cli.File,
-  // list the pieces with a neck narrower than this, and exit with 1 if there are any
-  under: Width?,
-}
+  under: Width?,   // list the pieces with a neck narrower than this, and exit with 1 if any
+  svg: cli.File?,  // save a drawing of the solved puzzle, with the listed necks marked
+} where svg is none or under is not none, "--svg needs --under"
 
 type Width = Int where 1 <= it <= 1_000_000
 
@@ -83,6 +83,14 @@ fn cut(options: Cut) -> u8 {
   exit_ok
 }
 
+fn would_overwrite(output: cli.File?, input: cli.File) -> Bool {
+  output is some(file) and io.is_same_file(file.path(), input.path())
+}
+
+fn refuse_to_overwrite() -> u8 {
+  io.report(exit_trouble, "jigsaw: --svg would overwrite the puzzle")
+}
+
 fn solve(options: Solve) -> u8 {
   claim if succeeds and result == exit_ok { solver.solve returned _ }
   claim before report.solved(solution) {
@@ -91,9 +99,7 @@ fn solve(options: Solve) -> u8 {
       and solution.outlines == loaded.1.given
   }
 
-  if options.svg is some(drawing) and io.is_same_file(drawing.path(), options.file.path()) {
-    return io.report(exit_trouble, "jigsaw: --svg would overwrite the puzzle")
-  }
+  if would_overwrite(options.svg, options.file) { return refuse_to_overwrite() }
 
   stream = report_stream(options.svg)
   (board, pieces) = storage.load(options.file.path(), keeps_outlines: options.svg is not none)
@@ -112,7 +118,9 @@ fn solve(options: Solve) -> u8 {
 }
 
 fn find_necks(options: Necks) -> u8 {
-  stream = Stream.stdout
+  if would_overwrite(options.svg, options.file) { return refuse_to_overwrite() }
+
+  stream = report_stream(options.svg)
   (board, pieces) = storage.load(options.file.path(), keeps_outlines: true)
   if not pieces.flawed.is_empty() {
     stream.print(report.unmeasured(board, pieces.flawed))
@@ -126,7 +134,17 @@ fn find_necks(options: Necks) -> u8 {
   }
 
   listed = necks.under(findings, limit)
-  stream.print(report.narrowest_neck(findings) + report.necks_under(limit, listed, pieces.size()))
+  text = report.narrowest_neck(findings) + report.necks_under(limit, listed, pieces.size())
+  if options.svg is some(drawing) {
+    solution = solver.solve(board, pieces) catch _ {
+      stream.print(text)
+      return io.report(exit_unsolved, "jigsaw: the puzzle isn't solved, so nothing is drawn")
+    }
+
+    io.save_or_print(drawing.path(), add => add(svg.draw(solution, pieces.outlines, listed)))
+  }
+
+  stream.print(text)
   if listed.is_empty() { exit_ok } else { exit_fragile }
 }
 

@@ -276,7 +276,7 @@ test "nothing is measured if an outline is flawed" with scenarios {
 }
 
 test "necks refuses a bad argument" with scenarios {
-  flags = each("--under 0", "--under 1000001", "--under 2.5")
+  flags = each("--under 0", "--under 1000001", "--under 2.5", "--svg out")
   with_tool(() => {
     refusal = necks_of(knobbed_pair, flags)
     expect refusal.exit_code == 2 and refusal.stdout == "" and refusal.stderr.contains("--under")
@@ -287,5 +287,74 @@ test "necks refuses a bad file as solve does" with scenarios {
   with_tool(() => {
     expect necks_of(knobbed_pair[..40]) == solve_text(knobbed_pair[..40])
     expect run_command("necks x") == run_command("solve x")
+  })
+}
+
+test "with no necks to mark, the drawing is solve's" with scenarios {
+  with_tool(() => {
+    expect necks_of(knobbed_pair, "--under 3 --svg out")
+      == CommandResult { stdout: "narrowest neck: 3.0 on piece 2\npieces under 3: 0 of 2\n" }
+    expect run_command("solve in --svg solved").exit_code == 0
+    expect saved("out") == saved("solved")
+  })
+}
+
+fn attribute(element: Str, name: Str) -> F64 {
+  (_, some(rest)) = element.cut_text(" {name}='") else panic("no such attribute")
+  rest.cut('\'').0.to_float() else panic("not a number")
+}
+
+test "each listed neck gets a line and a ring, where its piece lies" with scenarios {
+  with_tool(() => {
+    expect run_command("cut 4 3 in --seed 1").exit_code == 0
+    expect run_command("solve in --svg solved").exit_code == 0
+    printed = run_command("necks in --under 7 --svg out")
+    expect printed == run_command("necks in --under 7")
+
+    (solved, drawing) = (saved("solved"), saved("out"))
+    added = drawing.strip_prefix(solved.trim_suffix("</svg>\n")) else panic("not solve's drawing")
+    (listed, marks) = (printed.stdout.lines(), added.lines())
+    expect listed.size > 5 and marks[2 * (listed.size - 2)..] == ["</svg>"]
+    for at, entry in listed[2..] {
+      words = entry.words().list()
+      laid = laid_as_drawn(solved.lines()[number(words[1].trim_suffix(":"))])
+      points = plain.points(laid.steps, laid.start)
+      ((x1, y1), (x2, y2)) = (points[number(words[5])], points[number(words[7])])
+      expect marks[2 * at] == "<line x1='{x1}' y1='{y1}' x2='{x2}' y2='{y2}' stroke='red'/>"
+
+      ring = marks[2 * at + 1]
+      expect ring.starts_with("<circle ") and ring.contains("fill='none' stroke='red'")
+      for (x, y) in [(x1, y1), (x2, y2)] {
+        distance = (F64(x) - attribute(ring, "cx")).hypot(F64(y) - attribute(ring, "cy"))
+        expect distance < attribute(ring, "r") - attribute(ring, "stroke-width") < 24.0
+      }
+    }
+  })
+}
+
+test "a puzzle that isn't solved is measured, but not drawn" with scenarios {
+  with_tool(() => {
+    expect necks_of(neckless_pieces, "--under 2 --svg out") == CommandResult {
+      exit_code: 1,
+      stdout: "narrowest neck: none\npieces under 2: 0 of 2\n",
+      stderr: "jigsaw: the puzzle isn't solved, so nothing is drawn\n",
+    }
+
+    expect read_file("out") is none
+  })
+}
+
+test "necks draws nothing of a flawed puzzle, or over the puzzle's own file" with scenarios {
+  with_tool(() => {
+    expect necks_of("{knobbed_pair}1 0000000000000000\n", "--under 4 --svg out") == CommandResult {
+      exit_code: 1,
+      stdout: "not measured\npiece 3: its outline doesn't close\n",
+    }
+
+    expect read_file("out") is none
+
+    expect necks_of(knobbed_pair, "--under 4 --svg ./in")
+      == CommandResult { exit_code: 2, stderr: "jigsaw: --svg would overwrite the puzzle\n" }
+    expect saved("in") == knobbed_pair
   })
 }

@@ -1,6 +1,10 @@
 // Draws a solution as vector outlines. Only numbers go into the markup, so nothing needs escaping.
 import ./chain { Chain }
 import ./layout { Solution }
+import ./necks { Finding, Neck }
+import ./piece { Placement }
+import ./puzzle { Board }
+import ./walk
 
 const fills: List<Text> = [
   "#f2c48d", "#e8998d", "#a8c9a1", "#9bbfd9", "#c7aed4", "#f0e29a", "#8fcfc9",
@@ -9,7 +13,7 @@ const fills: List<Text> = [
 // The path command for each step, which is followed by a distance.
 const commands: List<Text> = ["h", "v", "h-", "v-"]
 
-pub fn draw(solution: Solution, outlines: [Chain]) -> Text {
+pub fn draw(solution: Solution, outlines: [Chain], marked: [Finding] = []) -> Text {
   board = solution.board
   line_width = max(outlines[0].size / 400, 1)
   view =
@@ -23,8 +27,28 @@ pub fn draw(solution: Solution, outlines: [Chain]) -> Text {
     svg.add("z'><title>piece {index + 1}</title></path>\n")
   }
 
+  for finding in marked {
+    (outline, placement) = (outlines[finding.piece], solution.placements[finding.piece])
+    svg.add(mark(finding.neck, outline, placement, board, line_width))
+  }
+
   svg.add("</svg>\n")
   svg
+}
+
+// Returns a line across a neck, and a ring round it. The ring grows with the board, so that it
+// shows when all of that is in view.
+fn mark(neck: Neck, outline: Chain, placement: Placement, board: Board, line_width: Int) -> Text {
+  from = placement.locate(walk.measure(outline.slice(0, neck.first)).end)
+  to = placement.locate(walk.measure(outline.slice(0, neck.second)).end)
+  (x, y) = (F64(from.x + to.x) / 2.0, F64(from.y + to.y) / 2.0)
+  ring_width = max(max(board.width, board.height) / 400, line_width)
+  radius = neck.width_squared.isqrt() + 4 * ring_width
+  """
+    <line x1='{from.x}' y1='{from.y}' x2='{to.x}' y2='{to.y}' stroke='red'/>
+    <circle cx='{x}' cy='{y}' r='{radius}' fill='none' stroke='red' stroke-width='{ring_width}'/>
+
+    """
 }
 
 // Adds one command for each straight run of steps.

@@ -8,6 +8,7 @@ jigsaw() { timeout 30 "$PROGRAM" "$@"; }
 # some twenty batches.
 write_puzzle() { jigsaw cut 150 140 "$1" --seed 1; }
 write_drawing() { jigsaw solve puzzle --places --svg "$1"; }
+write_necks() { jigsaw necks puzzle --under 1 --svg "$1"; }
 
 # Runs the current writer, and notes its exit code, which a pipeline would lose.
 write_to() {
@@ -33,7 +34,7 @@ mkfifo pipe
 ln -s arrived shortcut
 ln -s /dev/stdout link
 
-for writer in write_puzzle write_drawing; do
+for writer in write_puzzle write_drawing write_necks; do
   "$writer" expected > expected_report
 
   write_to shortcut > report
