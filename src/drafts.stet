@@ -11,12 +11,15 @@ import ./tracer
 import ./word { shoulder }
 
 // Returns what `knob.draw` would for each of `count` streams of the seed, from `first` on.
-pub fn draw(seed: u64, first: Size, count: Size, span: Span) -> Shelf {
+pub fn draw(seed: u64, first: Size, count: Size, span: Span, least_neck: Size = 0) -> Shelf {
   claim result.size == count
 
   var edges = Shelf.new(count)
   if span > survey.max_span {
-    for at in 0..count { edges.put(at, draw_alone(seed, first + at, span)) }
+    for at in 0..count {
+      edges.put(at, draw_alone(seed, first + at, span, least_neck))
+    }
+
     return edges
   }
 
@@ -34,7 +37,8 @@ pub fn draw(seed: u64, first: Size, count: Size, span: Span) -> Shelf {
     busy |= starting
     if busy == 0 { return edges }
     traced = trace_next(edit streams, starting, seed, indexes, span)
-    verdict = judge(traced, span)
+    var verdict = judge(traced, span)
+    if least_neck > 0 { verdict.refuse_fragile(traced, span, least_neck) }
     sizes = copy traced.sizes
     rows = seal.sealed_rows(traced)
     bundle.each_track(busy & verdict.usable, track => {
@@ -42,16 +46,19 @@ pub fn draw(seed: u64, first: Size, count: Size, span: Span) -> Shelf {
     })
 
     bundle.each_track(busy & ~(verdict.usable | verdict.unusable), track => {
-      edges.put(Int(indexes[track]) - first, draw_alone(seed, Int(indexes[track]), span))
+      edges.put(
+        Int(indexes[track]) - first,
+        draw_alone(seed, Int(indexes[track]), span, least_neck),
+      )
     })
 
     busy &= verdict.unusable
   }
 }
 
-fn draw_alone(seed: u64, index: Int, span: Span) -> Chain {
+fn draw_alone(seed: u64, index: Int, span: Span, least_neck: Size = 0) -> Chain {
   var rng = random.stream(seed, index)
-  knob.draw(edit rng, span)
+  knob.draw(edit rng, span, least_neck)
 }
 
 simd fn trace_next(
@@ -69,6 +76,16 @@ simd fn trace_next(
 
 // What `knob.is_usable` would say. A track that's in neither set is left for it to decide.
 data Verdict { usable: TrackSet, unusable: TrackSet }
+
+fn Verdict.refuse_fragile(edit self, edges: Bundle, span: Span, least_neck: Size) {
+  var fragile: TrackSet = 0
+  bundle.each_track(@usable, track => {
+    if not knob.is_sturdy(edges.chain(track), span, least_neck) { fragile |= u32(1) << track }
+  })
+
+  @usable &= ~fragile
+  @unusable |= fragile
+}
 
 simd fn judge(edges: Bundle, span: Span) -> Verdict {
   // The spare lanes look like steps east, so they make no bend after a shoulder.

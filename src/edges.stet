@@ -40,7 +40,7 @@ pub proof fn distinct_from_both_sides(edges: Shelf, count: Int, first: Int, seco
   prove key_at(edges, min(first, second)) != path.mate_key(key_at(edges, max(first, second)))
 }
 
-pub fn draw(count: Size, span: Span, edit rng: Rng) -> Shelf {
+pub fn draw(count: Size, span: Span, edit rng: Rng, least_neck: Size = 0) -> Shelf {
   claim result.size == count + 1 and are_distinct(result, count)
   claim result.steps(count).size == span and path.is_straight(result.steps(count))
 
@@ -50,8 +50,11 @@ pub fn draw(count: Size, span: Span, edit rng: Rng) -> Shelf {
   sieve = cores.fold(
     firsts,
     :in_order,
-    Sieve.new(count, span, rng),
-    first => Drawn.of(drafts.draw(seed, first, min(at_once, count - first), span), span),
+    Sieve.new(count, span, rng, least_neck),
+    first => Drawn.of(
+      drafts.draw(seed, first, min(at_once, count - first), span, least_neck),
+      span,
+    ),
     (edit so_far, take drawn) => so_far.add(drawn),
   )
 
@@ -103,7 +106,7 @@ fn hash_of(edge: Chain) -> u64? {
 }
 
 // The edges so far, out of `count`, with an index of their patterns.
-type Sieve { edges: Shelf, used: Index, count: Size, span: Span, rng: Rng }
+type Sieve { edges: Shelf, used: Index, count: Size, span: Span, rng: Rng, least_neck: Size }
   claim are_sifted(@edges, @used, @edges.size)
 
 // The first `count` edges are distinct, and they're all that's in the index.
@@ -116,8 +119,15 @@ spec fn are_sifted(edges: Shelf, used: Index, count: Int) -> Bool {
     }
 }
 
-fn Sieve.new(count: Size, span: Span, rng: Rng) -> Sieve {
-  Sieve { edges: Shelf.new(0), used: Index.new(count, expected_largest: count), count, span, rng }
+fn Sieve.new(count: Size, span: Span, rng: Rng, least_neck: Size = 0) -> Sieve {
+  Sieve {
+    edges: Shelf.new(0),
+    used: Index.new(count, expected_largest: count),
+    count,
+    span,
+    rng,
+    least_neck,
+  }
 }
 
 // Redraws each edge that looks like an earlier one from either side, or the same from both sides.
@@ -130,7 +140,7 @@ simd fn Sieve.add(edit self, take drawn: Drawn) {
   for at, hash in hashes {
     if hashes.get(at + 24) is some(some(later)) { @used.prefetch(later) }
     if not take_if_new(edit @used, @edges, first + at, hash) {
-      redraw(edit @used, edit @edges, first + at, @span, edit @rng)
+      redraw(edit @used, edit @edges, first + at, @span, edit @rng, @least_neck)
     }
   }
 }
@@ -159,7 +169,14 @@ inline fn take_if_new(edit used: Index, edges: Shelf, number: Size, pattern_hash
   true
 }
 
-fn redraw(edit used: Index, edit edges: Shelf, number: Size, span: Span, edit rng: Rng) {
+fn redraw(
+  edit used: Index,
+  edit edges: Shelf,
+  number: Size,
+  span: Span,
+  edit rng: Rng,
+  least_neck: Size,
+) {
   proved require number < edges.size and are_sifted(edges, used, number)
   claim edges.size == (old edges).size and are_sifted(edges, used, number + 1)
   claim every other in number + 1..edges.size { edges.steps(other) == (old edges).steps(other) }
@@ -167,7 +184,7 @@ fn redraw(edit used: Index, edit edges: Shelf, number: Size, span: Span, edit rn
   loop {
     invariant edges.size == (old edges).size and are_sifted(edges, used, number)
 
-    edge = knob.draw(edit rng, span)
+    edge = knob.draw(edit rng, span, least_neck)
     edges.put(number, edge)
     if take_if_new(edit used, edges, number, hash_of(edge)) { return }
   }

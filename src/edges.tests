@@ -33,3 +33,19 @@ test "an edge that would have a second mate is redrawn" {
   expect Set.of(edges + edges.map(edge => edge.mate_key())).size == 10
   expect edges == plain_cutter.without_repeats(drawn, span, edit rng)
 }
+
+test "sturdy edges are the plain cutter's too, bundled or not" (seed: Int) {
+  span = each(40, survey.max_span + 1)
+  var rng = random.new(seed), plain_rng = random.new(seed)
+  expect draw(40, span, edit rng, span / 10).list()[..40]
+    == plain_cutter.draw_edges(40, span, edit plain_rng, span / 10)
+}
+
+test "an edge that's redrawn is sturdy too" {
+  var shelf = Shelf.new(0)
+  for _ in 0..50 { shelf.push(Chain.straight(east, 40)) }
+
+  var sieve = Sieve.new(50, 40, random.new(1), least_neck: 4)
+  sieve.add(Drawn.of(shelf, 40))
+  expect sieve.edges.list().all(edge => edge.size > 40 and knob.is_sturdy(edge, 40, 4))
+}

@@ -1,6 +1,7 @@
 // Draws the wandering, knobbed edge between two pieces.
 import random { Rng }
 import ./chain { Chain }
+import ./necks
 import ./shape
 import ./walk { Point, origin }
 import ./word { Step, east, north, shoulder, south, west }
@@ -9,11 +10,17 @@ import ./word { Step, east, north, shoulder, south, west }
 // upper limit keeps an outline far below shape.max_steps.
 pub type Span = Int where 32 <= it <= 1_000_000
 
-// Returns an edge that starts and ends heading east, and ends `span` steps east of its start.
-pub fn draw(edit rng: Rng, span: Span) -> Chain {
+// The most that can be asked of a cut's necks. Most knobs' stems are a little wider than this.
+pub fn neck_limit(span: Span) -> Size { span / 10 }
+
+// Returns an edge that starts and ends heading east, and ends `span` steps east of its start. It
+// gives no piece a neck narrower than `least_neck`.
+pub fn draw(edit rng: Rng, span: Span, least_neck: Size = 0) -> Chain {
+  require least_neck <= neck_limit(span)
+
   loop {
     edge = draft(edit rng, span)
-    if is_usable(edge, span) { return edge }
+    if is_usable(edge, span) and is_sturdy(edge, span, least_neck) { return edge }
   }
 }
 
@@ -57,6 +64,45 @@ fn has_shoulders(edge: Chain) -> Bool {
 
 fn every_step_is_east(edge: Chain, start: Int) -> Bool {
   word.first_steps(edge.window(start), shoulder) == word.first_steps(word.repeated(east), shoulder)
+}
+
+// However usable edges that pass this test are put together, no neck is narrower than `least_neck`.
+// A neck's ends would be on one edge, or on two that meet at a corner, since the diamonds of
+// opposite edges are a sixth of the span apart.
+pub fn is_sturdy(edge: Chain, span: Span, least_neck: Size) -> Bool {
+  if least_neck == 0 { return true }
+
+  // This piece has one side of the edge at its top, and the other at its bottom.
+  side = Chain.straight(south, span)
+  both_sides = edge.joined(side).joined(edge.backwards()).joined(side.backwards())
+  clears_corner(edge, least_neck)
+    and clears_corner(edge.mate_key(), least_neck)
+    and necks.narrowest(both_sides, limit: least_neck) is none
+}
+
+// Two edges that leave a corner lie on either side of its diagonal, so a line between them is at
+// least as long as its ends' clearances from that diagonal together. With N for `least_neck`:
+// - A point near the corner has to be fewer steps from it than four times its clearance, so two of
+//   them are too few steps apart to make a neck.
+// - A far point has to have a clearance of N / 2, so it's N from any other that has. One that
+//   hasn't is near, and under 2N steps from the corner, which leaves it more than N from every far
+//   point.
+fn clears_corner(edge: Chain, least_neck: Size) -> Bool {
+  var point = origin
+  for steps in 1..=edge.size {
+    point = point.after(edge.step(steps - 1))
+    is_near = point.x + point.y.abs() < 4 * least_neck
+    lead = point.x - point.y.abs()  // This is the clearance times the square root of 2.
+    is_clear = if is_near {
+      5 * steps <= 14 * lead
+    } else {
+      2 * lead * lead >= least_neck * least_neck
+    }
+
+    if not is_clear { return false }
+  }
+
+  true
 }
 
 // A point of a curve, in fractions of the span.

@@ -34,3 +34,82 @@ test "an edge that could spoil a piece isn't usable" {
   expect not is_usable(edge_with(14, "SSSSENNENN", 16), 32)  // It has a corner.
   expect not is_usable(edge_with(14, "NNNNESSESS", 16), 32)  // Its mate has a corner.
 }
+
+test "an edge with a narrow neck on either side isn't sturdy" {
+  stem = each("NNNEESSS", "SSSEENNN")
+  expect is_sturdy(edge_with(15, stem, 15), 32, 2)
+  expect not is_sturdy(edge_with(15, stem, 15), 32, 3)
+}
+
+// Returns the piece that has these edges, clockwise from its top.
+fn piece_with(edges: [Chain]) -> Chain {
+  var outline = Chain.new()
+  for side, edge in edges { outline = outline.joined(edge.turned(side)) }
+  outline
+}
+
+// Returns an edge of span 200, with a flat-topped hill on its right.
+fn edge_with_hill(before: Int, height: Int) -> Chain {
+  hill = "SSE".repeat(height / 2) + "E".repeat(30) + "EN".repeat(height / 2 * 2)
+  chain_of("E".repeat(before) + hill + "E".repeat(170 - before - height / 2 * 3))
+}
+
+fn mirrored(edge: Chain) -> Chain {
+  plain.pack(unpack(edge).reversed().map(step => Step((4 - step) % 4)))
+}
+
+test "nor is one that would make a neck with the next edge round" {
+  straight = Chain.straight(east, 200)
+  var pinched = 0, sturdy = 0
+  for before in 10..=40 {
+    for height in 10..=70 by 2 {
+      hill = edge_with_hill(before, height)
+      if not is_usable(hill, 200) { continue }
+      if is_sturdy(hill, 200, 20) { sturdy += 1 }
+      if necks.narrowest(piece_with([hill, straight, straight, mirrored(hill)]), 20) is none {
+        continue
+      }
+
+      pinched += 1
+      expect not is_sturdy(hill, 200, 20) and not is_sturdy(mirrored(hill), 200, 20)
+    }
+  }
+
+  expect pinched > 0 and sturdy > 0
+}
+
+// Returns true if an edge's knob, going by its rows of squares, has a head that's wider than its
+// stem.
+fn locks(edge: Chain) -> Bool {
+  points = plain.points(unpack(edge))
+  tip = points.find_max_by(((_, y)) => y.abs()) else panic("no points")
+  var widest = 0
+  for depth in 1..=points[tip].1.abs() {
+    level = points[tip].1 - depth * points[tip].1.sign()
+    left = points[..tip].last_where(((_, y)) => y == level) else panic("no way up")
+    right = points[tip..].first_where(((_, y)) => y == level) else panic("no way down")
+    if right.0 - left.0 < widest { return true }
+    widest = right.0 - left.0
+  }
+
+  false
+}
+
+test "sturdy edges lock, and any four make a piece with no narrow neck" (
+  extra: u8,
+  less: u8,
+  seed: Int,
+) {
+  span = 32 + Int(extra)
+  least_neck = each(span / 10, span / 10 - Int(less) % (span / 10))
+  var rng = random.new(seed), edges = List<Chain>()
+  for _ in 0..4 { edges.push(draw(edit rng, span, least_neck)) }
+  expect edges.all(edge => is_usable(edge, span) and locks(edge))
+  expect necks.narrowest(piece_with(edges), least_neck) is none
+
+  // An edge comes closest to its own mirror image.
+  for edge in edges {
+    expect necks.narrowest(piece_with([edge, mirrored(edge), edge, mirrored(edge)]), least_neck)
+      is none
+  }
+}

@@ -19,25 +19,39 @@ pub fn cut(grid: Grid, seed: Int) -> Puzzle {
 
 fn horizontal_edges(grid: Grid) -> Int { grid.columns * (grid.rows - 1) }
 
-pub fn draw_edges(count: Size, span: Span, edit rng: Rng) -> List<Chain> {
+pub fn draw_edges(count: Size, span: Span, edit rng: Rng, least_neck: Size = 0) -> List<Chain> {
   seed = rng.next()
   drafts = List.filled_by(count, index => {
     var own_rng = random.stream(seed, index)
-    knob.draw(edit own_rng, span)
+    knob.draw(edit own_rng, span, least_neck)
   })
 
-  without_repeats(drafts, span, edit rng)
+  without_repeats(drafts, span, edit rng, least_neck)
 }
 
 // Redraws each edge that looks like an earlier one from either side, or the same from both sides.
-pub fn without_repeats(drafts: [Chain], span: Span, edit rng: Rng) -> List<Chain> {
+pub fn without_repeats(
+  drafts: [Chain],
+  span: Span,
+  edit rng: Rng,
+  least_neck: Size = 0,
+) -> List<Chain> {
   var edges = List<Chain>(), used = Set<Chain>()
-  for draft in drafts { edges.push(first_unused(edit used, draft, span, edit rng)) }
+  for draft in drafts {
+    edges.push(first_unused(edit used, draft, span, edit rng, least_neck))
+  }
+
   edges
 }
 
 // Returns the draft or a replacement, whose two sides are both new, and adds their keys to `used`.
-fn first_unused(edit used: Set<Chain>, draft: Chain, span: Span, edit rng: Rng) -> Chain {
+fn first_unused(
+  edit used: Set<Chain>,
+  draft: Chain,
+  span: Span,
+  edit rng: Rng,
+  least_neck: Size,
+) -> Chain {
   var edge = draft
   loop {
     key = edge.key()
@@ -48,7 +62,7 @@ fn first_unused(edit used: Set<Chain>, draft: Chain, span: Span, edit rng: Rng) 
       return edge
     }
 
-    edge = knob.draw(edit rng, span)
+    edge = knob.draw(edit rng, span, least_neck)
   }
 }
 
