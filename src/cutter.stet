@@ -8,6 +8,7 @@ import ./bundle { Bundle, Counts, tracks, zeros }
 import ./chain { Chain }
 import ./edges
 import ./knob { Span }
+import ./necks
 import ./path
 import ./piece { Piece, edges_per_piece }
 import ./puzzle { Board, Extent, Outlines }
@@ -97,7 +98,13 @@ inline fn Deal.start(self) -> Int { @twist / 4 }
 
 inline fn Deal.turns(self) -> Turns { @twist % 4 }
 
-pub type Cut { pub readonly grid: Grid, edges: Shelf, deals: List<Deal>, pub readonly steps: Int }
+pub type Cut {
+  pub readonly grid: Grid,
+  edges: Shelf,
+  deals: List<Deal>,
+  pub readonly steps: Int,
+  pub readonly least_neck: Size,
+}
   claim @edges.size == @grid.rim() + 1 and edges.are_distinct(@edges, @grid.rim())
   // Each cell of the grid is dealt once.
   claim is_permutation(@deals.map(deal => deal.cell()), @grid.cells())
@@ -125,18 +132,19 @@ pub spec fn Cut.all_outlines(self) -> [List<Step>] {
   @deals.map(deal => @steps_of(deal))
 }
 
-// The same grid and seed always give the same puzzle.
-pub fn cut(grid: Grid, seed: Int) -> Cut {
+// The same arguments always give the same puzzle. No piece has a neck narrower than `least_neck`.
+pub fn cut(grid: Grid, seed: Int, least_neck: Size = 0) -> Cut {
   claim result.grid == grid and result.all_outlines().size == grid.columns * grid.rows
 
   var rng = random.new(seed)
-  drawn = edges.draw(grid.horizontal_edges() + grid.vertical_edges(), grid.span, edit rng)
+  drawn =
+    edges.draw(grid.horizontal_edges() + grid.vertical_edges(), grid.span, edit rng, least_neck)
   var deals = List.filled(grid.columns * grid.rows, Deal { column: 0, row: 0, twist: 0 })
   deals.parallel_chunks(16_384, (first, edit part) => { lay_out(grid, drawn, first, edit part) })
 
   proof laid_out_deals_are_cells(deals, grid, drawn)
   steps = scramble(edit deals, edit rng)
-  Cut { grid, edges: drawn, deals, steps }
+  Cut { grid, edges: drawn, deals, steps, least_neck }
 }
 
 // Fills in the pieces from `first` on, row by row, with each one's number of steps as its twist.
@@ -344,7 +352,8 @@ pub fn Cut.lines(self, batch: Int) -> List<u8> {
 
 spec fn total_area(outlines: [List<Step>]) -> Int { outlines.sum(outline => path.area(outline)) }
 
-// Panics unless every outline is a piece, and their areas add up to the board's.
+// Panics unless every outline is a piece with no neck that's too narrow, and their areas add up to
+// the board's.
 pub fn Cut.check(self) {
   claim every outline in @all_outlines() { split.is_piece(outline) }
   claim total_area(@all_outlines()) == @grid.board().width * @grid.board().height
@@ -353,6 +362,14 @@ pub fn Cut.check(self) {
   areas = parallel.map(batches, batch => @batch_area(batch))
   if not add_up(areas, @grid.board()) { panic("the cutter made a bad piece") }
   proof batches_add_up(@all_outlines(), @batch_size(), areas, areas.size)
+
+  if @least_neck == 0 { return }
+  verdicts = parallel.filled_by(@deals.size, at => @is_sturdy(at))
+  if verdicts.has(false) { panic("the cutter made a narrow neck") }
+}
+
+fn Cut.is_sturdy(self, at: Int) -> Bool {
+  necks.narrowest(@outline(@deals[at]), limit: @least_neck) is none
 }
 
 fn Cut.batch_area(self, batch: Int) -> Int? {

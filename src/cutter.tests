@@ -4,8 +4,10 @@ import system { FakeDisk }
 import tasks
 import ./plain { Laid, chain_of, unpack }
 import ./plain_cutter
+import ./plain_necks
+import ./solver
 import ./storage
-import ./whole { cut_whole }
+import ./whole { cut_whole, pieces_of }
 
 type Few = Int where 1 <= it <= 4
 type SmallSpan = Int where 32 <= it <= 50
@@ -88,4 +90,33 @@ test "a cut with a bad piece doesn't replace a file"
   made.edges.put(0, made.edges.chain(0).joined(chain_of("E")))
   expect tasks.isolated(() => storage.save("puzzle", made)) fails tasks.StopReport { .. }
   expect io.read("puzzle") == saved
+}
+
+test "a cut with a least neck has none narrower, is the plain cutter's, and is solved" (
+  columns: Few,
+  rows: Few,
+  span: SmallSpan,
+  less: u8,
+  seed: Int,
+) {
+  (grid, least_neck) = (Grid { columns, rows, span }, span / 10 - Int(less) % (span / 10))
+  made = cut_whole(grid, seed, least_neck)
+  for outline in made.outlines {
+    neck = plain_necks.narrowest(unpack(outline)) else continue
+    expect neck.width_squared >= least_neck * least_neck
+  }
+
+  expect made == plain_cutter.cut(grid, seed, least_neck)
+  expect solver.solve(made.board, pieces_of(made.outlines)).placements.size == columns * rows
+}
+
+test "a cut with a narrow neck isn't saved" with Fs, Disk, FileInfo, FileControl = FakeDisk.new() {
+  sim.allow_panics(1)
+  var made = cut(Grid { columns: 2, rows: 2, span: 32 }, 1, least_neck: 3)
+  made.edges.put(0, chain_of("E".repeat(15) + "NNNEESSS" + "E".repeat(15)))
+  expect tasks.isolated(() => storage.save("puzzle", made)) fails tasks.StopReport { .. }
+  expect not io.exists("puzzle")
+
+  made.least_neck = 2
+  storage.save("puzzle", made)
 }

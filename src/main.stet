@@ -23,6 +23,7 @@ data Cut {
   file: cli.File,
   size: Span = 48,  // steps from one corner of a piece to the next
   seed: Int?,       // repeat the cut that had this seed
+  neck: Text?,      // leave no neck narrower than this (1 to a tenth of the size)
 }
   where columns * size < 1 << 31 and rows * size < 1 << 31,
     "the board's sides must be below 2^31 steps"
@@ -42,7 +43,11 @@ data Necks {
 type Width = Int where 1 <= it <= 1_000_000
 
 Command is cli.Cli
-Cut is cli.Cli { columns as "COLUMNS", rows as "ROWS", file as "FILE" }
+
+Cut is cli.Cli {
+  columns as "COLUMNS", rows as "ROWS", file as "FILE", neck as "--neck N"
+}
+
 Solve is cli.Cli { file as "FILE" }
 Necks is cli.Cli { file as "FILE" }
 
@@ -70,14 +75,30 @@ fn Stream.print(self, text: Str) {
   }
 }
 
+// Returns 0 if there's no --neck, and none if it's wrong. Its range depends on the size, so it's
+// read here.
+fn Cut.least_neck(self) -> Size? {
+  text = @neck else return 0
+  neck = try text.to_int()
+  if 1 <= neck <= knob.neck_limit(@size) { neck } else { none }
+}
+
 fn cut(options: Cut) -> u8 {
   claim before report.cut(made, _) {
     any storage.save(_, saved) returned _ { identical(saved, made) }
   }
 
+  least_neck = options.least_neck() else {
+    limit = knob.neck_limit(options.size)
+    return cli.report(
+      cli.invalid("jigsaw", "--neck must be a whole number from 1 to {limit}, a tenth of the size")
+    )
+  }
+
   stream = report_stream(options.file)
   seed = options.seed else Random.below(1_000_000_000)
-  made = cutter.cut(Grid { columns: options.columns, rows: options.rows, span: options.size }, seed)
+  grid = Grid { columns: options.columns, rows: options.rows, span: options.size }
+  made = cutter.cut(grid, seed, least_neck)
   storage.save(options.file.path(), made)
   stream.print(report.cut(made, seed))
   exit_ok

@@ -358,3 +358,40 @@ test "necks draws nothing of a flawed puzzle, or over the puzzle's own file" wit
     expect saved("in") == knobbed_pair
   })
 }
+
+test "a single piece has no neck to widen" with scenarios {
+  with_tool(() => {
+    expect run_command("cut 1 1 one --size 50 --neck 5 --seed 1") == CommandResult {
+      stdout: "cut: 1 piece from a board of 50 by 50, with seed 1\noutlines: about 200 steps each\n",
+    }
+
+    expect run_command("necks one --under 5")
+      == CommandResult { stdout: "narrowest neck: none\npieces under 5: 0 of 1\n" }
+  })
+}
+
+test "--neck leaves out the narrow necks that a seed would give, and repeats" with scenarios {
+  with_tool(() => {
+    expect run_command("cut 4 3 fragile --size 50 --seed 1").exit_code == 0
+    expect run_command("necks fragile --under 5").exit_code == 1
+
+    for name in ["first", "second"] {
+      expect run_command("cut 4 3 {name} --size 50 --seed 1 --neck 5").exit_code == 0
+    }
+
+    expect run_command("necks first --under 5").exit_code == 0
+    expect saved("first") == saved("second")
+  })
+}
+
+test "a --neck that's out of range is refused, with its range" with scenarios {
+  neck = each("5", "0", "-1", "2.5", "wide", "99999999999999999999")
+  with_tool(() => {
+    expect run_command("cut 8 5 out --size 49 --neck {neck} --seed 1") == CommandResult {
+      exit_code: 2,
+      stderr: "jigsaw: --neck must be a whole number from 1 to 4, a tenth of the size (see --help)\n",
+    }
+
+    expect read_file("out") is none
+  })
+}

@@ -6,9 +6,14 @@ import ./knob { Span }
 import ./plain_puzzle { Puzzle }
 import ./word { east, south }
 
-pub fn cut(grid: Grid, seed: Int) -> Puzzle {
+pub fn cut(grid: Grid, seed: Int, least_neck: Size = 0) -> Puzzle {
   var rng = random.new(seed)
-  edges = draw_edges(horizontal_edges(grid) + (grid.columns - 1) * grid.rows, grid.span, edit rng)
+  edges = draw_edges(
+    horizontal_edges(grid) + (grid.columns - 1) * grid.rows,
+    grid.span,
+    edit rng,
+    least_neck,
+  )
   var outlines = List.filled_by(grid.columns * grid.rows, index => {
     outline_at(grid, edges, index % grid.columns, index / grid.columns)
   })

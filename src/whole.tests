@@ -5,8 +5,8 @@ import ./cutter { Grid }
 import ./inventory { Batch, Inventory, Pieces }
 import ./plain_puzzle { Puzzle }
 
-pub fn cut_whole(grid: Grid, seed: Int) -> Puzzle {
-  made = cutter.cut(grid, seed)
+pub fn cut_whole(grid: Grid, seed: Int, least_neck: Size = 0) -> Puzzle {
+  made = cutter.cut(grid, seed, least_neck)
   made.check()
   var all = List<Chain>()
   for batch in made.batches() {
