@@ -1,6 +1,7 @@
 // Draws the wandering, knobbed edge between two pieces.
 import random { Rng }
 import ./chain { Chain }
+import ./contour { Contour }
 import ./necks
 import ./shape
 import ./walk { Point, origin }
@@ -66,18 +67,39 @@ fn every_step_is_east(edge: Chain, start: Int) -> Bool {
   word.first_steps(edge.window(start), shoulder) == word.first_steps(word.repeated(east), shoulder)
 }
 
-// However usable edges that pass this test are put together, no neck is narrower than `least_neck`.
-// A neck's ends would be on one edge, or on two that meet at a corner, since the diamonds of
-// opposite edges are a sixth of the span apart.
+// Usable edges that pass this test lock, and make no neck narrower than `least_neck`, however
+// they're put together. Its ends would be on one edge, or on two that meet at a corner, since the
+// diamonds of opposite edges are a sixth of the span apart. A `least_neck` of 0 asks for nothing.
 pub fn is_sturdy(edge: Chain, span: Span, least_neck: Size) -> Bool {
   if least_neck == 0 { return true }
 
   // This piece has one side of the edge at its top, and the other at its bottom.
   side = Chain.straight(south, span)
   both_sides = edge.joined(side).joined(edge.backwards()).joined(side.backwards())
-  clears_corner(edge, least_neck)
+  has_wider_head(edge)
+    and clears_corner(edge, least_neck)
     and clears_corner(edge.mate_key(), least_neck)
     and necks.narrowest(both_sides, limit: least_neck) is none
+}
+
+// On a small piece, rounding to the grid can leave a thick stem as wide as its head. This goes down
+// both sides of the knob from its tip, a row at a time, until they come closer together.
+fn has_wider_head(edge: Chain) -> Bool {
+  points = Contour.of(edge)
+  var tip = 0
+  for at in 0..edge.size {
+    if points.gap(0, at).y.abs() > points.gap(0, tip).y.abs() { tip = at }
+  }
+
+  var left = tip, right = tip
+  for depth in 1..=points.gap(0, tip).y.abs() {
+    width_above = points.gap(left, right).x
+    while points.gap(tip, left).y.abs() < depth { left -= 1 }
+    while points.gap(tip, right).y.abs() < depth { right += 1 }
+    if points.gap(left, right).x < width_above { return true }
+  }
+
+  false
 }
 
 // Two edges that leave a corner lie on either side of its diagonal, so a line between them is at

@@ -36,9 +36,14 @@ test "an edge that could spoil a piece isn't usable" {
 }
 
 test "an edge with a narrow neck on either side isn't sturdy" {
-  stem = each("NNNEESSS", "SSSEENNN")
+  stem = each("NNNWNNEEEESSWSSS", "SSSWSSEEEENNWNNN")
   expect is_sturdy(edge_with(15, stem, 15), 32, 2)
   expect not is_sturdy(edge_with(15, stem, 15), 32, 3)
+}
+
+test "nor is one whose head is no wider than its stem, even if it leans" {
+  edge = edge_with(15, each("NNNEEESSS", "NNWNNEEESSESS", "SSESSEEENNWNN"), 14)
+  expect is_usable(edge, 32) and not is_sturdy(edge, 32, 1)
 }
 
 // Returns the piece that has these edges, clockwise from its top.
@@ -48,10 +53,11 @@ fn piece_with(edges: [Chain]) -> Chain {
   outline
 }
 
-// Returns an edge of span 200, with a flat-topped hill on its right.
+// Returns an edge of span 400, with a flat-topped hill on its right, and then a taller knob.
 fn edge_with_hill(before: Int, height: Int) -> Chain {
   hill = "SSE".repeat(height / 2) + "E".repeat(30) + "EN".repeat(height / 2 * 2)
-  chain_of("E".repeat(before) + hill + "E".repeat(170 - before - height / 2 * 3))
+  knob = "NE" + "N".repeat(78) + "WNN" + "E".repeat(26) + "SSW" + "S".repeat(78) + "ES"
+  edge_with(before, hill + "E".repeat(170 - before - height / 2 * 3) + knob, 174)
 }
 
 fn mirrored(edge: Chain) -> Chain {
@@ -59,19 +65,19 @@ fn mirrored(edge: Chain) -> Chain {
 }
 
 test "nor is one that would make a neck with the next edge round" {
-  straight = Chain.straight(east, 200)
+  straight = Chain.straight(east, 400)
   var pinched = 0, sturdy = 0
   for before in 10..=40 {
     for height in 10..=70 by 2 {
       hill = edge_with_hill(before, height)
-      if not is_usable(hill, 200) { continue }
-      if is_sturdy(hill, 200, 20) { sturdy += 1 }
+      if not is_usable(hill, 400) { continue }
+      if is_sturdy(hill, 400, 20) { sturdy += 1 }
       if necks.narrowest(piece_with([hill, straight, straight, mirrored(hill)]), 20) is none {
         continue
       }
 
       pinched += 1
-      expect not is_sturdy(hill, 200, 20) and not is_sturdy(mirrored(hill), 200, 20)
+      expect not is_sturdy(hill, 400, 20) and not is_sturdy(mirrored(hill), 400, 20)
     }
   }
 
