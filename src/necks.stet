@@ -4,7 +4,12 @@
 // out. A point is only one step from the next, so a block's middle pair says much about the rest.
 import parallel
 import ./chain { Chain }
+import ./chord
 import ./contour { Contour, dot }
+import ./path
+import ./word { Step }
+
+part proofs/necks
 
 // The shorter way round between a neck's ends is at least this many times its width.
 const detour = 4
@@ -16,8 +21,32 @@ fn Neck.comes_before(self, other: Neck) -> Bool {
   (@width_squared, @first, @second) < (other.width_squared, other.first, other.second)
 }
 
+spec fn Neck.is_on(self, steps: [Step]) -> Bool {
+  chord.is_neck(steps, @first, @second)
+    and @width_squared == chord.width_squared(steps, @first, @second)
+}
+
+// These points make a neck that's narrower, or as narrow with a lower first point, or else second.
+spec fn Neck.loses_to(self, steps: [Step], first: Int, second: Int) -> Bool {
+  other = chord.width_squared(steps, first, second)
+  wins_tie = first < @first or (first == @first and second < @second)
+  chord.is_neck(steps, first, second)
+    and (other < @width_squared or (other == @width_squared and wins_tie))
+}
+
+// This is what trying every pair of points gives.
+pub spec fn Neck.is_narrowest_on(self, steps: [Step]) -> Bool {
+  @is_on(steps) and every first in 0..steps.size {
+    every second in 0..steps.size { not @loses_to(steps, first, second) }
+  }
+}
+
 // Returns a piece's narrowest neck, if it has one that's narrower than `limit`.
 pub fn narrowest(outline: Chain, limit: Size) -> Neck? {
+  require outline.size > 0
+  claim (result is none) == chord.has_no_neck_under(outline.steps(), limit)
+  claim if result is some(neck) { neck.is_narrowest_on(outline.steps()) }
+
   // No neck that's as wide as this stand-in comes before it.
   stand_in = Neck { first: 0, second: 0, width_squared: limit * limit }
   all = Run { low: 0, high: outline.size - 1 }
@@ -70,6 +99,10 @@ inline fn Block.halves(self) -> (Block, Block) {
 
 // Returns whichever comes first, of `best` and the block's necks.
 fn search(contour: Contour, block: Block, best: Neck) -> Neck {
+  proved require block.is_on(contour.steps)
+  claim result == best or (result.is_on(contour.steps) and result.comes_before(best))
+  claim result.holds_in(contour.steps, block)
+
   if is_direct(contour, block) or is_too_wide(contour, block, best) or is_outside(contour, block) {
     return best
   }
@@ -91,6 +124,9 @@ inline fn middle_width_squared(contour: Contour, block: Block) -> Int {
 }
 
 fn try_pair(contour: Contour, first: Int, second: Int, best: Neck) -> Neck {
+  claim result == best or (result.is_on(contour.steps) and result.comes_before(best))
+  claim not result.loses_to(contour.steps, first, second)
+
   gap = contour.gap(first, second)
   neck = Neck { first, second, width_squared: dot(gap, gap) }
   way = way_round(contour, first, second)
@@ -106,21 +142,31 @@ inline fn way_round(contour: Contour, first: Int, second: Int) -> Int {
 
 // The outline never doubles back from the block's first point to its last, so it makes no detour.
 inline fn is_direct(contour: Contour, block: Block) -> Bool {
+  proved require block.is_on(contour.steps)
+  claim if result { block.has_no_neck(contour.steps) } by { direct_block(contour.steps, block) }
+
   gap = contour.gap(block.firsts.low, block.seconds.high)
   gap.x.abs() + gap.y.abs() >= block.seconds.high - block.firsts.low
 }
 
 // Every pair is wider than `best`, or too wide for its way round.
 inline fn is_too_wide(contour: Contour, block: Block, best: Neck) -> Bool {
+  proved require block.is_on(contour.steps)
+  claim if result { best.holds_in(contour.steps, block) }
+
   (first, second) = (block.firsts.middle(), block.seconds.middle())
   longest_way = way_round(contour, first, second) + block.reach()
   too_wide = min(best.width_squared.isqrt(), longest_way / detour) + 1
   (gap, enough) = (contour.gap(first, second), too_wide + block.reach())
+  proof wide_block(contour.steps, block, best, too_wide)
   dot(gap, gap) >= enough * enough
 }
 
 // Every pair closes a socket. A step at either end of a line sweeps less area than its length.
 inline fn is_outside(contour: Contour, block: Block) -> Bool {
+  proved require block.is_on(contour.steps)
+  claim if result { block.has_no_neck(contour.steps) } by { outside_block(contour.steps, block) }
+
   (first, second) = (block.firsts.middle(), block.seconds.middle())
   gap = contour.gap(first, second)
   most_per_step = max(gap.x.abs(), gap.y.abs()) + block.reach()

@@ -1,0 +1,196 @@
+// Why a chord's width, area and sides change only so much as a point moves along the outline.
+part of chord
+
+pub spec fn distance(steps: [Step], from: Int, to: Int) -> Int {
+  across(steps, from, to).abs() + down(steps, from, to).abs()
+}
+
+proof fn moves_on_slowly(steps: [Step], from: Int, to: Int) {
+  require 0 <= from <= to <= steps.size
+  decreases to - from
+  claim distance(steps, from, to) <= to - from
+
+  if from < to {
+    moves_on_slowly(steps, from, to - 1)
+    path.one_more_step(steps, to - 1)
+  }
+}
+
+pub proof fn moves_slowly(steps: [Step], from: Int, to: Int) {
+  require 0 <= from <= steps.size, 0 <= to <= steps.size
+  claim distance(steps, from, to) <= (to - from).abs()
+
+  moves_on_slowly(steps, min(from, to), max(from, to))
+}
+
+proof fn product_is_small(factor: Int, other: Int, most: Int) {
+  require factor.abs() <= most
+  claim -most * other.abs() <= factor * other <= most * other.abs()
+}
+
+proof fn cross_is_small(x: Int, y: Int, u: Int, v: Int, most: Int, reach: Int) {
+  require x.abs() <= most, y.abs() <= most, u.abs() + v.abs() <= reach
+  claim (x * v - y * u).abs() <= most * reach
+
+  product_is_small(x, v, most)
+  product_is_small(y, u, most)
+  product_grows(most, u.abs() + v.abs(), most, reach)
+}
+
+// The outline needs `count` steps or more to get from point `at` to a chord's line.
+pub proof fn is_out_of_reach(
+  steps: [Step],
+  first: Int,
+  second: Int,
+  at: Int,
+  count: Int,
+  later: Int,
+) {
+  spec (x, y) = (across(steps, first, second), down(steps, first, second))
+  spec most = max(x.abs(), y.abs())
+
+  require 0 <= at <= later < min(at + count, steps.size), most > 0
+  require most * count <= side(steps, first, second, at).abs()
+
+  claim not touches(steps, first, second, later)
+
+  side_changes_slowly(steps, first, second, at, later, most)
+  side_changes_slowly(steps, first, second, at, later + 1, most)
+  product_grows(most, later + 1 - at, most, count)
+  prove most * (later - at) < most * count
+}
+
+proof fn side_changes_slowly(
+  steps: [Step],
+  first: Int,
+  second: Int,
+  at: Int,
+  later: Int,
+  most: Int,
+) {
+  spec (x, y) = (across(steps, first, second), down(steps, first, second))
+
+  require 0 <= at <= later <= steps.size, x.abs() <= most, y.abs() <= most
+
+  claim (side(steps, first, second, later) - side(steps, first, second, at)).abs()
+    <= most * (later - at)
+
+  spec (u, v) = (across(steps, at, later), down(steps, at, later))
+  moves_slowly(steps, at, later)
+  cross_is_small(x, y, u, v, most, later - at)
+  prove side(steps, first, second, later) - side(steps, first, second, at) == x * v - y * u
+}
+
+// A neck is narrower than anything that's over a quarter of its way round.
+pub proof fn neck_is_narrow(steps: [Step], first: Int, second: Int, limit: Int) {
+  require is_neck(steps, first, second), way_round(steps, first, second) < 4 * limit
+  claim width_squared(steps, first, second) < limit * limit
+
+  spec way = way_round(steps, first, second)
+  prove way > 0
+  product_grows(way, way, 4 * limit - 1, 4 * limit - 1)
+}
+
+// There's no neck along a stretch that never doubles back.
+pub proof fn direct_has_no_neck(steps: [Step], low: Int, high: Int, first: Int, second: Int) {
+  require 0 <= low <= first < second <= high <= steps.size, distance(steps, low, high) >= high - low
+  claim not is_neck(steps, first, second)
+
+  moves_slowly(steps, low, first)
+  moves_slowly(steps, second, high)
+  spec (x, y) = (across(steps, first, second), down(steps, first, second))
+  if is_neck(steps, first, second) { neck_is_narrow(steps, first, second, max(x.abs(), y.abs())) }
+}
+
+proof fn stays_long(x: Int, y: Int, u: Int, v: Int, length: Int, reach: Int) {
+  require length >= 0, u.abs() + v.abs() <= reach, x * x + y * y < length * length
+  claim (x + u) * (x + u) + (y + v) * (y + v) < (length + reach) * (length + reach)
+
+  product_grows(length, length, x.abs(), x.abs())
+  product_grows(length, length, y.abs(), y.abs())
+  cross_is_small(x, -y, v, u, length, reach)
+  cross_is_small(u, -v, v, u, reach, reach)
+}
+
+// It takes no more than `reach` steps in all to move one chord's ends to the other's.
+pub spec fn are_near(
+  steps: [Step],
+  from: Int,
+  to: Int,
+  first: Int,
+  second: Int,
+  reach: Int,
+) -> Bool {
+  0 <= min(min(from, to), min(first, second))
+    and max(max(from, to), max(first, second)) <= steps.size
+    and (first - from).abs() + (second - to).abs() <= reach
+}
+
+pub proof fn stays_wide(
+  steps: [Step],
+  from: Int,
+  to: Int,
+  first: Int,
+  second: Int,
+  reach: Int,
+  width: Int,
+) {
+  require are_near(steps, from, to, first, second, reach), width >= 0
+  require width_squared(steps, from, to) >= (width + reach) * (width + reach)
+  claim width_squared(steps, first, second) >= width * width
+
+  spec (x, y) = (across(steps, first, second), down(steps, first, second))
+  moves_slowly(steps, from, first)
+  moves_slowly(steps, to, second)
+  if x * x + y * y < width * width {
+    stays_long(x, y, across(steps, from, to) - x, down(steps, from, to) - y, width, reach)
+  }
+}
+
+// Moving one end of a chord on by some steps.
+proof fn sweeps_slowly(steps: [Step], pivot: Int, from: Int, to: Int, most: Int) {
+  require 0 <= from <= steps.size, 0 <= to <= steps.size
+  require max(across(steps, pivot, from).abs(), down(steps, pivot, from).abs()) + (to - from).abs()
+    <= most
+  decreases (to - from).abs()
+  claim (part_area(steps, pivot, to) - part_area(steps, pivot, from)).abs()
+    <= (to - from).abs() * most
+
+  if from != to {
+    spec next = if from < to { from + 1 } else { from - 1 }
+    moves_slowly(steps, from, next)
+    one_step_sweeps(steps, pivot, min(from, next))
+    sweeps_slowly(steps, pivot, next, to, most)
+  }
+}
+
+proof fn one_step_sweeps(steps: [Step], pivot: Int, at: Int) {
+  require 0 <= at < steps.size
+  claim (part_area(steps, pivot, at + 1) - part_area(steps, pivot, at)).abs()
+      <= max(across(steps, pivot, at).abs(), down(steps, pivot, at).abs()) by {
+    cases steps[at]
+  }
+
+  path.one_more_step(steps, at)
+}
+
+pub proof fn area_changes_slowly(
+  steps: [Step],
+  from: Int,
+  to: Int,
+  first: Int,
+  second: Int,
+  reach: Int,
+  most: Int,
+) {
+  require are_near(steps, from, to, first, second, reach)
+  require max(across(steps, from, to).abs(), down(steps, from, to).abs()) + reach <= most
+  claim (part_area(steps, first, second) - part_area(steps, from, to)).abs() <= reach * most
+
+  moves_slowly(steps, to, second)
+  sweeps_slowly(steps, from, to, second, most)
+  sweeps_slowly(steps, second, from, first, most)
+  prove part_area(steps, second, from) == -part_area(steps, from, second)
+  prove part_area(steps, second, first) == -part_area(steps, first, second)
+  product_grows((first - from).abs() + (second - to).abs(), most, reach, most)
+}
