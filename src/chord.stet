@@ -73,3 +73,9 @@ pub spec fn has_no_neck_under(steps: [Step], limit: Int) -> Bool {
     }
   }
 }
+
+pub spec fn has_no_neck(steps: [Step]) -> Bool {
+  every first in 0..steps.size {
+    every second in 0..steps.size { not is_neck(steps, first, second) }
+  }
+}

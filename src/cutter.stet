@@ -6,6 +6,7 @@ import parallel
 import random { Rng }
 import ./bundle { Bundle, Counts, tracks, zeros }
 import ./chain { Chain }
+import ./chord
 import ./edges
 import ./knob { Span }
 import ./necks
@@ -135,6 +136,7 @@ pub spec fn Cut.all_outlines(self) -> [List<Step>] {
 // The same arguments always give the same puzzle. No piece has a neck narrower than `least_neck`.
 pub fn cut(grid: Grid, seed: Int, least_neck: Size = 0) -> Cut {
   claim result.grid == grid and result.all_outlines().size == grid.columns * grid.rows
+  claim result.least_neck == least_neck
 
   var rng = random.new(seed)
   drawn =
@@ -357,6 +359,7 @@ spec fn total_area(outlines: [List<Step>]) -> Int { outlines.sum(outline => path
 pub fn Cut.check(self) {
   claim every outline in @all_outlines() { split.is_piece(outline) }
   claim total_area(@all_outlines()) == @grid.board().width * @grid.board().height
+  claim every outline in @all_outlines() { chord.has_no_neck_under(outline, @least_neck) }
 
   batches = @batches()
   areas = parallel.map(batches, batch => @batch_area(batch))
@@ -369,6 +372,8 @@ pub fn Cut.check(self) {
 }
 
 fn Cut.is_sturdy(self, at: Int) -> Bool {
+  claim result == chord.has_no_neck_under(@all_outlines()[at], @least_neck)
+
   necks.narrowest(@outline(@deals[at]), limit: @least_neck) is none
 }
 

@@ -88,6 +88,10 @@ fn cut(options: Cut) -> u8 {
     any storage.save(_, saved) returned _ { identical(saved, made) }
   }
 
+  claim before storage.save(_, saved) {
+    if options.neck is some(text) { text.to_int() == saved.least_neck }
+  }
+
   least_neck = options.least_neck() else {
     limit = knob.neck_limit(options.size)
     return cli.report(

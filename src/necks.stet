@@ -57,11 +57,31 @@ pub fn narrowest(outline: Chain, limit: Size) -> Neck? {
 // A piece's narrowest neck. The piece is named by its index.
 pub data Finding { piece: Int, neck: Neck }
 
+pub spec fn Finding.is_among(self, outlines: [Chain]) -> Bool {
+  0 <= @piece < outlines.size and @neck.is_narrowest_on(outlines[@piece].steps())
+}
+
 // Returns a finding for each piece that has a neck, narrowest first, and then in the pieces' order.
 pub fn measure(outlines: [Chain]) -> List<Finding> {
+  claim every finding in result { finding.is_among(outlines) }
+  claim every piece, outline in outlines {
+    chord.has_no_neck(outline.steps()) or any finding in result { finding.piece == piece }
+  }
+
+  claim every at in 1..result.size {
+    spec (one, other) = (result[at - 1], result[at])
+    (one.neck.width_squared, one.piece) <= (other.neck.width_squared, other.piece)
+  }
+
   found = parallel.map(outlines, outline => narrowest(outline, limit: outline.size))
   var findings = List<Finding>()
   for piece, narrowest_neck in found {
+    invariant every finding in findings { finding.is_among(outlines) }
+    invariant every done in 0..piece {
+      chord.has_no_neck(outlines[done].steps()) or any finding in findings { finding.piece == done }
+    }
+
+    proof chord.no_neck_is_as_long_as_its_outline(outlines[piece].steps())
     if narrowest_neck is some(neck) { findings.push(Finding { piece, neck }) }
   }
 

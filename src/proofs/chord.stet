@@ -91,6 +91,19 @@ pub proof fn neck_is_narrow(steps: [Step], first: Int, second: Int, limit: Int) 
   product_grows(way, way, 4 * limit - 1, 4 * limit - 1)
 }
 
+pub proof fn no_neck_is_as_long_as_its_outline(steps: [Step]) {
+  claim has_no_neck_under(steps, steps.size) == has_no_neck(steps)
+
+  prove every first in 0..steps.size {
+    every second in 0..steps.size {
+      not is_neck(steps, first, second)
+        or width_squared(steps, first, second) < steps.size * steps.size
+    }
+  } by {
+    if is_neck(steps, first, second) { neck_is_narrow(steps, first, second, steps.size) }
+  }
+}
+
 // There's no neck along a stretch that never doubles back.
 pub proof fn direct_has_no_neck(steps: [Step], low: Int, high: Int, first: Int, second: Int) {
   require 0 <= low <= first < second <= high <= steps.size, distance(steps, low, high) >= high - low
