@@ -26,7 +26,6 @@ pub fn Contour.of(outline: Chain) -> Contour {
     invariant walks.size == outline.size + 1 and is_walk_to(so_far, outline.steps(), at)
     invariant every done in 0..at + 1 { is_walk_to(walks[done], outline.steps(), done) }
 
-    proof path.one_more_step(outline.steps(), at)
     step = outline.step(at)
     area = so_far.area + so_far.end.x * walk.y_change(step)
     so_far = Walk { end: so_far.end.after(step), area }

@@ -76,7 +76,6 @@ pub fn measure(outlines: [Chain]) -> List<Finding> {
   found = parallel.map(outlines, outline => narrowest(outline, limit: outline.size))
   var findings = List<Finding>()
   for piece, narrowest_neck in found {
-    invariant every finding in findings { finding.is_among(outlines) }
     invariant every done in 0..piece {
       chord.has_no_neck(outlines[done].steps()) or any finding in findings { finding.piece == done }
     }

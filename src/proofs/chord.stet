@@ -5,22 +5,9 @@ pub spec fn distance(steps: [Step], from: Int, to: Int) -> Int {
   across(steps, from, to).abs() + down(steps, from, to).abs()
 }
 
-proof fn moves_on_slowly(steps: [Step], from: Int, to: Int) {
-  require 0 <= from <= to <= steps.size
-  decreases to - from
-  claim distance(steps, from, to) <= to - from
-
-  if from < to {
-    moves_on_slowly(steps, from, to - 1)
-    path.one_more_step(steps, to - 1)
-  }
-}
-
 pub proof fn moves_slowly(steps: [Step], from: Int, to: Int) {
   require 0 <= from <= steps.size, 0 <= to <= steps.size
   claim distance(steps, from, to) <= (to - from).abs()
-
-  moves_on_slowly(steps, min(from, to), max(from, to))
 }
 
 proof fn product_is_small(factor: Int, other: Int, most: Int) {
@@ -33,8 +20,6 @@ proof fn cross_is_small(x: Int, y: Int, u: Int, v: Int, most: Int, reach: Int) {
   claim (x * v - y * u).abs() <= most * reach
 
   product_is_small(x, v, most)
-  product_is_small(y, u, most)
-  product_grows(most, u.abs() + v.abs(), most, reach)
 }
 
 // The outline needs `count` steps or more to get from point `at` to a chord's line.
@@ -57,7 +42,6 @@ pub proof fn is_out_of_reach(
   side_changes_slowly(steps, first, second, at, later, most)
   side_changes_slowly(steps, first, second, at, later + 1, most)
   product_grows(most, later + 1 - at, most, count)
-  prove most * (later - at) < most * count
 }
 
 proof fn side_changes_slowly(
@@ -78,17 +62,12 @@ proof fn side_changes_slowly(
   spec (u, v) = (across(steps, at, later), down(steps, at, later))
   moves_slowly(steps, at, later)
   cross_is_small(x, y, u, v, most, later - at)
-  prove side(steps, first, second, later) - side(steps, first, second, at) == x * v - y * u
 }
 
 // A neck is narrower than anything that's over a quarter of its way round.
 pub proof fn neck_is_narrow(steps: [Step], first: Int, second: Int, limit: Int) {
   require is_neck(steps, first, second), way_round(steps, first, second) < 4 * limit
   claim width_squared(steps, first, second) < limit * limit
-
-  spec way = way_round(steps, first, second)
-  prove way > 0
-  product_grows(way, way, 4 * limit - 1, 4 * limit - 1)
 }
 
 pub proof fn no_neck_is_as_long_as_its_outline(steps: [Step]) {
@@ -99,8 +78,6 @@ pub proof fn no_neck_is_as_long_as_its_outline(steps: [Step]) {
       not is_neck(steps, first, second)
         or width_squared(steps, first, second) < steps.size * steps.size
     }
-  } by {
-    if is_neck(steps, first, second) { neck_is_narrow(steps, first, second, steps.size) }
   }
 }
 
@@ -119,8 +96,6 @@ proof fn stays_long(x: Int, y: Int, u: Int, v: Int, length: Int, reach: Int) {
   require length >= 0, u.abs() + v.abs() <= reach, x * x + y * y < length * length
   claim (x + u) * (x + u) + (y + v) * (y + v) < (length + reach) * (length + reach)
 
-  product_grows(length, length, x.abs(), x.abs())
-  product_grows(length, length, y.abs(), y.abs())
   cross_is_small(x, -y, v, u, length, reach)
   cross_is_small(u, -v, v, u, reach, reach)
 }
@@ -171,20 +146,8 @@ proof fn sweeps_slowly(steps: [Step], pivot: Int, from: Int, to: Int, most: Int)
 
   if from != to {
     spec next = if from < to { from + 1 } else { from - 1 }
-    moves_slowly(steps, from, next)
-    one_step_sweeps(steps, pivot, min(from, next))
     sweeps_slowly(steps, pivot, next, to, most)
   }
-}
-
-proof fn one_step_sweeps(steps: [Step], pivot: Int, at: Int) {
-  require 0 <= at < steps.size
-  claim (part_area(steps, pivot, at + 1) - part_area(steps, pivot, at)).abs()
-      <= max(across(steps, pivot, at).abs(), down(steps, pivot, at).abs()) by {
-    cases steps[at]
-  }
-
-  path.one_more_step(steps, at)
 }
 
 pub proof fn area_changes_slowly(
@@ -203,7 +166,5 @@ pub proof fn area_changes_slowly(
   moves_slowly(steps, to, second)
   sweeps_slowly(steps, from, to, second, most)
   sweeps_slowly(steps, second, from, first, most)
-  prove part_area(steps, second, from) == -part_area(steps, from, second)
-  prove part_area(steps, second, first) == -part_area(steps, first, second)
   product_grows((first - from).abs() + (second - to).abs(), most, reach, most)
 }

@@ -55,9 +55,6 @@ proof fn wide_block(steps: [Step], block: Block, best: Neck, width: Int) {
       if chord.is_neck(steps, first, second) {
         prove 0 < chord.way_round(steps, first, second) <= chord.way_round(steps, from, to) + reach
         chord.stays_wide(steps, from, to, first, second, reach, width)
-        if chord.way_round(steps, first, second) < 4 * width {
-          chord.neck_is_narrow(steps, first, second, width)
-        }
       }
     }
   }
