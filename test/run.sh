@@ -73,3 +73,23 @@ expect_narrowest 250 200 48 '1.0 on piece 10'
 expect_narrowest 250 200 170 '1.4 on piece 48583'
 expect_narrowest 40 25 2000 '55.6 on piece 760'
 expect_narrowest 2 2 1000000 '119828.1 on piece 3'
+
+# A cut without them is quick too, and goes back together. This takes its columns, rows and size,
+# and asks for the widest necks that the size allows.
+expect_sturdy() {
+  neck=$(($3 / 10))
+  expect_exit 0 cut "$1" "$2" sturdy.jigsaw --size "$3" --neck "$neck" --seed 1
+  expect_exit 0 necks sturdy.jigsaw --under "$neck"
+  expect_line "pieces under $neck: 0 of $(($1 * $2))"
+  expect_exit 0 solve sturdy.jigsaw
+}
+
+expect_sturdy 250 200 48
+expect_sturdy 250 200 170
+expect_sturdy 40 25 2000
+expect_sturdy 2 2 1000000
+
+# The smallest pieces have some edges redrawn, and a seed repeats those too.
+expect_sturdy 250 200 32
+expect_exit 0 cut 250 200 again.jigsaw --size 32 --neck 3 --seed 1
+cmp sturdy.jigsaw again.jigsaw
