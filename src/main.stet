@@ -2,6 +2,7 @@
 import cli
 import io
 import system
+import ./chord
 import ./cutter { Grid }
 import ./knob { Span }
 import ./necks
@@ -143,6 +144,12 @@ fn solve(options: Solve) -> u8 {
 }
 
 fn find_necks(options: Necks) -> u8 {
+  // A puzzle with a narrow neck never passes.
+  claim if succeeds and result == exit_ok and options.under is some(limit) {
+    last storage.load returned loaded
+      and every outline in loaded.1.outlines { chord.has_no_neck_under(outline.steps(), limit) }
+  }
+
   if would_overwrite(options.svg, options.file) { return refuse_to_overwrite() }
 
   stream = report_stream(options.svg)

@@ -68,9 +68,10 @@ pub fn measure(outlines: [Chain]) -> List<Finding> {
     chord.has_no_neck(outline.steps()) or any finding in result { finding.piece == piece }
   }
 
+  // A piece has only one narrowest neck, so this also means that none is listed twice.
   claim every at in 1..result.size {
     spec (one, other) = (result[at - 1], result[at])
-    (one.neck.width_squared, one.piece) <= (other.neck.width_squared, other.piece)
+    (one.neck.width_squared, one.piece) < (other.neck.width_squared, other.piece)
   }
 
   found = parallel.map(outlines, outline => narrowest(outline, limit: outline.size))
@@ -78,6 +79,10 @@ pub fn measure(outlines: [Chain]) -> List<Finding> {
   for piece, narrowest_neck in found {
     invariant every done in 0..piece {
       chord.has_no_neck(outlines[done].steps()) or any finding in findings { finding.piece == done }
+    }
+
+    invariant every at, finding in findings {
+      finding.piece < piece and every earlier in findings[..at] { earlier.piece < finding.piece }
     }
 
     proof chord.no_neck_is_as_long_as_its_outline(outlines[piece].steps())
