@@ -24,6 +24,8 @@ pub fn Contour.of(outline: Chain) -> Contour {
   var walks = List.filled(outline.size + 1, so_far)
   for at in 0..outline.size {
     invariant walks.size == outline.size + 1 and is_walk_to(so_far, outline.steps(), at)
+
+    // The type's claim holds for the points so far.
     invariant every done in 0..at + 1 { is_walk_to(walks[done], outline.steps(), done) }
 
     step = outline.step(at)
