@@ -13,7 +13,7 @@ None.
 7. Fifty thousand pieces are cut and solved in seconds, with no bitmap at any stage.
 8. A cut that's saved with `--neck N` has no neck narrower than N, on any piece, and rules 1 to 7
    hold for it too. Every N from 1 to a tenth of the size works with every seed.
-9. Interior edges wander and have knobs whose heads are wider than their stems, with `--neck` too.
+9. Interior edges wander and have knobs. With `--neck`, every knob's head is wider than its stem.
 10. The same arguments and seed repeat a cut. Without `--neck`, a seed gives the file that it always has.
 11. `necks` gives what trying every pair of an outline's points would.
 12. `necks` and `cut --neck` take seconds at most on 50,000 pieces of size 48 or 170, and on 1,000 of
@@ -35,6 +35,9 @@ None.
 - Ctrl-C during a save leaves a hidden `.NAME.….saving~` until the next save of that file.
 - Files are taken not to be hostile. One that's made to collide in the hash of edges takes quadratic time.
 - `necks` only tries to solve a puzzle for `--svg`. If it lists no necks, its drawing is just `solve`'s.
+- Without `--neck`, a very few of the smallest pieces' knobs have a head no wider than their stem.
+  Rule 10 keeps them that way.
+- A ring is sized to the board's longer side, so on a large board it takes in several pieces.
 - A seed's cut with `--neck` may differ from its cut without, even if that has no narrow neck.
 - `solve` reads a file again if its size or time changes meanwhile. It can't tell if a rewrite keeps
   both, as one through a memory mapping or within a tick of the file's clock can. It then judges a
