@@ -16,17 +16,33 @@ to a word, and no bitmap is ever made. Build it with `stet build -o tmp/jigsaw`.
     piece 1: an edge has no mate
     piece 5: an edge has no mate
     piece 8: an edge has no mate
+    $ tmp/jigsaw necks tmp/demo.jigsaw --under 2 --svg tmp/necks.svg
+    narrowest neck: 1.4 on piece 12
+    pieces under 2: 2 of 40
+    piece 12: 1.4 from point 38 to 44
+    piece 19: 1.4 from point 234 to 252
+    $ tmp/jigsaw cut 8 5 tmp/sturdy.jigsaw --seed 7 --neck 4
+    cut: 40 pieces from a board of 384 by 240, with seed 7
+    outlines: about 358 steps each
+    $ tmp/jigsaw necks tmp/sturdy.jigsaw
+    narrowest neck: 4.0 on piece 22
 
 - `cut COLUMNS ROWS FILE` saves the pieces shuffled and turned, each starting at a random point of
   its outline. `--size` is the distance between a piece's corners: 32 to 1,000,000 steps, and 48 by
-  default. `--seed` repeats a cut.
+  default. `--seed` repeats a cut. `--neck N` leaves no neck narrower than N, which is whole, from 1
+  to a tenth of the size.
 - `solve FILE` puts them together. `--svg PATH` saves a drawing of the result. `--places` lists how
   many degrees to turn each piece clockwise, and where its outline then starts, measured right and
   down from the board's top left.
+- `necks FILE` finds the narrowest neck, whether or not the pieces go together. `--under N`, from 1 to
+  1,000,000, lists each piece whose narrowest neck is under N. With that, `--svg PATH` saves `solve`'s
+  drawing, if the puzzle is solved, with a red line across each listed neck and a red ring round it.
+  If any outline is flawed, nothing is measured.
 - FILE and PATH may be pipes or devices. If a puzzle or a drawing goes where standard output is piped
   or redirected, the report goes to standard error, so `cut 8 5 /dev/stdout | gzip` gets just the puzzle.
 - The exit code is 0 for success, 1 for a puzzle that isn't solved, and 2 for a bad argument or file.
-  It's 102 if memory runs out, and 141 if standard output's reader goes away.
+  `necks` exits with 1 if it lists a piece, or can't measure or draw the puzzle. The code is 102 if
+  memory runs out, and 141 if standard output's reader goes away.
 
 On four cores with AVX-512:
 
@@ -39,6 +55,23 @@ On four cores with AVX-512:
 With only AVX2, the million take 0.57 s and 0.31 s. Square pieces up to `--size 250` are handled 32
 at a time, side by side in vectors (src/bundle.stet). Others go one at a time, several times slower.
 
+## Necks
+A neck is a place where a piece would snap. It's a straight line between two points of an outline,
+where point K is where the first K steps lead. Apart from its ends, it lies inside the piece without
+touching the outline, and the shorter way round between its ends is at least four times its length.
+That length is its width, which is compared exactly, and printed rounded down to one decimal. Ties go
+to the lowest first point, then the lowest second, and between pieces to the lower number.
+
+`cut --neck` draws edges as usual, but passes over any that could make a narrow neck, alone or with
+the next edge round a corner. On four cores, with the widest `--neck` that's allowed:
+
+| Pieces | `cut --neck` | `necks` |
+|-|-|-|
+| 50,000 of the default size | 1.8 s, 13 MB | 1.0 s, 24 MB |
+| 50,000 of size 170 | 3.0 s, 21 MB | 2.1 s, 46 MB |
+| 1,000 of size 2,000 | 0.5 s, 14 MB | 1.8 s, 23 MB |
+| A million of the default size | 33 s, 87 MB | 19 s, 275 MB |
+
 ## The file
 The first line is `jigsaw/1 WIDTH HEIGHT`. Each other line is one piece's outline, clockwise: its
 number of steps, and then its words as 16 hex digits each. A word's first step is in its lowest two
@@ -48,8 +81,8 @@ Nothing marks the corners. The solver finds them as right turns with four straig
 side, a shape that the cutter keeps out of its edges.
 
 ## What's proved
-The claims are about plain lists of steps, in the terms of src/path.stet, split.stet, tiling.stet and
-spelling.stet. They cover calls that return, so none rules out a panic.
+The claims are about plain lists of steps, in the terms of src/path.stet, split.stet, tiling.stet,
+chord.stet and spelling.stet. They cover calls that return, so none rules out a panic.
 
 **Solving**
 - A puzzle is only called solved if each outline that was loaded is used once, closes, has four
@@ -70,6 +103,16 @@ spelling.stet. They cover calls that return, so none rules out a panic.
   in the sense above, and their walked areas add up to the board's. That it does pass is checked on
   every run, and that a cut which fails it leaves the old file alone is only tested.
 
+**Necks**
+- Measuring finds what trying every pair of points would: the narrowest neck of each outline that has
+  one, with ties settled as above. Each such piece comes once, narrowest first and then by number.
+- `necks --under N` only exits with 0 if no outline that the loader kept has a neck narrower than N.
+  That it keeps all of the file's outlines, in order, is only tested, and so is what's printed.
+- Saving a cut with `--neck N` only succeeds once its check has passed, and that only passes if no
+  piece has a neck narrower than N. That it does pass is checked on every run.
+- In these claims a line is inside a piece if it doesn't touch the outline, and parts the piece's area
+  into two that are both positive. That this agrees with following the line is only tested.
+
 **Packed steps,** for one chain and for 32 at a time
 - Turning, reversing, slicing and joining give the same steps as doing it one by one.
 - An outline that's accepted as a piece closes, doesn't meet itself, and has the area of a
@@ -85,16 +128,16 @@ spelling.stet. They cover calls that return, so none rules out a panic.
 
 ## What's checked on every run
 - Before a cut is saved: that it has the right number of edges, and the check above. The outlines are
-  built a second time for that.
+  built a second time for that. With `--neck`, every piece is measured too.
 
 ## What's only tested
 - That what's cut is solved. That takes finding every mate, and moving each piece into place. It's
   also tried with a piece removed, repeated, swapped, mirrored or dented.
 - Drawing edges, 32 at a time or alone, and that a cut is well shuffled.
+- That every `--neck` in range gives a cut, that its knobs lock, and that one out of range is refused.
 - Which piece and which flaw a fault names, and the smallest and largest areas.
-- That cuts, solutions and faults are those of the plain cutter, reader and solver in
-  src/plain_*.tests.
+- That cuts, solutions, faults and necks are those of the plain versions in src/plain_*.tests.
 - Refusing a bad file, reading one that changes meanwhile, and replacing one all at once.
-- The reports and the drawing. test/run.sh runs the built program on up to a million pieces, and
-  checks that seeds still give the puzzles that they always have. test/outputs.sh writes to pipes,
-  devices and links.
+- The reports and the drawings. test/run.sh runs the built program on up to a million pieces, or
+  50,000 for necks, and checks that seeds still give the puzzles that they always have.
+  test/outputs.sh writes to pipes, devices and links.
