@@ -1,7 +1,10 @@
 # Notes
 
 ## Open questions about the spec
-None.
+- `--classic` is asked to mirror every edge whose knob faces the wrong way. On a large board of small
+  pieces, a few of those mirror images are just like an edge that stays, which would break rules 3
+  and 6. Such an edge is given a half turn about the middle of its line instead (rule 14). Is that
+  what the owner wants?
 
 ## Rules that must always hold
 1. Every piece that's cut has an outline that closes and never crosses or touches itself.
@@ -14,10 +17,17 @@ None.
 8. A cut that's saved with `--neck N` has no neck narrower than N, on any piece, and rules 1 to 7
    hold for it too. Every N from 1 to a tenth of the size works with every seed.
 9. Interior edges wander and have knobs. With `--neck`, every knob's head is wider than its stem.
-10. The same arguments and seed repeat a cut. Without `--neck`, a seed gives the file that it always has.
+10. The same arguments and seed repeat a cut. Without `--neck` or `--classic`, a seed gives the file
+    that it always has. Without `--classic`, a seed's cut with `--neck` stays the same too.
 11. `necks` gives what trying every pair of an outline's points would.
 12. `necks` and `cut --neck` take seconds at most on 50,000 pieces of size 48 or 170, and on 1,000 of
     size 2,000.
+13. With `--classic`, knobs and sockets alternate round every piece, apart from its edges on the rim.
+    The top left piece has its knobs at its left and right, and the rest follow like a chessboard.
+    Rules 1 to 9 hold for it too, at every size.
+14. A cut with `--classic` is the cut without it, with each edge whose knob faces the wrong way mirrored
+    in the line between its corners. Only if that would make it like an edge that stays is it given a
+    half turn instead. Each piece keeps its line, its turn and its start, and the report is the same.
 
 ## Other rules
 - The board's size in a file's first line plays no part in matching edges. It only says which way up
