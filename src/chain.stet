@@ -165,6 +165,13 @@ pub fn Chain.backwards(self) -> Chain {
   Chain.packed(words, @size)
 }
 
+// Returns the chain's mirror image in the line that runs east from its start.
+pub fn Chain.mirrored(self) -> Chain {
+  claim result.steps() == path.mirrored(@steps())
+
+  Chain.packed(@words.map(steps => word.mirrored(steps)), @size)
+}
+
 // Returns the chain turned to start east, which is the same however its piece has been turned.
 pub fn Chain.key(self) -> Chain {
   claim result.size == @size

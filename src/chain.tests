@@ -1,8 +1,9 @@
 import ./plain { chain_of, pack, random_steps, unpack }
 
-test "a knob, turned and walked backwards" {
+test "a knob, turned, mirrored and walked backwards" {
   knob = chain_of("EENESE")
   expect knob.turned(1) == chain_of("SSESWS")
+  expect knob.mirrored() == chain_of("EESENE")
   expect knob.backwards() == chain_of("WNWSWW")
 }
 
@@ -17,6 +18,7 @@ test "whole chains agree with plain lists, at every size up to four words" {
     expect Chain.of(steps) == chain
     expect unpack(chain) == steps
     expect chain.backwards() == pack(plain.backwards(steps))
+    expect chain.mirrored() == pack(plain.mirrored(steps))
     for turns in 0..4 {
       expect chain.turned(turns) == pack(plain.turned(steps, turns))
       expect Chain.straight(turns, size) == pack(List.filled(size, Step(turns)))

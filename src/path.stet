@@ -23,6 +23,16 @@ pub spec fn backwards(steps: [Step]) -> [Step] {
   turned(steps.reversed(), 2)
 }
 
+// The path with north and south swapped.
+pub spec fn mirrored(steps: [Step]) -> [Step] {
+  opaque
+
+  claim result.size == steps.size
+  claim every at in 0..steps.size { result[at] == (4 - steps[at]) % 4 }
+
+  steps.map(step => Step((4 - step) % 4))
+}
+
 // The path turned to start east.
 pub spec fn key(steps: [Step]) -> [Step] {
   opaque

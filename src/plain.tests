@@ -34,6 +34,10 @@ pub fn turned(steps: [Step], turns: Int) -> List<Step> {
 
 pub fn backwards(steps: [Step]) -> List<Step> { turned(steps.reversed(), 2) }
 
+pub fn mirrored(steps: [Step]) -> List<Step> {
+  steps.map(step => if step % 2 == 1 { Step(4 - step) } else { step })
+}
+
 // Returns every point on the path from `start`, including both ends.
 pub fn points(steps: [Step], start: (Int, Int) = (0, 0)) -> List<(Int, Int)> {
   var visited: List<(Int, Int)> = [start]

@@ -124,6 +124,13 @@ pub fn backwards(word: u64) -> u64 {
   steps ^ high_bits
 }
 
+// Swaps north and south.
+pub fn mirrored(word: u64) -> u64 {
+  claim every lane in 0..32 { step_at(result, lane) == (4 - step_at(word, lane)) % 4 } by bits
+
+  word ^ ((word & low_bits) << 1)
+}
+
 // A corner is this many steps in one direction, a right turn, and as many in the new direction.
 pub const shoulder = 4
 
@@ -143,9 +150,6 @@ pub fn bend_starts(word: u64) -> u64 {
 
   between_shoulders(word, (word ^ (word >> 2)) & low_bits)
 }
-
-// Swaps north and south.
-spec fn mirrored(word: u64) -> u64 { word ^ ((word & low_bits) << 1) }
 
 // `turns` has 1 in each lane whose step is followed by the right kind of turn.
 fn between_shoulders(word: u64, turns: u64) -> u64 {
