@@ -8,6 +8,7 @@ import ./bundle { Bundle, Counts, tracks, zeros }
 import ./chain { Chain }
 import ./chord
 import ./edges
+import ./facing { Facing }
 import ./knob { Span }
 import ./necks
 import ./path
@@ -89,6 +90,19 @@ inline fn Grid.edges_around(self, column: Int, row: Int) -> [Int; edges_per_piec
     if row + 1 < @rows { below } else { rim },
     if column > 0 { right - 1 } else { rim },
   ]
+}
+
+// Returns the way that an interior edge faces in the classic pattern. It's the bottom or right edge
+// of some piece, and facing north gives that piece a socket at its bottom, or a knob at its right.
+fn Grid.classic_facing(self, number: Int) -> Facing {
+  (at, per_row) = if number < @horizontal_edges() {
+    (number, @columns)
+  } else {
+    (number - @horizontal_edges(), @columns - 1)
+  }
+
+  (column, row) = (at % per_row, at / per_row)
+  if (column + row) % 2 == 0 { :north } else { :south }
 }
 
 // One of the pieces, as it's saved. Its twist is 4 times the steps from its top left corner to the
@@ -207,6 +221,14 @@ fn shuffle(edit deals: [Deal], edit rng: Rng) {
     for at in 0..count { deals.swap(left - 1 - at, partners[at]) }
     left -= count
   }
+}
+
+// Flips the knobs that aren't in the classic pattern. Each edge keeps its number of steps, so each
+// outline starts where it did.
+pub fn Cut.make_classic(edit self) {
+  count = @grid.horizontal_edges() + @grid.vertical_edges()
+  wanted = List.filled_by(count, number => @grid.classic_facing(number))
+  facing.arrange(edit @edges, wanted)
 }
 
 pub fn Cut.piece_count(self) -> Int { @deals.size }

@@ -120,3 +120,47 @@ test "a cut with a narrow neck isn't saved" with Fs, Disk, FileInfo, FileControl
   made.least_neck = 2
   storage.save("puzzle", made)
 }
+
+test "a classic cut is the plain cutter's, and is solved" (
+  columns: Few,
+  rows: Few,
+  span: SmallSpan,
+  seed: Int,
+) {
+  (grid, least_neck) = (Grid { columns, rows, span }, each(0, span / 10))
+  made = cut_whole(grid, seed, least_neck, is_classic: true)
+  expect made == plain_cutter.cut(grid, seed, least_neck, is_classic: true)
+  expect solver.solve(made.board, pieces_of(made.outlines)).placements.size == columns * rows
+}
+
+test "so is a classic cut of several bundles, or of pieces too large to bundle" {
+  (columns, rows, span) = each((9, 8, 48), (2, 2, survey.max_span), (3, 2, 2000))
+  grid = Grid { columns, rows, span }
+  made = cut_whole(grid, 1, is_classic: true)
+  expect made == plain_cutter.cut(grid, 1, is_classic: true)
+  expect solver.solve(made.board, pieces_of(made.outlines)).placements.size == columns * rows
+}
+
+// Draws a board's pieces by their top, right, bottom and left edges, with K for a knob, s for a
+// socket and - for the rim.
+fn knobs_of(made: Cut) -> List<Text> {
+  var rows = List<Text>.filled(made.grid.rows, "")
+  for deal in made.deals.sorted_by(each_deal => each_deal.column) {
+    outline = unpack(made.outline(Deal { ..deal, twist: 0 }))
+    ends = [0] + plain.corners(outline) + [outline.size]
+    if deal.column > 0 { rows[deal.row].add(" ") }
+    for side in 0..4 {
+      points = plain.points(plain.turned(outline[ends[side]..ends[side + 1]], 4 - side))
+      (_, inward) = points.max_by(((_, y)) => y.abs()) else panic("no points")
+      rows[deal.row].add(["K", "-", "s"][inward.sign() + 1])
+    }
+  }
+
+  rows
+}
+
+test "classic pieces are laid out like a chessboard" (span: SmallSpan, seed: Int) {
+  var made = cut(Grid { columns: 4, rows: 3, span }, seed)
+  made.make_classic()
+  expect knobs_of(made) == ["-Ks- -sKs -KsK --Ks", "KsK- sKsK KsKs s-sK", "sK-- Ks-s sK-K K--s"]
+}

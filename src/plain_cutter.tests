@@ -3,17 +3,19 @@ import random { Rng }
 import ./chain { Chain }
 import ./cutter { Grid }
 import ./knob { Span }
+import ./plain { pack, unpack }
 import ./plain_puzzle { Puzzle }
 import ./word { east, south }
 
-pub fn cut(grid: Grid, seed: Int, least_neck: Size = 0) -> Puzzle {
+pub fn cut(grid: Grid, seed: Int, least_neck: Size = 0, is_classic: Bool = false) -> Puzzle {
   var rng = random.new(seed)
-  edges = draw_edges(
+  var edges = draw_edges(
     horizontal_edges(grid) + (grid.columns - 1) * grid.rows,
     grid.span,
     edit rng,
     least_neck,
   )
+  if is_classic { edges = made_classic(grid, edges) }
   var outlines = List.filled_by(grid.columns * grid.rows, index => {
     outline_at(grid, edges, index % grid.columns, index / grid.columns)
   })
@@ -69,6 +71,45 @@ fn first_unused(
 
     edge = knob.draw(edit rng, span, least_neck)
   }
+}
+
+// Mirrors each edge whose knob faces the wrong way. One that would then be like an edge that stays
+// has its steps put in reverse order instead.
+fn made_classic(grid: Grid, edges: [Chain]) -> List<Chain> {
+  var are_right = List<Bool>()
+  for row in 1..grid.rows {
+    for column in 0..grid.columns {
+      points = plain.points(unpack(edge_above(grid, edges, column, row)))
+      has_top_knob = farthest(points.map(point => point.1)) < 0
+      are_right.push(has_top_knob != is_like_top_left(column, row))
+    }
+  }
+
+  for row in 0..grid.rows {
+    for column in 1..grid.columns {
+      points = plain.points(unpack(edge_left_of(grid, edges, column, row)))
+      has_left_knob = farthest(points.map(point => point.0)) < 0
+      are_right.push(has_left_knob == is_like_top_left(column, row))
+    }
+  }
+
+  var staying = List<Chain>()
+  for number, edge in edges {
+    if are_right[number] { staying.append([edge.key(), edge.mate_key()]) }
+  }
+
+  List.filled_by(edges.size, number => {
+    if are_right[number] { return edges[number] }
+    steps = unpack(edges[number])
+    image = pack(plain.mirrored(steps))
+    if staying.has(image) { pack(steps.reversed()) } else { image }
+  })
+}
+
+fn is_like_top_left(column: Int, row: Int) -> Bool { column % 2 == row % 2 }
+
+fn farthest(offsets: [Int]) -> Int {
+  offsets.max_by(offset => offset.abs()) else panic("no points")
 }
 
 // Returns a piece's outline, clockwise from its top left corner.

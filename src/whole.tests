@@ -5,8 +5,9 @@ import ./cutter { Grid }
 import ./inventory { Batch, Inventory, Pieces }
 import ./plain_puzzle { Puzzle }
 
-pub fn cut_whole(grid: Grid, seed: Int, least_neck: Size = 0) -> Puzzle {
-  made = cutter.cut(grid, seed, least_neck)
+pub fn cut_whole(grid: Grid, seed: Int, least_neck: Size = 0, is_classic: Bool = false) -> Puzzle {
+  var made = cutter.cut(grid, seed, least_neck)
+  if is_classic { made.make_classic() }
   made.check()
   var all = List<Chain>()
   for batch in made.batches() {
