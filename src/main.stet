@@ -25,6 +25,7 @@ data Cut {
   size: Span = 48,  // steps from one corner of a piece to the next
   seed: Int?,       // repeat the cut that had this seed
   neck: Text?,      // leave no neck narrower than this (1 to a tenth of the size)
+  classic: Bool,    // make knobs and sockets alternate round every piece
 }
   where columns * size < 1 << 31 and rows * size < 1 << 31,
     "the board's sides must be below 2^31 steps"
@@ -103,7 +104,8 @@ fn cut(options: Cut) -> u8 {
   stream = report_stream(options.file)
   seed = options.seed else Random.below(1_000_000_000)
   grid = Grid { columns: options.columns, rows: options.rows, span: options.size }
-  made = cutter.cut(grid, seed, least_neck)
+  var made = cutter.cut(grid, seed, least_neck)
+  if options.classic { made.make_classic() }
   storage.save(options.file.path(), made)
   stream.print(report.cut(made, seed))
   exit_ok

@@ -395,3 +395,89 @@ test "a --neck that's out of range is refused, with its range" with scenarios {
     expect read_file("out") is none
   })
 }
+
+test "a classic cut is solved and measured" with scenarios {
+  with_tool(() => {
+    expect run_command("cut 8 4 p --seed 7 --classic") == CommandResult {
+      stdout: "cut: 32 pieces from a board of 384 by 192, with seed 7\noutlines: about 354 steps each\n",
+    }
+
+    expect run_command("solve p") == CommandResult {
+      stdout: "solved: 32 pieces on a board of 384 by 192\nareas: 2114 to 2436, and 73728 in all\n",
+    }
+
+    expect run_command("necks p --under 3") == CommandResult {
+      exit_code: 1,
+      stdout: """
+        narrowest neck: 1.4 on piece 11
+        pieces under 3: 8 of 32
+        piece 11: 1.4 from point 1 to 365
+        piece 19: 1.4 from point 59 to 77
+        piece 16: 2.0 from point 266 to 288
+        piece 1: 2.2 from point 3 to 338
+        piece 3: 2.2 from point 74 to 87
+        piece 26: 2.2 from point 131 to 140
+        piece 9: 2.8 from point 219 to 233
+        piece 20: 2.8 from point 44 to 58
+
+        """,
+    }
+  })
+}
+
+test "--classic works on one column of large pieces" with scenarios {
+  with_tool(() => {
+    expect run_command("cut 1 3 p --size 300 --seed 2 --classic") == CommandResult {
+      stdout: "cut: 3 pieces from a board of 300 by 900, with seed 2\noutlines: about 1604 steps each\n",
+    }
+
+    expect run_command("solve p --places") == CommandResult {
+      stdout: """
+        solved: 3 pieces on a board of 300 by 900
+        areas: 87176 to 94423, and 270000 in all
+        piece 1: turn 0, start at 124,233
+        piece 2: turn 0, start at 175,307
+        piece 3: turn 180, start at 207,583
+
+        """,
+    }
+  })
+}
+
+test "--classic works with --neck" with scenarios {
+  with_tool(() => {
+    expect run_command("cut 4 4 p --size 60 --neck 6 --seed 4 --classic") == CommandResult {
+      stdout: "cut: 16 pieces from a board of 240 by 240, with seed 4\noutlines: about 423 steps each\n",
+    }
+
+    expect run_command("necks p --under 7") == CommandResult {
+      exit_code: 1,
+      stdout: """
+        narrowest neck: 6.0 on piece 8
+        pieces under 7: 2 of 16
+        piece 8: 6.0 from point 75 to 129
+        piece 15: 6.0 from point 266 to 318
+
+        """,
+    }
+  })
+}
+
+test "--classic makes no difference to a single piece" with scenarios {
+  with_tool(() => {
+    expect run_command("cut 1 1 p --seed 1 --classic") == CommandResult {
+      stdout: "cut: 1 piece from a board of 48 by 48, with seed 1\noutlines: about 192 steps each\n",
+    }
+
+    expect run_command("cut 1 1 usual --seed 1").exit_code == 0
+    expect saved("p") == saved("usual")
+  })
+}
+
+test "--classic is in the help, and takes no value" with scenarios {
+  with_tool(() => {
+    expect run_command("cut --help").stdout.contains("--classic  make knobs and sockets alternate")
+    expect run_command("cut 2 2 out --classic=yes").exit_code == 2
+    expect read_file("out") is none
+  })
+}
