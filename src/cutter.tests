@@ -164,3 +164,19 @@ test "classic pieces are laid out like a chessboard" (span: SmallSpan, seed: Int
   made.make_classic()
   expect knobs_of(made) == ["-Ks- -sKs -KsK --Ks", "KsK- sKsK KsKs s-sK", "sK-- Ks-s sK-K K--s"]
 }
+
+// These cuts each have two edges that are mirror images. In the first, just one faces the wrong
+// way.
+test "a classic cut is solved even if mirroring would make two edges alike" {
+  (seed, half_turns) = each((670_410, 1), (22_917, 0), (190_944, 0))
+  grid = Grid { columns: 5, rows: 4, span: 32 }
+  usual = cut(grid, seed)
+  var made = copy usual
+  made.make_classic()
+  pairs = List.filled_by(usual.edges.size, at => (usual.edges.chain(at), made.edges.chain(at)))
+  expect pairs.count(((was, now)) => now != was and now != was.mirrored()) == half_turns
+
+  whole = cut_whole(grid, seed, is_classic: true)
+  expect whole == plain_cutter.cut(grid, seed, is_classic: true)
+  expect solver.solve(whole.board, pieces_of(whole.outlines)).placements.size == 20
+}

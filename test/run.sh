@@ -93,3 +93,26 @@ expect_sturdy 2 2 1000000
 expect_sturdy 250 200 32
 expect_exit 0 cut 250 200 again.jigsaw --size 32 --neck 3 --seed 1
 cmp sturdy.jigsaw again.jigsaw
+sum=$(cksum < sturdy.jigsaw | cut -d' ' -f1)
+[ "$sum" = 163120903 ] || { echo "the checksum with --neck is now $sum"; exit 1; }
+
+# A classic cut has the usual cut's report and numbers of steps, and goes back together. This takes
+# its columns and rows, and then any options.
+expect_classic() {
+  expect_exit 0 cut "$@" usual.jigsaw --seed 1
+  mv out usual.out
+  expect_exit 0 cut "$@" classic.jigsaw --seed 1 --classic
+  cmp usual.out out
+  cut -d' ' -f1 usual.jigsaw > usual.steps
+  cut -d' ' -f1 classic.jigsaw | cmp usual.steps -
+  expect_exit 0 solve classic.jigsaw
+}
+
+expect_classic 250 200
+expect_classic 1000 1000
+expect_classic 2 2 --size 1000000
+
+# Among the smallest pieces, some edges' mirror images are like other edges.
+expect_classic 250 200 --size 32
+expect_classic 250 200 --size 32 --neck 3
+expect_exit 0 necks classic.jigsaw --under 3
