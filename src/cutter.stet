@@ -20,7 +20,7 @@ import ./spelling
 import ./split
 import ./squares
 import ./survey
-import ./word { Step, Turns }
+import ./word { Step, Turns, east, north, south, west }
 
 part proofs/cutter
 
@@ -64,12 +64,23 @@ spec fn Grid.has(self, column: Int, row: Int) -> Bool {
   0 <= column < @columns and 0 <= row < @rows
 }
 
-// A cell's outline, clockwise from its top left corner. The edges are all kept heading east.
+// A cell's top, right, bottom or left edge, going clockwise. The edges are all kept heading east.
+spec fn Grid.side(self, drawn: Shelf, column: Int, row: Int, side: Int) -> [Step] {
+  spec steps = drawn.steps(@edge_of(column, row, side))
+  match side {
+    0 => steps
+    1 => path.turned(steps, 1)
+    2 => path.backwards(steps)
+    else => path.backwards(path.turned(steps, 1))
+  }
+}
+
+// A cell's outline, clockwise from its top left corner.
 spec fn Grid.outline(self, drawn: Shelf, column: Int, row: Int) -> [Step] {
-  drawn.steps(@edge_of(column, row, 0))
-    + path.turned(drawn.steps(@edge_of(column, row, 1)), 1)
-    + path.backwards(drawn.steps(@edge_of(column, row, 2)))
-    + path.backwards(path.turned(drawn.steps(@edge_of(column, row, 3)), 1))
+  @side(drawn, column, row, 0)
+    + @side(drawn, column, row, 1)
+    + @side(drawn, column, row, 2)
+    + @side(drawn, column, row, 3)
 }
 
 // Returns the numbers of a piece's top, right, bottom and left edges. The rim has one number, which
@@ -95,6 +106,8 @@ inline fn Grid.edges_around(self, column: Int, row: Int) -> [Int; edges_per_piec
 // Returns the way that an interior edge faces in the classic pattern. It's the bottom or right edge
 // of some piece, and facing north gives that piece a socket at its bottom, or a knob at its right.
 fn Grid.classic_facing(self, number: Int) -> Facing {
+  claim result == @facing_of(number)
+
   (at, per_row) = if number < @horizontal_edges() {
     (number, @columns)
   } else {
@@ -223,12 +236,48 @@ fn shuffle(edit deals: [Deal], edit rng: Rng) {
   }
 }
 
+// Pieces on the top left piece's color of a chessboard have knobs at their left and right, and
+// sockets at their top and bottom. The others are the other way about.
+spec fn Grid.has_classic_piece(self, drawn: Shelf, column: Int, row: Int) -> Bool {
+  spec is_first = column % 2 == row % 2
+  (row == 0 or facing.faces(@side(drawn, column, row, 0), if is_first { south } else { north }))
+    and (column == @columns - 1
+      or facing.faces(@side(drawn, column, row, 1), if is_first { east } else { west }))
+    and (row == @rows - 1
+      or facing.faces(@side(drawn, column, row, 2), if is_first { north } else { south }))
+    and (column == 0
+      or facing.faces(@side(drawn, column, row, 3), if is_first { west } else { east }))
+}
+
+pub spec fn Cut.is_classic(self) -> Bool {
+  every row in 0..@grid.rows {
+    every column in 0..@grid.columns { @grid.has_classic_piece(@edges, column, row) }
+  }
+}
+
 // Flips the knobs that aren't in the classic pattern. Each edge keeps its number of steps, so each
 // outline starts where it did.
 pub fn Cut.make_classic(edit self) {
+  claim @is_classic()
+  claim identical(self, Cut { ..old self, edges: @edges })
+  claim every number in 0..@edges.size {
+    @edges.steps(number) == facing.once_arranged(old @edges, @grid.facings(), number)
+  }
+
   count = @grid.horizontal_edges() + @grid.vertical_edges()
   wanted = List.filled_by(count, number => @grid.classic_facing(number))
+  prove wanted == @grid.facings()
+  spec given = @edges
   facing.arrange(edit @edges, wanted)
+  prove every deal in @deals { is_sound(deal, @grid, @edges) } by {
+    stays_sound(deal, @grid, given, @edges)
+  }
+
+  prove every row in 0..@grid.rows {
+    every column in 0..@grid.columns { @grid.has_classic_piece(@edges, column, row) }
+  } by {
+    piece_is_classic(@grid, @edges, column, row)
+  }
 }
 
 pub fn Cut.piece_count(self) -> Int { @deals.size }

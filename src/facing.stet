@@ -1,15 +1,52 @@
 // Which way the knobs face, on edges that head east.
 import parallel
 import ./chain { Chain }
+import ./edges
+import ./path
 import ./shelf { Shelf }
 import ./walk
+import ./word { Step, Turns }
 
-pub type Facing = north | south
+part proofs/facing
+
+pub table Facing | heading: Step {
+  north          | word.north
+  south          | word.south
+}
+
+// How far the first `count` steps lead in one direction.
+spec fn reach(steps: [Step], heading: Step, count: Int) -> Int {
+  spec (x, y) = (path.x_after(steps, count), path.y_after(steps, count))
+  if heading == word.east {
+    x
+  } else if heading == word.south {
+    y
+  } else if heading == word.west {
+    -x
+  } else {
+    -y
+  }
+}
 
 // A knob faces the side on which its edge gets farthest from the line between its corners.
+pub spec fn faces(steps: [Step], heading: Step) -> Bool {
+  opaque
+  reach(steps, heading, steps.size) == 0
+    and any tip in 0..steps.size + 1 { is_tip(steps, heading, tip) }
+}
+
+spec fn is_tip(steps: [Step], heading: Step, tip: Int) -> Bool {
+  every at in 0..steps.size + 1 { reach(steps, heading, tip) > -reach(steps, heading, at) }
+}
+
 pub fn of(edge: Chain) -> Facing {
+  claim faces(edge.steps(), result.heading)
+
+  spec steps = edge.steps()
   var y = 0, top = 0, bottom = 0
   for at in 0..edge.size {
+    invariant y == path.y_after(steps, at) and spans(steps, at, top, bottom)
+
     y += walk.y_change(edge.step(at))
     (top, bottom) = (min(top, y), max(bottom, y))
   }
@@ -17,31 +54,112 @@ pub fn of(edge: Chain) -> Facing {
   // The control points in src/knob.stet take a knob over a sixth of the span out, and keep the
   // other side within a tenth.
   if y != 0 or -top == bottom { panic("an edge has a knob on one side of its line") }
+  proof farther_side_is_faced(steps, top, bottom)
   if -top > bottom { :north } else { :south }
 }
 
-// Flips each of the first edges on a shelf that doesn't face the way that's wanted. If no two of
-// them were alike, then no two are afterward.
+spec fn are_alike(one: [Step], other: [Step]) -> Bool {
+  path.key(one) == path.key(other) or path.mate_key(one) == path.key(other)
+}
+
+spec fn is_right(drawn: Shelf, wanted: [Facing], number: Int) -> Bool {
+  0 <= number < wanted.size and faces(drawn.steps(number), wanted[number].heading)
+}
+
+spec fn is_like_one_that_stays(steps: [Step], drawn: Shelf, wanted: [Facing]) -> Bool {
+  any other in 0..wanted.size {
+    is_right(drawn, wanted, other) and are_alike(steps, drawn.steps(other))
+  }
+}
+
+// What becomes of an edge.
+pub spec fn once_arranged(drawn: Shelf, wanted: [Facing], number: Int) -> [Step] {
+  opaque
+
+  claim result.size == drawn.steps(number).size
+
+  spec steps = drawn.steps(number)
+  if number >= wanted.size or is_right(drawn, wanted, number) {
+    steps
+  } else if is_like_one_that_stays(path.mirrored(steps), drawn, wanted) {
+    path.turned(path.backwards(steps), 2)
+  } else {
+    path.mirrored(steps)
+  }
+}
+
+// Flips each of the first edges on a shelf that doesn't face the way that's wanted.
 pub fn arrange(edit drawn: Shelf, wanted: [Facing]) {
-  stays = parallel.filled_by(wanted.size, number => of(drawn.chain(number)) == wanted[number])
+  proved require wanted.size <= drawn.size and edges.are_distinct(drawn, wanted.size)
+  claim drawn.size == old drawn.size and edges.are_distinct(drawn, wanted.size)
+  claim every number, side in wanted { faces(drawn.steps(number), side.heading) }
+  claim every number in 0..drawn.size {
+    drawn.steps(number) == once_arranged(old drawn, wanted, number)
+  }
+
+  spec given = drawn
+  stays = parallel.filled_by(wanted.size, number => is_facing(drawn, number, wanted[number]))
   var kept = Set<Chain>()
   for number in 0..wanted.size {
+    invariant has_keys(kept, given, wanted, number)
+
     if stays[number] { kept.put(drawn.chain(number).key()) }
   }
 
   for number in 0..wanted.size {
+    invariant drawn.size == given.size and every at in 0..drawn.size {
+      drawn.steps(at)
+        == if at < number { once_arranged(given, wanted, at) } else { given.steps(at) }
+    }
+
     if not stays[number] { drawn.put(number, flipped(drawn.chain(number), kept)) }
+    prove drawn.steps(number) == once_arranged(given, wanted, number) by {
+      unfold once_arranged(given, wanted, number)
+    }
   }
+
+  prove every number, side in wanted { faces(drawn.steps(number), side.heading) } by {
+    faces_as_wanted(given, wanted, number)
+  }
+
+  proof stay_distinct(given, wanted, drawn)
+}
+
+fn is_facing(drawn: Shelf, number: Int, side: Facing) -> Bool {
+  spec steps = drawn.steps(number)
+  claim result == faces(steps, side.heading)
+  claim faces(steps, word.north) or faces(steps, word.south)
+
+  proof faces_one_way(steps)
+  of(drawn.chain(number)) == side
 }
 
 // Returns an edge's mirror image, unless that's like an edge whose key is in `kept`, and so would
 // have two mates. The edge then gets a half turn instead, which leaves it its own pattern. No other
 // edge is mirrored into that, since the only one that could be is the one that's kept.
 fn flipped(edge: Chain, kept: Set<Chain>) -> Chain {
+  spec mirrored = path.mirrored(edge.steps())
+  claim result.steps()
+    == if has_steps(kept, path.key(mirrored)) or has_steps(kept, path.mate_key(mirrored)) {
+      path.turned(path.backwards(edge.steps()), 2)
+    } else {
+      mirrored
+    }
+
   image = edge.mirrored()
-  if kept.has(image.key()) or kept.has(image.mate_key()) {
+  if is_in(kept, image.key()) or is_in(kept, image.mate_key()) {
     edge.backwards().turned(2)
   } else {
     image
   }
+}
+
+fn is_in(kept: Set<Chain>, key: Chain) -> Bool {
+  claim result == has_steps(kept, key.steps())
+
+  prove every other in kept { (other == key) == (other.steps() == key.steps()) } by {
+    chain.equal_by_steps(other, key)
+  }
+
+  kept.has(key)
 }

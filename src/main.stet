@@ -94,6 +94,10 @@ fn cut(options: Cut) -> u8 {
     if options.neck is some(text) { text.to_int() == saved.least_neck }
   }
 
+  claim before storage.save(_, saved) {
+    if options.classic { saved.is_classic() }
+  }
+
   least_neck = options.least_neck() else {
     limit = knob.neck_limit(options.size)
     return cli.report(

@@ -60,3 +60,97 @@ proof fn batches_add_up(all: [List<Step>], size: Int, areas: [Int?], count: Int)
 
   if count > 0 { batches_add_up(all, size, areas, count - 1) }
 }
+
+spec fn Grid.facing_of(self, number: Int) -> Facing {
+  opaque
+  spec vertical = number - @columns * (@rows - 1)
+  spec diagonal = if vertical < 0 {
+    number % @columns + number / @columns
+  } else if @columns > 1 {
+    vertical % (@columns - 1) + vertical / (@columns - 1)
+  } else {
+    0
+  }
+
+  if diagonal % 2 == 0 { :north } else { :south }
+}
+
+spec fn Grid.facings(self) -> [Facing] { range_list(0, @rim()).map(number => @facing_of(number)) }
+
+proof fn stays_sound(deal: Deal, grid: Grid, given: Shelf, drawn: Shelf) {
+  require is_sound(deal, grid, given)
+  require every number in 0..grid.rim() + 1 { drawn.steps(number).size == given.steps(number).size }
+  claim is_sound(deal, grid, drawn)
+
+  prove every side in 0..edges_per_piece {
+    0 <= grid.edge_of(deal.column, deal.row, side) <= grid.rim()
+  } by {
+    unfold grid.edge_of(deal.column, deal.row, side)
+  }
+}
+
+proof fn faces_above(grid: Grid, column: Int, row: Int) {
+  require grid.has(column, row), row > 0
+
+  spec number = grid.edge_above(column, row)
+  claim 0 <= number < grid.rim() and (grid.facing_of(number) is :south) == (column % 2 == row % 2)
+
+  unfold grid.facing_of(number)
+}
+
+proof fn faces_left_of(grid: Grid, column: Int, row: Int) {
+  require grid.has(column, row), column > 0
+
+  spec number = grid.edge_left_of(column, row)
+  claim 0 <= number < grid.rim() and (grid.facing_of(number) is :south) == (column % 2 == row % 2)
+
+  unfold grid.facing_of(number)
+}
+
+proof fn side_faces(grid: Grid, drawn: Shelf, column: Int, row: Int, side: Int, heading: Step) {
+  require 0 <= side < edges_per_piece
+
+  spec steps = drawn.steps(grid.edge_of(column, row, side))
+
+  require facing.faces(steps, heading)
+
+  claim facing.faces(grid.side(drawn, column, row, side), word.turned_step(heading, side % 2))
+
+  facing.faces_when_turned(steps, heading, 1)
+  facing.faces_when_backwards(steps, heading)
+  facing.faces_when_backwards(path.turned(steps, 1), word.turned_step(heading, 1))
+}
+
+proof fn piece_is_classic(grid: Grid, drawn: Shelf, column: Int, row: Int) {
+  require grid.has(column, row)
+  require every number in 0..grid.rim() {
+    facing.faces(drawn.steps(number), grid.facing_of(number).heading)
+  }
+
+  claim grid.has_classic_piece(drawn, column, row)
+
+  spec first: Step = if column % 2 == row % 2 { south } else { north }
+  if row > 0 {
+    unfold grid.edge_of(column, row, 0)
+    faces_above(grid, column, row)
+    side_faces(grid, drawn, column, row, 0, first)
+  }
+
+  if column + 1 < grid.columns {
+    unfold grid.edge_of(column, row, 1)
+    faces_left_of(grid, column + 1, row)
+    side_faces(grid, drawn, column, row, 1, word.opposite(first))
+  }
+
+  if row + 1 < grid.rows {
+    unfold grid.edge_of(column, row, 2)
+    faces_above(grid, column, row + 1)
+    side_faces(grid, drawn, column, row, 2, word.opposite(first))
+  }
+
+  if column > 0 {
+    unfold grid.edge_of(column, row, 3)
+    faces_left_of(grid, column, row)
+    side_faces(grid, drawn, column, row, 3, first)
+  }
+}
