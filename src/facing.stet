@@ -54,7 +54,6 @@ pub fn of(edge: Chain) -> Facing {
   // The control points in src/knob.stet take a knob over a sixth of the span out, and keep the
   // other side within a tenth.
   if y != 0 or -top == bottom { panic("an edge has a knob on one side of its line") }
-  proof farther_side_is_faced(steps, top, bottom)
   if -top > bottom { :north } else { :south }
 }
 
@@ -130,7 +129,6 @@ fn is_facing(drawn: Shelf, number: Int, side: Facing) -> Bool {
   claim result == faces(steps, side.heading)
   claim faces(steps, word.north) or faces(steps, word.south)
 
-  proof faces_one_way(steps)
   of(drawn.chain(number)) == side
 }
 

@@ -84,8 +84,6 @@ proof fn stays_sound(deal: Deal, grid: Grid, given: Shelf, drawn: Shelf) {
 
   prove every side in 0..edges_per_piece {
     0 <= grid.edge_of(deal.column, deal.row, side) <= grid.rim()
-  } by {
-    unfold grid.edge_of(deal.column, deal.row, side)
   }
 }
 
@@ -94,8 +92,6 @@ proof fn faces_above(grid: Grid, column: Int, row: Int) {
 
   spec number = grid.edge_above(column, row)
   claim 0 <= number < grid.rim() and (grid.facing_of(number) is :south) == (column % 2 == row % 2)
-
-  unfold grid.facing_of(number)
 }
 
 proof fn faces_left_of(grid: Grid, column: Int, row: Int) {
@@ -103,8 +99,6 @@ proof fn faces_left_of(grid: Grid, column: Int, row: Int) {
 
   spec number = grid.edge_left_of(column, row)
   claim 0 <= number < grid.rim() and (grid.facing_of(number) is :south) == (column % 2 == row % 2)
-
-  unfold grid.facing_of(number)
 }
 
 proof fn side_faces(grid: Grid, drawn: Shelf, column: Int, row: Int, side: Int, heading: Step) {
@@ -118,7 +112,6 @@ proof fn side_faces(grid: Grid, drawn: Shelf, column: Int, row: Int, side: Int, 
 
   facing.faces_when_turned(steps, heading, 1)
   facing.faces_when_backwards(steps, heading)
-  facing.faces_when_backwards(path.turned(steps, 1), word.turned_step(heading, 1))
 }
 
 proof fn piece_is_classic(grid: Grid, drawn: Shelf, column: Int, row: Int) {
@@ -129,27 +122,25 @@ proof fn piece_is_classic(grid: Grid, drawn: Shelf, column: Int, row: Int) {
 
   claim grid.has_classic_piece(drawn, column, row)
 
+  // Each side is the edge above some cell, or to its left: this one, or a neighbor of the other
+  // color.
   spec first: Step = if column % 2 == row % 2 { south } else { north }
   if row > 0 {
-    unfold grid.edge_of(column, row, 0)
     faces_above(grid, column, row)
     side_faces(grid, drawn, column, row, 0, first)
   }
 
   if column + 1 < grid.columns {
-    unfold grid.edge_of(column, row, 1)
     faces_left_of(grid, column + 1, row)
     side_faces(grid, drawn, column, row, 1, word.opposite(first))
   }
 
   if row + 1 < grid.rows {
-    unfold grid.edge_of(column, row, 2)
     faces_above(grid, column, row + 1)
     side_faces(grid, drawn, column, row, 2, word.opposite(first))
   }
 
   if column > 0 {
-    unfold grid.edge_of(column, row, 3)
     faces_left_of(grid, column, row)
     side_faces(grid, drawn, column, row, 3, first)
   }

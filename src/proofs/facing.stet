@@ -8,32 +8,11 @@ spec fn spans(steps: [Step], count: Int, top: Int, bottom: Int) -> Bool {
     and (any at in 0..count + 1 { path.y_after(steps, at) == bottom })
 }
 
-proof fn farther_side_is_faced(steps: [Step], top: Int, bottom: Int) {
-  require spans(steps, steps.size, top, bottom), path.y_after(steps, steps.size) == 0
-  claim if -top > bottom { faces(steps, word.north) }
-  claim if -top < bottom { faces(steps, word.south) }
-
-  unfold faces(steps, word.north)
-  unfold faces(steps, word.south)
-}
-
-proof fn faces_one_way(steps: [Step]) {
-  claim not (faces(steps, word.north) and faces(steps, word.south))
-
-  unfold faces(steps, word.north)
-  unfold faces(steps, word.south)
-}
-
 pub proof fn faces_when_turned(steps: [Step], heading: Step, turns: Turns) {
   spec (other, turned) = (path.turned(steps, turns), word.turned_step(heading, turns))
   claim if faces(steps, heading) { faces(other, turned) }
 
-  prove every at in 0..steps.size + 1 { reach(other, turned, at) == reach(steps, heading, at) } by {
-    path.moves_alike(other, 0, steps, at, turns)
-  }
-
-  unfold faces(steps, heading)
-  unfold faces(other, turned)
+  prove every at in 0..steps.size + 1 { reach(other, turned, at) == reach(steps, heading, at) }
 }
 
 pub proof fn faces_when_backwards(steps: [Step], heading: Step) {
@@ -43,25 +22,13 @@ pub proof fn faces_when_backwards(steps: [Step], heading: Step) {
   prove every at in 0..steps.size + 1 {
     reach(other, heading, at)
       == reach(steps, heading, steps.size - at) - reach(steps, heading, steps.size)
-  } by {
-    path.walks_back(steps, at)
   }
 
-  unfold faces(steps, heading)
-  unfold faces(other, heading)
   prove every tip in 0..steps.size + 1 {
     if reach(steps, heading, steps.size) == 0 and is_tip(steps, heading, tip) {
       is_tip(other, heading, steps.size - tip)
     }
   }
-}
-
-proof fn walks_mirrored(steps: [Step], count: Int) {
-  require 0 <= count <= steps.size
-  decreases count
-  claim path.y_after(path.mirrored(steps), count) == -path.y_after(steps, count)
-
-  if count > 0 { walks_mirrored(steps, count - 1) }
 }
 
 proof fn faces_when_mirrored(steps: [Step], heading: Step) {
@@ -70,14 +37,7 @@ proof fn faces_when_mirrored(steps: [Step], heading: Step) {
   spec (other, opposite) = (path.mirrored(steps), word.opposite(heading))
   claim if faces(steps, heading) { faces(other, opposite) }
 
-  prove every at in 0..steps.size + 1 {
-    reach(other, opposite, at) == reach(steps, heading, at)
-  } by {
-    walks_mirrored(steps, at)
-  }
-
-  unfold faces(steps, heading)
-  unfold faces(other, opposite)
+  prove every at in 0..steps.size + 1 { reach(other, opposite, at) == reach(steps, heading, at) }
 }
 
 proof fn faces_as_wanted(drawn: Shelf, wanted: [Facing], number: Int) {
@@ -89,7 +49,6 @@ proof fn faces_as_wanted(drawn: Shelf, wanted: [Facing], number: Int) {
 
   claim faces(once_arranged(drawn, wanted, number), heading)
 
-  unfold once_arranged(drawn, wanted, number)
   faces_when_mirrored(steps, word.opposite(heading))
   faces_when_backwards(steps, word.opposite(heading))
   faces_when_turned(path.backwards(steps), word.opposite(heading), 2)
@@ -133,9 +92,7 @@ proof fn keys_when_flipped(steps: [Step]) {
 
   backwards_when_flipped(steps)
   key_when_mirrored(steps)
-  key_when_mirrored(path.backwards(steps))
   key_when_turned(steps, 2)
-  key_when_turned(path.backwards(steps), 2)
 }
 
 proof fn alike_both_ways(one: [Step], other: [Step]) {
@@ -180,7 +137,6 @@ proof fn only_mirrors_what_stays(drawn: Shelf, wanted: [Facing], turned: Int, ot
     if are_alike(image, drawn.steps(twin)) and are_alike(steps, image) { twin == other }
   } by {
     edges.distinct_from_both_sides(drawn, wanted.size, twin, other)
-    alike_both_ways(image, drawn.steps(twin))
   }
 }
 
@@ -194,8 +150,6 @@ proof fn pair_stays_distinct(drawn: Shelf, wanted: [Facing], first: Int, second:
   claim path.key(one) != path.mate_key(other)
 
   spec (was_one, was_other) = (drawn.steps(first), drawn.steps(second))
-  unfold once_arranged(drawn, wanted, first)
-  unfold once_arranged(drawn, wanted, second)
   edges.distinct_from_both_sides(drawn, wanted.size, first, second)
   keys_when_flipped(was_one)
   keys_when_flipped(was_other)
