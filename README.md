@@ -30,7 +30,7 @@ to a word, and no bitmap is ever made. Build it with `stet build -o tmp/jigsaw`.
 - `cut COLUMNS ROWS FILE` saves the pieces shuffled and turned, each starting at a random point of
   its outline. `--size` is the distance between a piece's corners: 32 to 1,000,000 steps, and 48 by
   default. `--seed` repeats a cut. `--neck N` leaves no neck narrower than N, which is whole, from 1
-  to a tenth of the size.
+  to a tenth of the size. `--classic` makes knobs and sockets alternate round every piece.
 - `solve FILE` puts them together. `--svg PATH` saves a drawing of the result. `--places` lists how
   many degrees to turn each piece clockwise, and where its outline then starts, measured right and
   down from the board's top left.
@@ -54,6 +54,21 @@ On four cores with AVX-512:
 
 With only AVX2, the million take 0.57 s and 0.31 s. Square pieces up to `--size 250` are handled 32
 at a time, side by side in vectors (src/bundle.stet). Others go one at a time, several times slower.
+
+## The classic pattern
+Each knob usually faces either way by chance. With `cut --classic`, the board's top left piece has
+knobs at its left and right, and sockets at its top and bottom. The pieces beside and below it are the
+other way about, and so on, like a chessboard. The rim stays straight. A knob faces the side on which
+its edge gets farthest from the line between its corners.
+
+The cut is the one that the same arguments and seed give without `--classic`, with each edge that
+faces the wrong way mirrored in that line. Each piece keeps its line in the file, its turn and its start.
+
+There's one exception, so that the puzzle can always be solved. If an edge's mirror image would be just
+like an edge that stays, it gets a half turn about the middle of its line instead. With seed 1, that's
+10 of the 99,550 edges in `cut 250 200 --size 32`, and none at the default size.
+
+Cutting 50,000 classic pieces of the default size takes 0.06 s and 16 MB, and a million 1.1 s and 165 MB.
 
 ## Necks
 A neck is a place where a piece would snap. It's a straight line between two points of an outline,
@@ -82,7 +97,7 @@ side, a shape that the cutter keeps out of its edges.
 
 ## What's proved
 The claims are about plain lists of steps, in the terms of src/path.stet, split.stet, tiling.stet,
-chord.stet and spelling.stet. They cover calls that return, so none rules out a panic.
+chord.stet, facing.stet and spelling.stet. They cover calls that return, so none rules out a panic.
 
 **Solving**
 - A puzzle is only called solved if each outline that was loaded is used once, closes, has four
@@ -103,6 +118,15 @@ chord.stet and spelling.stet. They cover calls that return, so none rules out a 
   in the sense above, and their walked areas add up to the board's. That it does pass is checked on
   every run, and that a cut which fails it leaves the old file alone is only tested.
 
+**The classic pattern**
+- In a cut that's saved with `--classic`, every interior edge faces as the chessboard says, and all
+  that's under Cutting still holds. That each edge ends on its line, and gets farther out on one side
+  than on the other, is checked on every run.
+- Making a cut classic leaves the rim, and each edge that faces the right way, as they were. It mirrors
+  the others, or gives one a half turn in just the case above. The pieces' order, turns and starts, and
+  every edge's number of steps, don't change. That the command starts from the seed's usual cut is only
+  tested.
+
 **Necks**
 - Measuring finds what trying every pair of points would: the narrowest neck of each outline that has
   one, with ties settled as above. Each such piece comes once, narrowest first and then by number.
@@ -117,7 +141,8 @@ chord.stet and spelling.stet. They cover calls that return, so none rules out a 
 - Turning, reversing, slicing and joining give the same steps as doing it one by one.
 - An outline that's accepted as a piece closes, doesn't meet itself, and has the area of a
   step-by-step walk. Its four edges are its outline, split at all of its corners.
-- For one chain, `corners` finds just the corners, and `meets_itself` is true just if it does.
+- For one chain, `corners` finds just the corners, `meets_itself` is true just if it does, and
+  mirroring gives the same steps as doing it one by one.
 
 **The file**
 - The lines that are written for a batch of a cut stand for that batch's outlines, in order. If the
@@ -129,12 +154,14 @@ chord.stet and spelling.stet. They cover calls that return, so none rules out a 
 ## What's checked on every run
 - Before a cut is saved: that it has the right number of edges, and the check above. The outlines are
   built a second time for that. With `--neck`, every piece is measured too.
+- With `--classic`, that each edge's knob faces one way or the other.
 
 ## What's only tested
 - That what's cut is solved. That takes finding every mate, and moving each piece into place. It's
   also tried with a piece removed, repeated, swapped, mirrored or dented.
 - Drawing edges, 32 at a time or alone, and that a cut is well shuffled.
 - That every `--neck` in range gives a cut, that its knobs lock, and that one out of range is refused.
+- That `--classic` gives a cut at every size, and with `--neck`.
 - Which piece and which flaw a fault names, and the smallest and largest areas.
 - That cuts, solutions, faults and necks are those of the plain versions in src/plain_*.tests.
 - Refusing a bad file, reading one that changes meanwhile, and replacing one all at once.
