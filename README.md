@@ -97,59 +97,62 @@ side, a shape that the cutter keeps out of its edges.
 
 ## What's proved
 The claims are about plain lists of steps, in the terms of src/path.stet, split.stet, tiling.stet,
-chord.stet, facing.stet and spelling.stet. They cover calls that return, so none rules out a panic.
+chord.stet, facing.stet and spelling.stet. Here an outline is *sound* if it closes, runs clockwise,
+has four corners and doesn't cross or touch itself. Three gaps apply throughout:
+- No claim rules out a panic, or limits how long a run takes.
+- A file is written and read in batches of lines. That each batch goes to and from the disk once and
+  in order is only tested, and so is the first line, which has the board's size.
+- What's printed or drawn is only tested.
 
 **Solving**
-- A puzzle is only called solved if each outline that was loaded is used once, closes, has four
-  corners and doesn't cross or touch itself, and their walked areas add up to the board's.
+- A puzzle is only called solved if each outline is sound and used once, and their areas add up to the
+  board's. That a good puzzle is solved is only tested.
 - In a solution, each of the board's squares is inside exactly one piece, and no piece has a square
   off the board. Every edge is straight and on the rim, or lies step for step against another, and
   no two set out the same way from one point.
-- Two edges are only made mates if they have the same steps, reversed and half-turned, and an edge
-  that's marked straight is straight. Loading only marks an outline as flawed if it isn't a piece.
-- These don't say that a good puzzle is solved. That's only tested.
+- Two edges are only made mates if they have the same steps, reversed and half-turned. An edge is only
+  taken for straight if it is, and a sound outline is never marked as flawed.
 
 **Cutting**
 - No two interior edges are alike, from either side, and none fits itself. That the solver splits the
   outlines into those same edges is only tested.
-- A cut has each cell of its grid once. A piece's outline is the four edges around its cell, which it
-  shares with its neighbors, started somewhere and turned.
-- Saving a cut only succeeds once its check has passed. That only passes if every outline is a piece,
-  in the sense above, and their walked areas add up to the board's. That it does pass is checked on
-  every run, and that a cut which fails it leaves the old file alone is only tested.
+- A cut has one piece for each cell of its grid. A piece's outline is the four edges around its cell,
+  which it shares with its neighbors, started somewhere and turned.
+- Saving a cut only succeeds if every outline is sound, and their areas add up to the board's. That's
+  checked on every run, by a check that's proved to miss nothing. That cuts pass it, and that one which
+  fails leaves the old file alone, is only tested.
 
 **The classic pattern**
 - In a cut that's saved with `--classic`, every interior edge faces as the chessboard says, and all
   that's under Cutting still holds. That each edge ends on its line, and gets farther out on one side
   than on the other, is checked on every run.
 - Making a cut classic leaves the rim, and each edge that faces the right way, as they were. It mirrors
-  the others, or gives one a half turn in just the case above. The pieces' order, turns and starts, and
-  every edge's number of steps, don't change. That the command starts from the seed's usual cut is only
-  tested.
+  the others, except that one whose mirror image would be like an edge that stays gets a half turn.
+- The pieces' order, turns and starts, and every edge's number of steps, don't change. That the command
+  starts from the seed's usual cut is only tested.
 
 **Necks**
 - Measuring finds what trying every pair of points would: the narrowest neck of each outline that has
   one, with ties settled as above. Each such piece comes once, narrowest first and then by number.
-- `necks --under N` only exits with 0 if no outline that the loader kept has a neck narrower than N.
-  That it keeps all of the file's outlines, in order, is only tested, and so is what's printed.
-- Saving a cut with `--neck N` only succeeds once its check has passed, and that only passes if no
-  piece has a neck narrower than N. That it does pass is checked on every run.
-- In these claims a line is inside a piece if it doesn't touch the outline, and parts the piece's area
-  into two that are both positive. That this agrees with following the line is only tested.
+- `necks --under N` only exits with 0 if no outline that it measured has a neck narrower than N. That
+  it measures all of the file's outlines, in order, and lists no piece whose necks are wide enough, is
+  only tested. An exit of 0 doesn't mean that the file has all of its pieces.
+- Saving a cut with `--neck N` only succeeds if no piece has a neck narrower than N. That's part of the
+  check under Cutting.
+- In these claims a line is inside a piece if it doesn't touch the outline, and splits the piece into
+  two parts that each have some area. That this agrees with following the line is only tested.
 
 **Packed steps,** for one chain and for 32 at a time
 - Turning, reversing, slicing and joining give the same steps as doing it one by one.
-- An outline that's accepted as a piece closes, doesn't meet itself, and has the area of a
-  step-by-step walk. Its four edges are its outline, split at all of its corners.
-- For one chain, `corners` finds just the corners, `meets_itself` is true just if it does, and
-  mirroring gives the same steps as doing it one by one.
+- An outline that's accepted as a piece is sound, and has the area of a step-by-step walk. Its four
+  edges are its outline, split at its corners.
+- For one chain, finding its corners, telling whether it meets itself, and mirroring it also agree
+  with going step by step.
 
 **The file**
-- The lines that are written for a batch of a cut stand for that batch's outlines, in order. If the
-  reader accepts a batch of lines, the solver is given just the outlines that they stand for. So they
-  can't read back as anything else, wherever they're split between lines.
-- The proof stops at batches. That they go to and from the disk in order, each once, is only tested,
-  and so are the first line and that the reader accepts what was written.
+- The lines that are written for a batch stand for that batch's outlines, in order. If the reader
+  accepts some lines, it gives just the outlines that they stand for. So a line can't read back as
+  another outline. That the reader accepts what was written is only tested.
 
 ## What's checked on every run
 - Before a cut is saved: that it has the right number of edges, and the check above. The outlines are
