@@ -46,3 +46,39 @@ These are gaps that README.md or NOTES.md names, or that follow from them. I saw
   with `--neck 100000`.
 
 I didn't try two gaps in NOTES.md: a file made to collide in the hash, and the rare knob with no wider head.
+
+## 2027-01-07, second review, at 0a5b69a
+
+### Bugs
+I found no new one. Bug 1 above is still there: `necks` took 28 s on `cut 8 5 p --size 20000 --seed 1`.
+The ticket for `necks` (TICKET.md at f465fea) says that pieces larger than rule 12's "may take longer".
+
+### For the owner to decide
+I tried the two gaps that the first review left. Neither looks urgent.
+- Does a rare knob with no wider head matter? Without `--neck`, 13 of 80 million knobs at sizes 33 and 35
+  were like that. One is on piece 81328 of `cut 1000 1000 p --size 33 --seed 12`. Each still had an overhang.
+- A file that's made to collide in the hash is slow, as NOTES.md says. `solve` took 25 s on 500,000 such
+  pieces, against 0.1 s on others like them. That same ticket says that handling hostile files isn't wanted.
+
+Two inputs are refused, with an exit of 2, that the owner might want read:
+- A good puzzle with a blank line at its end, as an editor may leave. After `cut 8 5 p; echo >> p`, `solve p`
+  says `line 42: expected a number of steps that's below 2^31`.
+- `solve /dev/stdin` when standard input is a socket, which some programs use in place of a pipe.
+
+### What I tried, and found no wrong answer in
+- Old builds. At 331 sizes, on one to four cores, cuts and `--places` matched those from before the tuning
+  (ef091e8). Sixty cuts with `--neck` matched those from before `--classic` (c653f2e).
+- Four cuts and their solutions under valgrind, which has no AVX-512. They were the same, byte for byte.
+- 145,000 good, dented and random outlines, of mixed sizes in 800 files. A separate checker gave the same
+  flaws, areas, twins and missing mates.
+- 1,200 hand-made puzzles, over 500 of them with edges that spiral round a corner, and 3,000 sets of pieces
+  whose edges were paired at random, so that most had their mates and the right area but didn't fit.
+- 369 bad lines, many where batches meet, by file and by pipe. Each was named by its number. Tabs, padding,
+  capital hex digits and a byte order mark gave the same solution.
+- The red lines and rings of 1,483 necks, against their points and `--places`.
+- `--classic` with `--neck`, at every size from 32 to 71. Rule 12's times on more seeds, and `necks` on round
+  knobs. Sixteen million classic pieces of size 32 were cut in 23 s, and solved in 5 s.
+- A save that hits a limit on file size, closed and full standard streams, pipes that don't block, hard,
+  dangling and looping links, a board too large for memory, and the largest and smallest seeds.
+
+I didn't try files that the user may not read or write, since I ran as root.
