@@ -74,6 +74,25 @@ expect_narrowest 250 200 170 '1.4 on piece 48583'
 expect_narrowest 40 25 2000 '55.6 on piece 760'
 expect_narrowest 2 2 1000000 '119828.1 on piece 3'
 
+# In these, many lines that are narrow enough for a neck run across a socket.
+expect_exit 0 cut 3 3 fragile.jigsaw --size 100000 --seed 10
+expect_exit 1 necks fragile.jigsaw --under 8000
+diff - out << END
+narrowest neck: 7962.9 on piece 4
+pieces under 8000: 1 of 9
+piece 4: 7962.9 from point 193420 to 225274
+END
+
+expect_exit 0 cut 8 5 fragile.jigsaw --size 20000 --seed 1
+expect_exit 1 necks fragile.jigsaw --under 1200
+diff - out << END
+narrowest neck: 1099.7 on piece 30
+pieces under 1200: 3 of 40
+piece 30: 1099.7 from point 116526 to 123236
+piece 7: 1149.8 from point 68773 to 75584
+piece 24: 1160.8 from point 30586 to 37169
+END
+
 # A cut without them is quick too, and goes back together. This takes its columns, rows and size,
 # and asks for the widest necks that the size allows.
 expect_sturdy() {
