@@ -45,6 +45,22 @@ pub inline fn Contour.gap(self, from: Int, to: Int) -> Point {
   @walks[to].end.minus(@walks[from].end)
 }
 
+// The fewest steps that could lead from one point to another.
+pub inline fn Contour.distance(self, from: Int, to: Int) -> Int {
+  claim result == chord.distance(@steps, from, to)
+
+  gap = @gap(from, to)
+  gap.x.abs() + gap.y.abs()
+}
+
+// How far apart two points are, across or down, whichever is more.
+pub inline fn Contour.extent(self, from: Int, to: Int) -> Int {
+  claim result == chord.extent(@steps, from, to)
+
+  gap = @gap(from, to)
+  max(gap.x.abs(), gap.y.abs())
+}
+
 // Returns twice the area that's enclosed by going round from `first` to `second`, and straight
 // back. It's negative for a socket, whose outline runs counterclockwise.
 inline fn Contour.part_area(self, first: Int, second: Int) -> Int {
@@ -76,8 +92,7 @@ pub fn Contour.is_inside(self, first: Int, second: Int) -> Bool {
 fn Contour.is_touched(self, first: Int, second: Int) -> Bool {
   claim result == any at in 0..@steps.size { chord.touches(@steps, first, second, at) }
 
-  line = @gap(first, second)
-  most_per_step = max(line.x.abs(), line.y.abs())
+  most_per_step = @extent(first, second)
   var at = 0
   while at < @size() {
     invariant at >= 0
@@ -109,13 +124,13 @@ inline fn Contour.touches(self, first: Int, second: Int, at: Int) -> Bool {
 }
 
 // Its sign says which side of a line point `at` is on.
-inline fn Contour.side(self, first: Int, second: Int, at: Int) -> Int {
+pub inline fn Contour.side(self, first: Int, second: Int, at: Int) -> Int {
   claim result == chord.side(@steps, first, second, at)
 
   (line, point) = (@gap(first, second), @gap(first, at))
   line.x * point.y - line.y * point.x
 }
 
-fn are_opposite(one: Int, other: Int) -> Bool { min(one, other) < 0 < max(one, other) }
+pub fn are_opposite(one: Int, other: Int) -> Bool { min(one, other) < 0 < max(one, other) }
 
 pub fn dot(one: Point, other: Point) -> Int { one.x * other.x + one.y * other.y }

@@ -5,7 +5,7 @@
 import parallel
 import ./chain { Chain }
 import ./chord
-import ./contour { Contour, dot }
+import ./contour { Contour, are_opposite, dot }
 import ./path
 import ./word { Step }
 
@@ -131,33 +131,39 @@ fn search(contour: Contour, block: Block, best: Neck) -> Neck {
     return best
   }
 
-  if block.reach() == 0 {
-    return try_pair(contour, block.firsts.low, block.seconds.low, best)
-  }
+  if block.reach() == 0 { return try_pair(contour, middle_pair(contour, block), best) }
+  if is_worth_scanning(contour, block, best) and is_crossed(contour, block) { return best }
 
   // The sooner a narrow neck is found, the more it rules out.
   (lower, upper) = block.halves()
-  is_lower_nearer = middle_width_squared(contour, lower) <= middle_width_squared(contour, upper)
+  is_lower_nearer =
+    middle_pair(contour, lower).width_squared <= middle_pair(contour, upper).width_squared
   (nearer, farther) = if is_lower_nearer { (lower, upper) } else { (upper, lower) }
   search(contour, farther, search(contour, nearer, best))
 }
 
-inline fn middle_width_squared(contour: Contour, block: Block) -> Int {
-  gap = contour.gap(block.firsts.middle(), block.seconds.middle())
-  dot(gap, gap)
+inline fn middle_pair(contour: Contour, block: Block) -> Neck {
+  (first, second) = (block.firsts.middle(), block.seconds.middle())
+  gap = contour.gap(first, second)
+  Neck { first, second, width_squared: dot(gap, gap) }
 }
 
-fn try_pair(contour: Contour, first: Int, second: Int, best: Neck) -> Neck {
+fn try_pair(contour: Contour, pair: Neck, best: Neck) -> Neck {
+  proved require pair.width_squared == chord.width_squared(contour.steps, pair.first, pair.second)
   claim result == best or (result.is_on(contour.steps) and result.comes_before(best))
-  claim not result.loses_to(contour.steps, first, second)
+  claim not result.loses_to(contour.steps, pair.first, pair.second)
 
-  gap = contour.gap(first, second)
-  neck = Neck { first, second, width_squared: dot(gap, gap) }
-  way = way_round(contour, first, second)
-  is_better = neck.comes_before(best)
-    and neck.width_squared <= way * way / (detour * detour)
-    and contour.is_inside(first, second)
-  if is_better { neck } else { best }
+  is_better = could_beat(contour, pair, best) and contour.is_inside(pair.first, pair.second)
+  if is_better { pair } else { best }
+}
+
+// A pair is a neck that comes before `best`, unless the outline touches its line.
+inline fn could_beat(contour: Contour, pair: Neck, best: Neck) -> Bool {
+  way = way_round(contour, pair.first, pair.second)
+  pair.comes_before(best)
+    and pair.first < pair.second
+    and pair.width_squared <= way * way / (detour * detour)
+    and contour.lesser_area(pair.first, pair.second) > 0
 }
 
 inline fn way_round(contour: Contour, first: Int, second: Int) -> Int {
@@ -169,8 +175,7 @@ inline fn is_direct(contour: Contour, block: Block) -> Bool {
   proved require block.is_on(contour.steps)
   claim if result { block.has_no_neck(contour.steps) } by { direct_block(contour.steps, block) }
 
-  gap = contour.gap(block.firsts.low, block.seconds.high)
-  gap.x.abs() + gap.y.abs() >= block.seconds.high - block.firsts.low
+  contour.distance(block.firsts.low, block.seconds.high) >= block.seconds.high - block.firsts.low
 }
 
 // Every pair is wider than `best`, or too wide for its way round.
@@ -192,7 +197,57 @@ inline fn is_outside(contour: Contour, block: Block) -> Bool {
   claim if result { block.has_no_neck(contour.steps) } by { outside_block(contour.steps, block) }
 
   (first, second) = (block.firsts.middle(), block.seconds.middle())
-  gap = contour.gap(first, second)
-  most_per_step = max(gap.x.abs(), gap.y.abs()) + block.reach()
+  most_per_step = contour.extent(first, second) + block.reach()
   contour.lesser_area(first, second) + block.reach() * most_per_step <= 0
+}
+
+// `is_crossed` goes all round the outline. That doesn't pay for a small block, or for one that the
+// quicker rules are likely to finish off.
+inline fn is_worth_scanning(contour: Contour, block: Block, best: Neck) -> Bool {
+  block.reach() >= least_scanned_reach and could_beat(contour, middle_pair(contour, block), best)
+}
+
+const least_scanned_reach = 16
+
+// The outline crosses every pair's line, as a socket does that lies between the block's two runs.
+// This looks for a stretch that goes from one side of all those lines to the other, between their
+// ends.
+fn is_crossed(contour: Contour, block: Block) -> Bool {
+  proved require block.is_on(contour.steps)
+  claim if result { block.has_no_neck(contour.steps) }
+
+  (first, second) = (block.firsts.middle(), block.seconds.middle())
+  if contour.distance(first, second) <= 2 * block.reach() { return false }
+
+  // These are the last point that was found to be clear of all the lines, and its side, if any.
+  var clear = 0, clear_side = 0
+  var at = 0
+  while at <= contour.size() {
+    (side, margin) = (contour.side(first, second, at), side_margin(contour, block, at))
+    if side.abs() > margin {
+      stretch = Run { low: clear, high: at }
+      if are_opposite(clear_side, side) and is_between(contour, block, stretch) { return true }
+      (clear, clear_side) = (at, side)
+    }
+
+    // This many steps could at most reach the middle line, or get from there to the margin.
+    at += max(max(side.abs(), margin) / contour.extent(first, second), 1)
+  }
+
+  false
+}
+
+// The most by which point `at`'s side of any pair's line differs from its side of the middle one's.
+inline fn side_margin(contour: Contour, block: Block, at: Int) -> Int {
+  (firsts, seconds) = (block.firsts, block.seconds)
+  firsts.reach() * contour.extent(at, seconds.middle())
+    + seconds.reach() * (contour.extent(at, firsts.middle()) + firsts.reach())
+}
+
+// All of a stretch is nearer to both points of every pair than those are to each other.
+inline fn is_between(contour: Contour, block: Block, stretch: Run) -> Bool {
+  (first, second) = (block.firsts.middle(), block.seconds.middle())
+  farther =
+    max(contour.distance(first, stretch.middle()), contour.distance(second, stretch.middle()))
+  farther + stretch.reach() + 2 * block.reach() < contour.distance(first, second)
 }

@@ -21,6 +21,20 @@ test "a socket's mouth isn't a neck" {
   expect narrowest(chain_of("EEEEESSENNEEEEESSSSSSSSSSSWWWWWWWWWWWNNNNNNNNNNN"), 100) is none
 }
 
+test "a block is ruled out if a socket lies across all of its lines" {
+  // This is 60 by 40, with a socket that's 10 wide and 30 deep in the middle of its top.
+  runs = [("E", 25), ("S", 30), ("E", 10), ("N", 30), ("E", 25), ("S", 40), ("W", 60), ("N", 40)]
+  contour = Contour.of(chain_of(runs.map(((step, count)) => step.repeat(count)).join("")))
+
+  // These go from 10 to 20 steps down its left side, to its right side.
+  left = Run { low: 240, high: 250 }
+  expect is_crossed(contour, Block { firsts: Run { low: 130, high: 135 }, seconds: left })
+
+  // The lowest of these pass under the socket.
+  low_left = Run { low: 222, high: 250 }
+  expect not is_crossed(contour, Block { firsts: Run { low: 130, high: 158 }, seconds: low_left })
+}
+
 test "an odd shape's neck is what trying every pair gives" (dents: u8, limit: u8, seed: Int) {
   steps = plain_necks.random_outline(dents % 100, seed)
   expected = plain_necks.narrowest(steps)

@@ -5,6 +5,10 @@ pub spec fn distance(steps: [Step], from: Int, to: Int) -> Int {
   across(steps, from, to).abs() + down(steps, from, to).abs()
 }
 
+pub spec fn extent(steps: [Step], from: Int, to: Int) -> Int {
+  max(across(steps, from, to).abs(), down(steps, from, to).abs())
+}
+
 pub proof fn moves_slowly(steps: [Step], from: Int, to: Int) {
   require 0 <= from <= steps.size, 0 <= to <= steps.size
   claim distance(steps, from, to) <= (to - from).abs()
