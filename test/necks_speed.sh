@@ -31,3 +31,6 @@ expect_all_quick 4 2 2 1000000
 
 # A piece in a single row has the fewest knobs, and so the widest necks, or none.
 expect_all_quick 5 9 1 100000
+
+# Here the search meets many wide lines that graze a socket before it meets any narrow neck.
+expect_quick 102 2 2 1000000 --neck 100000
