@@ -50,7 +50,17 @@ pub fn narrowest(outline: Chain, limit: Size) -> Neck? {
   // No neck that's as wide as this stand-in comes before it.
   stand_in = Neck { first: 0, second: 0, width_squared: limit * limit }
   all = Run { low: 0, high: outline.size - 1 }
-  best = search(Contour.of(outline), Block { firsts: all, seconds: all }, stand_in)
+  (contour, pairs) = (Contour.of(outline), Block { firsts: all, seconds: all })
+
+  // Rough searches come first, each finer than the last. Without a narrow neck to go by, the exact
+  // one could be led far among wide lines that graze a socket, which are slow to tell apart.
+  var best = stand_in, grain = outline.size / 1024
+  while grain >= 8 {
+    best = search(contour, pairs, grain, best)
+    grain /= 8
+  }
+
+  best = search(contour, pairs, grain: 0, best)
   if best == stand_in { none } else { best }
 }
 
@@ -121,17 +131,18 @@ inline fn Block.halves(self) -> (Block, Block) {
   (lower, upper)
 }
 
-// Returns whichever comes first, of `best` and the block's necks.
-fn search(contour: Contour, block: Block, best: Neck) -> Neck {
+// Returns whichever comes first, of `best` and the block's necks. A block whose reach is no more
+// than `grain` only has its middle pair tried, so the answer is only exact if that's 0.
+fn search(contour: Contour, block: Block, grain: Size, best: Neck) -> Neck {
   proved require block.is_on(contour.steps)
   claim result == best or (result.is_on(contour.steps) and result.comes_before(best))
-  claim result.holds_in(contour.steps, block)
+  claim if grain == 0 { result.holds_in(contour.steps, block) }
 
   if is_direct(contour, block) or is_too_wide(contour, block, best) or is_outside(contour, block) {
     return best
   }
 
-  if block.reach() == 0 { return try_pair(contour, middle_pair(contour, block), best) }
+  if block.reach() <= grain { return try_pair(contour, middle_pair(contour, block), best) }
   if is_worth_scanning(contour, block, best) and is_crossed(contour, block) { return best }
 
   // The sooner a narrow neck is found, the more it rules out.
@@ -139,7 +150,7 @@ fn search(contour: Contour, block: Block, best: Neck) -> Neck {
   is_lower_nearer =
     middle_pair(contour, lower).width_squared <= middle_pair(contour, upper).width_squared
   (nearer, farther) = if is_lower_nearer { (lower, upper) } else { (upper, lower) }
-  search(contour, farther, search(contour, nearer, best))
+  search(contour, farther, grain, search(contour, nearer, grain, best))
 }
 
 inline fn middle_pair(contour: Contour, block: Block) -> Neck {
@@ -207,7 +218,7 @@ inline fn is_worth_scanning(contour: Contour, block: Block, best: Neck) -> Bool 
   block.reach() >= least_scanned_reach and could_beat(contour, middle_pair(contour, block), best)
 }
 
-const least_scanned_reach = 16
+const least_scanned_reach = 32
 
 // The outline crosses every pair's line, as a socket does that lies between the block's two runs.
 // This looks for a stretch that goes from one side of all those lines to the other, between their
