@@ -28,7 +28,7 @@ pub spec fn side(steps: [Step], first: Int, second: Int, at: Int) -> Int {
     - down(steps, first, second) * across(steps, first, at)
 }
 
-spec fn are_opposite(one: Int, other: Int) -> Bool {
+pub spec fn are_opposite(one: Int, other: Int) -> Bool {
   (one < 0 and other > 0) or (one > 0 and other < 0)
 }
 

@@ -56,6 +56,8 @@ pub fn narrowest(outline: Chain, limit: Size) -> Neck? {
   // one could be led far among wide lines that graze a socket, which are slow to tell apart.
   var best = stand_in, grain = outline.size / 1024
   while grain >= 8 {
+    invariant best == stand_in or (best.is_on(contour.steps) and best.comes_before(stand_in))
+
     best = search(contour, pairs, grain, best)
     grain /= 8
   }
@@ -234,10 +236,20 @@ fn is_crossed(contour: Contour, block: Block) -> Bool {
   var clear = 0, clear_side = 0
   var at = 0
   while at <= contour.size() {
+    invariant 0 <= clear <= at
+    invariant if clear_side != 0 {
+      clear_side == chord.side(contour.steps, first, second, clear)
+        and block.is_clear_of(contour.steps, clear)
+    }
+
     (side, margin) = (contour.side(first, second, at), side_margin(contour, block, at))
     if side.abs() > margin {
       stretch = Run { low: clear, high: at }
-      if are_opposite(clear_side, side) and is_between(contour, block, stretch) { return true }
+      if are_opposite(clear_side, side) and is_between(contour, block, stretch) {
+        proof crossed_block(contour.steps, block, stretch)
+        return true
+      }
+
       (clear, clear_side) = (at, side)
     }
 

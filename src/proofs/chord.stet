@@ -172,3 +172,141 @@ pub proof fn area_changes_slowly(
   sweeps_slowly(steps, second, from, first, most)
   product_grows((first - from).abs() + (second - to).abs(), most, reach, most)
 }
+
+// A point's side of a chord changes by little if the ends move little, and by less still if it's
+// near the end that moves less.
+pub proof fn side_sways_little(
+  steps: [Step],
+  from: Int,
+  to: Int,
+  first: Int,
+  second: Int,
+  first_reach: Int,
+  second_reach: Int,
+  at: Int,
+) {
+  require 0 <= min(min(from, to), min(first, second))
+  require max(max(from, to), max(first, second)) <= steps.size
+  require (first - from).abs() <= first_reach, (second - to).abs() <= second_reach
+
+  claim (side(steps, first, second, at) - side(steps, from, to, at)).abs()
+    <= first_reach * extent(steps, at, to) + second_reach * (extent(steps, at, from) + first_reach)
+
+  moves_slowly(steps, from, first)
+  moves_slowly(steps, to, second)
+  cross_is_small(
+    across(steps, at, to),
+    down(steps, at, to),
+    across(steps, from, first),
+    down(steps, from, first),
+    extent(steps, at, to),
+    first_reach,
+  )
+  cross_is_small(
+    across(steps, at, first),
+    down(steps, at, first),
+    across(steps, to, second),
+    down(steps, to, second),
+    extent(steps, at, from) + first_reach,
+    second_reach,
+  )
+}
+
+// Point `at` is nearer to both ends of a chord than they are to each other.
+spec fn is_amid(steps: [Step], first: Int, second: Int, at: Int) -> Bool {
+  opaque
+  max(distance(steps, first, at), distance(steps, second, at)) < distance(steps, first, second)
+}
+
+proof fn distance_changes_slowly(steps: [Step], from: Int, to: Int, first: Int, second: Int) {
+  spec reach = (first - from).abs() + (second - to).abs()
+
+  require are_near(steps, from, to, first, second, reach)
+
+  claim (distance(steps, first, second) - distance(steps, from, to)).abs() <= reach
+
+  moves_slowly(steps, from, first)
+  moves_slowly(steps, to, second)
+}
+
+pub proof fn stays_amid(
+  steps: [Step],
+  from: Int,
+  to: Int,
+  first: Int,
+  second: Int,
+  reach: Int,
+  low: Int,
+  middle: Int,
+  high: Int,
+) {
+  require are_near(steps, from, to, first, second, reach)
+  require 0 <= low <= middle <= high <= steps.size, middle - low <= high - middle
+  require max(distance(steps, from, middle), distance(steps, to, middle))
+      + (high - middle)
+      + 2 * reach
+    < distance(steps, from, to)
+  claim every at in low..high + 1 { is_amid(steps, first, second, at) } by {
+    distance_changes_slowly(steps, from, to, first, second)
+    distance_changes_slowly(steps, from, middle, first, at)
+    distance_changes_slowly(steps, to, middle, second, at)
+  }
+}
+
+// This is `is_amid`, for a point (u, v) and a chord from the origin to (x, y).
+spec fn lies_amid(x: Int, y: Int, u: Int, v: Int) -> Bool {
+  max(u.abs() + v.abs(), (x - u).abs() + (y - v).abs()) < x.abs() + y.abs()
+}
+
+proof fn in_line_is_between(x: Int, y: Int, u: Int, v: Int) {
+  require lies_amid(x, y, u, v), x * v == y * u
+  claim 0 < x * u + y * v < x * x + y * y
+}
+
+// A step from (u, v) to (u + 1, v) crosses a chord's line.
+proof fn crossing_is_between(x: Int, y: Int, u: Int, v: Int) {
+  require lies_amid(x, y, u, v), lies_amid(x, y, u + 1, v)
+  require are_opposite(x * v - y * u, x * v - y * (u + 1))
+  claim are_opposite(v, v - y)
+}
+
+proof fn step_touches(steps: [Step], first: Int, second: Int, at: Int) {
+  spec (here, next) = (side(steps, first, second, at), side(steps, first, second, at + 1))
+
+  require 0 <= at < steps.size, here == 0 or are_opposite(here, next)
+  require is_amid(steps, first, second, at), is_amid(steps, first, second, at + 1)
+
+  claim touches(steps, first, second, at)
+
+  spec (x, y) = (across(steps, first, second), down(steps, first, second))
+  spec (u, v) = (across(steps, first, at), down(steps, first, at))
+  if here == 0 {
+    in_line_is_between(x, y, u, v)
+  } else if steps[at] == word.east {
+    crossing_is_between(x, y, u, v)
+  } else if steps[at] == word.west {
+    crossing_is_between(x, y, u - 1, v)
+  } else if steps[at] == word.south {
+    crossing_is_between(y, x, v, u)
+  } else {
+    crossing_is_between(y, x, v - 1, u)
+  }
+}
+
+// A stretch that goes from one side of a chord to the other, amid its ends, touches it somewhere.
+pub proof fn crossed_is_no_neck(steps: [Step], first: Int, second: Int, low: Int, high: Int) {
+  require 0 <= low <= high <= steps.size
+  require are_opposite(side(steps, first, second, low), side(steps, first, second, high))
+  require every at in low..high + 1 { is_amid(steps, first, second, at) }
+  decreases high - low
+  claim not is_neck(steps, first, second)
+
+  spec (here, next) = (side(steps, first, second, low), side(steps, first, second, low + 1))
+  if next == 0 {
+    step_touches(steps, first, second, low + 1)
+  } else if are_opposite(here, next) {
+    step_touches(steps, first, second, low)
+  } else {
+    crossed_is_no_neck(steps, first, second, low + 1, high)
+  }
+}

@@ -1,4 +1,4 @@
-// Why a block of pairs can be ruled out by its ends or its middle.
+// Why a block of pairs can be ruled out by its ends, its middle or a stretch that crosses it.
 part of necks
 
 spec fn Block.is_on(self, steps: [Step]) -> Bool {
@@ -76,5 +76,41 @@ proof fn outside_block(steps: [Step], block: Block) {
     }
   } by {
     chord.area_changes_slowly(steps, from, to, first, second, reach, most)
+  }
+}
+
+// Point `at` is on the same side of every pair's line as it is of the middle one's.
+spec fn Block.is_clear_of(self, steps: [Step], at: Int) -> Bool {
+  (from, to) = (@firsts.center(), @seconds.center())
+  (first_reach, second_reach) = (@firsts.high - from, @seconds.high - to)
+  chord.side(steps, from, to, at).abs()
+    > first_reach * chord.extent(steps, at, to)
+      + second_reach * (chord.extent(steps, at, from) + first_reach)
+}
+
+proof fn crossed_block(steps: [Step], block: Block, stretch: Run) {
+  spec (from, to) = (block.firsts.center(), block.seconds.center())
+  spec (first_reach, second_reach) = (block.firsts.high - from, block.seconds.high - to)
+  spec (low, middle, high) = (stretch.low, stretch.center(), stretch.high)
+
+  require block.is_on(steps), 0 <= low <= high <= steps.size
+  require block.is_clear_of(steps, low), block.is_clear_of(steps, high)
+  require chord.are_opposite(chord.side(steps, from, to, low), chord.side(steps, from, to, high))
+  require max(chord.distance(steps, from, middle), chord.distance(steps, to, middle))
+      + (high - middle)
+      + 2 * (first_reach + second_reach)
+    < chord.distance(steps, from, to)
+
+  claim block.has_no_neck(steps)
+
+  prove every first in block.firsts.low..block.firsts.high + 1 {
+    every second in block.seconds.low..block.seconds.high + 1 {
+      not chord.is_neck(steps, first, second)
+    }
+  } by {
+    chord.side_sways_little(steps, from, to, first, second, first_reach, second_reach, low)
+    chord.side_sways_little(steps, from, to, first, second, first_reach, second_reach, high)
+    chord.stays_amid(steps, from, to, first, second, first_reach + second_reach, low, middle, high)
+    chord.crossed_is_no_neck(steps, first, second, low, high)
   }
 }
