@@ -27,6 +27,11 @@ expect_line 'solved: 50,000 pieces on a board of 12000 by 9600'
 expect_line 'areas: .*, and 115200000 in all'
 test "$(grep -c '^piece ' out)" -eq 50000
 
+# The rings are small enough to leave the board in view.
+expect_exit 1 necks big.jigsaw --under 2 --svg big.svg
+grep '^<circle ' big.svg | cut -d' ' -f4,7 | sort | uniq -c > out
+expect_line " *4157 r='17' stroke-width='4'/>"
+
 sed 31415d big.jigsaw > missing.jigsaw
 expect_exit 1 solve missing.jigsaw
 expect_line 'not solved'
