@@ -332,6 +332,37 @@ test "each listed neck gets a line and a ring, where its piece lies" with scenar
   })
 }
 
+type Length = Int where 2 <= it <= 120
+type SmallSpan = Int where 32 <= it <= 70
+
+test "a ring grows with the board, until its stroke is a tenth of a piece" (
+  length: Length,
+  size: SmallSpan,
+  is_upright: Bool,
+  seed: u32,
+) with scenarios {
+  grid = if is_upright { "2 {length}" } else { "{length} 2" }
+  with_tool(() => {
+    expect run_command("cut {grid} in --size {size} --seed {seed}").exit_code == 0
+    printed = run_command("necks in --under {size} --svg out").stdout
+    drawing = saved("out")
+    rings = drawing.lines().filter(line => line.starts_with("<circle "))
+    listed = printed.lines()
+    expect rings.size > 0 and rings.size == listed.size - 2
+
+    outline_stroke = attribute(drawing.lines()[0], "stroke-width")
+    board_stroke = max(F64(length * size / 400), outline_stroke)
+    for at, ring in rings {
+      width = F64(number(listed[at + 2].words().list()[2].cut('.').0))
+      (radius, stroke) = (attribute(ring, "r"), attribute(ring, "stroke-width"))
+
+      // However long the board is, a ring reaches less than half a piece beyond its neck.
+      expect radius + stroke / 2.0 - width < F64(size) / 2.0
+      expect stroke == min(board_stroke, F64(size / 10)) and radius == width + 4.0 * stroke
+    }
+  })
+}
+
 test "a puzzle that isn't solved is measured, but not drawn" with scenarios {
   with_tool(() => {
     expect necks_of(neckless_pieces, "--under 2 --svg out") == CommandResult {
