@@ -47,7 +47,9 @@
 - `necks` only tries to solve a puzzle for `--svg`. If it lists no necks, its drawing is just `solve`'s.
 - Without `--neck`, a very few of the smallest pieces' knobs have a head no wider than their stem.
   Rule 10 keeps them that way.
-- A ring is sized to the board's longer side, so on a large board it takes in several pieces.
+- A ring's stroke is a 400th of the board's longer side, or as thick as the outlines if that's more. But
+  it's never over a tenth of an average piece's side, or 1 if that rounds down to 0. That side is the
+  square root of the board's area per piece. Its radius is the neck's width, rounded down, plus four strokes.
 - A seed's cut with `--neck` may differ from its cut without, even if that has no narrow neck.
 - `solve` reads a file again if its size or time changes meanwhile. It can't tell if a rewrite keeps
   both, as one through a memory mapping or within a tick of the file's clock can. It then judges a

@@ -27,22 +27,29 @@ pub fn draw(solution: Solution, outlines: [Chain], marked: [Finding] = []) -> Te
     svg.add("z'><title>piece {index + 1}</title></path>\n")
   }
 
+  ring_width = ring_width_on(board, solution.placements.size, line_width)
   for finding in marked {
     (outline, placement) = (outlines[finding.piece], solution.placements[finding.piece])
-    svg.add(mark(finding.neck, outline, placement, board, line_width))
+    svg.add(mark(finding.neck, outline, placement, ring_width))
   }
 
   svg.add("</svg>\n")
   svg
 }
 
-// Returns a line across a neck, and a ring round it. The ring grows with the board, so that it
-// shows when all of that is in view.
-fn mark(neck: Neck, outline: Chain, placement: Placement, board: Board, line_width: Int) -> Text {
+// A ring grows with the board, so that it shows when all of that is in view, but never so far that
+// it hides the pieces around its own.
+fn ring_width_on(board: Board, piece_count: Int, line_width: Int) -> Int {
+  visible = max(max(board.width, board.height) / 400, line_width)
+  piece_side = (board.area() / piece_count).isqrt()
+  min(visible, max(piece_side / 10, 1))
+}
+
+// Returns a line across a neck, and a ring round it.
+fn mark(neck: Neck, outline: Chain, placement: Placement, ring_width: Int) -> Text {
   from = placement.locate(walk.measure(outline.slice(0, neck.first)).end)
   to = placement.locate(walk.measure(outline.slice(0, neck.second)).end)
   (x, y) = (F64(from.x + to.x) / 2.0, F64(from.y + to.y) / 2.0)
-  ring_width = max(max(board.width, board.height) / 400, line_width)
   radius = neck.width_squared.isqrt() + 4 * ring_width
   """
     <line x1='{from.x}' y1='{from.y}' x2='{to.x}' y2='{to.y}' stroke='red'/>
