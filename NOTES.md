@@ -1,10 +1,7 @@
 # Notes
 
 ## Open questions about the spec
-- `--classic` is asked to mirror every edge whose knob faces the wrong way. On a large board of small
-  pieces, a few of those mirror images are just like an edge that stays, which would break rules 3
-  and 6. Such an edge is given a half turn about the middle of its line instead (rule 14). Is that
-  what the owner wants?
+None.
 
 ## Rules that must always hold
 1. Every piece that's cut has an outline that closes and never crosses or touches itself.
@@ -21,7 +18,7 @@
     that it always has. Without `--classic`, a seed's cut with `--neck` stays the same too.
 11. `necks` gives what trying every pair of an outline's points would.
 12. `necks` and `cut --neck` take seconds at most on 50,000 pieces of size 48 or 170, and on 1,000 of
-    size 2,000.
+    size 2,000. So does `necks` on any cut of 40 pieces of size 20,000, 9 of 100,000 or 4 of 1,000,000.
 13. With `--classic`, knobs and sockets alternate round every piece, apart from its edges on the rim.
     The top left piece has its knobs at its left and right, and the rest follow like a chessboard.
     Rules 1 to 9 hold for it too, at every size.
