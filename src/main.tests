@@ -265,6 +265,20 @@ test "with no necks under the limit, the exit is 0" with scenarios {
   })
 }
 
+test "necks says when pieces are missing, and still reports on the rest" with scenarios {
+  with_tool(() => {
+    expect run_command("cut 8 5 p --seed 7").exit_code == 0
+    missing = necks_of(saved("p").lines()[..12].join("\n"), "--under 2")
+    expect missing.exit_code == 0 and missing.stdout.ends_with("\npieces under 2: 0 of 11\n")
+    expect missing.stderr == "jigsaw: the pieces' areas add up to 24799, but the board's is 92160\n"
+
+    expect necks_of(knobbed_pair.lines()[..2].join("\n"), "--under 4") == CommandResult {
+      stdout: "narrowest neck: none\npieces under 4: 0 of 1\n",
+      stderr: "jigsaw: the pieces' areas add up to 549, but the board's is 1152\n",
+    }
+  })
+}
+
 test "nothing is measured if an outline is flawed" with scenarios {
   text = knobbed_pair.replace("114 1695", "113 1695").replace("a5 0000000f", "a5 00000003")
   with_tool(() => {
