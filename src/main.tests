@@ -279,6 +279,31 @@ test "necks says when pieces are missing, and still reports on the rest" with sc
   })
 }
 
+type Copies = Int where 0 <= it <= 2
+
+test "necks warns just if the pieces' areas don't add up to the board's" (
+  copies: [Copies; 3],
+  seed: u32,
+) with scenarios {
+  flags = each("", "--under 1", "--under 32", "--under 32 --svg out")
+  with_tool(() => {
+    expect run_command("cut 3 1 p --size 32 --seed {seed}").exit_code == 0
+    whole = saved("p")
+    (lines, outlines) = (whole.lines(), plain_puzzle.decode(whole).outlines)
+    var text = "{lines[0]}\n", area = 0
+    for piece, count in copies {
+      text.add("{lines[piece + 1]}\n".repeat(count))
+      area += count * plain.area(unpack(outlines[piece]))
+    }
+
+    warning = "jigsaw: the pieces' areas add up to {area}, but the board's is 3072\n"
+    undrawn = "jigsaw: the puzzle isn't solved, so nothing is drawn\n"
+    expect necks_of(text, flags).stderr
+      == warning.repeat(Int(area != 3072))
+        + undrawn.repeat(Int(flags.contains("--svg") and copies != [1, 1, 1]))
+  })
+}
+
 test "nothing is measured if an outline is flawed" with scenarios {
   text = knobbed_pair.replace("114 1695", "113 1695").replace("a5 0000000f", "a5 00000003")
   with_tool(() => {
