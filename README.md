@@ -38,7 +38,8 @@ to a word, and no bitmap is ever made. Build it with `stet build -o tmp/jigsaw`.
   1,000,000, lists each piece whose narrowest neck is under N. With that, `--svg PATH` saves `solve`'s
   drawing, if the puzzle is solved, with a red line across each listed neck and a red ring round it.
   Rings are kept in scale with the pieces, so on a very large board you have to zoom in to see them.
-  If any outline is flawed, nothing is measured.
+  If any outline is flawed, nothing is measured. If the pieces' areas don't add up to the board's, as when
+  some are missing, it says so on standard error, and the report and the exit code are as usual.
 - FILE and PATH may be pipes or devices. If a puzzle or a drawing goes where standard output is piped
   or redirected, the report goes to standard error, so `cut 8 5 /dev/stdout | gzip` gets just the puzzle.
 - The exit code is 0 for success, 1 for a puzzle that isn't solved, and 2 for a bad argument or file.

@@ -165,6 +165,11 @@ fn find_necks(options: Necks) -> u8 {
     return exit_unsolved
   }
 
+  // Measuring a few pieces alone is a fair use, so this is only a warning.
+  if pieces.areas.total != board.area() {
+    io.print_error("jigsaw: {report.wrong_area(board, pieces.areas.total)}")
+  }
+
   findings = necks.measure(pieces.outlines)
   limit = options.under else {
     stream.print(report.narrowest_neck(findings))

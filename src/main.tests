@@ -232,10 +232,15 @@ fn necks_of(text: Str, flags: Str = "") -> CommandResult {
   run_command("necks in {flags}")
 }
 
+fn area_warning(pieces: Int, board: Int) -> Text {
+  "jigsaw: the pieces' areas add up to {pieces}, but the board's is {board}\n"
+}
+
 test "the narrowest neck is named, if there is one" with scenarios {
   with_tool(() => {
     expect necks_of(knobbed_pair) == CommandResult { stdout: "narrowest neck: 3.0 on piece 2\n" }
-    expect necks_of(neckless_pieces) == CommandResult { stdout: "narrowest neck: none\n" }
+    expect necks_of(neckless_pieces)
+      == CommandResult { stdout: "narrowest neck: none\n", stderr: area_warning(1153, 1152) }
   })
 }
 
@@ -252,6 +257,7 @@ test "necks under a limit are listed, and exit with 1" with scenarios {
         piece 1: 3.1 from point 16 to 90
 
         """,
+      stderr: area_warning(3450, 3456),
     }
   })
 }
@@ -260,8 +266,10 @@ test "with no necks under the limit, the exit is 0" with scenarios {
   with_tool(() => {
     expect necks_of(knobbed_pair, "--under 3")
       == CommandResult { stdout: "narrowest neck: 3.0 on piece 2\npieces under 3: 0 of 2\n" }
-    expect necks_of("jigsaw/1 5 5\n", "--under 1000000")
-      == CommandResult { stdout: "narrowest neck: none\npieces under 1000000: 0 of 0\n" }
+    expect necks_of("jigsaw/1 5 5\n", "--under 1000000") == CommandResult {
+      stdout: "narrowest neck: none\npieces under 1000000: 0 of 0\n",
+      stderr: area_warning(0, 25),
+    }
   })
 }
 
@@ -296,7 +304,7 @@ test "necks warns just if the pieces' areas don't add up to the board's" (
       area += count * plain.area(unpack(outlines[piece]))
     }
 
-    warning = "jigsaw: the pieces' areas add up to {area}, but the board's is 3072\n"
+    warning = area_warning(area, 3072)
     undrawn = "jigsaw: the puzzle isn't solved, so nothing is drawn\n"
     expect necks_of(text, flags).stderr
       == warning.repeat(Int(area != 3072))
@@ -407,7 +415,7 @@ test "a puzzle that isn't solved is measured, but not drawn" with scenarios {
     expect necks_of(neckless_pieces, "--under 2 --svg out") == CommandResult {
       exit_code: 1,
       stdout: "narrowest neck: none\npieces under 2: 0 of 2\n",
-      stderr: "jigsaw: the puzzle isn't solved, so nothing is drawn\n",
+      stderr: area_warning(1153, 1152) + "jigsaw: the puzzle isn't solved, so nothing is drawn\n",
     }
 
     expect read_file("out") is none

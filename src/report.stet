@@ -64,6 +64,10 @@ pub fn unmeasured(board: Board, all: [Flawed]) -> Text {
   text
 }
 
+pub fn wrong_area(board: Board, covered: i128) -> Text {
+  "the pieces' areas add up to {covered}, but the board's is {board.area()}"
+}
+
 // It's rounded down to one decimal.
 fn width(neck: Neck) -> Text {
   tenths = (100 * neck.width_squared).isqrt()
@@ -73,8 +77,7 @@ fn width(neck: Neck) -> Text {
 fn describe(board: Board, fault: Fault) -> Text {
   match fault {
     :flawed(index, flaw) => "piece {index + 1}: its outline {flaw.message}"
-    :wrong_area(covered) =>
-      "the pieces' areas add up to {covered}, but the board's is {board.area()}"
+    :wrong_area(covered) => wrong_area(board, covered)
     :twin_edges(index, twin) => "piece {index + 1}: an edge is the same as one on piece {twin + 1}"
     :no_mate(index) => "piece {index + 1}: an edge has no mate"
     :detached(index) => "piece {index + 1}: nothing joins it to piece 1"
