@@ -337,6 +337,33 @@ test "necks refuses a bad file as solve does" with scenarios {
   })
 }
 
+test "blank lines at the end of a file are ignored" with scenarios {
+  with_tool(() => {
+    expect solve_text("{knobbed_pair}\n") == CommandResult {
+      stdout: "solved: 2 pieces on a board of 24 by 48\nareas: 549 to 603, and 1152 in all\n",
+    }
+
+    expect necks_of("{knobbed_pair}\r\n \t\n\n  ", "--under 4") == CommandResult {
+      exit_code: 1,
+      stdout: """
+        narrowest neck: 3.0 on piece 2
+        pieces under 4: 1 of 2
+        piece 2: 3.0 from point 10 to 31
+
+        """,
+    }
+  })
+}
+
+test "a blank line with a piece after it is refused" with scenarios {
+  with_tool(() => {
+    expect solve_text("{knobbed_pair}\n\n{knobbed_pair.lines()[2]}\n") == CommandResult {
+      exit_code: 2,
+      stderr: "jigsaw: line 4: it's blank, which is only allowed at the end of the file\n",
+    }
+  })
+}
+
 test "with no necks to mark, the drawing is solve's" with scenarios {
   with_tool(() => {
     expect necks_of(knobbed_pair, "--under 3 --svg out")

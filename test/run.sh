@@ -61,6 +61,16 @@ expect_exit 0 cut 3 2 /dev/null
 "$PROGRAM" cut 40 30 /dev/stdout | expect_exit 0 solve /dev/stdin
 expect_line 'solved: 1,200 pieces on a board of 1920 by 1440'
 
+# Blank lines at the end are ignored, in a file or a pipe, however many batches they'd fill.
+{ cat big.jigsaw; yes ' ' | head -n 1000000; } > padded.jigsaw
+expect_exit 0 solve padded.jigsaw
+cat padded.jigsaw | expect_exit 0 solve /dev/stdin
+expect_line 'solved: 50,000 pieces on a board of 12000 by 9600'
+
+tail -n 1 big.jigsaw >> padded.jigsaw
+expect_exit 2 solve padded.jigsaw 2> errors
+grep -q "line 50002: it's blank" errors
+
 expect_exit 0 cut 40 25 fragile.jigsaw --size 170 --seed 1
 expect_exit 1 necks fragile.jigsaw --under 10
 expect_line 'narrowest neck: 3.6 on piece 760'
