@@ -9,12 +9,16 @@ pub fn decode(text: Str) -> Puzzle {
   lines = text.lines()
   header = lines.first() else fail FormatError { line: 1, mistake: :bad_header }
   board = decode_board(header) else fail FormatError { line: 1, mistake: :bad_header }
-  outlines = List.filled_by(lines.size - 1, index => {
+  var count = lines.size - 1
+  while count > 0 and is_blank(lines[count]) { count -= 1 }
+  outlines = List.filled_by(count, index => {
     decode_outline(lines[index + 1]) catch mistake { fail FormatError { line: index + 2, mistake } }
   })
 
   Puzzle { board, outlines }
 }
+
+fn is_blank(line: Str) -> Bool { line.chars.all(char => char is ' ' | '\t' | '\r') }
 
 fn decode_board(line: Str) -> Board? {
   fields = line.words().list()
@@ -27,6 +31,7 @@ fn decode_board(line: Str) -> Board? {
 }
 
 fn decode_outline(line: Str) -> Chain {
+  if is_blank(line) { fail Mistake.blank_line }
   fields = line.words().list()
   count = fields.first() else fail Mistake.bad_step_count
   size = count.parse_digits(10) else fail Mistake.bad_step_count

@@ -176,6 +176,7 @@ inline fn spread_digits(digits: [u8], stride: Size, count: Size, edit line: [u8]
 
 pub table Mistake | message: Str {
   bad_header      | "expected jigsaw/1, and then the board's width and height"
+  blank_line      | "it's blank, which is only allowed at the end of the file"
   bad_step_count  | "expected a number of steps that's below 2^31"
   bad_word        | "expected words of 16 hex digits"
   bad_word_count  | "expected a word for every 32 steps"

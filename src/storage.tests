@@ -73,6 +73,26 @@ test "a file that's been edited reads as it would plainly, wherever its batches 
   )
 }
 
+// A form feed doesn't count as blank.
+table Line | text: Str {
+  empty    | ""
+  spaces   | "   "
+  mixed    | "\t \r"
+  piece    | "4 00000000000000e4"
+  padded   | " 4 00000000000000e4 \r"
+  feed     | "\u{c}"
+}
+
+test "blank lines are ignored at the end, and refused anywhere else" (
+  pieces: u8,
+  lines: List<Line>,
+  has_last_newline: Bool,
+) {
+  ending = lines.first_items(8).map(line => line.text).join("\n")
+  text = text_of(List.filled(pieces % 4, 40), 1) + ending + "\n".repeat(Int(has_last_newline))
+  for bytes_at_once in [1, 2, 7, 50, batch_bytes] { expect_plain_outcome(text, bytes_at_once) }
+}
+
 test "a batch can end at any byte" {
   lines = text_of([4, 0, 33, 64], 1)
   text = each(
