@@ -94,6 +94,9 @@ The first line is `jigsaw/1 WIDTH HEIGHT`. Each other line is one piece's outlin
 number of steps, and then its words as 16 hex digits each. A word's first step is in its lowest two
 bits, where 0 is east, 1 south, 2 west and 3 north, and spare bits are zero.
 
+A blank line is empty, or has only spaces, tabs and carriage returns. Any number of them may end the
+file. One that has anything else after it is refused, so that piece N is always on line N + 1.
+
 Nothing marks the corners. The solver finds them as right turns with four straight steps on each
 side, a shape that the cutter keeps out of its edges.
 

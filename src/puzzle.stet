@@ -4,7 +4,7 @@
 //     STEPS WORD WORD ...
 //
 // Each line after the first is one outline: its number of steps, and then its words, each as 16
-// hex digits.
+// hex digits. Blank lines may follow the last of them.
 import codec
 import ./bundle { Bundle, Words, no_words, tracks, zeros }
 import ./chain { Chain }
@@ -184,6 +184,9 @@ pub table Mistake | message: Str {
 }
 
 pub data FormatError { line: Int, mistake: Mistake }
+
+// Blank lines have only these bytes.
+pub fn is_blank(byte: u8) -> Bool { byte is ' ' | '\t' | '\r' | '\n' }
 
 // Reads a file's first line.
 pub fn decode_board(line: [u8]) -> Board? {
@@ -366,6 +369,7 @@ inline fn plain_line(text: [u8]) -> Line? {
 fn decode_outline(line: [u8]) -> Chain {
   claim if succeeds { result.steps() == spelling.steps_on(line) }
 
+  if line.all(is_blank) { fail Mistake.blank_line }
   fields = line.words().list()
   count = fields.first() else fail Mistake.bad_step_count
   size = count.parse_digits(10) else fail Mistake.bad_step_count

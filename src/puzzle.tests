@@ -55,7 +55,8 @@ fn mistake_in(line: Str) -> Mistake? {
 
 test mistake_in {
   "3 0000000000000024"                  => none
-  ""                                    => :bad_step_count
+  ""                                    => :blank_line
+  " \t\r"                               => :blank_line
   "-1"                                  => :bad_step_count
   "2147483648"                          => :bad_step_count
   "2147483647 0000000000000000"         => :bad_word_count

@@ -91,13 +91,15 @@ fn load_text(text: Str, least_bytes: Int, keeps_outlines: Bool) -> (Board, Piece
 
 type Loaded = examined(Batch) | bad(FormatError)
 
-// `read` gives the bytes between two offsets of a file that has `size` of them.
+// `read` gives the bytes between two offsets of a file that has `file_size` of them.
 inline fn load_from(
-  size: Size,
+  file_size: Size,
   least_bytes: Int,
   keeps_outlines: Bool,
   read: concurrent fn(Int, Int) -> List<u8> fails io.Error,
 ) -> (Board, Pieces) {
+  // Any blank line that's left has something after it, so a batch can refuse it on sight.
+  size = size_without_blank_end(file_size, least_bytes, read)
   header = lines_starting_in(0, min(1, size), size, read).text()
   board = puzzle.decode_board(header) else fail FormatError { line: 1, mistake: :bad_header }
 
@@ -124,6 +126,22 @@ inline fn load_from(
   )
 
   (board, inventory.finish())
+}
+
+inline fn size_without_blank_end(
+  size: Size,
+  bytes_at_once: Int,
+  read: concurrent fn(Int, Int) -> List<u8> fails io.Error,
+) -> Size {
+  var end = size
+  while end > 0 {
+    start = max(end - bytes_at_once, 0)
+    last = read(start, end).find_last_where(byte => not puzzle.is_blank(byte))
+    if last is some(at) { return start + at + 1 }
+    end = start
+  }
+
+  0
 }
 
 fn examine(text: [u8], keeps_outlines: Bool) -> Loaded {
