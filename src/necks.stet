@@ -53,8 +53,9 @@ pub fn narrowest(outline: Chain, limit: Size) -> Neck? {
   (contour, pairs) = (Contour.of(outline), Block { firsts: all, seconds: all })
 
   // Rough searches come first, each finer than the last. Without a narrow neck to go by, the exact
-  // one could be led far among wide lines that graze a socket, which are slow to tell apart.
-  var best = stand_in, grain = outline.size / 1024
+  // one could be led far among wide lines that graze a socket, which are slow to tell apart. A
+  // small limit rules those out already.
+  var best = stand_in, grain = limit / 1024
   while grain >= 8 {
     invariant best == stand_in or (best.is_on(contour.steps) and best.comes_before(stand_in))
 
