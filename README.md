@@ -86,8 +86,11 @@ the next edge round a corner. On four cores, with the widest `--neck` that's all
 |-|-|-|
 | 50,000 of the default size | 1.8 s, 13 MB | 1.0 s, 24 MB |
 | 50,000 of size 170 | 3.0 s, 21 MB | 2.1 s, 46 MB |
-| 1,000 of size 2,000 | 0.5 s, 14 MB | 1.8 s, 23 MB |
+| 1,000 of size 2,000 | 0.5 s, 14 MB | 0.2 s, 23 MB |
 | A million of the default size | 33 s, 87 MB | 19 s, 275 MB |
+
+On larger pieces, `necks` takes about 0.1 s for 40 of size 20,000 or 9 of size 100,000, and 0.5 s and
+800 MB for 4 of size 1,000,000.
 
 ## The file
 The first line is `jigsaw/1 WIDTH HEIGHT`. Each other line is one piece's outline, clockwise: its
@@ -106,7 +109,8 @@ chord.stet, facing.stet and spelling.stet. Here an outline is *sound* if it clos
 has four corners and doesn't cross or touch itself. Three gaps apply throughout:
 - No claim rules out a panic, or limits how long a run takes.
 - A file is written and read in batches of lines. That each batch goes to and from the disk once and
-  in order is only tested, and so is the first line, which has the board's size.
+  in order is only tested. So is the first line, which has the board's size, and that only blank
+  space is left off the end.
 - What's printed or drawn is only tested.
 
 **Solving**
@@ -141,7 +145,8 @@ has four corners and doesn't cross or touch itself. Three gaps apply throughout:
   one, with ties settled as above. Each such piece comes once, narrowest first and then by number.
 - `necks --under N` only exits with 0 if no outline that it measured has a neck narrower than N. That
   it measures all of the file's outlines, in order, and lists no piece whose necks are wide enough, is
-  only tested. An exit of 0 doesn't mean that the file has all of its pieces.
+  only tested. An exit of 0 doesn't mean that the file has all of its pieces, and the warning about
+  their areas is only tested.
 - Saving a cut with `--neck N` only succeeds if no piece has a neck narrower than N. That's part of the
   check under Cutting.
 - In these claims a line is inside a piece if it doesn't touch the outline, and splits the piece into
@@ -175,4 +180,5 @@ has four corners and doesn't cross or touch itself. Three gaps apply throughout:
 - Refusing a bad file, reading one that changes meanwhile, and replacing one all at once.
 - The reports and the drawings. test/run.sh runs the built program on up to a million pieces, or
   50,000 for necks, and checks that seeds still give the puzzles that they always have.
-  test/outputs.sh writes to pipes, devices and links.
+  test/outputs.sh writes to pipes, devices and links. test/necks_speed.sh times `necks` on large
+  pieces of many seeds.
