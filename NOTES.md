@@ -25,11 +25,14 @@ None.
 14. A cut with `--classic` is the cut without it, with each edge whose knob faces the wrong way mirrored
     in the line between its corners. Only if that would make it like an edge that stays is it given a
     half turn instead. Each piece keeps its line, its turn and its start, and the report is the same.
+15. Blank lines at the end of a file change no answer, and no piece after a blank line is ever silently
+    dropped.
 
 ## Other rules
 - The board's size in a file's first line plays no part in matching edges. It only says which way up
   the board lies, and what the finished puzzle has to cover.
 - Pieces are numbered from 1 in the order of their file, so piece N is on line N + 1.
+- A blank first line is refused as a bad first line, and not as a blank one.
 - Outlines don't say which way is up, so a solution may be the cut board turned by a half turn, or by
   any quarter turn if it's square.
 - A piece may be turned but not flipped over, and must have exactly four corners.
@@ -42,6 +45,7 @@ None.
 - Ctrl-C during a save leaves a hidden `.NAME.….saving~` until the next save of that file.
 - Files are taken not to be hostile. One that's made to collide in the hash of edges takes quadratic time.
 - `necks` only tries to solve a puzzle for `--svg`. If it lists no necks, its drawing is just `solve`'s.
+- `necks` warns about the pieces' areas before its report, and not at all if an outline is flawed.
 - Without `--neck`, a very few of the smallest pieces' knobs have a head no wider than their stem.
   Rule 10 keeps them that way.
 - A ring's stroke is a 400th of the board's longer side, or as thick as the outlines if that's more. But
