@@ -40,6 +40,8 @@ to a word, and no bitmap is ever made. Build it with `stet build -o tmp/jigsaw`.
   Rings are kept in scale with the pieces, so on a very large board you have to zoom in to see them.
   If any outline is flawed, nothing is measured. If the pieces' areas don't add up to the board's, as when
   some are missing, it says so on standard error, and the report and the exit code are as usual.
+- `cut` and `--svg` replace a file that exists, all at once or not at all. Nothing is drawn of a puzzle
+  that isn't solved, and `necks` only tries to solve one for `--svg`.
 - FILE and PATH may be pipes or devices. If a puzzle or a drawing goes where standard output is piped
   or redirected, the report goes to standard error, so `cut 8 5 /dev/stdout | gzip` gets just the puzzle.
 - The exit code is 0 for success, 1 for a puzzle that isn't solved, and 2 for a bad argument or file.
@@ -64,7 +66,8 @@ other way about, and so on, like a chessboard. The rim stays straight. A knob fa
 its edge gets farthest from the line between its corners.
 
 The cut is the one that the same arguments and seed give without `--classic`, with each edge that
-faces the wrong way mirrored in that line. Each piece keeps its line in the file, its turn and its start.
+faces the wrong way mirrored in that line. Each piece keeps its line in the file, its turn and its start,
+and the report is the same.
 
 There's one exception, so that the puzzle can always be solved. If an edge's mirror image would be just
 like an edge that stays, it gets a half turn about the middle of its line instead. With seed 1, that's
