@@ -79,6 +79,7 @@ test "necks refuses a bad argument" with scenarios {
   with_tool(() => {
     refusal = necks_of(knobbed_pair, flags)
     expect refusal.exit_code == 2 and refusal.stdout == "" and refusal.stderr.contains("--under")
+    expect read_file("out") is none and saved("in") == knobbed_pair
   })
 }
 
@@ -93,6 +94,24 @@ test "necks says when pieces are missing, and still reports on the rest" with sc
       stdout: "narrowest neck: none\npieces under 4: 0 of 1\n",
       stderr: "jigsaw: the pieces' areas add up to 549, but the board's is 1152\n",
     }
+  })
+}
+
+test "necks warns of an extra piece, and measures it too" with scenarios {
+  extra = "114 aaaaa555556bea55 fffffffffaaaaaaa 5000000000000fff 0000000540f05555"
+  with_tool(() => {
+    expect necks_of(knobbed_pair.replace("24 48\n", "24 48\n{extra}\n"), "--under 4")
+      == CommandResult {
+        exit_code: 1,
+        stdout: """
+          narrowest neck: 3.0 on piece 1
+          pieces under 4: 2 of 3
+          piece 1: 3.0 from point 9 to 106
+          piece 3: 3.0 from point 10 to 31
+
+          """,
+        stderr: area_warning(1755, 1152),
+      }
   })
 }
 
@@ -218,5 +237,12 @@ test "necks draws nothing of a flawed puzzle, or over the puzzle's own file" wit
     expect necks_of(knobbed_pair, "--under 4 --svg ./in")
       == CommandResult { exit_code: 2, stderr: "jigsaw: --svg would overwrite the puzzle\n" }
     expect saved("in") == knobbed_pair
+  })
+}
+
+test "necks prints no report if its drawing can't be saved" with scenarios {
+  with_tool(() => {
+    expect necks_of(knobbed_pair, "--under 4 --svg no/such")
+      == CommandResult { exit_code: 2, stderr: "jigsaw: \"no/such\": no such file or folder\n" }
   })
 }

@@ -1,6 +1,8 @@
 // Tests of `jigsaw solve`: its report, and then its drawing.
 import server/scenarios { CommandResult, read_file, run_command }
-import ./main { first_piece, laid_as_drawn, number, saved, second_piece, solve_text, with_tool }
+import ./main {
+  first_piece, knobbed_pair, laid_as_drawn, number, saved, second_piece, solve_text, with_tool,
+}
 import ./plain { Laid, unpack }
 import ./plain_puzzle
 import ./word { Step }
@@ -19,6 +21,23 @@ test "a solved puzzle says where its pieces go" with scenarios {
   })
 }
 
+test "a board may be given either way up, in a file that's spaced and spelled loosely"
+    with scenarios {
+  lines = knobbed_pair.lines()
+  text = "jigsaw/1 48 24\r\n{lines[1].upper_ascii()}\r\n{lines[2].replace(" ", "\t")}"
+  with_tool(() => {
+    expect solve_text(text, "--places") == CommandResult {
+      stdout: """
+        solved: 2 pieces on a board of 48 by 24
+        areas: 549 to 603, and 1152 in all
+        piece 1: turn 90, start at 48,0
+        piece 2: turn 90, start at 24,0
+
+        """,
+    }
+  })
+}
+
 test "a puzzle with a missing piece exits with 1" with scenarios {
   with_tool(() => {
     expect solve_text("jigsaw/1 20 10\n{first_piece}", "--places") == CommandResult {
@@ -29,6 +48,64 @@ test "a puzzle with a missing piece exits with 1" with scenarios {
         piece 1: an edge has no mate
 
         """,
+    }
+
+    expect solve_text("jigsaw/1 24 48\n{knobbed_pair.lines()[2]}\n", "--places") == CommandResult {
+      exit_code: 1,
+      stdout: """
+        not solved
+        the pieces' areas add up to 603, but the board's is 1152
+        piece 1: an edge has no mate
+
+        """,
+    }
+  })
+}
+
+test "a piece that's there twice is named, though it's turned and starts elsewhere" with scenarios {
+  again = "114 50f01555abe95555 aaaaaaaaaaaa5555 0000ffffffffffff 0000000500000000\n"
+  with_tool(() => {
+    expect solve_text(knobbed_pair + again) == CommandResult {
+      exit_code: 1,
+      stdout: """
+        not solved
+        the pieces' areas add up to 1701, but the board's is 1152
+        piece 3: an edge is the same as one on piece 1
+
+        """,
+    }
+  })
+}
+
+test "each flawed outline is named, with its flaw" with scenarios {
+  text = """
+    jigsaw/1 24 48
+    114 5555000000000000 c3eaaaaa55555555 fffaaaaa5056aaaf 0000000fffffffff
+    116 16950003faf00000 5555555555500000 fffaaaaaaaaaaaa5 0000007fffffffff
+    114 0000555555555555 000016950003faf0 aaaffffffffffff0 0000000aaaaaaaaa
+    12 0000000000fea540
+
+    """
+  with_tool(() => {
+    expect solve_text(text) == CommandResult {
+      exit_code: 1,
+      stdout: """
+        not solved
+        piece 2: its outline crosses or touches itself
+        piece 3: its outline doesn't run clockwise around an area
+        piece 4: its outline doesn't have four corners
+
+        """,
+    }
+  })
+}
+
+test "a piece that nothing joins to the rest is named" with scenarios {
+  square = "96 5555000000000000 aaaaaaaa55555555 ffffffffffffaaaa\n"
+  with_tool(() => {
+    expect solve_text(knobbed_pair.replace("24 48", "24 72") + square) == CommandResult {
+      exit_code: 1,
+      stdout: "not solved\npiece 3: nothing joins it to piece 1\n",
     }
   })
 }
