@@ -1,4 +1,4 @@
-import ./plain { chain_of }
+import ./handmade { edge_with }
 
 test "each edge is the one that its own stream draws" (
   seed: u64,
@@ -18,10 +18,6 @@ test "so it is on either side of the widest span that's bundled" {
   span = each(survey.max_span, survey.max_span + 1)
   edges = draw(1, 5, 3, span)
   for at in 0..3 { expect edges.chain(at) == draw_alone(1, 5 + at, span) }
-}
-
-fn edge_with(before: Int, middle: Str, after: Int) -> Chain {
-  chain_of("E".repeat(before) + middle + "E".repeat(after))
 }
 
 test "an edge that could spoil a piece is never judged usable" {

@@ -1,4 +1,5 @@
-import ./plain { chain_of, unpack }
+import ./handmade { edge_with, flipped_over, piece_with }
+import ./plain { unpack }
 
 fn expect_knobbed_edge(span: Span, seed: Int) {
   var rng = random.new(seed)
@@ -17,11 +18,6 @@ test "an edge crosses its span by way of a knob" (extra: u8, seed: Int) {
 }
 
 test "a long edge has a knob too" { expect_knobbed_edge(20_000, 1) }
-
-// Returns an edge of span 32, with `middle` between two straight runs.
-fn edge_with(before: Int, middle: Str, after: Int) -> Chain {
-  chain_of("E".repeat(before) + middle + "E".repeat(after))
-}
 
 test "an edge that could spoil a piece isn't usable" {
   expect is_usable(edge_with(15, "NNEESS", 15), 32)
@@ -46,22 +42,11 @@ test "nor is one whose head is no wider than its stem, even if it leans" {
   expect is_usable(edge, 32) and not is_sturdy(edge, 32, 1)
 }
 
-// Returns the piece that has these edges, clockwise from its top.
-fn piece_with(edges: [Chain]) -> Chain {
-  var outline = Chain.new()
-  for side, edge in edges { outline = outline.joined(edge.turned(side)) }
-  outline
-}
-
 // Returns an edge of span 400, with a flat-topped hill on its right, and then a taller knob.
 fn edge_with_hill(before: Int, height: Int) -> Chain {
   hill = "SSE".repeat(height / 2) + "E".repeat(30) + "EN".repeat(height / 2 * 2)
   knob = "NE" + "N".repeat(78) + "WNN" + "E".repeat(26) + "SSW" + "S".repeat(78) + "ES"
   edge_with(before, hill + "E".repeat(170 - before - height / 2 * 3) + knob, 174)
-}
-
-fn mirrored(edge: Chain) -> Chain {
-  plain.pack(unpack(edge).reversed().map(step => Step((4 - step) % 4)))
 }
 
 test "nor is one that would make a neck with the next edge round" {
@@ -72,12 +57,12 @@ test "nor is one that would make a neck with the next edge round" {
       hill = edge_with_hill(before, height)
       if not is_usable(hill, 400) { continue }
       if is_sturdy(hill, 400, 20) { sturdy += 1 }
-      if necks.narrowest(piece_with([hill, straight, straight, mirrored(hill)]), 20) is none {
+      if necks.narrowest(piece_with([hill, straight, straight, flipped_over(hill)]), 20) is none {
         continue
       }
 
       pinched += 1
-      expect not is_sturdy(hill, 400, 20) and not is_sturdy(mirrored(hill), 400, 20)
+      expect not is_sturdy(hill, 400, 20) and not is_sturdy(flipped_over(hill), 400, 20)
     }
   }
 
@@ -115,7 +100,9 @@ test "sturdy edges lock, and any four make a piece with no narrow neck" (
 
   // An edge comes closest to its own mirror image.
   for edge in edges {
-    expect necks.narrowest(piece_with([edge, mirrored(edge), edge, mirrored(edge)]), least_neck)
-      is none
+    expect necks.narrowest(
+      piece_with([edge, flipped_over(edge), edge, flipped_over(edge)]),
+      least_neck,
+    ) is none
   }
 }

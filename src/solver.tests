@@ -1,5 +1,6 @@
 import ./chain { Chain }
 import ./cutter { Grid }
+import ./handmade { flipped_over, piece_with }
 import ./piece { Piece }
 import ./plain { Laid, chain_of, pack, unpack }
 import ./plain_solver
@@ -72,8 +73,7 @@ test "a puzzle with a missing, extra or misfitting piece isn't solved" (
       :repeat => outlines.push(outline)
       :copy_another => outlines[index] = intact.outlines[(index + 1) % outlines.size]
       :borrow => outlines[index] = small_puzzle(columns, 2, Int(seed) + 1).outlines[index]
-      :mirror =>
-        outlines[index] = pack(unpack(outline).reversed().map(step => word.Step((4 - step) % 4)))
+      :mirror => outlines[index] = flipped_over(outline)
       :dent => outlines[index] = dented(outline, position)
       :change_step => {
         var steps = unpack(outline)
@@ -149,10 +149,7 @@ test "edges that all have mates, but not in a grid, are blamed as the plain solv
     sides.swap(Int(first) % sides.size, Int(second) % sides.size)
   }
 
-  outlines = sides.chunks(4).map(edges => {
-    edges[0].joined(edges[1].turned(1)).joined(edges[2].turned(2)).joined(edges[3].turned(3))
-  })
-
+  outlines = sides.chunks(4).map(edges => piece_with(edges))
   board = if is_stretched {
     Board { width: Int(columns) * 64, height: 48 }
   } else {

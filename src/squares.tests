@@ -1,16 +1,11 @@
 import random { Rng }
 import ./chain { Chain }
+import ./handmade { piece_with }
 import ./knob { Span }
 import ./piece { Piece }
 import ./plain { chain_of, pack, unpack }
 import ./walk
 import ./word { east }
-
-fn outline_of(edges: [Chain]) -> Chain {
-  var outline = Chain.new()
-  for side, edge in edges { outline = outline.joined(edge.turned(side)) }
-  outline
-}
 
 fn random_outline(edit rng: Rng, span: Span) -> Chain {
   var edges = List<Chain>()
@@ -18,7 +13,7 @@ fn random_outline(edit rng: Rng, span: Span) -> Chain {
     edges.push(if rng.chance(0.2) { Chain.straight(east, span) } else { knob.draw(edit rng, span) })
   }
 
-  outline_of(edges)
+  piece_with(edges)
 }
 
 fn restarted(outline: Chain, start: Int) -> Chain {
@@ -79,14 +74,14 @@ test "a damaged outline is only called square if it's a piece" (seed: Int) {
 
 test "other outlines are left to Piece.of" {
   (short, long) = (Chain.straight(east, 40), Chain.straight(east, 41))
-  square = outline_of([short, short, short, short])
+  square = piece_with([short, short, short, short])
   stepped = chain_of("E".repeat(18) + "NNNNEEEESSSS" + "E".repeat(18))
   outlines: List<Chain> = [
     square,
-    outline_of([short, long, short, long]),
-    outline_of([short, short, short, long]),
-    outline_of([short, short, short]),
-    outline_of([short, stepped, short, short]),
+    piece_with([short, long, short, long]),
+    piece_with([short, short, short, long]),
+    piece_with([short, short, short]),
+    piece_with([short, stepped, short, short]),
     square.joined(square),
     square.backwards(),
     chain_of("ESSSSWWWWNNNNEEE"),
