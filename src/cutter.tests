@@ -41,7 +41,7 @@ test "a cut is the plain cutter's" (columns: Few, rows: Few, span: SmallSpan, se
   expect cut_whole(grid, seed) == plain_cutter.cut(grid, seed)
 }
 
-test "so is one of several bundles, or several batches, or of pieces too large to bundle" {
+test "a cut of several bundles or batches, or of pieces too large to bundle, is the plain cutter's" {
   (columns, rows, span) = each((9, 8, 48), (2, 2, survey.max_span), (3, 2, 2000))
   grid = Grid { columns, rows, span }
   expect cut_whole(grid, 1) == plain_cutter.cut(grid, 1)
@@ -133,7 +133,7 @@ test "a classic cut is the plain cutter's, and is solved" (
   expect solver.solve(made.board, pieces_of(made.outlines)).placements.size == columns * rows
 }
 
-test "so is a classic cut of several bundles, or of pieces too large to bundle" {
+test "a classic cut of many pieces, or of large ones, is the plain cutter's, and is solved" {
   (columns, rows, span) = each((9, 8, 48), (2, 2, survey.max_span), (3, 2, 2000))
   grid = Grid { columns, rows, span }
   made = cut_whole(grid, 1, is_classic: true)

@@ -14,7 +14,7 @@ test "each edge is the one that its own stream draws" (
   }
 }
 
-test "so it is on either side of the widest span that's bundled" {
+test "an edge is its own stream's on either side of the widest span that's bundled" {
   span = each(survey.max_span, survey.max_span + 1)
   edges = draw(1, 5, 3, span)
   for at in 0..3 { expect edges.chain(at) == draw_alone(1, 5 + at, span) }

@@ -43,7 +43,7 @@ test "two edges that are each other's mirror images can both be mirrored" {
   expect arranged([edge, other], [:south, :north]) == [other, edge]
 }
 
-test "so can one whose mirror image is like itself" {
+test "an edge whose mirror image is like itself can be mirrored" {
   expect arranged([chain_of("ENESE")], [:south]) == [chain_of("ESENE")]
 }
 

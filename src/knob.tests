@@ -37,7 +37,7 @@ test "an edge with a narrow neck on either side isn't sturdy" {
   expect not is_sturdy(edge_with(15, stem, 15), 32, 3)
 }
 
-test "nor is one whose head is no wider than its stem, even if it leans" {
+test "an edge whose knob's head is no wider than its stem isn't sturdy, even if it leans" {
   edge = edge_with(15, each("NNNEEESSS", "NNWNNEEESSESS", "SSESSEEENNWNN"), 14)
   expect is_usable(edge, 32) and not is_sturdy(edge, 32, 1)
 }
@@ -49,7 +49,7 @@ fn edge_with_hill(before: Int, height: Int) -> Chain {
   edge_with(before, hill + "E".repeat(170 - before - height / 2 * 3) + knob, 174)
 }
 
-test "nor is one that would make a neck with the next edge round" {
+test "an edge that would make a neck with the next edge round isn't sturdy" {
   straight = Chain.straight(east, 400)
   var pinched = 0, sturdy = 0
   for before in 10..=40 {

@@ -44,7 +44,7 @@ test "an odd shape's neck is what trying every pair gives" (dents: u8, limit: u8
   expect narrowest(pack(steps), limit % 8) == if is_under { expected } else { none }
 }
 
-test "so is a cut piece's" (extra: u8, seed: Int) {
+test "a cut piece's neck is what trying every pair gives" (extra: u8, seed: Int) {
   grid = Grid { columns: 2, rows: 2, span: 32 + Int(extra) % 20 }
   for outline in cut_whole(grid, seed).outlines {
     expect narrowest(outline, outline.size) == plain_necks.narrowest(unpack(outline))

@@ -19,7 +19,7 @@ test "each track is traced as the pen would" (extra: u8, seed: u64) {
 }
 
 // At some, such as 50, every curve has a sample that's exactly halfway between two grid points.
-test "so it is at every span" {
+test "tracks are traced as the pen would at every span that's bundled" {
   set_time_limit(120s)
   for span in 32..=survey.max_span { expect_same_as_pen(span, u64(span), 4) }
 }
