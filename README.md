@@ -181,7 +181,7 @@ has four corners and doesn't cross or touch itself. Three gaps apply throughout:
 - Which piece and which flaw a fault names, and the smallest and largest areas.
 - That cuts, solutions, faults and necks are those of the plain versions in src/plain_*.tests.
 - Refusing a bad file, reading one that changes meanwhile, and replacing one all at once.
-- The reports and the drawings. test/run.sh runs the built program on up to a million pieces, or
-  50,000 for necks, and checks that seeds still give the puzzles that they always have.
-  test/outputs.sh writes to pipes, devices and links. test/necks_speed.sh times `necks` on large
+- The reports and the drawings. The scripts in test/ run the built program on up to a million pieces, or
+  50,000 for necks, and check that seeds still give the puzzles that they always have.
+  test/outputs.sh writes to pipes, devices and links. test/necks.sh times `necks` on large
   pieces of many seeds.
