@@ -9,7 +9,7 @@ import ./chain { Chain }
 import ./chord
 import ./edges
 import ./facing { Facing }
-import ./knob { Span }
+import ./knob { Design, LeastNeck, Span }
 import ./necks
 import ./path
 import ./piece { Piece, edges_per_piece }
@@ -131,7 +131,7 @@ pub type Cut {
   edges: Shelf,
   deals: List<Deal>,
   pub readonly steps: Int,
-  pub readonly least_neck: Size,
+  pub readonly least_neck: LeastNeck?,
 }
   claim @edges.size == @grid.rim() + 1 and edges.are_distinct(@edges, @grid.rim())
   // Each cell of the grid is dealt once.
@@ -160,14 +160,14 @@ pub spec fn Cut.all_outlines(self) -> [List<Step>] {
   @deals.map(deal => @steps_of(deal))
 }
 
-// The same arguments always give the same puzzle. No piece has a neck narrower than `least_neck`.
-pub fn cut(grid: Grid, seed: Int, least_neck: Size = 0) -> Cut {
+// The same arguments always give the same puzzle.
+pub fn cut(grid: Grid, seed: Int, least_neck: LeastNeck?) -> Cut {
   claim result.grid == grid and result.all_outlines().size == grid.columns * grid.rows
   claim result.least_neck == least_neck
 
   var rng = random.new(seed)
-  drawn =
-    edges.draw(grid.horizontal_edges() + grid.vertical_edges(), grid.span, edit rng, least_neck)
+  design = Design { span: grid.span, least_neck }
+  drawn = edges.draw(grid.horizontal_edges() + grid.vertical_edges(), design, edit rng)
   var deals = List.filled(grid.columns * grid.rows, Deal { column: 0, row: 0, twist: 0 })
   deals.parallel_chunks(16_384, (first, edit part) => { lay_out(grid, drawn, first, edit part) })
 
@@ -430,22 +430,24 @@ spec fn total_area(outlines: [List<Step>]) -> Int { outlines.sum(outline => path
 pub fn Cut.check(self) {
   claim every outline in @all_outlines() { split.is_piece(outline) }
   claim total_area(@all_outlines()) == @grid.board().width * @grid.board().height
-  claim every outline in @all_outlines() { chord.has_no_neck_under(outline, @least_neck) }
+  claim if @least_neck is some(width) {
+    every outline in @all_outlines() { chord.has_no_neck_under(outline, width) }
+  }
 
   batches = @batches()
   areas = parallel.map(batches, batch => @batch_area(batch))
   if not add_up(areas, @grid.board()) { panic("the cutter made a bad piece") }
   proof batches_add_up(@all_outlines(), @batch_size(), areas, areas.size)
 
-  if @least_neck == 0 { return }
-  verdicts = parallel.filled_by(@deals.size, at => @is_sturdy(at))
+  least_neck = @least_neck else return
+  verdicts = parallel.filled_by(@deals.size, at => @has_no_neck_under(at, least_neck))
   if verdicts.has(false) { panic("the cutter made a narrow neck") }
 }
 
-fn Cut.is_sturdy(self, at: Int) -> Bool {
-  claim result == chord.has_no_neck_under(@all_outlines()[at], @least_neck)
+fn Cut.has_no_neck_under(self, at: Int, limit: Size) -> Bool {
+  claim result == chord.has_no_neck_under(@all_outlines()[at], limit)
 
-  necks.narrowest(@outline(@deals[at]), limit: @least_neck) is none
+  necks.narrowest(@outline(@deals[at]), limit) is none
 }
 
 fn Cut.batch_area(self, batch: Int) -> Int? {

@@ -14,7 +14,7 @@ type SmallSpan = Int where 32 <= it <= 50
 
 test "the pieces cover the board" (columns: Few, rows: Few, span: SmallSpan, seed: Int) {
   grid = Grid { columns, rows, span }
-  made = cut(grid, seed)
+  made = cut(grid, seed, least_neck: none)
   laid = made.deals.map(deal => Laid {
     start: (Int(deal.column) * span, Int(deal.row) * span),
     steps: unpack(made.outline(Deal { ..deal, twist: 0 })),
@@ -83,7 +83,7 @@ test "scrambling changes the order, the heading and the start" {
 test "a cut with a bad piece doesn't replace a file"
     with Fs, Disk, FileInfo, FileControl = FakeDisk.new() {
   sim.allow_panics(1)
-  var made = cut(Grid { columns: 2, rows: 2, span: 32 }, 1)
+  var made = cut(Grid { columns: 2, rows: 2, span: 32 }, 1, least_neck: none)
   storage.save("puzzle", made)
   saved = io.read("puzzle")
 
@@ -127,7 +127,8 @@ test "a classic cut is the plain cutter's, and is solved" (
   span: SmallSpan,
   seed: Int,
 ) {
-  (grid, least_neck) = (Grid { columns, rows, span }, each(0, span / 10))
+  grid = Grid { columns, rows, span }
+  least_neck: LeastNeck? = each(none, span / 10)
   made = cut_whole(grid, seed, least_neck, is_classic: true)
   expect made == plain_cutter.cut(grid, seed, least_neck, is_classic: true)
   expect solver.solve(made.board, pieces_of(made.outlines)).placements.size == columns * rows
@@ -160,7 +161,7 @@ fn knobs_of(made: Cut) -> List<Text> {
 }
 
 test "classic pieces are laid out like a chessboard" (span: SmallSpan, seed: Int) {
-  var made = cut(Grid { columns: 4, rows: 3, span }, seed)
+  var made = cut(Grid { columns: 4, rows: 3, span }, seed, least_neck: none)
   made.make_classic()
   expect knobs_of(made) == ["-Ks- -sKs -KsK --Ks", "KsK- sKsK KsKs s-sK", "sK-- Ks-s sK-K K--s"]
 }
@@ -170,7 +171,7 @@ test "classic pieces are laid out like a chessboard" (span: SmallSpan, seed: Int
 test "a classic cut is solved even if mirroring would make two edges alike" {
   (seed, half_turns) = each((670_410, 1), (22_917, 0), (190_944, 0))
   grid = Grid { columns: 5, rows: 4, span: 32 }
-  usual = cut(grid, seed)
+  usual = cut(grid, seed, least_neck: none)
   var made = copy usual
   made.make_classic()
   pairs = List.filled_by(usual.edges.size, at => (usual.edges.chain(at), made.edges.chain(at)))

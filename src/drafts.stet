@@ -2,7 +2,7 @@
 import random
 import ./bundle { Bundle, TrackSet, no_words, tracks }
 import ./chain { Chain }
-import ./knob { Span, chances_per_edge }
+import ./knob { Design, Span, chances_per_edge }
 import ./seal
 import ./shelf { Shelf }
 import ./streams { Streams }
@@ -11,14 +11,12 @@ import ./tracer
 import ./word { shoulder }
 
 // Returns what `knob.draw` would for each of `count` streams of the seed, from `first` on.
-pub fn draw(seed: u64, first: Size, count: Size, span: Span, least_neck: Size = 0) -> Shelf {
+pub fn draw(seed: u64, first: Size, count: Size, design: Design) -> Shelf {
   claim result.size == count
 
   var edges = Shelf.new(count)
-  if span > survey.max_span {
-    for at in 0..count {
-      edges.put(at, draw_alone(seed, first + at, span, least_neck))
-    }
+  if design.span > survey.max_span {
+    for at in 0..count { edges.put(at, draw_alone(seed, first + at, design)) }
 
     return edges
   }
@@ -36,9 +34,11 @@ pub fn draw(seed: u64, first: Size, count: Size, span: Span, least_neck: Size = 
 
     busy |= starting
     if busy == 0 { return edges }
-    traced = trace_next(edit streams, starting, seed, indexes, span)
-    var verdict = judge(traced, span)
-    if least_neck > 0 { verdict.refuse_fragile(traced, span, least_neck) }
+    traced = trace_next(edit streams, starting, seed, indexes, design.span)
+    var verdict = judge(traced, design.span)
+
+    // Sturdiness is judged a chain at a time, which would slow down a cut that doesn't ask for it.
+    if design.least_neck is not none { verdict.refuse_fragile(traced, design) }
     sizes = copy traced.sizes
     rows = seal.sealed_rows(traced)
     bundle.each_track(busy & verdict.usable, track => {
@@ -46,19 +46,16 @@ pub fn draw(seed: u64, first: Size, count: Size, span: Span, least_neck: Size = 
     })
 
     bundle.each_track(busy & ~(verdict.usable | verdict.unusable), track => {
-      edges.put(
-        Int(indexes[track]) - first,
-        draw_alone(seed, Int(indexes[track]), span, least_neck),
-      )
+      edges.put(Int(indexes[track]) - first, draw_alone(seed, Int(indexes[track]), design))
     })
 
     busy &= verdict.unusable
   }
 }
 
-fn draw_alone(seed: u64, index: Int, span: Span, least_neck: Size = 0) -> Chain {
+fn draw_alone(seed: u64, index: Int, design: Design) -> Chain {
   var rng = random.stream(seed, index)
-  knob.draw(edit rng, span, least_neck)
+  knob.draw(edit rng, design)
 }
 
 simd fn trace_next(
@@ -77,10 +74,10 @@ simd fn trace_next(
 // What `knob.is_usable` would say. A track that's in neither set is left for it to decide.
 data Verdict { usable: TrackSet, unusable: TrackSet }
 
-fn Verdict.refuse_fragile(edit self, edges: Bundle, span: Span, least_neck: Size) {
+fn Verdict.refuse_fragile(edit self, edges: Bundle, design: Design) {
   var fragile: TrackSet = 0
   bundle.each_track(@usable, track => {
-    if not knob.is_sturdy(edges.chain(track), span, least_neck) { fragile |= u32(1) << track }
+    if not design.allows(edges.chain(track)) { fragile |= u32(1) << track }
   })
 
   @usable &= ~fragile

@@ -6,18 +6,18 @@ test "each edge is the one that its own stream draws" (
   count: u8,
   extra: u8,
 ) {
-  span = 32 + Int(extra) % 20
-  edges = draw(seed, first, count % 80, span)
+  design = Design { span: 32 + Int(extra) % 20, least_neck: none }
+  edges = draw(seed, first, count % 80, design)
   expect edges.size == count % 80
   for at in 0..edges.size {
-    expect edges.chain(at) == draw_alone(seed, Int(first) + at, span)
+    expect edges.chain(at) == draw_alone(seed, Int(first) + at, design)
   }
 }
 
 test "an edge is its own stream's on either side of the widest span that's bundled" {
-  span = each(survey.max_span, survey.max_span + 1)
-  edges = draw(1, 5, 3, span)
-  for at in 0..3 { expect edges.chain(at) == draw_alone(1, 5 + at, span) }
+  design = Design { span: each(survey.max_span, survey.max_span + 1), least_neck: none }
+  edges = draw(1, 5, 3, design)
+  for at in 0..3 { expect edges.chain(at) == draw_alone(1, 5 + at, design) }
 }
 
 test "an edge that could spoil a piece is never judged usable" {

@@ -6,7 +6,7 @@ import ./bundle { tracks }
 import ./chain { Chain }
 import ./drafts
 import ./index { Index }
-import ./knob { Span }
+import ./knob { Design, Span }
 import ./path
 import ./pattern
 import ./shelf { Shelf }
@@ -40,28 +40,25 @@ pub proof fn distinct_from_both_sides(edges: Shelf, count: Int, first: Int, seco
   prove key_at(edges, min(first, second)) != path.mate_key(key_at(edges, max(first, second)))
 }
 
-pub fn draw(count: Size, span: Span, edit rng: Rng, least_neck: Size = 0) -> Shelf {
+pub fn draw(count: Size, design: Design, edit rng: Rng) -> Shelf {
   claim result.size == count + 1 and are_distinct(result, count)
-  claim result.steps(count).size == span and path.is_straight(result.steps(count))
+  claim result.steps(count).size == design.span and path.is_straight(result.steps(count))
 
   seed = rng.next()
-  at_once = max(200_000 / span, 1)
+  at_once = max(200_000 / design.span, 1)
   firsts = List.filled_by(count.ceil_div(at_once), batch => batch * at_once)
   sieve = cores.fold(
     firsts,
     :in_order,
-    Sieve.new(count, span, rng, least_neck),
-    first => Drawn.of(
-      drafts.draw(seed, first, min(at_once, count - first), span, least_neck),
-      span,
-    ),
+    Sieve.new(count, design, rng),
+    first => Drawn.of(drafts.draw(seed, first, min(at_once, count - first), design), design.span),
     (edit so_far, take drawn) => so_far.add(drawn),
   )
 
   rng = sieve.rng
   var edges = take sieve.edges
   if edges.size != count { panic("each batch is added once") }
-  edges.push(Chain.straight(word.east, span))
+  edges.push(Chain.straight(word.east, design.span))
   edges
 }
 
@@ -106,7 +103,7 @@ fn hash_of(edge: Chain) -> u64? {
 }
 
 // The edges so far, out of `count`, with an index of their patterns.
-type Sieve { edges: Shelf, used: Index, count: Size, span: Span, rng: Rng, least_neck: Size }
+type Sieve { edges: Shelf, used: Index, count: Size, design: Design, rng: Rng }
   claim are_sifted(@edges, @used, @edges.size)
 
 // The first `count` edges are distinct, and they're all that's in the index.
@@ -119,15 +116,8 @@ spec fn are_sifted(edges: Shelf, used: Index, count: Int) -> Bool {
     }
 }
 
-fn Sieve.new(count: Size, span: Span, rng: Rng, least_neck: Size = 0) -> Sieve {
-  Sieve {
-    edges: Shelf.new(0),
-    used: Index.new(count, expected_largest: count),
-    count,
-    span,
-    rng,
-    least_neck,
-  }
+fn Sieve.new(count: Size, design: Design, rng: Rng) -> Sieve {
+  Sieve { edges: Shelf.new(0), used: Index.new(count, expected_largest: count), count, design, rng }
 }
 
 // Redraws each edge that looks like an earlier one from either side, or the same from both sides.
@@ -140,7 +130,7 @@ simd fn Sieve.add(edit self, take drawn: Drawn) {
   for at, hash in hashes {
     if hashes.get(at + 24) is some(some(later)) { @used.prefetch(later) }
     if not take_if_new(edit @used, @edges, first + at, hash) {
-      redraw(edit @used, edit @edges, first + at, @span, edit @rng, @least_neck)
+      redraw(edit @used, edit @edges, first + at, @design, edit @rng)
     }
   }
 }
@@ -169,14 +159,7 @@ inline fn take_if_new(edit used: Index, edges: Shelf, number: Size, pattern_hash
   true
 }
 
-fn redraw(
-  edit used: Index,
-  edit edges: Shelf,
-  number: Size,
-  span: Span,
-  edit rng: Rng,
-  least_neck: Size,
-) {
+fn redraw(edit used: Index, edit edges: Shelf, number: Size, design: Design, edit rng: Rng) {
   proved require number < edges.size and are_sifted(edges, used, number)
   claim edges.size == (old edges).size and are_sifted(edges, used, number + 1)
   claim every other in number + 1..edges.size { edges.steps(other) == (old edges).steps(other) }
@@ -184,7 +167,7 @@ fn redraw(
   loop {
     invariant edges.size == (old edges).size and are_sifted(edges, used, number)
 
-    edge = knob.draw(edit rng, span, least_neck)
+    edge = knob.draw(edit rng, design)
     edges.put(number, edge)
     if take_if_new(edit used, edges, number, hash_of(edge)) { return }
   }

@@ -1,5 +1,5 @@
 import random
-import ./knob
+import ./knob { Design }
 import ./plain { chain_of, unpack }
 
 test "a knob faces the side that its edge gets farthest on, even if the other has more area" {
@@ -10,7 +10,7 @@ test "a knob faces the side that its edge gets farthest on, even if the other ha
 
 test "a drawn edge gets far out on just one side, which mirroring swaps" (extra: u8, seed: Int) {
   var rng = random.new(seed)
-  edge = knob.draw(edit rng, each(32, 32 + Int(extra)))
+  edge = knob.draw(edit rng, Design { span: each(32, 32 + Int(extra)), least_neck: none })
   points = plain.points(unpack(edge))
   (span, ahead) = (points[edge.size].0, if of(edge) is :south { 1 } else { -1 })
   expect points.any(((_, y)) => 6 * ahead * y > span)

@@ -14,14 +14,24 @@ pub type Span = Int where 32 <= it <= 1_000_000
 // The most that can be asked of a cut's necks. Most knobs' stems are a little wider than this.
 pub fn neck_limit(span: Span) -> Size { span / 10 }
 
-// Returns an edge that starts and ends heading east, and ends `span` steps east of its start. It
-// gives no piece a neck narrower than `least_neck`.
-pub fn draw(edit rng: Rng, span: Span, least_neck: Size = 0) -> Chain {
-  require least_neck <= neck_limit(span)
+// No piece may have a neck that's narrower than this.
+pub type LeastNeck = Size where it >= 1
 
+// What's asked of all of a cut's edges. With no least neck, they needn't be sturdy.
+pub data Design { span: Span, least_neck: LeastNeck? }
+  where least_neck is none or (least_neck is some(width) and width <= neck_limit(span))
+
+// The edge has to be usable.
+pub fn Design.allows(self, edge: Chain) -> Bool {
+  least_neck = @least_neck else return true
+  is_sturdy(edge, @span, least_neck)
+}
+
+// Returns an edge that starts and ends heading east, and ends a span east of its start.
+pub fn draw(edit rng: Rng, design: Design) -> Chain {
   loop {
-    edge = draft(edit rng, span)
-    if is_usable(edge, span) and is_sturdy(edge, span, least_neck) { return edge }
+    edge = draft(edit rng, design.span)
+    if is_usable(edge, design.span) and design.allows(edge) { return edge }
   }
 }
 
@@ -69,10 +79,8 @@ fn every_step_is_east(edge: Chain, start: Int) -> Bool {
 
 // Usable edges that pass this test lock, and make no neck narrower than `least_neck`, however
 // they're put together. Its ends would be on one edge, or on two that meet at a corner, since the
-// diamonds of opposite edges are a sixth of the span apart. A `least_neck` of 0 asks for nothing.
-pub fn is_sturdy(edge: Chain, span: Span, least_neck: Size) -> Bool {
-  if least_neck == 0 { return true }
-
+// diamonds of opposite edges are a sixth of the span apart.
+pub fn is_sturdy(edge: Chain, span: Span, least_neck: LeastNeck) -> Bool {
   // This piece has one side of the edge at its top, and the other at its bottom.
   side = Chain.straight(south, span)
   both_sides = edge.joined(side).joined(edge.backwards()).joined(side.backwards())
@@ -109,7 +117,7 @@ fn has_wider_head(edge: Chain) -> Bool {
 // - A far point has to have a clearance of N / 2, so it's N from any other that has. One that
 //   hasn't is near, and under 2N steps from the corner, which leaves it more than N from every far
 //   point.
-fn clears_corner(edge: Chain, least_neck: Size) -> Bool {
+fn clears_corner(edge: Chain, least_neck: LeastNeck) -> Bool {
   var point = origin
   for steps in 1..=edge.size {
     point = point.after(edge.step(steps - 1))

@@ -3,7 +3,7 @@ import ./plain { unpack }
 
 fn expect_knobbed_edge(span: Span, seed: Int) {
   var rng = random.new(seed)
-  steps = unpack(draw(edit rng, span))
+  steps = unpack(draw(edit rng, Design { span, least_neck: none }))
   points = plain.points(steps)
   expect points[steps.size] == (span, 0)
   expect Set.of(points).size == points.size
@@ -94,7 +94,7 @@ test "sturdy edges lock, and any four make a piece with no narrow neck" (
   span = 32 + Int(extra)
   least_neck = each(span / 10, span / 10 - Int(less) % (span / 10))
   var rng = random.new(seed), edges = List<Chain>()
-  for _ in 0..4 { edges.push(draw(edit rng, span, least_neck)) }
+  for _ in 0..4 { edges.push(draw(edit rng, Design { span, least_neck })) }
   expect edges.all(edge => is_usable(edge, span) and locks(edge))
   expect necks.narrowest(piece_with(edges), least_neck) is none
 

@@ -4,7 +4,7 @@ import io
 import system
 import ./chord
 import ./cutter { Grid }
-import ./knob { Span }
+import ./knob { LeastNeck, Span }
 import ./necks
 import ./puzzle { Extent }
 import ./report
@@ -77,12 +77,13 @@ fn Stream.print(self, text: Str) {
   }
 }
 
-// Returns 0 if there's no --neck, and none if it's wrong. Its range depends on the size, so it's
-// read here.
-fn Cut.least_neck(self) -> Size? {
-  text = @neck else return 0
-  neck = try text.to_int()
-  if 1 <= neck <= knob.neck_limit(@size) { neck } else { none }
+// Returns none if there's no --neck, and fails if it's wrong. Its range depends on the size, so
+// it's read here.
+fn Cut.least_neck(self) -> LeastNeck? {
+  text = @neck else return none
+  limit = knob.neck_limit(@size)
+  if text.to_int() is some(neck) and 1 <= neck <= limit { return neck }
+  fail cli.invalid("jigsaw", "--neck must be a whole number from 1 to {limit}, a tenth of the size")
 }
 
 fn cut(options: Cut) -> u8 {
@@ -91,20 +92,14 @@ fn cut(options: Cut) -> u8 {
   }
 
   claim before storage.save(_, saved) {
-    if options.neck is some(text) { text.to_int() == saved.least_neck }
+    if options.neck is some(text) { saved.least_neck is some(width) and text.to_int() == width }
   }
 
   claim before storage.save(_, saved) {
     if options.classic { saved.is_classic() }
   }
 
-  least_neck = options.least_neck() else {
-    limit = knob.neck_limit(options.size)
-    return cli.report(
-      cli.invalid("jigsaw", "--neck must be a whole number from 1 to {limit}, a tenth of the size")
-    )
-  }
-
+  least_neck = options.least_neck() catch e { return cli.report(e) }
   stream = report_stream(options.file)
   seed = options.seed else Random.below(1_000_000_000)
   grid = Grid { columns: options.columns, rows: options.rows, span: options.size }

@@ -2,18 +2,22 @@
 import random { Rng }
 import ./chain { Chain }
 import ./cutter { Grid }
-import ./knob { Span }
+import ./knob { Design, LeastNeck }
 import ./plain { pack, unpack }
 import ./plain_puzzle { Puzzle }
 import ./word { east, south }
 
-pub fn cut(grid: Grid, seed: Int, least_neck: Size = 0, is_classic: Bool = false) -> Puzzle {
+pub fn cut(
+  grid: Grid,
+  seed: Int,
+  least_neck: LeastNeck? = none,
+  is_classic: Bool = false,
+) -> Puzzle {
   var rng = random.new(seed)
   var edges = draw_edges(
     horizontal_edges(grid) + (grid.columns - 1) * grid.rows,
-    grid.span,
+    Design { span: grid.span, least_neck },
     edit rng,
-    least_neck,
   )
   if is_classic { edges = made_classic(grid, edges) }
   var outlines = List.filled_by(grid.columns * grid.rows, index => {
@@ -26,39 +30,26 @@ pub fn cut(grid: Grid, seed: Int, least_neck: Size = 0, is_classic: Bool = false
 
 fn horizontal_edges(grid: Grid) -> Int { grid.columns * (grid.rows - 1) }
 
-pub fn draw_edges(count: Size, span: Span, edit rng: Rng, least_neck: Size = 0) -> List<Chain> {
+pub fn draw_edges(count: Size, design: Design, edit rng: Rng) -> List<Chain> {
   seed = rng.next()
   drafts = List.filled_by(count, index => {
     var own_rng = random.stream(seed, index)
-    knob.draw(edit own_rng, span, least_neck)
+    knob.draw(edit own_rng, design)
   })
 
-  without_repeats(drafts, span, edit rng, least_neck)
+  without_repeats(drafts, design, edit rng)
 }
 
 // Redraws each edge that looks like an earlier one from either side, or the same from both sides.
-pub fn without_repeats(
-  drafts: [Chain],
-  span: Span,
-  edit rng: Rng,
-  least_neck: Size = 0,
-) -> List<Chain> {
+pub fn without_repeats(drafts: [Chain], design: Design, edit rng: Rng) -> List<Chain> {
   var edges = List<Chain>(), used = Set<Chain>()
-  for draft in drafts {
-    edges.push(first_unused(edit used, draft, span, edit rng, least_neck))
-  }
+  for draft in drafts { edges.push(first_unused(edit used, draft, design, edit rng)) }
 
   edges
 }
 
 // Returns the draft or a replacement, whose two sides are both new, and adds their keys to `used`.
-fn first_unused(
-  edit used: Set<Chain>,
-  draft: Chain,
-  span: Span,
-  edit rng: Rng,
-  least_neck: Size,
-) -> Chain {
+fn first_unused(edit used: Set<Chain>, draft: Chain, design: Design, edit rng: Rng) -> Chain {
   var edge = draft
   loop {
     key = edge.key()
@@ -69,7 +60,7 @@ fn first_unused(
       return edge
     }
 
-    edge = knob.draw(edit rng, span, least_neck)
+    edge = knob.draw(edit rng, design)
   }
 }
 

@@ -1,16 +1,19 @@
 import random { Rng }
 import ./chain { Chain }
 import ./handmade { piece_with }
-import ./knob { Span }
+import ./knob { Design, Span }
 import ./piece { Piece }
 import ./plain { chain_of, pack, unpack }
 import ./walk
 import ./word { east }
 
 fn random_outline(edit rng: Rng, span: Span) -> Chain {
+  design = Design { span, least_neck: none }
   var edges = List<Chain>()
   for _ in 0..4 {
-    edges.push(if rng.chance(0.2) { Chain.straight(east, span) } else { knob.draw(edit rng, span) })
+    edges.push(
+      if rng.chance(0.2) { Chain.straight(east, span) } else { knob.draw(edit rng, design) }
+    )
   }
 
   piece_with(edges)

@@ -121,7 +121,7 @@ test "batches are loaded in order, whichever core finishes first" {
 test "batches are saved in order, whichever core finishes first"
     with Fs, Disk, FileInfo, FileControl = FakeDisk.new() {
   grid = Grid { columns: 3, rows: 1, span: 2000 }
-  made = cutter.cut(grid, 1)
+  made = cutter.cut(grid, 1, least_neck: none)
   expect made.batches().size == 3
 
   simulate(only: [], () => save("puzzle", made))

@@ -49,7 +49,10 @@ test "a survey agrees with walking each edge" (count: u8, lead: u8, size: u8, se
 test "knobbed edges are tame, up to the widest" {
   span = each(32, 48, max_span)
   var rng = random.new(1), edges = List<Chain>()
-  for _ in 0..8 { edges.push(knob.draw(edit rng, span)) }
+  for _ in 0..8 {
+    edges.push(knob.draw(edit rng, knob.Design { span, least_neck: none }))
+  }
+
   expect_plain_answers(edges)
   expect of(Bundle.of(edges)).spans[..8].all(found => found == span)
 }

@@ -3,9 +3,15 @@ import ./bundle { Bundle }
 import ./chain { Chain }
 import ./cutter { Grid }
 import ./inventory { Batch, Inventory, Pieces }
+import ./knob { LeastNeck }
 import ./plain_puzzle { Puzzle }
 
-pub fn cut_whole(grid: Grid, seed: Int, least_neck: Size = 0, is_classic: Bool = false) -> Puzzle {
+pub fn cut_whole(
+  grid: Grid,
+  seed: Int,
+  least_neck: LeastNeck? = none,
+  is_classic: Bool = false,
+) -> Puzzle {
   var made = cutter.cut(grid, seed, least_neck)
   if is_classic { made.make_classic() }
   made.check()
