@@ -9,12 +9,12 @@ import ./chain { Chain }
 import ./chord
 import ./edges
 import ./facing { Facing }
-import ./knob { Design, LeastNeck, Span }
+import ./grid { Grid }
+import ./knob { Design, LeastNeck }
 import ./necks
 import ./path
 import ./piece { Piece, edges_per_piece }
-import ./puzzle { Board, Extent, Outlines }
-import ./seal
+import ./puzzle { Board, Outlines }
 import ./shelf { Places, Shelf }
 import ./spelling
 import ./split
@@ -24,94 +24,15 @@ import ./word { Step, Turns, east, north, south, west }
 
 part proofs/cutter
 
-// The pieces' corners lie on this grid.
-pub data Grid { columns: Extent, rows: Extent, span: Span }
-  where columns * span < 1 << 31 and rows * span < 1 << 31
-
-pub fn Grid.board(self) -> Board { Board { width: @columns * @span, height: @rows * @span } }
-
-// The interior edges are numbered row by row, with all of the horizontal ones first.
-fn Grid.horizontal_edges(self) -> Int { @columns * (@rows - 1) }
-
-fn Grid.vertical_edges(self) -> Int { (@columns - 1) * @rows }
-
-spec fn Grid.rim(self) -> Int { @columns * (@rows - 1) + (@columns - 1) * @rows }
-
-// Neighbors share an edge, since one's bottom or right edge is the other's top or left.
-spec fn Grid.edge_above(self, column: Int, row: Int) -> Int {
-  if 0 < row < @rows { (row - 1) * @columns + column } else { @rim() }
-}
-
-spec fn Grid.edge_left_of(self, column: Int, row: Int) -> Int {
-  if 0 < column < @columns {
-    @columns * (@rows - 1) + row * (@columns - 1) + column - 1
-  } else {
-    @rim()
-  }
-}
-
-spec fn Grid.edge_of(self, column: Int, row: Int, side: Int) -> Int {
-  opaque
-  match side {
-    0 => @edge_above(column, row)
-    1 => @edge_left_of(column + 1, row)
-    2 => @edge_above(column, row + 1)
-    else => @edge_left_of(column, row)
-  }
-}
-
-spec fn Grid.has(self, column: Int, row: Int) -> Bool {
-  0 <= column < @columns and 0 <= row < @rows
-}
-
-// A cell's top, right, bottom or left edge, going clockwise. The edges are all kept heading east.
-spec fn Grid.side(self, drawn: Shelf, column: Int, row: Int, side: Int) -> [Step] {
-  spec steps = drawn.steps(@edge_of(column, row, side))
-  match side {
-    0 => steps
-    1 => path.turned(steps, 1)
-    2 => path.backwards(steps)
-    else => path.backwards(path.turned(steps, 1))
-  }
-}
-
-// A cell's outline, clockwise from its top left corner.
-spec fn Grid.outline(self, drawn: Shelf, column: Int, row: Int) -> [Step] {
-  @side(drawn, column, row, 0)
-    + @side(drawn, column, row, 1)
-    + @side(drawn, column, row, 2)
-    + @side(drawn, column, row, 3)
-}
-
-// Returns the numbers of a piece's top, right, bottom and left edges. The rim has one number, which
-// comes after all the interior edges'.
-inline fn Grid.edges_around(self, column: Int, row: Int) -> [Int; edges_per_piece] {
-  claim every side in 0..edges_per_piece {
-    if @has(column, row) {
-      result[side] == @edge_of(column, row, side) and 0 <= result[side] <= @rim()
-    }
-  }
-
-  rim = @horizontal_edges() + @vertical_edges()
-  below = row * @columns + column
-  right = @horizontal_edges() + row * (@columns - 1) + column
-  [
-    if row > 0 { below - @columns } else { rim },
-    if column + 1 < @columns { right } else { rim },
-    if row + 1 < @rows { below } else { rim },
-    if column > 0 { right - 1 } else { rim },
-  ]
-}
-
 // Returns the way that an interior edge faces in the classic pattern. It's the bottom or right edge
 // of some piece, and facing north gives that piece a socket at its bottom, or a knob at its right.
-fn Grid.classic_facing(self, number: Int) -> Facing {
-  claim result == @facing_of(number)
+fn classic_facing(grid: Grid, number: Int) -> Facing {
+  claim result == facing_of(grid, number)
 
-  (at, per_row) = if number < @horizontal_edges() {
-    (number, @columns)
+  (at, per_row) = if number < grid.horizontal_edges() {
+    (number, grid.columns)
   } else {
-    (number - @horizontal_edges(), @columns - 1)
+    (number - grid.horizontal_edges(), grid.columns - 1)
   }
 
   (column, row) = (at % per_row, at / per_row)
@@ -133,16 +54,13 @@ pub type Cut {
   pub readonly steps: Int,
   pub readonly least_neck: LeastNeck?,
 }
-  claim @edges.size == @grid.rim() + 1 and edges.are_distinct(@edges, @grid.rim())
+  claim @edges.size == @grid.interior_count() + 1
+    and edges.are_distinct(@edges, @grid.interior_count())
   // Each cell of the grid is dealt once.
   claim is_permutation(@deals.map(deal => deal.cell()), @grid.cells())
   claim every deal in @deals { is_sound(deal, @grid, @edges) }
 
 spec fn Deal.cell(self) -> (Int, Int) { (Int(@column), Int(@row)) }
-
-spec fn Grid.cells(self) -> [(Int, Int)] {
-  range_list(0, @columns * @rows).map(at => (at % @columns, at / @columns))
-}
 
 // A piece's outline is its cell's, started anywhere and turned.
 spec fn Cut.steps_of(self, deal: Deal) -> [Step] {
@@ -167,7 +85,7 @@ pub fn cut(grid: Grid, seed: Int, least_neck: LeastNeck?) -> Cut {
 
   var rng = random.new(seed)
   design = Design { span: grid.span, least_neck }
-  drawn = edges.draw(grid.horizontal_edges() + grid.vertical_edges(), design, edit rng)
+  drawn = edges.draw(grid.interior_edges(), design, edit rng)
   var deals = List.filled(grid.columns * grid.rows, Deal { column: 0, row: 0, twist: 0 })
   deals.parallel_chunks(16_384, (first, edit part) => { lay_out(grid, drawn, first, edit part) })
 
@@ -189,14 +107,6 @@ simd fn lay_out(grid: Grid, drawn: Shelf, first: Int, edit deals: [Deal]) {
     deal = Deal { column: u32(column), row: u32(row), twist: u32(size) }
     (column, row) = if column + 1 < grid.columns { (column + 1, row) } else { (0, row + 1) }
   }
-}
-
-inline fn Grid.steps_around(self, drawn: Shelf, column: Int, row: Int) -> Int {
-  claim if @has(column, row) { result == @outline(drawn, column, row).size }
-
-  var size = 0
-  for number in @edges_around(column, row) { size += seal.size_of(drawn.sealed(number)) }
-  size
 }
 
 // Leaves no clue to where a piece came from: not its order, its heading or where its outline
@@ -238,20 +148,20 @@ fn shuffle(edit deals: [Deal], edit rng: Rng) {
 
 // Pieces on the top left piece's color of a chessboard have knobs at their left and right, and
 // sockets at their top and bottom. The others are the other way about.
-spec fn Grid.has_classic_piece(self, drawn: Shelf, column: Int, row: Int) -> Bool {
+spec fn has_classic_piece(grid: Grid, drawn: Shelf, column: Int, row: Int) -> Bool {
   spec is_first = column % 2 == row % 2
-  (row == 0 or facing.faces(@side(drawn, column, row, 0), if is_first { south } else { north }))
-    and (column == @columns - 1
-      or facing.faces(@side(drawn, column, row, 1), if is_first { east } else { west }))
-    and (row == @rows - 1
-      or facing.faces(@side(drawn, column, row, 2), if is_first { north } else { south }))
+  (row == 0 or facing.faces(grid.side(drawn, column, row, 0), if is_first { south } else { north }))
+    and (column == grid.columns - 1
+      or facing.faces(grid.side(drawn, column, row, 1), if is_first { east } else { west }))
+    and (row == grid.rows - 1
+      or facing.faces(grid.side(drawn, column, row, 2), if is_first { north } else { south }))
     and (column == 0
-      or facing.faces(@side(drawn, column, row, 3), if is_first { west } else { east }))
+      or facing.faces(grid.side(drawn, column, row, 3), if is_first { west } else { east }))
 }
 
 pub spec fn Cut.is_classic(self) -> Bool {
   every row in 0..@grid.rows {
-    every column in 0..@grid.columns { @grid.has_classic_piece(@edges, column, row) }
+    every column in 0..@grid.columns { has_classic_piece(@grid, @edges, column, row) }
   }
 }
 
@@ -261,12 +171,11 @@ pub fn Cut.make_classic(edit self) {
   claim @is_classic()
   claim identical(self, Cut { ..old self, edges: @edges })
   claim every number in 0..@edges.size {
-    @edges.steps(number) == facing.once_arranged(old @edges, @grid.facings(), number)
+    @edges.steps(number) == facing.once_arranged(old @edges, facings(@grid), number)
   }
 
-  count = @grid.horizontal_edges() + @grid.vertical_edges()
-  wanted = List.filled_by(count, number => @grid.classic_facing(number))
-  prove wanted == @grid.facings()
+  wanted = List.filled_by(@grid.interior_edges(), number => classic_facing(@grid, number))
+  prove wanted == facings(@grid)
   spec given = @edges
   facing.arrange(edit @edges, wanted)
   prove every deal in @deals { is_sound(deal, @grid, @edges) } by {
@@ -274,7 +183,7 @@ pub fn Cut.make_classic(edit self) {
   }
 
   prove every row in 0..@grid.rows {
-    every column in 0..@grid.columns { @grid.has_classic_piece(@edges, column, row) }
+    every column in 0..@grid.columns { has_classic_piece(@grid, @edges, column, row) }
   } by {
     piece_is_classic(@grid, @edges, column, row)
   }

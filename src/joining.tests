@@ -1,4 +1,4 @@
-import ./cutter { Grid }
+import ./grid { Grid }
 import ./plain { chain_of }
 import ./whole { cut_whole, pieces_of }
 

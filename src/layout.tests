@@ -1,4 +1,4 @@
-import ./cutter { Grid }
+import ./grid { Grid }
 import ./plain { Laid, chain_of, unpack }
 import ./solver
 import ./whole { cut_whole, pieces_of }

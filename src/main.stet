@@ -3,7 +3,8 @@ import cli
 import io
 import system
 import ./chord
-import ./cutter { Grid }
+import ./cutter
+import ./grid { Grid }
 import ./knob { LeastNeck, Span }
 import ./necks
 import ./puzzle { Extent }

@@ -1,4 +1,4 @@
-import ./cutter { Grid }
+import ./grid { Grid }
 import ./plain { chain_of, pack, unpack }
 import ./plain_necks
 import ./whole { cut_whole }

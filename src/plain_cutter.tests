@@ -1,7 +1,7 @@
 // A plain cutter, which works on one chain at a time. The tests compare the real one with it.
 import random { Rng }
 import ./chain { Chain }
-import ./cutter { Grid }
+import ./grid { Grid }
 import ./knob { Design, LeastNeck }
 import ./plain { pack, unpack }
 import ./plain_puzzle { Puzzle }

@@ -1,5 +1,5 @@
 import ./chain { Chain }
-import ./cutter { Grid }
+import ./grid { Grid }
 import ./handmade { flipped_over, piece_with }
 import ./piece { Piece }
 import ./plain { Laid, chain_of, pack, unpack }

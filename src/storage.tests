@@ -3,7 +3,8 @@ import sim
 import system { FakeDisk }
 import tasks
 import ./bundle
-import ./cutter { Grid }
+import ./cutter
+import ./grid { Grid }
 import ./plain { pack, random_steps }
 import ./plain_puzzle { Puzzle }
 import ./whole { cut_whole }

@@ -1,7 +1,8 @@
 // The program handles a puzzle a batch at a time. These give the tests all of one at once.
 import ./bundle { Bundle }
 import ./chain { Chain }
-import ./cutter { Grid }
+import ./cutter
+import ./grid { Grid }
 import ./inventory { Batch, Inventory, Pieces }
 import ./knob { LeastNeck }
 import ./plain_puzzle { Puzzle }

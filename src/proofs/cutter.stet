@@ -61,13 +61,13 @@ proof fn batches_add_up(all: [List<Step>], size: Int, areas: [Int?], count: Int)
   if count > 0 { batches_add_up(all, size, areas, count - 1) }
 }
 
-spec fn Grid.facing_of(self, number: Int) -> Facing {
+spec fn facing_of(grid: Grid, number: Int) -> Facing {
   opaque
-  spec vertical = number - @columns * (@rows - 1)
+  spec vertical = number - grid.columns * (grid.rows - 1)
   spec diagonal = if vertical < 0 {
-    number % @columns + number / @columns
-  } else if @columns > 1 {
-    vertical % (@columns - 1) + vertical / (@columns - 1)
+    number % grid.columns + number / grid.columns
+  } else if grid.columns > 1 {
+    vertical % (grid.columns - 1) + vertical / (grid.columns - 1)
   } else {
     0
   }
@@ -75,15 +75,20 @@ spec fn Grid.facing_of(self, number: Int) -> Facing {
   if diagonal % 2 == 0 { :north } else { :south }
 }
 
-spec fn Grid.facings(self) -> [Facing] { range_list(0, @rim()).map(number => @facing_of(number)) }
+spec fn facings(grid: Grid) -> [Facing] {
+  range_list(0, grid.interior_count()).map(number => facing_of(grid, number))
+}
 
 proof fn stays_sound(deal: Deal, grid: Grid, given: Shelf, drawn: Shelf) {
   require is_sound(deal, grid, given)
-  require every number in 0..grid.rim() + 1 { drawn.steps(number).size == given.steps(number).size }
+  require every number in 0..grid.interior_count() + 1 {
+    drawn.steps(number).size == given.steps(number).size
+  }
+
   claim is_sound(deal, grid, drawn)
 
   prove every side in 0..edges_per_piece {
-    0 <= grid.edge_of(deal.column, deal.row, side) <= grid.rim()
+    0 <= grid.edge_of(deal.column, deal.row, side) <= grid.interior_count()
   }
 }
 
@@ -91,14 +96,16 @@ proof fn faces_above(grid: Grid, column: Int, row: Int) {
   require grid.has(column, row), row > 0
 
   spec number = grid.edge_above(column, row)
-  claim 0 <= number < grid.rim() and (grid.facing_of(number) is :south) == (column % 2 == row % 2)
+  claim 0 <= number < grid.interior_count()
+    and (facing_of(grid, number) is :south) == (column % 2 == row % 2)
 }
 
 proof fn faces_left_of(grid: Grid, column: Int, row: Int) {
   require grid.has(column, row), column > 0
 
   spec number = grid.edge_left_of(column, row)
-  claim 0 <= number < grid.rim() and (grid.facing_of(number) is :south) == (column % 2 == row % 2)
+  claim 0 <= number < grid.interior_count()
+    and (facing_of(grid, number) is :south) == (column % 2 == row % 2)
 }
 
 proof fn side_faces(grid: Grid, drawn: Shelf, column: Int, row: Int, side: Int, heading: Step) {
@@ -116,11 +123,11 @@ proof fn side_faces(grid: Grid, drawn: Shelf, column: Int, row: Int, side: Int, 
 
 proof fn piece_is_classic(grid: Grid, drawn: Shelf, column: Int, row: Int) {
   require grid.has(column, row)
-  require every number in 0..grid.rim() {
-    facing.faces(drawn.steps(number), grid.facing_of(number).heading)
+  require every number in 0..grid.interior_count() {
+    facing.faces(drawn.steps(number), facing_of(grid, number).heading)
   }
 
-  claim grid.has_classic_piece(drawn, column, row)
+  claim has_classic_piece(grid, drawn, column, row)
 
   // Each side is the edge above some cell, or to its left: this one, or a neighbor of the other
   // color.
