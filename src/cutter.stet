@@ -8,7 +8,7 @@ import ./bundle { Bundle, Counts, tracks, zeros }
 import ./chain { Chain }
 import ./chord
 import ./edges
-import ./facing { Facing }
+import ./facing
 import ./grid { Grid }
 import ./knob { Design, LeastNeck }
 import ./necks
@@ -20,24 +20,9 @@ import ./spelling
 import ./split
 import ./squares
 import ./survey
-import ./word { Step, Turns, east, north, south, west }
+import ./word { Step, Turns }
 
 part proofs/cutter
-
-// Returns the way that an interior edge faces in the classic pattern. It's the bottom or right edge
-// of some piece, and facing north gives that piece a socket at its bottom, or a knob at its right.
-fn classic_facing(grid: Grid, number: Int) -> Facing {
-  claim result == facing_of(grid, number)
-
-  (at, per_row) = if number < grid.horizontal_edges() {
-    (number, grid.columns)
-  } else {
-    (number - grid.horizontal_edges(), grid.columns - 1)
-  }
-
-  (column, row) = (at % per_row, at / per_row)
-  if (column + row) % 2 == 0 { :north } else { :south }
-}
 
 // One of the pieces, as it's saved. Its twist is 4 times the steps from its top left corner to the
 // start of its outline, plus its turns.
@@ -146,24 +131,7 @@ fn shuffle(edit deals: [Deal], edit rng: Rng) {
   }
 }
 
-// Pieces on the top left piece's color of a chessboard have knobs at their left and right, and
-// sockets at their top and bottom. The others are the other way about.
-spec fn has_classic_piece(grid: Grid, drawn: Shelf, column: Int, row: Int) -> Bool {
-  spec is_first = column % 2 == row % 2
-  (row == 0 or facing.faces(grid.side(drawn, column, row, 0), if is_first { south } else { north }))
-    and (column == grid.columns - 1
-      or facing.faces(grid.side(drawn, column, row, 1), if is_first { east } else { west }))
-    and (row == grid.rows - 1
-      or facing.faces(grid.side(drawn, column, row, 2), if is_first { north } else { south }))
-    and (column == 0
-      or facing.faces(grid.side(drawn, column, row, 3), if is_first { west } else { east }))
-}
-
-pub spec fn Cut.is_classic(self) -> Bool {
-  every row in 0..@grid.rows {
-    every column in 0..@grid.columns { has_classic_piece(@grid, @edges, column, row) }
-  }
-}
+pub spec fn Cut.is_classic(self) -> Bool { facing.is_classic(@grid, @edges) }
 
 // Flips the knobs that aren't in the classic pattern. Each edge keeps its number of steps, so each
 // outline starts where it did.
@@ -171,21 +139,13 @@ pub fn Cut.make_classic(edit self) {
   claim @is_classic()
   claim identical(self, Cut { ..old self, edges: @edges })
   claim every number in 0..@edges.size {
-    @edges.steps(number) == facing.once_arranged(old @edges, facings(@grid), number)
+    @edges.steps(number) == facing.once_arranged(old @edges, facing.facings(@grid), number)
   }
 
-  wanted = List.filled_by(@grid.interior_edges(), number => classic_facing(@grid, number))
-  prove wanted == facings(@grid)
   spec given = @edges
-  facing.arrange(edit @edges, wanted)
+  facing.make_classic(@grid, edit @edges)
   prove every deal in @deals { is_sound(deal, @grid, @edges) } by {
     stays_sound(deal, @grid, given, @edges)
-  }
-
-  prove every row in 0..@grid.rows {
-    every column in 0..@grid.columns { has_classic_piece(@grid, @edges, column, row) }
-  } by {
-    piece_is_classic(@grid, @edges, column, row)
   }
 }
 

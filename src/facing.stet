@@ -1,35 +1,30 @@
-// Which way the knobs face, on edges that head east.
+// The classic pattern: which way each knob faces, which way it should, and how it's flipped. The
+// edges all head east.
 import parallel
 import ./chain { Chain }
 import ./edges
+import ./grid { Grid }
 import ./path
+import ./piece { edges_per_piece }
 import ./shelf { Shelf }
 import ./walk
-import ./word { Step, Turns }
+import ./word { Step, Turns, east, north, south, west }
 
 part proofs/facing
 
-pub table Facing | heading: Step {
-  north          | word.north
-  south          | word.south
+table Facing | heading: Step {
+  north      | word.north
+  south      | word.south
 }
 
 // How far the first `count` steps lead in one direction.
 spec fn reach(steps: [Step], heading: Step, count: Int) -> Int {
   spec (x, y) = (path.x_after(steps, count), path.y_after(steps, count))
-  if heading == word.east {
-    x
-  } else if heading == word.south {
-    y
-  } else if heading == word.west {
-    -x
-  } else {
-    -y
-  }
+  if heading == east { x } else if heading == south { y } else if heading == west { -x } else { -y }
 }
 
 // A knob faces the side on which its edge gets farthest from the line between its corners.
-pub spec fn faces(steps: [Step], heading: Step) -> Bool {
+spec fn faces(steps: [Step], heading: Step) -> Bool {
   opaque
   reach(steps, heading, steps.size) == 0
     and any tip in 0..steps.size + 1 { is_tip(steps, heading, tip) }
@@ -39,7 +34,7 @@ spec fn is_tip(steps: [Step], heading: Step, tip: Int) -> Bool {
   every at in 0..steps.size + 1 { reach(steps, heading, tip) > -reach(steps, heading, at) }
 }
 
-pub fn of(edge: Chain) -> Facing {
+fn of(edge: Chain) -> Facing {
   claim faces(edge.steps(), result.heading)
 
   spec steps = edge.steps()
@@ -55,6 +50,59 @@ pub fn of(edge: Chain) -> Facing {
   // other side within a tenth.
   if y != 0 or -top == bottom { panic("an edge has a knob on one side of its line") }
   if -top > bottom { :north } else { :south }
+}
+
+// Pieces on the top left piece's color of a chessboard have knobs at their left and right, and
+// sockets at their top and bottom. The others are the other way about.
+spec fn has_classic_piece(grid: Grid, drawn: Shelf, column: Int, row: Int) -> Bool {
+  spec is_first = column % 2 == row % 2
+  (row == 0 or faces(grid.side(drawn, column, row, 0), if is_first { south } else { north }))
+    and (column == grid.columns - 1
+      or faces(grid.side(drawn, column, row, 1), if is_first { east } else { west }))
+    and (row == grid.rows - 1
+      or faces(grid.side(drawn, column, row, 2), if is_first { north } else { south }))
+    and (column == 0 or faces(grid.side(drawn, column, row, 3), if is_first { west } else { east }))
+}
+
+pub spec fn is_classic(grid: Grid, drawn: Shelf) -> Bool {
+  every row in 0..grid.rows {
+    every column in 0..grid.columns { has_classic_piece(grid, drawn, column, row) }
+  }
+}
+
+// Flips those of a grid's edges that aren't in the classic pattern.
+pub fn make_classic(grid: Grid, edit drawn: Shelf) {
+  proved require grid.interior_count() <= drawn.size
+  proved require edges.are_distinct(drawn, grid.interior_count())
+  claim is_classic(grid, drawn)
+  claim drawn.size == old drawn.size and edges.are_distinct(drawn, grid.interior_count())
+  claim every number in 0..drawn.size {
+    drawn.steps(number) == once_arranged(old drawn, facings(grid), number)
+  }
+
+  wanted = List.filled_by(grid.interior_edges(), number => classic_facing(grid, number))
+  prove wanted == facings(grid)
+  arrange(edit drawn, wanted)
+  prove every row in 0..grid.rows {
+    every column in 0..grid.columns { has_classic_piece(grid, drawn, column, row) }
+  } by {
+    piece_is_classic(grid, drawn, column, row)
+  }
+}
+
+// Returns the way that an interior edge faces in the classic pattern. It's the bottom or right edge
+// of some piece, and facing north gives that piece a socket at its bottom, or a knob at its right.
+fn classic_facing(grid: Grid, number: Int) -> Facing {
+  claim result == facing_of(grid, number)
+
+  (at, per_row) = if number < grid.horizontal_edges() {
+    (number, grid.columns)
+  } else {
+    (number - grid.horizontal_edges(), grid.columns - 1)
+  }
+
+  (column, row) = (at % per_row, at / per_row)
+  if (column + row) % 2 == 0 { :north } else { :south }
 }
 
 spec fn are_alike(one: [Step], other: [Step]) -> Bool {
@@ -88,7 +136,7 @@ pub spec fn once_arranged(drawn: Shelf, wanted: [Facing], number: Int) -> [Step]
 }
 
 // Flips each of the first edges on a shelf that doesn't face the way that's wanted.
-pub fn arrange(edit drawn: Shelf, wanted: [Facing]) {
+fn arrange(edit drawn: Shelf, wanted: [Facing]) {
   proved require wanted.size <= drawn.size and edges.are_distinct(drawn, wanted.size)
   claim drawn.size == old drawn.size and edges.are_distinct(drawn, wanted.size)
   claim every number, side in wanted { faces(drawn.steps(number), side.heading) }
@@ -127,7 +175,7 @@ pub fn arrange(edit drawn: Shelf, wanted: [Facing]) {
 fn is_facing(drawn: Shelf, number: Int, side: Facing) -> Bool {
   spec steps = drawn.steps(number)
   claim result == faces(steps, side.heading)
-  claim faces(steps, word.north) or faces(steps, word.south)
+  claim faces(steps, north) or faces(steps, south)
 
   of(drawn.chain(number)) == side
 }

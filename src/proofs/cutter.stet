@@ -61,24 +61,6 @@ proof fn batches_add_up(all: [List<Step>], size: Int, areas: [Int?], count: Int)
   if count > 0 { batches_add_up(all, size, areas, count - 1) }
 }
 
-spec fn facing_of(grid: Grid, number: Int) -> Facing {
-  opaque
-  spec vertical = number - grid.columns * (grid.rows - 1)
-  spec diagonal = if vertical < 0 {
-    number % grid.columns + number / grid.columns
-  } else if grid.columns > 1 {
-    vertical % (grid.columns - 1) + vertical / (grid.columns - 1)
-  } else {
-    0
-  }
-
-  if diagonal % 2 == 0 { :north } else { :south }
-}
-
-spec fn facings(grid: Grid) -> [Facing] {
-  range_list(0, grid.interior_count()).map(number => facing_of(grid, number))
-}
-
 proof fn stays_sound(deal: Deal, grid: Grid, given: Shelf, drawn: Shelf) {
   require is_sound(deal, grid, given)
   require every number in 0..grid.interior_count() + 1 {
@@ -89,66 +71,5 @@ proof fn stays_sound(deal: Deal, grid: Grid, given: Shelf, drawn: Shelf) {
 
   prove every side in 0..edges_per_piece {
     0 <= grid.edge_of(deal.column, deal.row, side) <= grid.interior_count()
-  }
-}
-
-proof fn faces_above(grid: Grid, column: Int, row: Int) {
-  require grid.has(column, row), row > 0
-
-  spec number = grid.edge_above(column, row)
-  claim 0 <= number < grid.interior_count()
-    and (facing_of(grid, number) is :south) == (column % 2 == row % 2)
-}
-
-proof fn faces_left_of(grid: Grid, column: Int, row: Int) {
-  require grid.has(column, row), column > 0
-
-  spec number = grid.edge_left_of(column, row)
-  claim 0 <= number < grid.interior_count()
-    and (facing_of(grid, number) is :south) == (column % 2 == row % 2)
-}
-
-proof fn side_faces(grid: Grid, drawn: Shelf, column: Int, row: Int, side: Int, heading: Step) {
-  require 0 <= side < edges_per_piece
-
-  spec steps = drawn.steps(grid.edge_of(column, row, side))
-
-  require facing.faces(steps, heading)
-
-  claim facing.faces(grid.side(drawn, column, row, side), word.turned_step(heading, side % 2))
-
-  facing.faces_when_turned(steps, heading, 1)
-  facing.faces_when_backwards(steps, heading)
-}
-
-proof fn piece_is_classic(grid: Grid, drawn: Shelf, column: Int, row: Int) {
-  require grid.has(column, row)
-  require every number in 0..grid.interior_count() {
-    facing.faces(drawn.steps(number), facing_of(grid, number).heading)
-  }
-
-  claim has_classic_piece(grid, drawn, column, row)
-
-  // Each side is the edge above some cell, or to its left: this one, or a neighbor of the other
-  // color.
-  spec first: Step = if column % 2 == row % 2 { south } else { north }
-  if row > 0 {
-    faces_above(grid, column, row)
-    side_faces(grid, drawn, column, row, 0, first)
-  }
-
-  if column + 1 < grid.columns {
-    faces_left_of(grid, column + 1, row)
-    side_faces(grid, drawn, column, row, 1, word.opposite(first))
-  }
-
-  if row + 1 < grid.rows {
-    faces_above(grid, column, row + 1)
-    side_faces(grid, drawn, column, row, 2, word.opposite(first))
-  }
-
-  if column > 0 {
-    faces_left_of(grid, column, row)
-    side_faces(grid, drawn, column, row, 3, first)
   }
 }

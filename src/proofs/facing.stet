@@ -8,14 +8,14 @@ spec fn spans(steps: [Step], count: Int, top: Int, bottom: Int) -> Bool {
     and (any at in 0..count + 1 { path.y_after(steps, at) == bottom })
 }
 
-pub proof fn faces_when_turned(steps: [Step], heading: Step, turns: Turns) {
+proof fn faces_when_turned(steps: [Step], heading: Step, turns: Turns) {
   spec (other, turned) = (path.turned(steps, turns), word.turned_step(heading, turns))
   claim if faces(steps, heading) { faces(other, turned) }
 
   prove every at in 0..steps.size + 1 { reach(other, turned, at) == reach(steps, heading, at) }
 }
 
-pub proof fn faces_when_backwards(steps: [Step], heading: Step) {
+proof fn faces_when_backwards(steps: [Step], heading: Step) {
   spec other = path.backwards(steps)
   claim if faces(steps, heading) { faces(other, heading) }
 
@@ -32,7 +32,7 @@ pub proof fn faces_when_backwards(steps: [Step], heading: Step) {
 }
 
 proof fn faces_when_mirrored(steps: [Step], heading: Step) {
-  require heading == word.north or heading == word.south
+  require heading == north or heading == south
 
   spec (other, opposite) = (path.mirrored(steps), word.opposite(heading))
   claim if faces(steps, heading) { faces(other, opposite) }
@@ -45,7 +45,7 @@ proof fn faces_as_wanted(drawn: Shelf, wanted: [Facing], number: Int) {
 
   spec (steps, heading) = (drawn.steps(number), wanted[number].heading)
 
-  require faces(steps, word.north) or faces(steps, word.south)
+  require faces(steps, north) or faces(steps, south)
 
   claim faces(once_arranged(drawn, wanted, number), heading)
 
@@ -177,5 +177,84 @@ proof fn stay_distinct(drawn: Shelf, wanted: [Facing], made: Shelf) {
   } by {
     pair_stays_distinct(drawn, wanted, earlier, later)
     path.keys_of_keys(made.steps(later))
+  }
+}
+
+spec fn facing_of(grid: Grid, number: Int) -> Facing {
+  opaque
+  spec vertical = number - grid.columns * (grid.rows - 1)
+  spec diagonal = if vertical < 0 {
+    number % grid.columns + number / grid.columns
+  } else if grid.columns > 1 {
+    vertical % (grid.columns - 1) + vertical / (grid.columns - 1)
+  } else {
+    0
+  }
+
+  if diagonal % 2 == 0 { :north } else { :south }
+}
+
+pub spec fn facings(grid: Grid) -> [Facing] {
+  range_list(0, grid.interior_count()).map(number => facing_of(grid, number))
+}
+
+proof fn faces_above(grid: Grid, column: Int, row: Int) {
+  require grid.has(column, row), row > 0
+
+  spec number = grid.edge_above(column, row)
+  claim 0 <= number < grid.interior_count()
+    and (facing_of(grid, number) is :south) == (column % 2 == row % 2)
+}
+
+proof fn faces_left_of(grid: Grid, column: Int, row: Int) {
+  require grid.has(column, row), column > 0
+
+  spec number = grid.edge_left_of(column, row)
+  claim 0 <= number < grid.interior_count()
+    and (facing_of(grid, number) is :south) == (column % 2 == row % 2)
+}
+
+proof fn side_faces(grid: Grid, drawn: Shelf, column: Int, row: Int, side: Int, heading: Step) {
+  require 0 <= side < edges_per_piece
+
+  spec steps = drawn.steps(grid.edge_of(column, row, side))
+
+  require faces(steps, heading)
+
+  claim faces(grid.side(drawn, column, row, side), word.turned_step(heading, side % 2))
+
+  faces_when_turned(steps, heading, 1)
+  faces_when_backwards(steps, heading)
+}
+
+proof fn piece_is_classic(grid: Grid, drawn: Shelf, column: Int, row: Int) {
+  require grid.has(column, row)
+  require every number in 0..grid.interior_count() {
+    faces(drawn.steps(number), facing_of(grid, number).heading)
+  }
+
+  claim has_classic_piece(grid, drawn, column, row)
+
+  // Each side is the edge above some cell, or to its left: this one, or a neighbor of the other
+  // color.
+  spec first: Step = if column % 2 == row % 2 { south } else { north }
+  if row > 0 {
+    faces_above(grid, column, row)
+    side_faces(grid, drawn, column, row, 0, first)
+  }
+
+  if column + 1 < grid.columns {
+    faces_left_of(grid, column + 1, row)
+    side_faces(grid, drawn, column, row, 1, word.opposite(first))
+  }
+
+  if row + 1 < grid.rows {
+    faces_above(grid, column, row + 1)
+    side_faces(grid, drawn, column, row, 2, word.opposite(first))
+  }
+
+  if column > 0 {
+    faces_left_of(grid, column, row)
+    side_faces(grid, drawn, column, row, 3, first)
   }
 }
