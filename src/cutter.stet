@@ -3,10 +3,11 @@
 // A cut keeps only its edges, and builds its outlines from them when they're wanted, a batch at a
 // time.
 import parallel
-import random { Rng }
+import random
 import ./bundle { Bundle, Counts, tracks, zeros }
 import ./chain { Chain }
 import ./chord
+import ./dealer { Deal }
 import ./edges
 import ./facing
 import ./grid { Grid }
@@ -24,14 +25,6 @@ import ./word { Step, Turns }
 
 part proofs/cutter
 
-// One of the pieces, as it's saved. Its twist is 4 times the steps from its top left corner to the
-// start of its outline, plus its turns.
-data Deal { column: u32, row: u32, twist: u32 }
-
-inline fn Deal.start(self) -> Int { @twist / 4 }
-
-inline fn Deal.turns(self) -> Turns { @twist % 4 }
-
 pub type Cut {
   pub readonly grid: Grid,
   edges: Shelf,
@@ -44,8 +37,6 @@ pub type Cut {
   // Each cell of the grid is dealt once.
   claim is_permutation(@deals.map(deal => deal.cell()), @grid.cells())
   claim every deal in @deals { is_sound(deal, @grid, @edges) }
-
-spec fn Deal.cell(self) -> (Int, Int) { (Int(@column), Int(@row)) }
 
 // A piece's outline is its cell's, started anywhere and turned.
 spec fn Cut.steps_of(self, deal: Deal) -> [Step] {
@@ -71,64 +62,9 @@ pub fn cut(grid: Grid, seed: Int, least_neck: LeastNeck?) -> Cut {
   var rng = random.new(seed)
   design = Design { span: grid.span, least_neck }
   drawn = edges.draw(grid.interior_edges(), design, edit rng)
-  var deals = List.filled(grid.columns * grid.rows, Deal { column: 0, row: 0, twist: 0 })
-  deals.parallel_chunks(16_384, (first, edit part) => { lay_out(grid, drawn, first, edit part) })
-
-  proof laid_out_deals_are_cells(deals, grid, drawn)
-  steps = scramble(edit deals, edit rng)
-  Cut { grid, edges: drawn, deals, steps, least_neck }
-}
-
-// Fills in the pieces from `first` on, row by row, with each one's number of steps as its twist.
-simd fn lay_out(grid: Grid, drawn: Shelf, first: Int, edit deals: [Deal]) {
-  proved require first >= 0
-  claim every at, deal in deals { is_laid_out(deal, grid, drawn, first + at) }
-
-  var column = first % grid.columns, row = first / grid.columns
-  for at, edit deal in deals {
-    invariant 0 <= column < grid.columns and row >= 0 and row * grid.columns + column == first + at
-
-    size = grid.steps_around(drawn, column, row)
-    deal = Deal { column: u32(column), row: u32(row), twist: u32(size) }
-    (column, row) = if column + 1 < grid.columns { (column + 1, row) } else { (0, row + 1) }
-  }
-}
-
-// Leaves no clue to where a piece came from: not its order, its heading or where its outline
-// starts. It takes the pieces as `lay_out` left them, and returns their total number of steps.
-fn scramble(edit deals: [Deal], edit rng: Rng) -> Int {
-  claim is_permutation(deals.map(deal => deal.cell()), (old deals).map(deal => deal.cell()))
-  claim every deal in deals {
-    any given in old deals { is_scrambled(deal, given) }
-  }
-
-  var steps = 0
-  for edit deal in deals {
-    size = deal.twist
-    steps += size
-    start = rng.below(size)
-    deal.twist = u32(4 * start + rng.below(4))
-  }
-
-  shuffle(edit deals, edit rng)
-  steps
-}
-
-// Does what `rng.shuffle` does, but picks some swaps ahead so that their memory can be fetched.
-fn shuffle(edit deals: [Deal], edit rng: Rng) {
-  claim is_permutation(deals, old deals)
-
-  var partners = [0; 32], left = deals.size
-  while left > 1 {
-    count = min(partners.size, left - 1)
-    for at in 0..count {
-      partners[at] = rng.below(left - at)
-      deals.prefetch(partners[at])
-    }
-
-    for at in 0..count { deals.swap(left - 1 - at, partners[at]) }
-    left -= count
-  }
+  sizes = grid.outline_sizes(drawn)
+  deals = dealer.scramble(grid, sizes, edit rng)
+  Cut { grid, edges: drawn, deals, steps: sizes.sum(size => Int(size)), least_neck }
 }
 
 pub spec fn Cut.is_classic(self) -> Bool { facing.is_classic(@grid, @edges) }

@@ -62,22 +62,21 @@ test "the final check refuses a bad outline, and a wrong total" {
   expect not has_sound_pieces(board, [square, square, chain_of("EW")])
 }
 
+test "a cut counts the steps of all its outlines" (
+  columns: Few,
+  rows: Few,
+  span: SmallSpan,
+  seed: Int,
+) {
+  grid = Grid { columns, rows, span }
+  expect cut(grid, seed, least_neck: none).steps
+    == plain_cutter.cut(grid, seed).outlines.sum(outline => outline.size)
+}
+
 test "a seed repeats its puzzle, and another seed doesn't" {
   grid = Grid { columns: 3, rows: 2, span: 32 }
   expect cut_whole(grid, 1) == cut_whole(grid, 1)
   expect cut_whole(grid, 1) != cut_whole(grid, 2)
-}
-
-test "scrambling changes the order, the heading and the start" {
-  var deals = List.filled_by(40, at => Deal { column: u32(at), row: 0, twist: 100 })
-  var rng = random.new(1)
-  expect scramble(edit deals, edit rng) == 4000
-
-  columns = deals.map(deal => Int(deal.column))
-  expect not columns.is_sorted() and columns.sorted() == List.filled_by(40, at => at)
-  expect Set.of(deals.map(deal => deal.turns())).size == 4
-  expect Set.of(deals.map(deal => deal.start())).size > 20
-  expect deals.all(deal => deal.start() < 100)
 }
 
 test "a cut with a bad piece doesn't replace a file"

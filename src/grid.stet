@@ -94,7 +94,35 @@ pub inline fn Grid.edges_around(self, column: Int, row: Int) -> [Int; edges_per_
   ]
 }
 
-pub inline fn Grid.steps_around(self, drawn: Shelf, column: Int, row: Int) -> Int {
+// Returns the number of steps in each cell's outline, row by row.
+pub fn Grid.outline_sizes(self, drawn: Shelf) -> List<u32> {
+  claim result.size == @columns * @rows
+  claim every at, size in result { @is_outline_size(drawn, at, size) }
+
+  var sizes = List.filled(@columns * @rows, u32(0))
+  sizes.parallel_chunks(16_384, (first, edit part) => @fill_sizes(drawn, first, edit part))
+  sizes
+}
+
+pub spec fn Grid.is_outline_size(self, drawn: Shelf, at: Int, size: Int) -> Bool {
+  spec (column, row) = (at % @columns, at / @columns)
+  not @has(column, row) or size == @outline(drawn, column, row).size
+}
+
+simd fn Grid.fill_sizes(self, drawn: Shelf, first: Int, edit sizes: [u32]) {
+  proved require first >= 0
+  claim every at, size in sizes { @is_outline_size(drawn, first + at, size) }
+
+  var column = first % @columns, row = first / @columns
+  for at, edit size in sizes {
+    invariant 0 <= column < @columns and row >= 0 and row * @columns + column == first + at
+
+    size = u32(@steps_around(drawn, column, row))
+    (column, row) = if column + 1 < @columns { (column + 1, row) } else { (0, row + 1) }
+  }
+}
+
+inline fn Grid.steps_around(self, drawn: Shelf, column: Int, row: Int) -> Int {
   claim if @has(column, row) { result == @outline(drawn, column, row).size }
 
   var size = 0

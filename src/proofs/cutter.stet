@@ -6,23 +6,6 @@ spec fn is_sound(deal: Deal, grid: Grid, drawn: Shelf) -> Bool {
     and deal.twist / 4 <= grid.outline(drawn, deal.column, deal.row).size
 }
 
-spec fn is_laid_out(deal: Deal, grid: Grid, drawn: Shelf, at: Int) -> Bool {
-  deal.column < grid.columns
-    and deal.row * grid.columns + deal.column == at
-    and (deal.row >= grid.rows or deal.twist == grid.outline(drawn, deal.column, deal.row).size)
-}
-
-spec fn is_scrambled(deal: Deal, given: Deal) -> Bool {
-  deal.column == given.column and deal.row == given.row and deal.twist / 4 < given.twist
-}
-
-proof fn laid_out_deals_are_cells(deals: [Deal], grid: Grid, drawn: Shelf) {
-  require deals.size == grid.columns * grid.rows
-  require every at, deal in deals { is_laid_out(deal, grid, drawn, at) }
-  claim deals.map(deal => deal.cell()) == grid.cells()
-  claim every deal in deals { deal.row < grid.rows }
-}
-
 // A plan has what its deals need.
 spec fn Cut.follows(self, plan: Plan) -> Bool {
   plan.count == plan.deals.size and plan.count <= tracks and every track, deal in plan.deals {
