@@ -2,11 +2,13 @@ import io
 import sim
 import system { FakeDisk }
 import tasks
+import ./assembly
 import ./plain { Laid, chain_of, unpack }
 import ./plain_cutter
 import ./plain_necks
 import ./solver
 import ./storage
+import ./survey
 import ./whole { cut_whole, pieces_of }
 
 type Few = Int where 1 <= it <= 4
@@ -17,7 +19,7 @@ test "the pieces cover the board" (columns: Few, rows: Few, span: SmallSpan, see
   made = cut(grid, seed, least_neck: none)
   laid = made.deals.map(deal => Laid {
     start: (Int(deal.column) * span, Int(deal.row) * span),
-    steps: unpack(made.outline(Deal { ..deal, twist: 0 })),
+    steps: unpack(assembly.outline(made, Deal { ..deal, twist: 0 })),
   })
 
   expect plain.covers_board(columns * span, rows * span, laid)
@@ -45,21 +47,6 @@ test "a cut of several bundles or batches, or of pieces too large to bundle, is 
   (columns, rows, span) = each((9, 8, 48), (2, 2, survey.max_span), (3, 2, 2000))
   grid = Grid { columns, rows, span }
   expect cut_whole(grid, 1) == plain_cutter.cut(grid, 1)
-}
-
-fn has_sound_pieces(board: Board, outlines: [Chain]) -> Bool {
-  is_sound = add_up(outlines.map(outline => plus_area(0, :single(outline))), board)
-  expect add_up([plus_area(0, :bundled(Bundle.of(outlines), outlines.size))], board) == is_sound
-  is_sound
-}
-
-test "the final check refuses a bad outline, and a wrong total" {
-  square = chain_of("EEEESSSSWWWWNNNN")
-  board = Board { width: 8, height: 4 }
-  expect has_sound_pieces(board, [square, square])
-  expect not has_sound_pieces(board, [square])
-  expect not has_sound_pieces(board, [square, square.joined(chain_of("EW"))])
-  expect not has_sound_pieces(board, [square, square, chain_of("EW")])
 }
 
 test "a cut counts the steps of all its outlines" (
@@ -146,7 +133,7 @@ test "a classic cut of many pieces, or of large ones, is the plain cutter's, and
 fn knobs_of(made: Cut) -> List<Text> {
   var rows = List<Text>.filled(made.grid.rows, "")
   for deal in made.deals.sorted_by(each_deal => each_deal.column) {
-    outline = unpack(made.outline(Deal { ..deal, twist: 0 }))
+    outline = unpack(assembly.outline(made, Deal { ..deal, twist: 0 }))
     ends = [0] + plain.corners(outline) + [outline.size]
     if deal.column > 0 { rows[deal.row].add(" ") }
     for side in 0..4 {

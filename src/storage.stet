@@ -4,13 +4,15 @@ import file_changes { Writer }
 import file_details
 import io
 import tasks
+import ./assembly
 import ./cutter { Cut }
+import ./inspection
 import ./inventory { Batch, Inventory, Pieces }
 import ./puzzle { Board, FormatError }
 import ./spelling
 
 spec fn is_checked(made: Cut) -> Bool {
-  any Cut.check(checked) returned _ { identical(checked, made) }
+  any inspection.check(checked) returned _ { identical(checked, made) }
 }
 
 // The file is only replaced once the cut has passed its check.
@@ -23,7 +25,7 @@ pub fn save(path: Path, made: Cut) {
   if kind is none or kind == :file {
     file_changes.save_by_writer(path, out => write(edit out, made))
   } else {
-    made.check()
+    inspection.check(made)
     io.save_or_print(path, add => stream(made, add))
   }
 }
@@ -32,9 +34,9 @@ const batches_at_once = 16
 
 fn stream(made: Cut, add: fn([u8]) fails io.Error) {
   add(puzzle.encode_board(made.grid.board()))
-  batches = made.batches()
+  batches = assembly.batches(made)
   for some_batches in batches.chunks(batches_at_once) {
-    for lines in cores.map(some_batches, batch => made.lines(batch)) { add(lines) }
+    for lines in cores.map(some_batches, batch => lines_of(made, batch)) { add(lines) }
   }
 }
 
@@ -43,10 +45,10 @@ fn write(edit out: Writer, made: Cut) {
 
   out.add(puzzle.encode_board(made.grid.board()))
   out = cores.fold(
-    made.batches(),
+    assembly.batches(made),
     :in_order,
     out.take(),
-    batch => made.lines(batch),
+    batch => lines_of(made, batch),
     (edit writer, take lines) => writer.add(lines),
   )
 
@@ -55,9 +57,30 @@ fn write(edit out: Writer, made: Cut) {
     () => out.sync(),
     () => {
       _ = tasks.sleep(100us)  // A sync only starts once every task is waiting.
-      made.check()
+      inspection.check(made)
     },
   )
+}
+
+// Returns the lines of the puzzle's file for one batch.
+fn lines_of(made: Cut, batch: Int) -> List<u8> {
+  claim spelling.spells(result, assembly.batch_outlines(made, batch))
+
+  spec wanted = assembly.batch_outlines(made, batch)
+  var text = List<u8>()
+  text.reserve(made.steps / made.deals.size * assembly.batch_size(made) * 5 / 8)
+  proof unfold spelling.outlines_in(text)
+  assembly.each_outlines(made, batch, (done, outlines) => {
+    invariant done >= 0 and spelling.spells(text, wanted[..min(done, wanted.size)])
+
+    spec earlier = text
+    puzzle.encode(outlines, edit text)
+    prove text == earlier + text[earlier.size..]
+    proof spelling.lines_join(earlier, text[earlier.size..])
+    prove wanted[..done + outlines.steps().size] == wanted[..done] + outlines.steps()
+  })
+
+  text
 }
 
 // A batch is the lines that start in this many bytes, which stay in a core's own cache.

@@ -123,7 +123,7 @@ test "batches are saved in order, whichever core finishes first"
     with Fs, Disk, FileInfo, FileControl = FakeDisk.new() {
   grid = Grid { columns: 3, rows: 1, span: 2000 }
   made = cutter.cut(grid, 1, least_neck: none)
-  expect made.batches().size == 3
+  expect assembly.batches(made).size == 3
 
   simulate(only: [], () => save("puzzle", made))
   expect plain_puzzle.decode(io.read_text("puzzle")) == cut_whole(grid, 1)

@@ -1,8 +1,10 @@
 // The program handles a puzzle a batch at a time. These give the tests all of one at once.
+import ./assembly
 import ./bundle { Bundle }
 import ./chain { Chain }
 import ./cutter
 import ./grid { Grid }
+import ./inspection
 import ./inventory { Batch, Inventory, Pieces }
 import ./knob { LeastNeck }
 import ./plain_puzzle { Puzzle }
@@ -15,10 +17,10 @@ pub fn cut_whole(
 ) -> Puzzle {
   var made = cutter.cut(grid, seed, least_neck)
   if is_classic { made.make_classic() }
-  made.check()
+  inspection.check(made)
   var all = List<Chain>()
-  for batch in made.batches() {
-    made.each_outlines(batch, (_, outlines) => all.append(outlines.list()))
+  for batch in assembly.batches(made) {
+    assembly.each_outlines(made, batch, (_, outlines) => all.append(outlines.list()))
   }
 
   Puzzle { board: grid.board(), outlines: all }
