@@ -5,9 +5,11 @@ import system
 import ./chord
 import ./cutter
 import ./grid { Grid }
+import ./inventory { Pieces }
 import ./knob { LeastNeck, Span }
-import ./necks
-import ./puzzle { Extent }
+import ./layout { Solution }
+import ./necks { Finding }
+import ./puzzle { Board, Extent }
 import ./report
 import ./solver
 import ./storage
@@ -57,6 +59,8 @@ Necks is cli.Cli { file as "FILE" }
 const exit_ok = 0
 const exit_unsolved = 1
 const exit_fragile = 1
+const exit_unmeasured = 1
+const exit_undrawn = 1
 const exit_trouble = 2
 
 type Stream = stdout | stderr
@@ -111,12 +115,23 @@ fn cut(options: Cut) -> u8 {
   exit_ok
 }
 
-fn would_overwrite(output: cli.File?, input: cli.File) -> Bool {
-  output is some(file) and io.is_same_file(file.path(), input.path())
+// A puzzle that has been read, and where the report on it goes.
+data Opened { board: Board, pieces: Pieces, stream: Stream }
+
+type WouldOverwrite {}
+
+fn open(file: cli.File, drawing: cli.File?, keeps_outlines: Bool) -> Opened {
+  if drawing is some(output) and io.is_same_file(output.path(), file.path()) {
+    fail WouldOverwrite {}
+  }
+
+  stream = report_stream(drawing)
+  (board, pieces) = storage.load(file.path(), keeps_outlines)
+  Opened { board, pieces, stream }
 }
 
-fn refuse_to_overwrite() -> u8 {
-  io.report(exit_trouble, "jigsaw: --svg would overwrite the puzzle")
+fn save_drawing(drawing: cli.File, solution: Solution, pieces: Pieces, marked: [Finding]) {
+  io.save_or_print(drawing.path(), add => add(svg.draw(solution, pieces.outlines, marked)))
 }
 
 fn solve(options: Solve) -> u8 {
@@ -127,19 +142,14 @@ fn solve(options: Solve) -> u8 {
       and solution.outlines == loaded.1.given
   }
 
-  if would_overwrite(options.svg, options.file) { return refuse_to_overwrite() }
-
-  stream = report_stream(options.svg)
-  (board, pieces) = storage.load(options.file.path(), keeps_outlines: options.svg is not none)
+  Opened { board, pieces, stream } =
+    open(options.file, options.svg, keeps_outlines: options.svg is not none)
   solution = solver.solve(board, pieces) catch unsolved {
     stream.print(report.unsolved(board, unsolved.faults))
     return exit_unsolved
   }
 
-  if options.svg is some(drawing) {
-    io.save_or_print(drawing.path(), add => add(svg.draw(solution, pieces.outlines)))
-  }
-
+  if options.svg is some(drawing) { save_drawing(drawing, solution, pieces, marked: []) }
   stream.print(report.solved(solution))
   if options.places { stream.print(report.places(solution)) }
   exit_ok
@@ -152,14 +162,22 @@ fn find_necks(options: Necks) -> u8 {
       and every outline in loaded.1.outlines { chord.has_no_neck_under(outline.steps(), limit) }
   }
 
-  if would_overwrite(options.svg, options.file) { return refuse_to_overwrite() }
-
-  stream = report_stream(options.svg)
-  (board, pieces) = storage.load(options.file.path(), keeps_outlines: true)
-  if not pieces.flawed.is_empty() {
-    stream.print(report.unmeasured(board, pieces.flawed))
-    return exit_unsolved
+  Opened { board, pieces, stream } = open(options.file, options.svg, keeps_outlines: true)
+  (text, verdict) = judge_necks(options, board, pieces)
+  stream.print(text)
+  match verdict {
+    :passed => exit_ok
+    :fragile => exit_fragile
+    :unmeasured => exit_unmeasured
+    :undrawn => io.report(exit_undrawn, "jigsaw: the puzzle isn't solved, so nothing is drawn")
   }
+}
+
+type Verdict = passed | fragile | unmeasured | undrawn
+
+// Measures the pieces and saves any drawing. Returns the report, which is printed after that.
+fn judge_necks(options: Necks, board: Board, pieces: Pieces) -> (Text, Verdict) {
+  if not pieces.flawed.is_empty() { return (report.unmeasured(pieces.flawed), :unmeasured) }
 
   // Measuring a few pieces alone is a fair use, so this is only a warning.
   if pieces.areas.total != board.area() {
@@ -167,24 +185,15 @@ fn find_necks(options: Necks) -> u8 {
   }
 
   findings = necks.measure(pieces.outlines)
-  limit = options.under else {
-    stream.print(report.narrowest_neck(findings))
-    return exit_ok
-  }
-
+  limit = options.under else return (report.narrowest_neck(findings), :passed)
   listed = necks.under(findings, limit)
   text = report.narrowest_neck(findings) + report.necks_under(limit, listed, pieces.size())
   if options.svg is some(drawing) {
-    solution = solver.solve(board, pieces) catch _ {
-      stream.print(text)
-      return io.report(exit_unsolved, "jigsaw: the puzzle isn't solved, so nothing is drawn")
-    }
-
-    io.save_or_print(drawing.path(), add => add(svg.draw(solution, pieces.outlines, listed)))
+    solution = solver.solve(board, pieces) catch _ { return (text, :undrawn) }
+    save_drawing(drawing, solution, pieces, listed)
   }
 
-  stream.print(text)
-  if listed.is_empty() { exit_ok } else { exit_fragile }
+  (text, if listed.is_empty() { :passed } else { :fragile })
 }
 
 fn run(command: Command) -> u8 {
@@ -200,6 +209,7 @@ fn main() -> u8 {
   run(command) catch e {
     match e {
       io.Error(error) => io.report(exit_trouble, "jigsaw: {error}")
+      WouldOverwrite(_) => io.report(exit_trouble, "jigsaw: --svg would overwrite the puzzle")
       puzzle.FormatError(error) => io.report(
         exit_trouble,
         "jigsaw: line {error.line}: {system.unquoted_line(error.mistake.message)}",

@@ -3,6 +3,7 @@ import ./cutter { Cut }
 import ./inventory { Flawed }
 import ./layout { Solution }
 import ./necks { Finding, Neck }
+import ./piece { Flaw }
 import ./puzzle { Board }
 import ./solver { Fault }
 
@@ -55,12 +56,9 @@ pub fn necks_under(limit: Int, listed: [Finding], piece_count: Int) -> Text {
   text
 }
 
-pub fn unmeasured(board: Board, all: [Flawed]) -> Text {
+pub fn unmeasured(all: [Flawed]) -> Text {
   var text = "not measured\n"
-  for flawed in all {
-    text.add("{describe(board, :flawed(flawed.piece, flawed.flaw))}\n")
-  }
-
+  for flawed in all { text.add("{describe_flaw(flawed.piece, flawed.flaw)}\n") }
   text
 }
 
@@ -76,7 +74,7 @@ fn width(neck: Neck) -> Text {
 
 fn describe(board: Board, fault: Fault) -> Text {
   match fault {
-    :flawed(index, flaw) => "piece {index + 1}: its outline {flaw.message}"
+    :flawed(index, flaw) => describe_flaw(index, flaw)
     :wrong_area(covered) => wrong_area(board, covered)
     :twin_edges(index, twin) => "piece {index + 1}: an edge is the same as one on piece {twin + 1}"
     :no_mate(index) => "piece {index + 1}: an edge has no mate"
@@ -84,6 +82,8 @@ fn describe(board: Board, fault: Fault) -> Text {
     :misfit(index) => "piece {index + 1}: it doesn't fit where its mates put it"
   }
 }
+
+fn describe_flaw(index: Int, flaw: Flaw) -> Text { "piece {index + 1}: its outline {flaw.message}" }
 
 fn pieces(count: Int) -> Text { count.with_noun("piece", "pieces") }
 

@@ -13,7 +13,7 @@ const fills: List<Text> = [
 // The path command for each step, which is followed by a distance.
 const commands: List<Text> = ["h", "v", "h-", "v-"]
 
-pub fn draw(solution: Solution, outlines: [Chain], marked: [Finding] = []) -> Text {
+pub fn draw(solution: Solution, outlines: [Chain], marked: [Finding]) -> Text {
   board = solution.board
   line_width = max(outlines[0].size / 400, 1)
   view =
