@@ -28,11 +28,11 @@ test "a block is ruled out if a socket lies across all of its lines" {
 
   // These go from 10 to 20 steps down its left side, to its right side.
   left = Run { low: 240, high: 250 }
-  expect is_crossed(contour, Block { firsts: Run { low: 130, high: 135 }, seconds: left })
+  expect is_crossed(contour, Block.of(contour, Run { low: 130, high: 135 }, left))
 
   // The lowest of these pass under the socket.
   low_left = Run { low: 222, high: 250 }
-  expect not is_crossed(contour, Block { firsts: Run { low: 130, high: 158 }, seconds: low_left })
+  expect not is_crossed(contour, Block.of(contour, Run { low: 130, high: 158 }, low_left))
 }
 
 test "an odd shape's neck is what trying every pair gives" (dents: u8, limit: u8, seed: Int) {

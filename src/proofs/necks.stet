@@ -2,7 +2,11 @@
 part of necks
 
 spec fn Block.is_on(self, steps: [Step]) -> Bool {
-  0 <= @firsts.low <= @firsts.high < steps.size and 0 <= @seconds.low <= @seconds.high < steps.size
+  0 <= @firsts.low <= @firsts.high < steps.size
+    and 0 <= @seconds.low <= @seconds.high < steps.size
+    and @middle.first == @firsts.center()
+    and @middle.second == @seconds.center()
+    and @middle.width_squared == chord.width_squared(steps, @middle.first, @middle.second)
 }
 
 spec fn Block.has_no_neck(self, steps: [Step]) -> Bool {
@@ -11,7 +15,35 @@ spec fn Block.has_no_neck(self, steps: [Step]) -> Bool {
   }
 }
 
-spec fn Neck.holds_in(self, steps: [Step], block: Block) -> Bool {
+spec fn Best.width_squared(self) -> Int {
+  match self {
+    :limit(width) => width * width
+    :found(neck, _) => neck.width_squared
+  }
+}
+
+spec fn Best.loses_to(self, steps: [Step], first: Int, second: Int) -> Bool {
+  match self {
+    :limit(width) => chord.is_neck(steps, first, second)
+      and chord.width_squared(steps, first, second) < width * width
+    :found(neck, _) => neck.loses_to(steps, first, second)
+  }
+}
+
+spec fn Best.has_its_width(self) -> Bool {
+  if self is :found(neck, width) { neck.width_squared < (width + 1) * (width + 1) }
+}
+
+// It's the same as an earlier best, or a real neck that beats it.
+spec fn Best.is_as_good_as(self, earlier: Best, steps: [Step]) -> Bool {
+  self == earlier
+    or (self is :found(neck, _)
+      and neck.is_on(steps)
+      and @has_its_width()
+      and earlier.loses_to(steps, neck.first, neck.second))
+}
+
+spec fn Best.holds_in(self, steps: [Step], block: Block) -> Bool {
   every first in block.firsts.low..block.firsts.high + 1 {
     every second in block.seconds.low..block.seconds.high + 1 {
       not @loses_to(steps, first, second)
@@ -35,12 +67,12 @@ proof fn direct_block(steps: [Step], block: Block) {
   }
 }
 
-proof fn wide_block(steps: [Step], block: Block, best: Neck, width: Int) {
+proof fn wide_block(steps: [Step], block: Block, best: Best, width: Int) {
   spec (from, to) = (block.firsts.center(), block.seconds.center())
   spec reach = block.firsts.high - from + block.seconds.high - to
 
   require block.is_on(steps)
-  require (width >= 0 and best.width_squared < width * width)
+  require (width >= 0 and best.width_squared() < width * width)
     or chord.way_round(steps, from, to) + reach < 4 * width
 
   spec is_wide = chord.width_squared(steps, from, to) >= (width + reach) * (width + reach)
