@@ -54,8 +54,8 @@ pub inline fn Contour.distance(self, from: Int, to: Int) -> Int {
 }
 
 // How far apart two points are, across or down, whichever is more.
-pub inline fn Contour.extent(self, from: Int, to: Int) -> Int {
-  claim result == chord.extent(@steps, from, to)
+pub inline fn Contour.longer_gap(self, from: Int, to: Int) -> Int {
+  claim result == chord.longer_gap(@steps, from, to)
 
   gap = @gap(from, to)
   max(gap.x.abs(), gap.y.abs())
@@ -92,7 +92,7 @@ pub fn Contour.is_inside(self, first: Int, second: Int) -> Bool {
 fn Contour.is_touched(self, first: Int, second: Int) -> Bool {
   claim result == any at in 0..@steps.size { chord.touches(@steps, first, second, at) }
 
-  most_per_step = @extent(first, second)
+  most_per_step = @longer_gap(first, second)
   var at = 0
   while at < @size() {
     invariant at >= 0

@@ -9,7 +9,7 @@ fn expect_knobbed_edge(span: Span, seed: Int) {
   expect Set.of(points).size == points.size
   expect points.any(((_, y)) => y.abs() > span / 8)
 
-  // A knob's head is wider than its neck, so the edge has to double back.
+  // A knob's head is wider than its stem, so the edge has to double back.
   expect steps.has(west)
 }
 

@@ -263,7 +263,7 @@ inline fn is_outside(contour: Contour, block: Block) -> Bool {
   claim if result { block.has_no_neck(contour.steps) } by { outside_block(contour.steps, block) }
 
   middle = block.middle
-  most_per_step = contour.extent(middle.first, middle.second) + block.reach()
+  most_per_step = contour.longer_gap(middle.first, middle.second) + block.reach()
   contour.lesser_area(middle.first, middle.second) + block.reach() * most_per_step <= 0
 }
 
@@ -311,7 +311,7 @@ fn is_crossed(contour: Contour, block: Block) -> Bool {
     }
 
     // This many steps could at most reach the middle line, or get from there to the margin.
-    at += max(max(side.abs(), margin) / contour.extent(middle.first, middle.second), 1)
+    at += max(max(side.abs(), margin) / contour.longer_gap(middle.first, middle.second), 1)
   }
 
   false
@@ -320,8 +320,8 @@ fn is_crossed(contour: Contour, block: Block) -> Bool {
 // The most by which point `at`'s side of any pair's line differs from its side of the middle one's.
 inline fn side_margin(contour: Contour, block: Block, at: Int) -> Int {
   Block { firsts, seconds, middle } = block
-  firsts.reach() * contour.extent(at, middle.second)
-    + seconds.reach() * (contour.extent(at, middle.first) + firsts.reach())
+  firsts.reach() * contour.longer_gap(at, middle.second)
+    + seconds.reach() * (contour.longer_gap(at, middle.first) + firsts.reach())
 }
 
 // All of a stretch is nearer to both points of every pair than those are to each other.

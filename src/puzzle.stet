@@ -164,7 +164,7 @@ inline fn encode_line(
   proof written_line_spells(old text, text, start, digits, stride, steps)
 }
 
-// Puts a word's digits after each space of a blank line.
+// Fills in the words of a line that starts out as all spaces, and leaves a space before each.
 inline fn spread_digits(digits: [u8], stride: Size, count: Size, edit line: [u8]) {
   proved require every byte in line { byte == ' ' }
   claim has_fields(line, 0, digits, 0, stride, count)

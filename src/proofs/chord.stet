@@ -5,7 +5,7 @@ pub spec fn distance(steps: [Step], from: Int, to: Int) -> Int {
   across(steps, from, to).abs() + down(steps, from, to).abs()
 }
 
-pub spec fn extent(steps: [Step], from: Int, to: Int) -> Int {
+pub spec fn longer_gap(steps: [Step], from: Int, to: Int) -> Int {
   max(across(steps, from, to).abs(), down(steps, from, to).abs())
 }
 
@@ -190,7 +190,8 @@ pub proof fn side_sways_little(
   require (first - from).abs() <= first_reach, (second - to).abs() <= second_reach
 
   claim (side(steps, first, second, at) - side(steps, from, to, at)).abs()
-    <= first_reach * extent(steps, at, to) + second_reach * (extent(steps, at, from) + first_reach)
+    <= first_reach * longer_gap(steps, at, to)
+      + second_reach * (longer_gap(steps, at, from) + first_reach)
 
   moves_slowly(steps, from, first)
   moves_slowly(steps, to, second)
@@ -199,7 +200,7 @@ pub proof fn side_sways_little(
     down(steps, at, to),
     across(steps, from, first),
     down(steps, from, first),
-    extent(steps, at, to),
+    longer_gap(steps, at, to),
     first_reach,
   )
   cross_is_small(
@@ -207,7 +208,7 @@ pub proof fn side_sways_little(
     down(steps, at, first),
     across(steps, to, second),
     down(steps, to, second),
-    extent(steps, at, from) + first_reach,
+    longer_gap(steps, at, from) + first_reach,
     second_reach,
   )
 }

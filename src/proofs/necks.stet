@@ -116,8 +116,8 @@ spec fn Block.is_clear_of(self, steps: [Step], at: Int) -> Bool {
   (from, to) = (@firsts.center(), @seconds.center())
   (first_reach, second_reach) = (@firsts.high - from, @seconds.high - to)
   chord.side(steps, from, to, at).abs()
-    > first_reach * chord.extent(steps, at, to)
-      + second_reach * (chord.extent(steps, at, from) + first_reach)
+    > first_reach * chord.longer_gap(steps, at, to)
+      + second_reach * (chord.longer_gap(steps, at, from) + first_reach)
 }
 
 proof fn crossed_block(steps: [Step], block: Block, stretch: Run) {
