@@ -415,7 +415,6 @@ inline fn Catalog.meet(
 
   kept = @cells[place].head
   (first, edge) = (edge_of(kept), first_edge + edge_of(head))
-  proof flags_of_meeting(kept, head)
   if (kept ^ head) & (is_back | is_matched) == is_back {
     spec earlier = @cells
     @cells[place].head = kept | is_matched

@@ -153,7 +153,6 @@ inline fn take_if_new(edit used: Index, edges: Shelf, number: Size, pattern_hash
     key_at(edges, other) != key and key_at(edges, other) != path.mate_key(key)
   } by {
     prove earlier[other].number == other and earlier[other].hash == hash
-    prove have_one_pattern(edges, number, other) == false
   }
 
   true

@@ -396,6 +396,5 @@ fn decode_word(digits: [u8]) -> u64? {
   if digits.size != digits_per_word { return none }
   high = try digits[..8].parse_digits(16)
   low = try digits[8..].parse_digits(16)
-  prove digits[..16] == digits and digits[8..16] == digits[8..]
   (u64(high) << 32) | u64(low)
 }

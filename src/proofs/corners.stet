@@ -151,21 +151,11 @@ proof fn found_corners_split(laps: Bundle, outlines: Bundle, track: Int, corners
 
   prove is_corner_in(laps.rows, track, a) and is_corner_in(laps.rows, track, b)
 
-  prove every at in 0..outline.size + overlap {
-    bundle.step_in(laps.rows, track, at) == split.laps(outline)[at]
-  }
-
   prove every at in shoulder..outline.size + shoulder {
     is_corner_in(laps.rows, track, at) == path.is_corner(split.laps(outline), at)
   }
 
   spec found: [Int] = [a, b, c, d]
-  prove every at in 0..outline.size + shoulder {
-    if path.is_corner(split.laps(outline), at) { found.has(at) }
-  } by {
-    prove is_corner_in(laps.rows, track, at)
-  }
-
   split.these_are_the_corners(outline, found)
   lap_splits(outline, laps.steps(track), a, b, c, d)
 }
@@ -174,8 +164,6 @@ proof fn lap_splits(outline: [Step], lap: [Step], a: Int, b: Int, c: Int, d: Int
   require outline.size >= overlap, lap == outline + outline[..overlap]
   require split.corners(outline) == [a, b, c, d]
   claim splits_at(outline, lap, a, b, c, d)
-
-  split.first_corner(outline)
 }
 
 spec fn count_in(rows: [bundle.Words], track: Int, step: Step, end: Int) -> Int {

@@ -23,12 +23,6 @@ proof fn faces_when_backwards(steps: [Step], heading: Step) {
     reach(other, heading, at)
       == reach(steps, heading, steps.size - at) - reach(steps, heading, steps.size)
   }
-
-  prove every tip in 0..steps.size + 1 {
-    if reach(steps, heading, steps.size) == 0 and is_tip(steps, heading, tip) {
-      is_tip(other, heading, steps.size - tip)
-    }
-  }
 }
 
 proof fn faces_when_mirrored(steps: [Step], heading: Step) {
@@ -235,24 +229,27 @@ proof fn piece_is_classic(grid: Grid, drawn: Shelf, column: Int, row: Int) {
 
   claim has_classic_piece(grid, drawn, column, row)
 
-  // Each side is the edge above some cell, or to its left: this one, or a neighbor of the other
-  // color.
   spec first: Step = if column % 2 == row % 2 { south } else { north }
+
+  // The top is the edge above this cell.
   if row > 0 {
     faces_above(grid, column, row)
     side_faces(grid, drawn, column, row, 0, first)
   }
 
+  // The right is the edge to the left of the next cell, which has the other color.
   if column + 1 < grid.columns {
     faces_left_of(grid, column + 1, row)
     side_faces(grid, drawn, column, row, 1, word.opposite(first))
   }
 
+  // The bottom is the edge above the cell below, which has the other color too.
   if row + 1 < grid.rows {
     faces_above(grid, column, row + 1)
     side_faces(grid, drawn, column, row, 2, word.opposite(first))
   }
 
+  // The left is the edge to the left of this cell.
   if column > 0 {
     faces_left_of(grid, column, row)
     side_faces(grid, drawn, column, row, 3, first)

@@ -55,11 +55,6 @@ proof fn mates_lie_against(
   }
 }
 
-proof fn stays_straight(steps: [Step], turns: word.Turns) {
-  require path.is_straight(path.key(steps))
-  claim path.is_straight(path.turned(steps, turns))
-}
-
 // What an edge's mate says about its steps.
 proof fn edge_fits(board: Board, pieces: Pieces, placements: [Placement], number: Int, edge: Edge) {
   require is_ready(pieces, placements), 0 <= number < 4 * placements.size
@@ -78,11 +73,7 @@ proof fn edge_fits(board: Board, pieces: Pieces, placements: [Placement], number
   }
 
   spec own = split.edge(pieces.given[number / 4], number % 4)
-  prove pieces.keys[number] == path.key(own)
-  if edge.mate == straight {
-    stays_straight(own, placements[number / 4].turns)
-    path.goes_straight(laid.steps, laid.steps.size)
-  }
+  if edge.mate == straight { path.goes_straight(laid.steps, laid.steps.size) }
 
   if edge.mate >= 0 {
     spec mates = split.edge(pieces.given[edge.mate / 4], edge.mate % 4)

@@ -32,8 +32,6 @@ pub proof fn turns_right(outline: [Step], side: Int) {
   spec steps = edge(outline, side)
   claim steps.size > 0 and steps[0] == heading(outline, side)
   claim heading(outline, (side + 1) % 4) == (steps[steps.size - 1] + 1) % 4
-
-  edge_is_slice(outline, side)
 }
 
 pub proof fn one_lap_later(outline: [Step], at: Int) {

@@ -27,8 +27,6 @@ proof fn follows_key(outline: [Step], side: Int, count: Int) {
     == path.x_after(laps, start) + path.turned_x(x, y, heading)
   claim path.y_after(laps, start + count)
     == path.y_after(laps, start) + path.turned_y(x, y, heading)
-
-  split.edge_is_slice(outline, side)
 }
 
 // One side of a square goes `span` steps along its heading, and the next turns right.
@@ -48,7 +46,6 @@ proof fn side_goes_on(outline: [Step], span: Int, side: Int) {
 
   // The edge ends heading as it started, so the next is a quarter turn on.
   spec key = key_of(outline, side)
-  survey.ends_go_east(key, span)
   split.turns_right(outline, side)
   follows_key(outline, side, key.size)
   path.sweeps_alike(laps, start, key, key.size, heading)
@@ -104,7 +101,6 @@ proof fn point_of_square(outline: [Step], span: Int, at: Int) {
   claim path.x_after(laps, at) == path.x_after(laps, first) + path.turned_x(along, down, heading)
   claim path.y_after(laps, at) == path.y_after(laps, first) + path.turned_y(along, down, heading)
 
-  split.edge_is_slice(outline, 0)
   split.edge_is_slice(outline, 1)
   split.edge_is_slice(outline, 2)
   split.edge_is_slice(outline, 3)
