@@ -101,9 +101,6 @@ proof fn point_of_square(outline: [Step], span: Int, at: Int) {
   claim path.x_after(laps, at) == path.x_after(laps, first) + path.turned_x(along, down, heading)
   claim path.y_after(laps, at) == path.y_after(laps, first) + path.turned_y(along, down, heading)
 
-  split.edge_is_slice(outline, 1)
-  split.edge_is_slice(outline, 2)
-  split.edge_is_slice(outline, 3)
   follows_key(outline, side, count)
   side_goes_on(outline, span, 0)
   side_goes_on(outline, span, 1)
